@@ -1,0 +1,47 @@
+# Notes
+
+## Open questions
+- **May a supervisor write rules too?** Yes, and they may approve their own, since a small crew may have only one supervisor. Their wording is still a draft until they approve it.
+- **May a supervisor approve a draft that causes a conflict or a gap?** Yes, after a warning, since some repairs take two rules. The grid then shows it.
+- **What if equally specific rules name the same lot, but their notes differ?** That's one answer and no conflict. Attendants see each of those rules with its note.
+- **Is renaming a choice a change of wording?** Only a supervisor can do it, so it needs no draft, and shows in every rule at once.
+
+## Rules that always hold
+
+### Who may see and do what
+- A **visitor** sees only the sign-in form. Nobody joins without a supervisor's invitation.
+- An **attendant** looks up answers and reads the approved rules. They never see a draft.
+- A **lot leader** also sees the grid, the history and everyone's drafts. They draft a new rule, a change to a rule, or its retirement.
+- A **supervisor** also approves drafts or sends them back, keeps the lists of choices, says what today's event is, and manages the crew.
+
+### Answers
+- A rule matches when each condition that it names is the one in front of the attendant. It may leave any of the three open, or all of them.
+- The matching rule that names the most conditions wins. No condition counts for more than another, and a rule's age doesn't count.
+- A tie between different lots is always shown as a conflict. Nobody is sent to a lot while an equally specific rule says another.
+- If no rule matches, the app says so, and never guesses.
+- The grid shows every combination that has no answer or has a conflict.
+
+### Drafts
+- Only a supervisor changes what attendants see.
+- A rule is added, changed or retired only by approving a waiting draft that says exactly that.
+- An approval is refused if the draft, or the name of anything in it, has changed since the supervisor saw it.
+- Only its author can change a draft's wording.
+- A rule has at most one open draft, so one approval can't undo another unseen.
+- Every approval is in the history, and the history never changes.
+
+### Lists
+- An approved rule only names choices that are on the right list.
+- No two choices on a list have the same name, ignoring case and the spaces around it.
+
+## Other rules that a user would notice
+- A rule gets its number when it's first approved, and keeps it through changes. A retired rule's number is never used again.
+- A draft is refused if another approved rule has the same conditions and the same lot, or if it changes nothing.
+- Sending a draft back takes a reason. It can't be approved until its author sends it again, and the reason stays on it.
+- Its author can withdraw a draft at any time. A supervisor can discard someone else's only after it has been sent back.
+- A draft that retires a rule can't be edited. If it's sent back, withdraw it and ask again.
+- What a draft would do is worked out against the approved rules, without the other drafts. The grid can preview all the waiting drafts together.
+- A list holds up to 20 passes, vehicles or events, or 40 lots.
+- A choice can't be removed while a rule or a draft names it.
+- Today's event is picked for attendants for 16 hours from when it's set, so that it doesn't carry over to tomorrow's shift. They can pick another, and are then told that it isn't today's.
+- A page that's open keeps answering with no signal, from the rules that it last had, and says that it's behind.
+- The history keeps the names that choices had when each draft was approved.
