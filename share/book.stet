@@ -1,0 +1,6 @@
+// The answer book, which is all that an attendant's page knows.
+import ./choice { Choice, Kind }
+
+pub data Book { choices: List<Choice> }
+
+pub fn Book.list(self, kind: Kind) -> List<Choice> { @choices.filter(it => it.kind == kind) }
