@@ -40,7 +40,7 @@ fn set_up_users(name: Str) -> Customer {
   Customer {
     people: [leader, attendant],
     staff: [copy supervisor],
-    staff_only: ["/_calls/people/*"],
+    staff_only: ["/_calls/people/*", "/_calls/lists/*"],
     refused: [(signed_out, "/_calls/account/me")],
     leavers: [(leaver, supervisor.new_call(Server.people.set_disabled(leaver_id, true)))],
   }

@@ -1,4 +1,5 @@
 // What the server saves, and the rules that every change has to follow.
+import unicode
 import server/members
 import server/saved_state
 import server/store
@@ -11,9 +12,18 @@ pub type UserName = Text
 // A list is shown in the order of `position`.
 pub data SavedChoice { kind: Kind, label: Label, position: Int }
 
+pub data ChoiceIndexes { name: store.Index<(Text, Text)> }
+
+pub ChoiceIndexes is store.Indexes<Int, SavedChoice> {
+  fn add_keys(edit self, _id: Int, saved: SavedChoice) {
+    @name.add_unique((saved.kind.name, unicode.name_key(saved.label.name)))
+  }
+}
+
 pub type State {
   pub names: store.Table<Text, UserName> = store.Table(),  // by user id
-  pub choices: store.Table<Int, SavedChoice> = store.Table(),
+  pub choices: store.Table<Int, SavedChoice, store.InMemory, ChoiceIndexes> = store.Table(),
+  pub last_choice_id: Int = 0,
 }
 
 pub State is store.Tables
@@ -37,7 +47,7 @@ pub State is saved_state.Stored {
   // This runs after every change, and nothing is saved if a rule is broken. Each `proved require`
   // shows that no mutation can break its rule.
   fn rules(before: State, after: State, edit tx: saved_state.Tx) {
-    State { names, choices } = after
+    State { names, choices, last_choice_id: _ } = after
     is_supervisor = tx.role >= Role.supervisor.rank
 
     only_own_name = names.all_changes(before.names, (member_id, _, _) => member_id == tx.user_id)

@@ -1,0 +1,61 @@
+// A supervisor keeps the lists of passes, vehicles, events and lots.
+import calls { Edit, Seen }
+import unicode
+import server/backend { Staff }
+import ../share/choice { Choice, Kind, Label, Name }
+import ./access
+import ./state { SavedChoice, State }
+
+export mutation add(_: Staff, edit db: State, kind: Kind, label: Label) -> Int {
+  others = access.approved_book(db).list(kind)
+  if others.size >= kind.limit {
+    fail calls.invalid("This list is full at {kind.limit}. Remove one to make room.")
+  }
+
+  // No position is above the last id, so this goes at the end.
+  id = db.last_choice_id + 1
+  db.choices.insert(id, SavedChoice { kind, label: distinct(label, others), position: id })
+  db.last_choice_id = id
+  id
+}
+
+export mutation relabel(_: Staff, edit db: State, id: Int, label: Edit<Label>) -> Label {
+  var saved = saved_choice(db, id)
+  others = access.approved_book(db).list(saved.kind).filter(other => other.id != id)
+  saved.label = distinct(label.over(saved.label), others)
+  db.choices.put(id, saved)
+  saved.label
+}
+
+// Puts a choice in front of another, or last if `before` isn't on its list.
+export mutation move(_: Staff, edit db: State, id: Int, before: Int?) {
+  var order = access.approved_book(db).list(saved_choice(db, id).kind).map(listed => listed.id)
+  order.retain(other => other != id)
+  order.insert(order.find_where(other => other == before) else order.size, id)
+  for position, listed in order {
+    _ = db.choices.update(listed, saved => { saved.position = position })
+  }
+}
+
+export mutation remove(_: Staff, edit db: State, seen: Seen<Choice>) {
+  id = seen.value.id
+  saved = db.choices.get(id) else return
+  seen.check_unchanged(Choice { id, kind: saved.kind, label: saved.label })
+  db.choices.remove(id)
+}
+
+fn saved_choice(db: State, id: Int) -> SavedChoice {
+  db.choices.get(id) else fail calls.not_found("That's no longer on the list.")
+}
+
+// Trims the name, and refuses one that an attendant couldn't tell from the others.
+fn distinct(label: Label, others: [Choice]) -> Label {
+  name = Name.of(unicode.trim(label.name)) else fail calls.invalid("Enter a name.", field: "name")
+  for other in others {
+    if unicode.name_key(other.label.name) == unicode.name_key(name) {
+      fail calls.invalid("“{other.label.name}” is already on this list.", field: "name")
+    }
+  }
+
+  Label { name, color: label.color }
+}

@@ -1,0 +1,70 @@
+import server/scenarios { TestClient }
+import ./answers
+import ./main { play }
+import ./people { invited }
+import ./stadium { add_choices, general, gold, media, set_up_lists }
+
+with scenarios
+
+fn passes(member: TestClient) -> List<Text> {
+  member.send(Server.answers.approved()).list(:pass).map(pass => Text(pass.label.name))
+}
+
+const gold_pass = Choice { id: gold, kind: :pass, label: Label { name: "Gold" } }
+
+fn rename_gold(member: TestClient, name: Str) {
+  _ = member.send(Server.lists.relabel(gold, Edit.of(gold_pass.label, Label { name })))
+}
+
+test "a name is trimmed, and can be on a list only once" {
+  play(() => {
+    sam = set_up_lists()
+    expect add_choices(sam, :pass, [" gOLD "]) fails e
+      and e.message == "“Gold” is already on this list."
+    expect rename_gold(sam, "media") fails e and e.message == "“Media” is already on this list."
+    rename_gold(sam, "GOLD")
+    add_choices(sam, :pass, [" Bus "])
+    expect passes(sam) == ["GOLD", "General", "Media", "Bus"]
+  })
+}
+
+test "a list holds 20 passes" {
+  play(() => {
+    sam = set_up_lists()
+    for number in 4..=20 { add_choices(sam, :pass, ["Pass {number}"]) }
+    expect add_choices(sam, :pass, ["More"]) fails e and e.message.starts_with("This list is full")
+    add_choices(sam, :vehicle, ["Van"])
+  })
+}
+
+test "a list keeps the order that it's put in, with new choices last" {
+  play(() => {
+    sam = set_up_lists()
+    sam.send(Server.lists.move(media, general))
+    expect passes(sam) == ["Gold", "Media", "General"]
+    sam.send(Server.lists.move(gold, none))
+    add_choices(sam, :pass, ["Staff"])
+    expect passes(sam) == ["Media", "General", "Gold", "Staff"]
+  })
+}
+
+test "a choice that has been renamed isn't removed or renamed from a page that's behind" {
+  play(() => {
+    sam = set_up_lists()
+    rename_gold(sam, "Suite")
+    expect sam.send(Server.lists.remove(Seen.of(gold_pass))) fails e
+      and e.code == "changed_elsewhere"
+    expect rename_gold(sam, "Club") fails e and e.code == "changed_elsewhere"
+    expect passes(sam) == ["Suite", "General", "Media"]
+  })
+}
+
+test "only a supervisor keeps the lists" {
+  play(() => {
+    (_, (other, _)) = (set_up_lists(), invited("ann", each(:attendant, :leader)))
+    expect add_choices(other, :pass, ["Mine"]) fails e and e.kind is :forbidden
+    expect rename_gold(other, "Mine") fails e and e.kind is :forbidden
+    expect other.send(Server.lists.move(gold, none)) fails e and e.kind is :forbidden
+    expect other.send(Server.lists.remove(Seen.of(gold_pass))) fails e and e.kind is :forbidden
+  })
+}
