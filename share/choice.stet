@@ -17,3 +17,10 @@ pub type Name = Text
 pub data Label { name: Name, color: Color? = none }
 
 pub data Choice { key id: Int, kind: Kind, label: Label }
+
+// Puts a choice in front of another, or last if `before` isn't on the list.
+pub fn move_before(edit list: List<Choice>, id: Int, before: Int?) {
+  at = list.find_where(listed => listed.id == id) else return
+  moved = list.remove(at)
+  list.insert(list.find_where(listed => listed.id == before) else list.size, moved)
+}

@@ -13,6 +13,24 @@
 }
 .short-form { max-width: 28rem }
 
+/* The colors of passes and lots. Each has an ink that can be read on it. */
+.paint-red { --fill: #c81e1e; --ink: white }
+.paint-orange { --fill: #fb923c; --ink: #1c1206 }
+.paint-gold { --fill: #f5c518; --ink: #1c1606 }
+.paint-green { --fill: #15753a; --ink: white }
+.paint-teal { --fill: #0e7480; --ink: white }
+.paint-blue { --fill: #1d4ed8; --ink: white }
+.paint-purple { --fill: #7031c9; --ink: white }
+.paint-pink { --fill: #f9a8d4; --ink: #2a0a1b }
+.paint-silver { --fill: #c5ccd6; --ink: #11161d }
+.paint-black { --fill: #16181d; --ink: white }
+.label-text { display: inline-flex; align-items: baseline; gap: .45em; min-width: 0; overflow-wrap: anywhere }
+.swatch {
+  flex: none; width: .75em; height: .75em; border-radius: .2em;
+  background: var(--fill); box-shadow: 0 0 0 1px light-dark(#0003, #fff6);
+  print-color-adjust: exact;
+}
+
 /* Signing in */
 .entrance {
   display: grid; place-items: center; min-height: 100dvh; padding: 6rem 1rem;

@@ -6,6 +6,8 @@ import ../share/choice { Choice, Kind, Label, Name }
 import ./access
 import ./state { SavedChoice, State }
 
+export query all(_: Staff, db: State) -> List<Choice> { access.approved_book(db).choices }
+
 export mutation add(_: Staff, edit db: State, kind: Kind, label: Label) -> Int {
   others = access.approved_book(db).list(kind)
   if others.size >= kind.limit {
@@ -27,13 +29,11 @@ export mutation relabel(_: Staff, edit db: State, id: Int, label: Edit<Label>) -
   saved.label
 }
 
-// Puts a choice in front of another, or last if `before` isn't on its list.
 export mutation move(_: Staff, edit db: State, id: Int, before: Int?) {
-  var order = access.approved_book(db).list(saved_choice(db, id).kind).map(listed => listed.id)
-  order.retain(other => other != id)
-  order.insert(order.find_where(other => other == before) else order.size, id)
+  var order = access.approved_book(db).list(saved_choice(db, id).kind)
+  choice.move_before(edit order, id, before)
   for position, listed in order {
-    _ = db.choices.update(listed, saved => { saved.position = position })
+    _ = db.choices.update(listed.id, saved => { saved.position = position })
   }
 }
 

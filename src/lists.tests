@@ -1,3 +1,4 @@
+import test_tabs { css }
 import server/scenarios { TestClient }
 import ./answers
 import ./main { play }
@@ -66,5 +67,47 @@ test "only a supervisor keeps the lists" {
     expect rename_gold(other, "Mine") fails e and e.kind is :forbidden
     expect other.send(Server.lists.move(gold, none)) fails e and e.kind is :forbidden
     expect other.send(Server.lists.remove(Seen.of(gold_pass))) fails e and e.kind is :forbidden
+  })
+}
+
+// ## Through the page
+
+test "a supervisor adds a lot, colors it and removes it" with test_tabs {
+  play(() => {
+    tab = set_up_lists().open_tab("/")
+    tab.click("Lists")
+    tab.type("New lot", "north")
+    tab.click("Add lot")
+    expect tab.is_visible("“North” is already on this list.")
+    tab.type("New lot", "East")
+    tab.click("Add lot")
+
+    tab.click("Edit East")
+    tab.type("Name", "East Deck")
+    tab.click("teal")
+    tab.click("Save")
+    expect tab.texts(css("#list-lot .label-text")) == ["North", "South", "Depot", "East Deck"]
+    expect tab.count(css("#list-lot .label-text:has(.paint-teal)")) == 1
+
+    tab.click("Edit East Deck")
+    tab.click("none")
+    tab.click("Save")
+    expect tab.count(css("#list-lot .label-text:has(.paint-teal)")) == 0
+
+    tab.click("Edit East Deck")
+    tab.click("Remove")
+    expect tab.texts(css("#list-lot .label-text")) == ["North", "South", "Depot"]
+  })
+}
+
+test "a pass is moved with the keys" with test_tabs {
+  play(() => {
+    sam = set_up_lists()
+    tab = sam.open_tab("/lists")
+    tab.press_in("Move Gold", "space")
+    tab.press("down")
+    tab.press("space")
+    expect tab.texts(css("#list-pass .label-text")) == ["General", "Gold", "Media"]
+    expect passes(sam) == ["General", "Gold", "Media"]
   })
 }

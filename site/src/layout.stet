@@ -33,6 +33,9 @@ pub view Shell(children: view()) in Layout {
       <a class="brand" href="/"><Brand/></a>
       <nav>
         <NavLink section=""><Icon name={icons.signpost}/>"Look up"</NavLink>
+        if @me.may_supervise {
+          <NavLink section="lists"><Icon name={icons.list}/>"Lists"</NavLink>
+        }
       </nav>
       <AccountMenu me={@me}/>
     </header>
