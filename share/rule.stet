@@ -26,6 +26,10 @@ pub fn Wording.condition_count(self) -> Int {
   one_if_named(@pass) + one_if_named(@vehicle) + one_if_named(@event)
 }
 
+pub fn Wording.names(self, choice_id: Int) -> Bool {
+  @pass == choice_id or @vehicle == choice_id or @event == choice_id or @lot == choice_id
+}
+
 fn one_if_named(condition: Int?) -> Int {
   if condition is none { 0 } else { 1 }
 }

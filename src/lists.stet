@@ -41,6 +41,11 @@ export mutation remove(_: Staff, edit db: State, seen: Seen<Choice>) {
   id = seen.value.id
   saved = db.choices.get(id) else return
   seen.check_unchanged(Choice { id, kind: saved.kind, label: saved.label })
+  if db.approved.count_by(it => it.choice, id) > 0 {
+    first = db.approved.all_with_key(it => it.choice, id).keys()[0]
+    fail calls.invalid("Rule {first} names “{saved.label.name}”. Change or retire that rule first.")
+  }
+
   db.choices.remove(id)
 }
 

@@ -1,9 +1,12 @@
 // What the server saves, and the rules that every change has to follow.
 import unicode
 import server/members
+import server/private_rows { Private }
 import server/saved_state
 import server/store
+import ../share/change { Change }
 import ../share/choice { Kind, Label }
+import ../share/rule { Note, Wording }
 import ./roles { Role }
 
 pub type UserName = Text
@@ -20,10 +23,51 @@ pub ChoiceIndexes is store.Indexes<Int, SavedChoice> {
   }
 }
 
+// A retired rule has no wording. Its row stays, so that its number is never used again. `draft_id`
+// is the draft that was last approved for it.
+pub data SavedRule { wording: Wording?, draft_id: Text }
+
+pub data RuleIndexes { choice: store.Index<Int> }
+
+pub RuleIndexes is store.Indexes<Int, SavedRule> {
+  fn add_keys(edit self, _number: Int, saved: SavedRule) {
+    wording = saved.wording else return
+    if wording.pass is some(id) { @choice.add(id) }
+    if wording.vehicle is some(id) { @choice.add(id) }
+    if wording.event is some(id) { @choice.add(id) }
+    @choice.add(wording.lot)
+  }
+}
+
+pub type Feedback = Text
+  where not it.is_blank() and it.char_count() <= 200, "Say what's wrong, in up to 200 characters."
+
+// A draft that isn't waiting has been sent back. `revision` goes up whenever the draft changes.
+pub data SavedDraft {
+  change: Change,
+  reason: Note,
+  sent_at: Moment,
+  is_waiting: Bool = true,
+  feedback: Feedback? = none,
+  revision: Int = 1,
+}
+
+pub data DraftIndexes { rule: store.Index<Int> }
+
+pub DraftIndexes is store.Indexes<Text, Private<SavedDraft>> {
+  fn add_keys(edit self, _id: Text, stored: Private<SavedDraft>) {
+    if stored.read_for_index(@rule).change.number() is some(number) { @rule.add_unique(number) }
+  }
+}
+
 pub type State {
   pub names: store.Table<Text, UserName> = store.Table(),  // by user id
   pub choices: store.Table<Int, SavedChoice, store.InMemory, ChoiceIndexes> = store.Table(),
   pub last_choice_id: Int = 0,
+  pub approved: store.Table<Int, SavedRule, store.InMemory, RuleIndexes> = store.Table(),
+
+  // A draft's owner is its author.
+  pub drafts: store.Table<Text, Private<SavedDraft>, store.InMemory, DraftIndexes> = store.Table(),
 }
 
 pub State is store.Tables
@@ -47,17 +91,85 @@ pub State is saved_state.Stored {
   // This runs after every change, and nothing is saved if a rule is broken. Each `proved require`
   // shows that no mutation can break its rule.
   fn rules(before: State, after: State, edit tx: saved_state.Tx) {
-    State { names, choices, last_choice_id: _ } = after
+    State { names, choices, last_choice_id: _, approved, drafts } = after
     is_supervisor = tx.role >= Role.supervisor.rank
 
     only_own_name = names.all_changes(before.names, (member_id, _, _) => member_id == tx.user_id)
     tx.guard_rule("only a supervisor sets someone else's name", only_own_name or is_supervisor)
 
     is_book_unchanged = choices.all_changes(before.choices, (_, _, _) => false)
+      and approved.all_changes(before.approved, (_, _, _) => false)
     kept_book = tx.keeps_rule(
       "only a supervisor changes what attendants see",
       is_supervisor or is_book_unchanged,
     )
     proved require kept_book
+
+    is_as_drafted = approved.all_changes(before.approved, (number, old_rule, new_rule) => {
+      saved = new_rule else return false
+      stored = before.drafts.get(saved.draft_id) else return false
+      draft = stored.read(private_rows.read_as(stored.owner)) else return false
+      says_that = match draft.change {
+        :add(wording) => old_rule is none and saved.wording == wording
+        :reword(rule) => rule.number == number and saved.wording == rule.wording
+        :retire(retired) => retired == number and saved.wording is none
+      }
+
+      says_that and draft.is_waiting and not drafts.has(saved.draft_id)
+    })
+
+    kept_wording = tx.keeps_rule("a rule changes only as a waiting draft says", is_as_drafted)
+    proved require kept_wording
+
+    is_by_author = drafts.all_changes(before.drafts, (_, old_draft, new_draft) => {
+      is_own = tx.role >= Role.leader.rank
+        and (old_draft is none or old_draft?.owner == tx.user_id)
+        and (new_draft is none or new_draft?.owner == tx.user_id)
+      if is_own { return true }
+
+      // A supervisor may close anyone's draft or send it back, but can't put words in their mouth.
+      kept = new_draft else return is_supervisor
+      was = old_draft else return false
+      reader = private_rows.read_as(was.owner)
+      is_supervisor and kept.read(reader)?.change == was.read(reader)?.change
+    })
+
+    kept_authors = tx.keeps_rule("only its author words a draft", is_by_author)
+    proved require kept_authors
   }
+
+  // These are proved too, and a release tests them on the rows that it starts with.
+  fn invariants(before: State, after: State, edit checks: saved_state.Checks) {
+    State { choices, approved, .. } = after
+    names_listed_choices = approved.all_new_values(
+      before.approved,
+      saved => saved.wording,
+      said => { after.lists_all_of(said else return true) },
+    )
+    kept_names =
+      checks.keeps_rule("a rule names choices from the right lists", names_listed_choices)
+    proved require kept_names
+
+    keeps_named_choices = choices.all_changes(before.choices, (id, old_choice, new_choice) => {
+      old_choice is none
+        or new_choice?.kind == old_choice?.kind
+        or approved.count_by(it => it.choice, id) == 0
+    })
+
+    kept_choices =
+      checks.keeps_rule("a choice stays listed while a rule names it", keeps_named_choices)
+    proved require kept_choices
+  }
+}
+
+pub fn State.lists_all_of(self, wording: Wording) -> Bool {
+  @is_open_or_listed(wording.pass, :pass)
+    and @is_open_or_listed(wording.vehicle, :vehicle)
+    and @is_open_or_listed(wording.event, :event)
+    and @is_open_or_listed(wording.lot, :lot)
+}
+
+fn State.is_open_or_listed(self, choice_id: Int?, kind: Kind) -> Bool {
+  id = choice_id else return true
+  @choices.get(id)?.kind == kind
 }

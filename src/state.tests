@@ -1,14 +1,39 @@
 // These tests break each rule on purpose. The mutations never do, so nothing else would notice if
 // a rule were weakened or removed.
+import ../share/rule { Rule }
 
 fn named(kind: Kind, name: Str) -> SavedChoice {
   SavedChoice { kind, label: Label { name }, position: 0 }
 }
 
+const to_north = Wording { pass: 1, lot: 2 }
+const to_south = Wording { pass: 1, lot: 3 }
+
+fn draft_by(author_id: Str, change: Change, is_waiting: Bool = true) -> Private<SavedDraft> {
+  Private(author_id, SavedDraft { change, reason: "", sent_at: Moment.epoch(), is_waiting })
+}
+
+// Rules 1 and 2 send Gold to North, and Lee has a draft of each kind.
 fn sample_state() -> State {
   var sample = State {}
   sample.choices.insert(1, named(:pass, "Gold"))
+  sample.choices.insert(2, named(:lot, "North"))
+  sample.choices.insert(3, named(:lot, "South"))
+  for number in 1..=2 {
+    sample.approved.insert(number, SavedRule { wording: to_north, draft_id: "" })
+  }
+
+  sample.drafts.insert("add", draft_by("lee", :add(to_south)))
+  sample.drafts.insert("reword", draft_by("lee", :reword(Rule { number: 1, wording: to_south })))
+  sample.drafts.insert("retire", draft_by("lee", :retire(2)))
+  sample.drafts.insert("sent back", draft_by("lee", :add(to_south), is_waiting: false))
+  sample.drafts.insert("muddled", draft_by("lee", :add(Wording { pass: 2, lot: 1 })))
   sample
+}
+
+fn force_approval(edit db: State, draft_id: Str, number: Int, wording: Wording?) {
+  db.approved.put(number, SavedRule { wording, draft_id })
+  db.drafts.remove(draft_id)
 }
 
 // Returns the name of the first rule that the edit breaks. Sam is the supervisor, Ada is an
@@ -38,4 +63,51 @@ test "only a supervisor changes the lists" {
   expect broken_by("sam", db => db.choices.put(9, named(:pass, "Blue"))) is none
   expect broken_by(other, db => db.choices.put(9, named(:pass, "Blue"))) == rule
   expect broken_by(other, db => db.choices.put(1, named(:pass, "Blue"))) == rule
+}
+
+test "only a supervisor approves" {
+  expect broken_by("sam", db => force_approval(edit db, "add", 3, to_south)) is none
+  expect broken_by("sam", db => force_approval(edit db, "reword", 1, to_south)) is none
+  expect broken_by("sam", db => force_approval(edit db, "retire", 2, none)) is none
+  expect broken_by(each("ada", "lee"), db => force_approval(edit db, "add", 3, to_south))
+    == "only a supervisor changes what attendants see"
+}
+
+test "a rule changes only as a waiting draft says" {
+  rule = "a rule changes only as a waiting draft says"
+  with_note = Wording { ..to_south, note: "Gate 2" }
+  expect broken_by("sam", db => force_approval(edit db, "add", 3, with_note)) == rule
+  expect broken_by("sam", db => force_approval(edit db, "reword", 1, with_note)) == rule
+  expect broken_by("sam", db => force_approval(edit db, each("add", "reword"), 2, to_south)) == rule
+  expect broken_by("sam", db => force_approval(edit db, "retire", 1, none)) == rule
+  expect broken_by("sam", db => force_approval(edit db, "sent back", 3, to_south)) == rule
+  expect broken_by("sam", db => force_approval(edit db, "unknown", 3, to_south)) == rule
+  expect broken_by("sam", db => db.approved.remove(1)) == rule
+
+  still_open = SavedRule { wording: to_south, draft_id: "add" }
+  expect broken_by("sam", db => db.approved.put(3, still_open)) == rule
+}
+
+test "only its author words a draft" {
+  (other, rule) = (each("sam", "kim", "ada"), "only its author words a draft")
+  expect broken_by("lee", db => db.drafts.put("add", draft_by("lee", :add(to_north)))) is none
+  expect broken_by(other, db => db.drafts.put("add", draft_by("lee", :add(to_north)))) == rule
+  expect broken_by(other, db => db.drafts.put("add", draft_by(other, :add(to_south)))) == rule
+  expect broken_by(other, db => db.drafts.put("new", draft_by("lee", :add(to_north)))) == rule
+  expect broken_by("ada", db => db.drafts.put("new", draft_by("ada", :add(to_north)))) == rule
+  expect broken_by("kim", db => db.drafts.remove("add")) == rule
+
+  sent_back = draft_by("lee", :add(to_south), is_waiting: false)
+  expect broken_by("sam", db => db.drafts.put("add", sent_back)) is none
+  expect broken_by("kim", db => db.drafts.put("add", sent_back)) == rule
+}
+
+test "a rule's choices are on the right lists, and stay there" {
+  expect broken_by("sam", db => force_approval(edit db, "muddled", 3, Wording { pass: 2, lot: 1 }))
+    == "a rule names choices from the right lists"
+
+  rule = "a choice stays listed while a rule names it"
+  expect broken_by("sam", db => db.choices.remove(3)) is none
+  expect broken_by("sam", db => db.choices.remove(each(1, 2))) == rule
+  expect broken_by("sam", db => db.choices.put(1, named(:event, "Gold"))) == rule
 }
