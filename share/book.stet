@@ -1,7 +1,27 @@
-// The answer book, which is all that an attendant's page knows.
-import ./choice { Choice, Kind }
-import ./rule { Rule }
+// The answer book: the lists and the approved rules. It's all that an attendant's page knows.
+import ./choice { Choice, Kind, Label }
+import ./rule { Rule, Wording }
 
 pub data Book { choices: List<Choice>, rules: List<Rule> }
 
+// A wording as people read it, with names in place of ids.
+pub data Phrase { pass: Label?, vehicle: Label?, event: Label?, lot: Label, note: Text }
+
 pub fn Book.list(self, kind: Kind) -> List<Choice> { @choices.filter(it => it.kind == kind) }
+
+pub fn Book.rule(self, number: Int) -> Rule? { @rules.first_where(it => it.number == number) }
+
+// What's saved only names listed choices, but a form that's open may still hold one that has gone.
+pub fn Book.label(self, id: Int) -> Label {
+  @choices.first_where(it => it.id == id)?.label else Label { name: "(removed)" }
+}
+
+pub fn Book.phrase(self, wording: Wording) -> Phrase {
+  Phrase {
+    pass: wording.pass.map(id => @label(id)),
+    vehicle: wording.vehicle.map(id => @label(id)),
+    event: wording.event.map(id => @label(id)),
+    lot: @label(wording.lot),
+    note: wording.note,
+  }
+}

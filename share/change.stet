@@ -20,3 +20,8 @@ pub fn Change.wording(self) -> Wording? {
     :retire(_) => none
   }
 }
+
+// Asks for this wording, in a new rule or in the one that has this number.
+pub fn Change.to(wording: Wording, number: Int?) -> Change {
+  if number is some(existing) { :reword(Rule { number: existing, wording }) } else { :add(wording) }
+}

@@ -1,13 +1,21 @@
 // Who may see and do what. Queries get their rows from here, and don't test the user themselves.
+import calls
 import server/backend { User }
+import server/private_rows { Private }
 import ../share/book { Book }
 import ../share/choice { Choice }
 import ../share/rule { Rule }
 import ./roles { Role }
-import ./state { State }
+import ./state { SavedDraft, State }
 
 pub fn may_draft(user: User) -> Bool { user.role >= Role.leader.rank }
 pub fn may_supervise(user: User) -> Bool { user.role >= Role.supervisor.rank }
+
+pub fn check_may_draft(user: User) {
+  if not may_draft(user) {
+    fail calls.forbidden("That's only for lot leaders and supervisors.")
+  }
+}
 
 // The whole crew may read the book.
 pub fn approved_book(db: State) -> Book {
@@ -17,4 +25,58 @@ pub fn approved_book(db: State) -> Book {
     .to_list()
     .filter_map(((number, saved)) => saved.wording.map(wording => Rule { number, wording }))
   Book { choices, rules }
+}
+
+// ## Drafts
+
+pub data OpenDraft { id: Text, author_id: Text, saved: SavedDraft }
+
+// This is the only way to look inside a draft, outside `State.rules`.
+pub fn read_draft(user: User, id: Str, stored: Private<SavedDraft>) -> OpenDraft {
+  claim succeeds == (user.role >= Role.leader.rank)
+
+  check_may_draft(user)
+  saved = stored.read(private_rows.read_as(stored.owner)) else never
+  OpenDraft { id, author_id: stored.owner, saved }
+}
+
+pub fn all_drafts(db: State, user: User) -> List<OpenDraft> {
+  check_may_draft(user)  // An attendant mustn't even learn that there are none.
+  db.drafts.all().to_list().map(((id, stored)) => read_draft(user, id, stored))
+}
+
+// Returns the draft if `user` may do `action` to it. Otherwise the page shows why they may not.
+pub fn draft(db: State, user: User, id: Str, action: DraftAction) -> OpenDraft {
+  check_may_draft(user)
+  stored = db.drafts.get(id)
+    else fail calls.not_found("That draft has already been approved or withdrawn.")
+  found = read_draft(user, id, stored)
+  if refusal(user, action, found) is some(reason) { fail calls.forbidden(reason) }
+  found
+}
+
+pub type DraftAction = revise | withdraw | review
+
+pub fn may(user: User, action: DraftAction, found: OpenDraft) -> Bool {
+  refusal(user, action, found) is none
+}
+
+fn refusal(user: User, action: DraftAction, found: OpenDraft) -> Str? {
+  refusals(action, found.author_id == user.id, may_supervise(user), found.saved.is_waiting)
+}
+
+// The first row that matches wins.
+table refusals(
+  action: DraftAction,
+  is_author: Bool,
+  is_supervisor: Bool,
+  is_waiting: Bool,
+) -> Str? {
+  :review   | _    | false | _     => "Only a supervisor can decide on a draft."
+  :review   | _    | true  | false => "That draft has been sent back to its author."
+  :review   | _    | true  | true  => none
+  _         | true | _     | _     => none
+  :withdraw | _    | true  | false => none
+  :withdraw | _    | true  | true  => "Send it back first, so that its author knows why."
+  _         | _    | _     | _     => "That's someone else's draft."
 }

@@ -12,7 +12,7 @@ test "each route keeps users apart" with scenarios {
   access_test.run(play, set_up_users, [
     :shared("/_calls/account/join"),
     :shared("/_calls/reset/*"),
-    :shared("/_calls/answers/*"),
+    :shared("/_calls/answers/* /_calls/drafts/list /_calls/drafts/reword /_calls/drafts/retire"),
   ])
 }
 
@@ -31,6 +31,12 @@ test "only a supervisor can tell what a member's email address is" with scenario
   })
 }
 
+// A route that's added later has to refuse attendants too, unless it's listed here.
+const not_for_attendants = """
+  /_calls/* except /_calls/answers/* /_calls/account/* /_calls/reset/* /_calls/session
+  /_calls/sign_out
+  """
+
 // This is called for each of two users, on one server.
 fn set_up_users(name: Str) -> Customer {
   (attendant, signed_out, supervisor) = (joined(name), joined("old-{name}"), signed_in("admin"))
@@ -40,8 +46,8 @@ fn set_up_users(name: Str) -> Customer {
   Customer {
     people: [leader, attendant],
     staff: [copy supervisor],
-    staff_only: ["/_calls/people/*", "/_calls/lists/*"],
-    refused: [(signed_out, "/_calls/account/me")],
+    staff_only: ["/_calls/people/*", "/_calls/lists/*", "/_calls/review/*"],
+    refused: [(signed_out, "/_calls/account/me"), (attendant, not_for_attendants)],
     leavers: [(leaver, supervisor.new_call(Server.people.set_disabled(leaver_id, true)))],
   }
 }

@@ -4,9 +4,11 @@ import server/http
 import ./account
 import ./account_mail
 import ./answers
+import ./drafts
 import ./lists
 import ./people
 import ./reset
+import ./review
 import ./state { database }
 
 pub fn config() -> http.Config {
@@ -19,9 +21,11 @@ pub fn config() -> http.Config {
 pub fn add(edit router: backend.Router) {
   account.add_routes(edit router)
   answers.add_routes(edit router)
+  drafts.add_routes(edit router)
   lists.add_routes(edit router)
   people.add_routes(edit router)
   reset.add_routes(edit router)
+  review.add_routes(edit router)
   backend.add_sign_out(edit router, database)
   router.background(() => account_mail.send_codes(database))
   router.background(() => account_mail.send_links(database))

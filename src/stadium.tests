@@ -1,8 +1,13 @@
 // The small stadium that the scenes share.
+import calls { Seen }
 import server/scenarios { TestClient }
 import ../share/choice { Kind, Label }
+import ../share/rule { Wording }
 import ./account { signed_in }
+import ./drafts { ListedDraft, Proposal, Writing }
 import ./lists
+import ./people { invited }
+import ./review
 
 // These are the ids that `set_up_lists` gives out.
 pub const gold = 1
@@ -28,4 +33,27 @@ pub fn set_up_lists() -> TestClient {
 
 pub fn add_choices(supervisor: TestClient, kind: Kind, names: [Str]) {
   for name in names { _ = supervisor.send(Server.lists.add(kind, Label { name })) }
+}
+
+pub fn leader(name: Str) -> TestClient { invited(name, :leader).0 }
+pub fn attendant(name: Str) -> TestClient { invited(name, :attendant).0 }
+
+// Returns the new draft's id.
+pub fn propose(author: TestClient, wording: Wording) -> Text {
+  author.send(Server.drafts.add(Writing { wording }))
+}
+
+pub fn newest_draft(member: TestClient) -> ListedDraft {
+  member.send(Server.drafts.list()).last() else panic("there are no drafts")
+}
+
+pub fn seen_by(member: TestClient) -> Seen<Proposal> { Seen.of(newest_draft(member).proposal) }
+
+pub fn approve_newest(supervisor: TestClient) {
+  _ = supervisor.send(Server.review.approve(seen_by(supervisor)))
+}
+
+pub fn publish(supervisor: TestClient, wording: Wording) {
+  _ = propose(supervisor, wording)
+  approve_newest(supervisor)
 }
