@@ -1,18 +1,31 @@
+import calls { Edit, Seen }
 import server/access_test { Customer }
-import server/scenarios { anonymous }
+import server/scenarios { TestClient, anonymous }
 import server/two_worlds
+import ../share/rule { Rule, Wording }
 import ./account { joined, signed_in }
+import ./answers
+import ./drafts { Writing }
 import ./main { play }
 import ./people { invited }
+import ./review
+import ./stadium {
+  add_choices, approve_newest, car, game, north, propose, publish, seen_by, set_up_lists, south,
+}
 
 // This finds each export by itself, and fails if a role can use one that isn't meant for it. The
-// whole crew works on one book, so its routes are shared.
+// whole crew works on one book, so its rules and its lists are shared.
 test "each route keeps users apart" with scenarios {
   set_time_limit(5m)
-  access_test.run(play, set_up_users, [
+  access_test.run(play_with_lists, set_up_users, [
     :shared("/_calls/account/join"),
     :shared("/_calls/reset/*"),
     :shared("/_calls/answers/* /_calls/drafts/list /_calls/drafts/reword /_calls/drafts/retire"),
+    :shared_input("/_calls/drafts/*", "pass"),
+    :shared_input("/_calls/drafts/*", "vehicle"),
+    :shared_input("/_calls/drafts/*", "event"),
+    :shared_input("/_calls/drafts/*", "lot"),
+    :shared_input("/_calls/drafts/*", "note"),
   ])
 }
 
@@ -28,6 +41,30 @@ test "only a supervisor can tell what a member's email address is" with scenario
       () => admin.post_call(Server.people.invite("Ann", "ann@example.com", :attendant)),
       () => admin.post_call(Server.people.invite("Ann", "amy@example.com", :attendant)),
     )
+
+    expect propose(bo, Wording { lot: north }) fails e and e.kind is :forbidden
+  })
+}
+
+test "nothing that an attendant is sent depends on a draft" with scenarios {
+  set_time_limit(5m)
+  (approved, drafted) =
+    (Writing { wording: Wording { lot: north } }, Writing { wording: Wording { lot: south } })
+  adding = Server.drafts.add(drafted)
+  rewording = Server.drafts.reword(1, Edit.of(approved, drafted))
+  retiring = Server.drafts.retire(Seen.of(Rule { number: 1, wording: approved.wording }), "")
+  kind = each("add", "reword", "retire")
+  two_worlds.run(play, worlds => {
+    (sam, (lee, _), (ada, _)) = (set_up_lists(), invited("lee", :leader), invited("ada"))
+    publish(sam, approved.wording)
+    _ = worlds.secretly(owner: lee, outsiders: [ada, anonymous()], () => match kind {
+      "add" => lee.post_call(adding)
+      "reword" => lee.post_call(rewording)
+      else => lee.post_call(retiring)
+    })
+
+    replies = [ada.post_call(adding), ada.post_call(rewording), ada.post_call(retiring)]
+    expect replies.all(reply => reply.status() == 403)
   })
 }
 
@@ -37,12 +74,25 @@ const not_for_attendants = """
   /_calls/sign_out
   """
 
+fn play_with_lists(scene: fn()) {
+  play(() => {
+    supervisor = set_up_lists()
+    for number in 1..=10 {
+      add_choices(supervisor, :pass, ["Pass {number}"])
+      add_choices(supervisor, :lot, ["Lot {number}"])
+    }
+
+    scene()
+  })
+}
+
 // This is called for each of two users, on one server.
 fn set_up_users(name: Str) -> Customer {
   (attendant, signed_out, supervisor) = (joined(name), joined("old-{name}"), signed_in("admin"))
   expect signed_out.post("/_calls/sign_out", "").status() == 204
   (leader, _) = invited("leader-{name}", :leader)
   (leaver, leaver_id) = invited("left-{name}", :supervisor)
+  use_every_draft_route(name, leader, supervisor)
   Customer {
     people: [leader, attendant],
     staff: [copy supervisor],
@@ -50,4 +100,37 @@ fn set_up_users(name: Str) -> Customer {
     refused: [(signed_out, "/_calls/account/me"), (attendant, not_for_attendants)],
     leavers: [(leaver, supervisor.new_call(Server.people.set_disabled(leaver_id, true)))],
   }
+}
+
+// The test can't make up calls that fit the lists, so it learns from these. They leave a rule in
+// the book, and a draft open.
+fn use_every_draft_route(name: Str, leader: TestClient, supervisor: TestClient) {
+  first = Writing { wording: unused_wording(leader, name) }
+  second = Writing { wording: Wording { ..first.wording, note: "{name} again" } }
+  _ = propose(leader, first.wording)
+  number = supervisor.send(Server.review.approve(seen_by(supervisor)))
+  _ = leader.send(Server.drafts.reword(number, Edit.of(first, second)))
+  approve_newest(supervisor)
+  leader.send(Server.drafts.retire(Seen.of(Rule { number, wording: second.wording }), name))
+  leader.send(Server.drafts.withdraw(seen_by(leader)))
+
+  third = Writing { wording: unused_wording(leader, name) }
+  id = propose(leader, third.wording)
+  supervisor.send(Server.review.send_back(seen_by(supervisor), name))
+  _ = leader.send(Server.drafts.revise(id, Edit.of(third, third)))
+}
+
+// The set-up runs many times on one server, which refuses a rule that it already has.
+fn unused_wording(leader: TestClient, note: Str) -> Wording {
+  book = leader.send(Server.answers.approved())
+  drafted = leader.send(Server.drafts.list()).filter_map(it => it.proposal.change.wording())
+  used = (book.rules.map(it => it.wording) + drafted).map(it => Wording { ..it, note: "" })
+  for lot in book.list(:lot) {
+    for pass in book.list(:pass) {
+      wording = Wording { pass: pass.id, vehicle: car, event: game, lot: lot.id }
+      if not used.has(wording) { return Wording { ..wording, note } }
+    }
+  }
+
+  panic("every wording has been used")
 }

@@ -40,10 +40,10 @@ pub fn Proposal.new(book: Book, draft: OpenDraft) -> Proposal {
   }
 }
 
-// The oldest comes first.
+// The user's own come first, and otherwise the oldest.
 export query list(user: User, db: State) -> List<ListedDraft> {
   book = access.approved_book(db)
-  access.all_drafts(db, user).map(draft => ListedDraft {
+  listed = access.all_drafts(db, user).map(draft => ListedDraft {
     proposal: Proposal(book, draft),
     author: account.name_of(db, draft.author_id),
     reason: draft.saved.reason,
@@ -54,6 +54,8 @@ export query list(user: User, db: State) -> List<ListedDraft> {
     may_withdraw: access.may(user, :withdraw, draft),
     may_review: access.may(user, :review, draft),
   })
+
+  listed.sorted_by(it => not it.is_mine)
 }
 
 export mutation add(user: User, edit db: State, edit tx: Tx, writing: Writing) -> Text {

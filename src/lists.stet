@@ -1,7 +1,7 @@
 // A supervisor keeps the lists of passes, vehicles, events and lots.
 import calls { Edit, Seen }
 import unicode
-import server/backend { Staff }
+import server/backend { Staff, User }
 import ../share/choice { Choice, Kind, Label, Name }
 import ./access
 import ./state { SavedChoice, State }
@@ -37,13 +37,20 @@ export mutation move(_: Staff, edit db: State, id: Int, before: Int?) {
   }
 }
 
-export mutation remove(_: Staff, edit db: State, seen: Seen<Choice>) {
+export mutation remove(staff: Staff, edit db: State, seen: Seen<Choice>) {
   id = seen.value.id
   saved = db.choices.get(id) else return
   seen.check_unchanged(Choice { id, kind: saved.kind, label: saved.label })
   if db.approved.count_by(it => it.choice, id) > 0 {
     first = db.approved.all_with_key(it => it.choice, id).keys()[0]
     fail calls.invalid("Rule {first} names “{saved.label.name}”. Change or retire that rule first.")
+  }
+
+  open_drafts = access.all_drafts(db, User.of_staff(staff))
+  if open_drafts.any(draft => draft.saved.change.wording()?.names(id) == true) {
+    fail calls.invalid(
+      "A draft names “{saved.label.name}”. It has to be changed or withdrawn first."
+    )
   }
 
   db.choices.remove(id)

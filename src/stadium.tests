@@ -44,7 +44,8 @@ pub fn propose(author: TestClient, wording: Wording) -> Text {
 }
 
 pub fn newest_draft(member: TestClient) -> ListedDraft {
-  member.send(Server.drafts.list()).last() else panic("there are no drafts")
+  member.send(Server.drafts.list()).max_by(it => it.proposal.id[..])
+    else panic("there are no drafts")
 }
 
 pub fn seen_by(member: TestClient) -> Seen<Proposal> { Seen.of(newest_draft(member).proposal) }
