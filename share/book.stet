@@ -9,6 +9,12 @@ pub data Phrase { pass: Label?, vehicle: Label?, event: Label?, lot: Label, note
 
 pub fn Book.list(self, kind: Kind) -> List<Choice> { @choices.filter(it => it.kind == kind) }
 
+pub fn Book.has_every_list(self) -> Bool { Kind.all.all(kind => not @list(kind).is_empty()) }
+
+pub fn Book.if_listed(self, kind: Kind, id: Int?) -> Int? {
+  @choices.first_where(it => it.kind == kind and it.id == id)?.id
+}
+
 pub fn Book.rule(self, number: Int) -> Rule? { @rules.first_where(it => it.number == number) }
 
 // What's saved only names listed choices, but a form that's open may still hold one that has gone.

@@ -31,6 +31,10 @@
   print-color-adjust: exact;
 }
 
+/* The two kinds of trouble look the same on every screen. */
+.conflict { --fill: light-dark(#fee2e2, #4a1414); --ink: light-dark(#991b1b, #fecaca); --edge: #dc2626 }
+.gap { --fill: light-dark(#fef3c7, #3f2d06); --ink: light-dark(#713f12, #fde68a); --edge: #eaa800 }
+
 /* Signing in */
 .entrance {
   display: grid; place-items: center; min-height: 100dvh; padding: 6rem 1rem;

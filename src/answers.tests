@@ -1,10 +1,88 @@
-import server/scenarios { anonymous }
-import ./account { joined }
+// The attendant's screen.
+import test_tabs { BrowserTab, css }
+import server/scenarios { anonymous, becomes_true, wait }
+import ../share/rule { Wording }
 import ./main { play }
+import ./stadium {
+  approve_newest, attendant, bus, car, depot, game, gold, leader, media, north, propose,
+  set_up_book,
+}
 
-test "a new server's book is empty, and only the crew may read it" with scenarios {
+with scenarios, test_tabs
+
+fn sign(tab: BrowserTab) -> Text { tab.texts(css(".sign h2")).join("") }
+
+fn look_up(tab: BrowserTab, picks: [Str]) -> Text {
+  for pick in picks { tab.click(css(".picker button", text: pick)) }
+  sign(tab)
+}
+
+test "a new server's book is empty, and only the crew may read it" {
   play(() => {
-    expect joined("ann").send(Server.answers.approved()).choices.is_empty()
+    ada = attendant("ada")
+    expect ada.send(Server.answers.approved()).choices.is_empty()
+    expect ada.open_tab("/").is_visible("The lists aren't ready yet")
     expect anonymous().send(Server.answers.approved()) fails e and e.kind is :signed_out
+  })
+}
+
+test "an attendant gets the lot with its rule, and goes on to the next vehicle" {
+  play(() => {
+    _ = set_up_book()
+    tab = attendant("ada").open_tab("/")
+    expect look_up(tab, ["Concert", "Gold"]) == ""
+    expect look_up(tab, ["Bus"]) == "South"
+    expect tab.texts(css("#deciding li"))
+      == ["Rule 3 Gold Any vehicle Concert → South “Use Gate 4”"]
+    tab.click("2 less specific rules also match")
+    expect tab.texts(css("#outranked .rule-number")) == ["Rule 1", "Rule 2"]
+
+    tab.click("Next vehicle")
+    expect sign(tab) == ""
+    tab.reload()
+    expect look_up(tab, ["Media", "Bus"]) == "Depot"
+  })
+}
+
+test "an attendant is told of a conflict or a gap, and is given no lot" {
+  play(() => {
+    _ = set_up_book()
+    tab = attendant("ada").open_tab("/")
+    expect look_up(tab, ["Game", "Gold", "Bus"]) == "Conflict"
+    expect tab.texts(css("#deciding li"))
+      == ["Rule 1 Gold Any vehicle Any event → North", "Rule 2 Any pass Bus Any event → Depot"]
+    expect look_up(tab, ["Media", "Car"]) == "No answer"
+  })
+}
+
+test "an open screen changes when a draft is approved, and not before" {
+  play(() => {
+    (sam, tab) = (set_up_book(), attendant("ada").open_tab("/"))
+    expect look_up(tab, ["Game", "Gold", "Car"]) == "North"
+    _ = propose(leader("lee"), Wording { pass: gold, vehicle: car, lot: depot })
+    wait(1m)
+    expect sign(tab) == "North"
+    approve_newest(sam)
+    expect becomes_true(2s, () => sign(tab) == "Depot")
+  })
+}
+
+test "with no signal the screen still answers, and says that it's behind" {
+  play(() => {
+    _ = set_up_book()
+    tab = attendant("ada").open_tab("/")
+    tab.set_network(:offline)
+    wait(1m)
+    expect look_up(tab, ["Game", "Gold", "Car"]) == "North"
+    expect tab.has_text(css("body"), "up to date")
+  })
+}
+
+test "an address with a choice that isn't on its list gets no answer" {
+  play(() => {
+    tab = set_up_book().open_tab("/?pass={media}&vehicle={bus}&occasion={game}")
+    expect sign(tab) == "Depot"
+    tab.visit("/?pass={each(99, north)}&vehicle={bus}&occasion={game}")
+    expect sign(tab) == ""
   })
 }

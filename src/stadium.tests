@@ -31,6 +31,22 @@ pub fn set_up_lists() -> TestClient {
   supervisor
 }
 
+// Returns the supervisor of a book that answers as follows.
+//
+//                  Game                    Concert
+//                  Car        Bus          Car        Bus
+//     Gold         North (1)  conflict     South (3)  South (3)
+//     General      South (4)  Depot (2)    gap        Depot (2)
+//     Media        gap        Depot (2)    gap        Depot (2)
+pub fn set_up_book() -> TestClient {
+  supervisor = set_up_lists()
+  publish(supervisor, Wording { pass: gold, lot: north })
+  publish(supervisor, Wording { vehicle: bus, lot: depot })
+  publish(supervisor, Wording { pass: gold, event: concert, lot: south, note: "Use Gate 4" })
+  publish(supervisor, Wording { pass: general, vehicle: car, event: game, lot: south })
+  supervisor
+}
+
 pub fn add_choices(supervisor: TestClient, kind: Kind, names: [Str]) {
   for name in names { _ = supervisor.send(Server.lists.add(kind, Label { name })) }
 }

@@ -1,5 +1,12 @@
-// How a choice is shown, wherever it's named.
-import ../../share/choice { Color, Label }
+// How choices and rules are shown, wherever they're named.
+import icons { Icon }
+import ../../share/book { Book, Phrase }
+import ../../share/choice { Color, Kind, Label }
+import ../../share/rule { Rule }
+
+pub view LabelText(label: Label) {
+  <span class="label-text"><Swatch color={label.color}/>{label.name}</span>
+}
 
 pub view Swatch(color: Color?) {
   if color is some(chosen) {
@@ -7,6 +14,44 @@ pub view Swatch(color: Color?) {
   }
 }
 
-pub view LabelText(label: Label) {
-  <span class="label-text"><Swatch color={label.color}/>{label.name}</span>
+pub view KindIcon(kind: Kind) {
+  match kind {
+    :pass => <Icon name={icons.ticket}/>
+    :vehicle => <Icon name={icons.car}/>
+    :event => <Icon name={icons.calendar}/>
+    :lot => <Icon name={icons.square_parking}/>
+  }
+}
+
+// A rule's whole wording.
+pub view PhraseText(phrase: Phrase) {
+  <div class="phrase">
+    <p class="terms">
+      <Condition kind={:pass} label={phrase.pass}/>
+      <Condition kind={:vehicle} label={phrase.vehicle}/>
+      <Condition kind={:event} label={phrase.event}/>
+      <strong>" → " <LabelText label={phrase.lot}/></strong>
+    </p>
+    if not phrase.note.is_blank() { <p class="note">"“{phrase.note}”"</p> }
+  </div>
+}
+
+view Condition(kind: Kind, label: Label?) {
+  <span class="term" class.open={label is none}>
+    <KindIcon kind={kind}/>
+    if label is some(named) { {named.name} } else { "Any {kind.name}" }
+  </span>
+}
+
+// `extra` is drawn at the end of each rule's row.
+pub view RuleList(book: Book, rules: List<Rule>, extra: view(Rule), ...ul) {
+  <ul class="rule-list" ...>
+    for listed in rules {
+      <li>
+        <b class="rule-number">"Rule {listed.number}"</b>
+        <PhraseText phrase={book.phrase(listed.wording)}/>
+        extra(listed)
+      </li>
+    }
+  </ul>
 }

@@ -80,6 +80,20 @@ view AccountMenu(me: Me) {
   </div>
 }
 
+// Stands in for a screen that has nothing to show until all four lists have something on them.
+pub view ListsNeeded() {
+  live me = Server.account.me()
+
+  <div class="empty">
+    <Icon name={icons.traffic_cone}/>
+    <h2>"The lists aren't ready yet"</h2>
+    <p>"A supervisor has to add at least one pass, vehicle, event and lot."</p>
+    if @me?.may_supervise == true {
+      <a class="button primary" href="/lists">"Fill in the lists"</a>
+    }
+  </div>
+}
+
 // An input and its label. If what's typed is refused, Stet puts the reason after the label, inside
 // the div.
 pub view Field(label: Str, ...input) {<div><label>{label} <input .../></label></div>}

@@ -6,7 +6,7 @@ import extra/sortable { Sortable }
 import widgets/dialog
 import ../../share/choice { Choice, Color, Kind, move_before }
 import ../../src/lists
-import ./labels { LabelText, Swatch }
+import ./labels { KindIcon, LabelText, Swatch }
 import ./layout { Field, Shell }
 
 view ListsScreen() at "/lists" in Shell {
@@ -38,7 +38,7 @@ view ChoiceList(kind: Kind, choices: List<Choice>) {
   }
 
   <div class="card stack" id="list-{kind.name}">
-    <h2>{kind.plural}</h2>
+    <h2 class="row"><KindIcon kind={kind}/>{kind.plural}</h2>
     if choices.is_empty() { <p class="muted">"None yet."</p> }
     <Sortable
       items={@shown}

@@ -1,10 +1,77 @@
-// The attendant's screen.
-import ./layout { Shell }
+// The attendant's screen. The picks are in the address, so they last through a reload.
+import icons { Icon }
+import ../../share/book { Book }
+import ../../share/choice { Kind }
+import ../../share/rule { Situation }
 import ../../src/answers
+import ./answer_sign { ExplainedAnswer }
+import ./labels { KindIcon, LabelText }
+import ./layout { ListsNeeded, Shell }
 
-view LookupScreen() at "/" in Shell {
+view LookupScreen(
+  edit pass: Int? = none,
+  edit vehicle: Int? = none,
+  edit occasion: Int? = none,
+) at "/" in Shell {
   live book = await Server.answers.approved()
+  live situation = picked_situation(@book, @pass, @vehicle, @occasion)
 
-  <h1>"Which lot?"</h1>
-  if @book.list(:pass).is_empty() { <p class="empty">"There's nothing to pick from yet."</p> }
+  <h1 class="sr-only">"Which lot?"</h1>
+  if not @book.has_every_list() {
+    <ListsNeeded/>
+  } else {
+    <div class="lookup">
+      <div class="pickers">
+        <Picker book={@book} kind={:event} picked={@occasion} on.pick={@occasion = value}/>
+        <Picker book={@book} kind={:pass} picked={@pass} on.pick={@pass = value}/>
+        <Picker book={@book} kind={:vehicle} picked={@vehicle} on.pick={@vehicle = value}/>
+      </div>
+      <div class="stack answer" aria-live="polite" tabindex="-1">
+        if @situation is some(situation) {
+          <ExplainedAnswer book={@book} situation={situation}/>
+          <button class="primary next" on.click={(@pass, @vehicle) = (none, none)}>
+            "Next vehicle"
+          </button>
+        } else {
+          <p class="unanswered">
+            <Icon name={icons.signpost}/>"Pick what's in front of you, and the lot shows here."
+          </p>
+        }
+      </div>
+    </div>
+  }
+}
+
+// An address may be old or made up, so a pick only counts if it's on its list.
+fn picked_situation(book: Book, pass: Int?, vehicle: Int?, event: Int?) -> Situation? {
+  Situation {
+    pass: try book.if_listed(:pass, pass),
+    vehicle: try book.if_listed(:vehicle, vehicle),
+    event: try book.if_listed(:event, event),
+  }
+}
+
+// On a phone, a list folds down to its pick, so that the answer shows without scrolling. Pressing
+// the pick unfolds it.
+view Picker(book: Book, kind: Kind, picked: Int?, on.pick: Int) {
+  var is_reopened = false
+  live is_folded = book.if_listed(kind, picked) is not none and not @is_reopened
+
+  <div class="picker" class.folded={@is_folded} role="group" aria-label={kind.title}>
+    <h2><KindIcon kind={kind}/>{kind.title}</h2>
+    <div class="options">
+      for listed in book.list(kind) {
+        <button
+          aria-pressed={listed.id == picked}
+          on.click={
+            @is_reopened = @is_folded and listed.id == picked
+            on.pick(listed.id)
+          }
+        >
+          <LabelText label={listed.label}/>
+          <Icon name={icons.chevron_down} class="unfold"/>
+        </button>
+      }
+    </div>
+  </div>
 }

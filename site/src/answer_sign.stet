@@ -1,0 +1,53 @@
+// The answer for one situation, drawn as a road sign, with the rules behind it.
+import icons { Icon }
+import ../../share/book { Book }
+import ../../share/choice { Color }
+import ../../share/matching { Answer }
+import ../../share/rule { Rule, Situation }
+import ./labels { RuleList }
+
+// `extra` is drawn beside each deciding rule.
+pub view ExplainedAnswer(book: Book, situation: Situation, extra: view(Rule)) {
+  live answer = matching.answer(book.rules, situation)
+  live outranked = matching.outranked(book.rules, situation)
+
+  <Sign book={book} answer={@answer}/>
+  if not @answer.deciding.is_empty() {
+    <RuleList id="deciding" book={book} rules={@answer.deciding} extra={extra}/>
+  }
+  if not @outranked.is_empty() {
+    <details>
+      <summary>
+        {@outranked.size.with_noun(
+          "less specific rule also matches",
+          "less specific rules also match",
+        )}
+      </summary>
+      <RuleList id="outranked" book={book} rules={@outranked}/>
+    </details>
+  }
+}
+
+view Sign(book: Book, answer: Answer) {
+  match answer.verdict {
+    :go(id) => {
+      lot = book.label(id)
+      <div class="sign paint-{(lot.color else Color.black).name}">
+        <p>"Send them to"</p>
+        <h2>{lot.name}</h2>
+      </div>
+    }
+    :conflict => {
+      <div class="sign trouble conflict">
+        <h2><Icon name={icons.split}/>"Conflict"</h2>
+        <p>"These rules are equally specific, and disagree. Ask your supervisor."</p>
+      </div>
+    }
+    :gap => {
+      <div class="sign trouble gap">
+        <h2><Icon name={icons.circle_dashed}/>"No answer"</h2>
+        <p>"No rule covers this. Ask your supervisor."</p>
+      </div>
+    }
+  }
+}
