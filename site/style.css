@@ -6,7 +6,7 @@
 :root { --asphalt: #161c27; --paint: #facc15; --font-size: 15px }
 
 /* The frame */
-.shell > header { border-bottom: 3px solid var(--paint) }
+.shell > header { background: var(--asphalt); border-bottom: 3px solid var(--paint) }
 .brand-mark {
   display: inline-grid; place-items: center; flex: none; width: 1.7em; height: 1.7em;
   border-radius: .35em; background: #1d4ed8; color: white; font-weight: 800;

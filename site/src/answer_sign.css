@@ -3,8 +3,9 @@
   border-radius: 1rem; background: var(--fill); color: var(--ink); text-align: center;
   outline: 3px solid var(--ink); outline-offset: -10px; print-color-adjust: exact;
 }
+.sign > * { margin: 0; overflow-wrap: anywhere }
 .sign h2 {
-  display: flex; align-items: center; gap: .3em; color: inherit; overflow-wrap: anywhere;
+  display: flex; align-items: center; gap: .3em; color: inherit;
   font-size: clamp(2.25rem, 6vw, 3.5rem); font-weight: 800; line-height: 1.1;
 }
 .sign p { font-size: 1.1rem; font-weight: 550 }

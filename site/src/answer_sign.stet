@@ -35,6 +35,9 @@ view Sign(book: Book, answer: Answer) {
       <div class="sign paint-{(lot.color else Color.black).name}">
         <p>"Send them to"</p>
         <h2>{lot.name}</h2>
+        for winner in answer.deciding if not winner.wording.note.is_blank() {
+          <p>{winner.wording.note}</p>
+        }
       </div>
     }
     :conflict => {

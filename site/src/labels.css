@@ -1,9 +1,11 @@
 .phrase { display: grid; gap: .35rem; flex: 1 1 14rem; min-width: 0; overflow-wrap: anywhere }
-.terms { display: flex; flex-wrap: wrap; align-items: center; gap: .35rem }
+.phrase > p { margin: 0 }
+.terms { display: flex; flex-wrap: wrap; align-items: baseline; gap: .35rem }
 .term {
-  display: inline-flex; align-items: center; gap: .35em; padding: .1rem .5rem;
+  display: inline-flex; align-items: baseline; gap: .35em; padding: .1rem .5rem;
   border: 1px solid var(--border); border-radius: .4rem; background: var(--muted); font-weight: 600;
 }
+.term :global(svg) { align-self: center }
 .term.open { border-style: dashed; background: none; color: var(--muted-foreground); font-weight: 400 }
 .note { color: var(--muted-foreground) }
 .rule-list { display: grid; gap: .9rem; margin: 0; padding: 0; list-style: none }

@@ -29,7 +29,7 @@ pub view Shell(children: view()) in Layout {
   task live { await Server.follow_changes() }
 
   <div class="shell">
-    <header>
+    <header class="dark">
       <a class="brand" href="/"><Brand/></a>
       <nav>
         <NavLink section=""><Icon name={icons.signpost}/>"Look up"</NavLink>

@@ -2,7 +2,7 @@
 .pickers { display: grid; gap: 1.5rem }
 .picker { display: grid; gap: .5rem }
 .picker h2 {
-  display: flex; align-items: center; gap: .4rem; color: var(--muted-foreground);
+  display: flex; align-items: center; gap: .4rem; margin: 0; color: var(--muted-foreground);
   font-size: .8rem; letter-spacing: .06em; text-transform: uppercase;
 }
 .options { display: grid; grid-template-columns: repeat(auto-fill, minmax(9rem, 1fr)); gap: .5rem }
@@ -12,6 +12,7 @@
 .options button[aria-pressed=true] { border-color: transparent; background: var(--foreground); color: var(--background) }
 .options button[aria-pressed=true] :global(.swatch) { box-shadow: 0 0 0 1px var(--background) }
 .unfold { display: none }
+.next { width: 100% }
 
 .answer { position: sticky; top: 5rem; outline: none }
 .unanswered {
@@ -22,7 +23,8 @@
 
 @media (width < 48rem) {
   .lookup { grid-template-columns: minmax(0, 1fr) }
-  .pickers { gap: .6rem }
+  .pickers { gap: .5rem }
+  .picker:not(.folded) { margin-block: .5rem }
   .folded { grid-template-columns: 6rem 1fr }
   .folded .options { grid-template-columns: 1fr }
   .folded button { justify-content: space-between; min-height: 2.75rem }
