@@ -9,16 +9,9 @@ pub data Problem { situation: Situation, verdict: Verdict }
 
 pub fn problems(book: Book) -> List<Problem> {
   // Every combination that doesn't get a lot is there.
-  claim every pass in book.choices {
-    every vehicle in book.choices {
-      every event in book.choices {
-        if pass.kind == :pass and vehicle.kind == :vehicle and event.kind == :event {
-          situation = combined(pass, vehicle, event)
-          verdict = answer(book.rules, situation).verdict
-          verdict is :go(_) or result.has(Problem { situation, verdict })
-        }
-      }
-    }
+  claim every situation in situations(book) {
+    verdict = answer(book.rules, situation).verdict
+    verdict is :go(_) or result.has(Problem { situation, verdict })
   }
 
   // There are no false alarms.
@@ -33,14 +26,35 @@ pub fn problems(book: Book) -> List<Problem> {
 
 // They're in the lists' order, by event, then pass, then vehicle.
 pub fn situations(book: Book) -> List<Situation> {
+  claim every pass in book.choices {
+    every vehicle in book.choices {
+      every event in book.choices {
+        if pass.kind == :pass and vehicle.kind == :vehicle and event.kind == :event {
+          result.has(Situation { pass: pass.id, vehicle: vehicle.id, event: event.id })
+        }
+      }
+    }
+  }
+
   (passes, vehicles) = (book.list(:pass), book.list(:vehicle))
-  book.list(:event).flat_map(event => {
-    passes.flat_map(pass => vehicles.map(vehicle => combined(pass, vehicle, event)))
-  })
+  book.list(:event).flat_map(event => situations_at(event.id, passes, vehicles))
 }
 
-fn combined(pass: Choice, vehicle: Choice, event: Choice) -> Situation {
-  Situation { pass: pass.id, vehicle: vehicle.id, event: event.id }
+fn situations_at(event: Int, passes: [Choice], vehicles: [Choice]) -> List<Situation> {
+  claim every pass in passes {
+    every vehicle in vehicles {
+      result.has(Situation { pass: pass.id, vehicle: vehicle.id, event })
+    }
+  }
+
+  var found = List<Situation>()
+  for pass in passes {
+    for vehicle in vehicles {
+      found.push(Situation { pass: pass.id, vehicle: vehicle.id, event })
+    }
+  }
+
+  found
 }
 
 // How many situations a rule answers, and in how many it's part of a conflict.
