@@ -1,10 +1,10 @@
-// The attendant's screen.
+// The attendant's screens.
 import test_tabs { BrowserTab, css }
 import server/scenarios { anonymous, becomes_true, wait }
 import ../share/rule { Wording }
 import ./main { play }
 import ./stadium {
-  approve_newest, attendant, bus, car, depot, game, gold, leader, media, north, propose,
+  approve_newest, attendant, bus, car, depot, game, gold, leader, media, north, propose, publish,
   set_up_book,
 }
 
@@ -84,5 +84,24 @@ test "an address with a choice that isn't on its list gets no answer" {
     expect sign(tab) == "Depot"
     tab.visit("/?pass={each(99, north)}&vehicle={bus}&occasion={game}")
     expect sign(tab) == ""
+  })
+}
+
+test "the rules are listed with what each of them answers" {
+  play(() => {
+    tab = attendant("ada").open_tab("/rules")
+    expect tab.is_visible("No rule has been approved yet.")
+    sam = set_up_book()
+    publish(sam, Wording { vehicle: car, lot: north })
+    publish(sam, Wording { lot: depot })
+    tab.reload()
+    expect tab.texts(css("tbody tr")) == [
+      "Rule 1 Gold Any Any North 1 conflict 1",
+      "Rule 2 Any Bus Any Depot 1 conflict 4",
+      "Rule 3 Gold Any Concert South Use Gate 4 2",
+      "Rule 4 General Car Game South 1",
+      "Rule 5 Any Car Any North 4",
+      "Rule 6 Any Any Any Depot Always outranked 0",
+    ]
   })
 }

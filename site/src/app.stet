@@ -7,6 +7,7 @@ import ./lists_screen
 import ./lookup_screen
 import ./people_screen
 import ./reset_screens
+import ./rules_screen
 import ./sign_in { SignInForm }
 
 const config = site.Config {}

@@ -33,6 +33,7 @@ pub view Shell(children: view()) in Layout {
       <a class="brand" href="/"><Brand/></a>
       <nav>
         <NavLink section=""><Icon name={icons.signpost}/>"Look up"</NavLink>
+        <NavLink section="rules"><Icon name={icons.book_open}/>"Rules"</NavLink>
         if @me.may_supervise {
           <NavLink section="lists"><Icon name={icons.list}/>"Lists"</NavLink>
         }

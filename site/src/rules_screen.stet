@@ -1,0 +1,98 @@
+// The approved rules, which the whole crew may read.
+import fields
+import extra/data_table { DataTable }
+import ../../share/book { Book }
+import ../../share/choice { Color }
+import ../../share/coverage { Reach }
+import ../../src/answers
+import ./labels { Swatch }
+import ./layout { Shell }
+
+data RuleRow {
+  number: Int,
+  title: Text,
+  pass: Text,
+  vehicle: Text,
+  event: Text,
+  lot: Text,
+  color: Color?,
+  note: Text,
+  answers: Int,
+  conflicts: Int,
+}
+
+RuleRow is fields.Fields
+
+view RulesScreen() at "/rules" in Shell {
+  live book = await Server.answers.approved()
+  live columns = [
+    data_table.column("title", "Rule"),
+    data_table.column("pass", "Pass", filter: true),
+    data_table.column("vehicle", "Vehicle", filter: true),
+    data_table.column("event", "Event", filter: true),
+    data_table.column("lot", "Lot", filter: true, cell_class: "wrap", also_shows: ["note"]),
+    data_table.column("answers", "Situations answered"),
+  ]
+  live rows = rows_of(@book)
+  live table = data_table.table(@rows, row => row.title, @columns)
+
+  <title>"Rules"</title>
+  <header>
+    <hgroup>
+      <h1>"Rules"</h1>
+      <p>"The matching rule that names the most conditions wins."</p>
+    </hgroup>
+  </header>
+  <DataTable table={@table} label="Approved rules" empty="No rule has been approved yet.">
+    view cell(row, field) {
+      match field {
+        "title" => <b>{row.title}</b>
+        "lot" => <LotCell row={row}/>
+        "answers" => <ReachCell row={row}/>
+        else => {
+          text = @table.cell_text(row, field)
+          <span class.muted={text == left_open}>{text}</span>
+        }
+      }
+    }
+  </DataTable>
+}
+
+const left_open = "Any"
+
+fn rows_of(book: Book) -> List<RuleRow> {
+  reaches = coverage.reach_by_number(book)
+  book.rules.map(rule => {
+    (phrase, reach) = (book.phrase(rule.wording), reaches.get(rule.number) else Reach {})
+    RuleRow {
+      number: rule.number,
+      title: "Rule {rule.number}",
+      pass: phrase.pass?.name else left_open,
+      vehicle: phrase.vehicle?.name else left_open,
+      event: phrase.event?.name else left_open,
+      lot: phrase.lot.name,
+      color: phrase.lot.color,
+      note: phrase.note,
+      answers: reach.answers,
+      conflicts: reach.conflicts,
+    }
+  })
+}
+
+view LotCell(row: RuleRow) {
+  <div>
+    <b class="label-text"><Swatch color={row.color}/>{row.lot}</b>
+    if not row.note.is_blank() { <div><small class="muted">{row.note}</small></div> }
+  </div>
+}
+
+view ReachCell(row: RuleRow) {
+  <span>
+    if row.conflicts > 0 {
+      <span class="badge danger">{row.conflicts.with_noun("conflict", "conflicts")}</span>
+    } else if row.answers == 0 {
+      <span class="badge">"Always outranked"</span>
+    }
+    " {row.answers}"
+  </span>
+}
