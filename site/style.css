@@ -7,6 +7,9 @@
 
 /* The frame */
 .shell > header { background: var(--asphalt); border-bottom: 3px solid var(--paint) }
+.shell nav a { position: relative }
+.shell nav .badge { background: var(--paint); color: var(--asphalt); font-weight: 700 }
+@media (width < 48rem) { .shell nav .badge { position: absolute; top: .2rem; inset-inline-start: 58% } }
 .brand-mark {
   display: inline-grid; place-items: center; flex: none; width: 1.7em; height: 1.7em;
   border-radius: .35em; background: #1d4ed8; color: white; font-weight: 800;

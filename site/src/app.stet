@@ -3,6 +3,7 @@ import calls { CallError }
 import site
 import ./layout { Entrance, Layout }
 import ./account_screen
+import ./drafts_screen
 import ./lists_screen
 import ./lookup_screen
 import ./people_screen

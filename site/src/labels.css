@@ -11,3 +11,6 @@
 .rule-list { display: grid; gap: .9rem; margin: 0; padding: 0; list-style: none }
 .rule-list > li { display: flex; flex-wrap: wrap; align-items: baseline; gap: .35rem .75rem }
 .rule-number { min-width: 3.5rem }
+.sides { display: grid; grid-template-columns: auto minmax(0, 1fr); gap: .6rem .75rem; align-items: baseline; margin: 0 }
+.sides dt { color: var(--muted-foreground); font-size: .85rem; font-weight: 400; white-space: nowrap }
+.sides > * { margin: 0 }

@@ -55,3 +55,19 @@ pub view RuleList(book: Book, rules: List<Rule>, extra: view(Rule), ...ul) {
     }
   </ul>
 }
+
+// A rule on each side of a change. A new one has no `before`, and a retired one has no `after`.
+pub view BeforeAndAfter(before: Phrase?, after: Phrase?) {
+  if before is some(was) {
+    <dl class="sides">
+      <dt>"Before"</dt>
+      <dd><PhraseText phrase={was}/></dd>
+      <dt>"After"</dt>
+      <dd>
+        if after is some(now) { <PhraseText phrase={now}/> } else { <b>"Out of the book"</b> }
+      </dd>
+    </dl>
+  } else if after is some(now) {
+    <PhraseText phrase={now}/>
+  }
+}

@@ -6,6 +6,7 @@ import widgets/dialog
 import widgets/menus
 import widgets/toasts
 import ../../src/account { Me }
+import ../../src/drafts
 import ./sign_in { SignInAgain }
 
 // Goes around every screen, including the sign-in form.
@@ -34,6 +35,9 @@ pub view Shell(children: view()) in Layout {
       <nav>
         <NavLink section=""><Icon name={icons.signpost}/>"Look up"</NavLink>
         <NavLink section="rules"><Icon name={icons.book_open}/>"Rules"</NavLink>
+        if @me.may_draft {
+          <DraftsLink/>
+        }
         if @me.may_supervise {
           <NavLink section="lists"><Icon name={icons.list}/>"Lists"</NavLink>
         }
@@ -65,6 +69,18 @@ view NavLink(section: Str, children: view()) {
   <a href="/{section}" aria-current={if @is_current { "page" }}>
     children()
   </a>
+}
+
+// The badge counts the drafts that are waiting for this person.
+view DraftsLink() {
+  live all = Server.drafts.list()
+  live count = @all?.count(it => it.may_review or (it.is_mine and not it.is_waiting)) else 0
+
+  <NavLink section="drafts">
+    <Icon name={icons.pencil_line}/>
+    "Drafts"
+    if @count > 0 { <span class="badge">"{@count}"</span> }
+  </NavLink>
 }
 
 view AccountMenu(me: Me) {

@@ -1,0 +1,25 @@
+// Every open draft. This is where a supervisor approves them.
+import icons { Icon }
+import ../../src/answers
+import ../../src/drafts
+import ./draft_card { DraftCard }
+import ./layout { Shell }
+
+view DraftsScreen() at "/drafts" in Shell {
+  live book = await Server.answers.approved()
+  live all = await Server.drafts.list()
+
+  <title>"Drafts"</title>
+  <header>
+    <hgroup>
+      <h1>"Drafts"</h1>
+      <p>"Attendants see none of this until a supervisor approves the exact wording."</p>
+    </hgroup>
+  </header>
+  if @all.is_empty() {
+    <div class="empty"><Icon name={icons.clipboard_check}/><h2>"Nothing is waiting"</h2></div>
+  }
+  <div class="stack" tabindex="-1">
+    for draft in @all key draft.proposal.id { <DraftCard book={@book} draft={draft}/> }
+  </div>
+}
