@@ -38,6 +38,13 @@
 .conflict { --fill: light-dark(#fee2e2, #4a1414); --ink: light-dark(#991b1b, #fecaca); --edge: #dc2626 }
 .gap { --fill: light-dark(#fef3c7, #3f2d06); --ink: light-dark(#713f12, #fde68a); --edge: #eaa800 }
 
+/* What a draft would do */
+.outcome { padding: .9rem 1rem; border-radius: var(--radius); background: var(--muted) }
+.outcome > :is(h2, h3) {
+  margin: 0 0 .25rem; color: var(--muted-foreground);
+  font-size: .75rem; letter-spacing: .06em; text-transform: uppercase;
+}
+
 /* Signing in */
 .entrance {
   display: grid; place-items: center; min-height: 100dvh; padding: 6rem 1rem;

@@ -20,7 +20,8 @@ test "each route keeps users apart" with scenarios {
   access_test.run(play_with_lists, set_up_users, [
     :shared("/_calls/account/join"),
     :shared("/_calls/reset/*"),
-    :shared("/_calls/answers/* /_calls/drafts/list /_calls/drafts/reword /_calls/drafts/retire"),
+    :shared("/_calls/answers/* /_calls/drafts/workbook /_calls/drafts/list"),
+    :shared("/_calls/drafts/reword /_calls/drafts/retire"),
     :shared_input("/_calls/drafts/*", "pass"),
     :shared_input("/_calls/drafts/*", "vehicle"),
     :shared_input("/_calls/drafts/*", "event"),

@@ -96,11 +96,11 @@ test "the rules are listed with what each of them answers" {
     publish(sam, Wording { lot: depot })
     tab.reload()
     expect tab.texts(css("tbody tr")) == [
-      "Rule 1 Gold Any Any North 1 conflict 1",
-      "Rule 2 Any Bus Any Depot 1 conflict 4",
-      "Rule 3 Gold Any Concert South Use Gate 4 2",
-      "Rule 4 General Car Game South 1",
-      "Rule 5 Any Car Any North 4",
+      "Rule 1 Gold Any Any North 1 1",
+      "Rule 2 Any Bus Any Depot 4 1",
+      "Rule 3 Gold Any Concert South Use Gate 4 2 0",
+      "Rule 4 General Car Game South 1 0",
+      "Rule 5 Any Car Any North 4 0",
       "Rule 6 Any Any Any Depot Always outranked 0",
     ]
   })

@@ -40,6 +40,12 @@ pub fn Proposal.new(book: Book, draft: OpenDraft) -> Proposal {
   }
 }
 
+// The book, for the screens that are only for those who write rules.
+export query workbook(user: User, db: State) -> Book {
+  access.check_may_draft(user)
+  access.approved_book(db)
+}
+
 // The user's own come first, and otherwise the oldest.
 export query list(user: User, db: State) -> List<ListedDraft> {
   book = access.approved_book(db)

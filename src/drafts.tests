@@ -2,9 +2,10 @@
 import test_tabs { css }
 import server/scenarios { becomes_true, wait }
 import ./answers
+import ./lists
 import ./main { play }
 import ./stadium {
-  attendant, bus, depot, game, gold, leader, media, north, propose, set_up_book, south,
+  attendant, bus, concert, depot, game, gold, leader, media, north, propose, set_up_book, south,
 }
 
 with scenarios, test_tabs
@@ -91,5 +92,69 @@ test "an attendant is offered no drafts, and is told why at their address" {
     expect tab.texts(css("header nav a")) == ["Look up", "Rules"]
     tab.visit("/drafts")
     expect tab.is_visible("That's only for lot leaders and supervisors.")
+  })
+}
+
+test "a leader sees what a rule would do while writing it, sends it, and edits it" {
+  play(() => {
+    (sam, tab) = (set_up_book(), leader("lee").open_tab("/rules"))
+    tab.click("New rule")
+    tab.type("Pass", "Media")
+    tab.click("Send for approval")
+    expect sam.send(Server.drafts.list()).is_empty()
+    tab.type("Send them to", "North")
+    expect tab.texts(css("summary"))
+      == ["Causes 2 conflicts", "Answers 2 situations that had no answer"]
+    tab.type("Event", "Game")
+    expect tab.texts(css("summary"))
+      == ["Changes the lot in 1 situation", "Answers 1 situation that had no answer"]
+    tab.type("Note for attendants", "By the trucks")
+    tab.type("Reason for the supervisor", "They have cables")
+    tab.click("Send for approval")
+    expect tab.texts(css(".phrase")) == ["Media Any vehicle Game → North “By the trucks”"]
+
+    tab.click("Edit")
+    tab.type("Event", "Any event")
+    tab.type("Vehicle", "Car")
+    tab.click("Send for approval")
+    expect tab.texts(css(".phrase")) == ["Media Car Any event → North “By the trucks”"]
+    expect tab.is_visible("Why: They have cables")
+  })
+}
+
+test "a leader drafts a change to one rule, and asks to retire another" {
+  play(() => {
+    (_, tab) = (set_up_book(), leader("lee").open_tab("/rules"))
+    tab.click("Change rule 1")
+    tab.click("Send for approval")
+    expect tab.has_text(css("form"), "That's what this rule says now.")
+    tab.type("Send them to", "Depot")
+    expect tab.texts(css("summary")) == ["Changes the lot in 1 situation", "Settles 1 conflict"]
+    tab.click("Send for approval")
+
+    tab.visit("/rules/4/change")
+    tab.click("Retire this rule")
+    tab.click("Ask to retire it")
+    expect tab.texts(css("article h2")) == ["Change rule 1", "Retire rule 4"]
+    expect tab.texts(css("article dl")) == [
+      "Before Gold Any vehicle Any event → North After Gold Any vehicle Any event → Depot",
+      "Before General Car Game → South After Out of the book",
+    ]
+    expect tab.is_visible("Leaves 1 situation with no answer")
+
+    tab.visit("/rules/1/change")
+    expect tab.has_text(css(".alert"), "an open draft by lee")
+  })
+}
+
+test "a condition that's removed while the form is open doesn't turn into Any" {
+  play(() => {
+    (sam, tab) =
+      (set_up_book(), leader("lee").open_tab("/rules/new?pass={media}&occasion={concert}"))
+    tab.type("Send them to", "North")
+    sam.send(Server.lists.remove(Seen.of(sam.send(Server.lists.all())[2])))
+    wait(2s)
+    tab.click("Send for approval")
+    expect sam.send(Server.drafts.list()).is_empty() and tab.count(css(".field-error")) == 1
   })
 }

@@ -4,6 +4,7 @@ import site
 import ./layout { Entrance, Layout }
 import ./account_screen
 import ./drafts_screen
+import ./editor_screens
 import ./lists_screen
 import ./lookup_screen
 import ./people_screen

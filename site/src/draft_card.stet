@@ -64,6 +64,9 @@ pub view DraftCard(book: Book, draft: ListedDraft) {
           <button class="primary" on.click={await approve()}>"Approve"</button>
           <button on.click={@is_sending_back = true}>"Send back"</button>
         }
+        if draft.is_mine and @asked is not :retire(_) {
+          <a class="button" href="/drafts/{draft.proposal.id}">"Edit"</a>
+        }
         if draft.may_withdraw {
           verb = if draft.is_mine { "Withdraw" } else { "Discard" }
           <button on.click={await withdraw(verb)}>{verb}</button>

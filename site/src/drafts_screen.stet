@@ -1,12 +1,11 @@
 // Every open draft. This is where a supervisor approves them.
 import icons { Icon }
-import ../../src/answers
 import ../../src/drafts
 import ./draft_card { DraftCard }
 import ./layout { Shell }
 
 view DraftsScreen() at "/drafts" in Shell {
-  live book = await Server.answers.approved()
+  live book = await Server.drafts.workbook()
   live all = await Server.drafts.list()
 
   <title>"Drafts"</title>
@@ -15,6 +14,7 @@ view DraftsScreen() at "/drafts" in Shell {
       <h1>"Drafts"</h1>
       <p>"Attendants see none of this until a supervisor approves the exact wording."</p>
     </hgroup>
+    <a class="button" href="/rules/new"><Icon name={icons.plus}/>"New rule"</a>
   </header>
   if @all.is_empty() {
     <div class="empty"><Icon name={icons.clipboard_check}/><h2>"Nothing is waiting"</h2></div>

@@ -1,9 +1,11 @@
 // The approved rules, which the whole crew may read.
 import fields
+import icons { Icon }
 import extra/data_table { DataTable }
 import ../../share/book { Book }
 import ../../share/choice { Color }
 import ../../share/coverage { Reach }
+import ../../src/account
 import ../../src/answers
 import ./labels { Swatch }
 import ./layout { Shell }
@@ -25,6 +27,7 @@ RuleRow is fields.Fields
 
 view RulesScreen() at "/rules" in Shell {
   live book = await Server.answers.approved()
+  live me = await Server.account.me()
   live columns = [
     data_table.column("title", "Rule"),
     data_table.column("pass", "Pass", filter: true),
@@ -32,7 +35,9 @@ view RulesScreen() at "/rules" in Shell {
     data_table.column("event", "Event", filter: true),
     data_table.column("lot", "Lot", filter: true, cell_class: "wrap", also_shows: ["note"]),
     data_table.column("answers", "Situations answered"),
-  ]
+    data_table.column("conflicts", "Conflicts"),
+    data_table.actions_column("Change"),
+  ].filter(column => @me.may_draft or not column.is_actions)
   live rows = rows_of(@book)
   live table = data_table.table(@rows, row => row.title, @columns)
 
@@ -42,13 +47,28 @@ view RulesScreen() at "/rules" in Shell {
       <h1>"Rules"</h1>
       <p>"The matching rule that names the most conditions wins."</p>
     </hgroup>
+    if @me.may_draft {
+      <a class="button primary" href="/rules/new"><Icon name={icons.plus}/>"New rule"</a>
+    }
   </header>
   <DataTable table={@table} label="Approved rules" empty="No rule has been approved yet.">
     view cell(row, field) {
       match field {
         "title" => <b>{row.title}</b>
         "lot" => <LotCell row={row}/>
-        "answers" => <ReachCell row={row}/>
+        "answers" if row.answers + row.conflicts == 0 => <span class="badge">
+          "Always outranked"
+        </span>
+        "conflicts" if row.conflicts > 0 => <span class="badge danger">"{row.conflicts}"</span>
+        "actions" => {
+          <a
+            class="button ghost icon small"
+            href="/rules/{row.number}/change"
+            aria-label="Change rule {row.number}"
+          >
+            <Icon name={icons.pencil}/>
+          </a>
+        }
         else => {
           text = @table.cell_text(row, field)
           <span class.muted={text == left_open}>{text}</span>
@@ -84,15 +104,4 @@ view LotCell(row: RuleRow) {
     <b class="label-text"><Swatch color={row.color}/>{row.lot}</b>
     if not row.note.is_blank() { <div><small class="muted">{row.note}</small></div> }
   </div>
-}
-
-view ReachCell(row: RuleRow) {
-  <span>
-    if row.conflicts > 0 {
-      <span class="badge danger">{row.conflicts.with_noun("conflict", "conflicts")}</span>
-    } else if row.answers == 0 {
-      <span class="badge">"Always outranked"</span>
-    }
-    " {row.answers}"
-  </span>
 }
