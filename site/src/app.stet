@@ -5,6 +5,7 @@ import ./layout { Entrance, Layout }
 import ./account_screen
 import ./drafts_screen
 import ./editor_screens
+import ./grid_screen
 import ./lists_screen
 import ./lookup_screen
 import ./people_screen

@@ -43,12 +43,17 @@ view Condition(kind: Kind, label: Label?) {
   </span>
 }
 
+// A new rule has no number of its own while it's only being previewed.
+pub fn rule_title(rule: Rule) -> Text {
+  if rule.number > 0 { "Rule {rule.number}" } else { "Draft" }
+}
+
 // `extra` is drawn at the end of each rule's row.
 pub view RuleList(book: Book, rules: List<Rule>, extra: view(Rule), ...ul) {
   <ul class="rule-list" ...>
     for listed in rules {
       <li>
-        <b class="rule-number">"Rule {listed.number}"</b>
+        <b class="rule-number">{rule_title(listed)}</b>
         <PhraseText phrase={book.phrase(listed.wording)}/>
         extra(listed)
       </li>

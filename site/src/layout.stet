@@ -37,6 +37,7 @@ pub view Shell(children: view()) in Layout {
         <NavLink section="rules"><Icon name={icons.book_open}/>"Rules"</NavLink>
         if @me.may_draft {
           <DraftsLink/>
+          <NavLink section="grid"><Icon name={icons.layout_grid}/>"Grid"</NavLink>
         }
         if @me.may_supervise {
           <NavLink section="lists"><Icon name={icons.list}/>"Lists"</NavLink>

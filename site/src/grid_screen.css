@@ -1,0 +1,4 @@
+.situation { width: 44rem }
+.stats { grid-template-columns: repeat(3, auto) }
+
+@media print { .screen-only { display: none } }

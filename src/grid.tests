@@ -1,0 +1,96 @@
+// The grid, read back and compared with the answers in `set_up_book`'s comment.
+import test_tabs { BrowserTab, css }
+import server/scenarios { becomes_true }
+import ../share/rule { Wording }
+import ./main { play }
+import ./review
+import ./stadium {
+  add_choices, attendant, bus, gold, leader, north, propose, publish, seen_by, set_up_book, south,
+}
+
+with scenarios, test_tabs
+
+fn totals(tab: BrowserTab) -> List<Text> { tab.texts(css(".stats dd")) }
+fn grid(tab: BrowserTab) -> List<Text> { tab.texts(css(".matrix tr")) }
+
+test "the grid shows every answer, and lists every gap and conflict" {
+  play(() => {
+    tab = set_up_book().open_tab("/grid")
+    expect totals(tab) == ["8 of 12", "1", "3"]
+    expect tab.texts(css("[role=tab]")) == ["Game 2 to fix", "Concert 2 to fix"]
+    expect grid(tab) == [
+      "Pass Car Bus",
+      "Gold North Rule 1 Conflict Rule 1, Rule 2",
+      "General South Rule 4 Depot Rule 2",
+      "Media No answer Depot Rule 2",
+    ]
+
+    tab.click("Concert 2 to fix")
+    expect grid(tab) == [
+      "Pass Car Bus",
+      "Gold South Rule 3 South Rule 3",
+      "General No answer Depot Rule 2",
+      "Media No answer Depot Rule 2",
+    ]
+
+    expect tab.texts(css(".problems tbody tr")) == [
+      "Conflict Gold Bus Game Rule 1 says North, Rule 2 says Depot Fix",
+      "No answer Media Car Game None matches Fix",
+      "No answer General Car Concert None matches Fix",
+      "No answer Media Car Concert None matches Fix",
+    ]
+  })
+}
+
+test "a conflict is settled from its cell" {
+  play(() => {
+    sam = set_up_book()
+    publish(sam, Wording { lot: south })
+    tab = sam.open_tab("/grid")
+    tab.click(each("Gold · Bus · Game: Conflict", "Fix Gold · Bus · Game"))
+    expect tab.texts(css("#deciding .rule-number")) == ["Rule 1", "Rule 2"]
+    tab.click("Write a rule for this")
+    tab.type("Send them to", "Depot")
+    tab.click("Send for approval")
+    expect tab.texts(css(".phrase")) == ["Gold Bus Game → Depot"]
+    tab.click("Approve")
+    tab.click("Grid")
+    expect totals(tab) == ["12 of 12", "0", "0"]
+    expect tab.is_visible("Every combination has one answer.")
+  })
+}
+
+test "drafts count only in a preview, and not if they've been sent back" {
+  play(() => {
+    (sam, lee) = (set_up_book(), leader("lee"))
+    _ = propose(lee, Wording { pass: gold, vehicle: bus, lot: north })
+    sam.send(Server.review.send_back(seen_by(sam), "Too tall"))
+    _ = propose(lee, Wording { lot: south })
+
+    tab = lee.open_tab("/grid")
+    expect totals(tab) == ["8 of 12", "1", "3"]
+    tab.click("Preview 1 waiting draft")
+    expect totals(tab) == ["11 of 12", "1", "0"]
+    expect tab.texts(css("[role=tab]")) == ["Game 1 to fix", "Concert"]
+    expect grid(tab)[3] == "Media South Draft Depot Rule 2"
+  })
+}
+
+test "a new vehicle brings its gaps to a grid that's open" {
+  play(() => {
+    sam = set_up_book()
+    tab = sam.open_tab("/grid")
+    add_choices(sam, :vehicle, ["Van"])
+    expect becomes_true(2s, () => totals(tab) == ["10 of 18", "1", "7"])
+    expect grid(tab)[0] == "Pass Car Bus Van"
+  })
+}
+
+test "the grid isn't for attendants, and waits for the lists" {
+  play(() => {
+    expect attendant("ada")
+      .open_tab("/grid")
+      .is_visible("That's only for lot leaders and supervisors.")
+    expect leader("lee").open_tab("/grid").is_visible("The lists aren't ready yet")
+  })
+}
