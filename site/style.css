@@ -15,6 +15,7 @@
   border-radius: .35em; background: #1d4ed8; color: white; font-weight: 800;
 }
 .short-form { max-width: 28rem }
+form:has(> .writing) { max-width: none }
 
 /* The colors of passes and lots. Each has an ink that can be read on it. */
 .paint-red { --fill: #c81e1e; --ink: white }

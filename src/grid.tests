@@ -5,7 +5,8 @@ import ../share/rule { Wording }
 import ./main { play }
 import ./review
 import ./stadium {
-  add_choices, attendant, bus, gold, leader, north, propose, publish, seen_by, set_up_book, south,
+  add_choices, attendant, bus, car, game, general, gold, leader, north, propose, publish, seen_by,
+  set_up_book, south,
 }
 
 with scenarios, test_tabs
@@ -57,6 +58,18 @@ test "a conflict is settled from its cell" {
     tab.click("Grid")
     expect totals(tab) == ["12 of 12", "0", "0"]
     expect tab.is_visible("Every combination has one answer.")
+  })
+}
+
+test "a tie between rules that name everything isn't offered a new rule" {
+  play(() => {
+    sam = set_up_book()
+    publish(sam, Wording { pass: general, vehicle: car, event: game, lot: north })
+    tab = sam.open_tab("/grid")
+    tab.click("General · Car · Game: Conflict")
+    expect not tab.is_visible("Write a rule for this")
+    tab.click("Change rule 5")
+    expect tab.address() == "/rules/5/change"
   })
 }
 

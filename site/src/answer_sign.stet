@@ -6,12 +6,13 @@ import ../../share/matching { Answer }
 import ../../share/rule { Rule, Situation }
 import ./labels { RuleList }
 
-// `extra` is drawn beside each deciding rule.
-pub view ExplainedAnswer(book: Book, situation: Situation, extra: view(Rule)) {
+// `advice` says what to do about a gap or a conflict, and `extra` is drawn beside each deciding
+// rule.
+pub view ExplainedAnswer(book: Book, situation: Situation, advice: Str, extra: view(Rule)) {
   live answer = matching.answer(book.rules, situation)
   live outranked = matching.outranked(book.rules, situation)
 
-  <Sign book={book} answer={@answer}/>
+  <Sign book={book} answer={@answer} advice={advice}/>
   if not @answer.deciding.is_empty() {
     <RuleList id="deciding" book={book} rules={@answer.deciding} extra={extra}/>
   }
@@ -28,7 +29,7 @@ pub view ExplainedAnswer(book: Book, situation: Situation, extra: view(Rule)) {
   }
 }
 
-view Sign(book: Book, answer: Answer) {
+view Sign(book: Book, answer: Answer, advice: Str) {
   match answer.verdict {
     :go(id) => {
       lot = book.label(id)
@@ -43,13 +44,13 @@ view Sign(book: Book, answer: Answer) {
     :conflict => {
       <div class="sign trouble conflict">
         <h2><Icon name={icons.split}/>"Conflict"</h2>
-        <p>"These rules are equally specific, and disagree. Ask your supervisor."</p>
+        <p>"These rules are equally specific, and disagree. {advice}"</p>
       </div>
     }
     :gap => {
       <div class="sign trouble gap">
         <h2><Icon name={icons.circle_dashed}/>"No answer"</h2>
-        <p>"No rule covers this. Ask your supervisor."</p>
+        <p>"No rule covers this. {advice}"</p>
       </div>
     }
   }

@@ -5,6 +5,7 @@ import widgets/tabs
 import ../../share/book { Book }
 import ../../share/coverage { Problem }
 import ../../share/impact
+import ../../share/matching
 import ../../share/rule { Situation }
 import ../../src/drafts
 import ./answer_sign { ExplainedAnswer }
@@ -96,13 +97,22 @@ view Totals(total: Int, problems: List<Problem>) {
 }
 
 view SituationDialog(book: Book, situation: Situation, is_preview: Bool, on.close) {
+  // Nothing outranks a rule that names all three conditions, so a new one could only tie with it.
+  live can_be_outranked =
+    matching.answer(book.rules, situation).deciding.all(it => it.wording.condition_count() < 3)
+  live advice = if @can_be_outranked {
+    "A new rule can settle it."
+  } else {
+    "One has to be changed or retired."
+  }
+
   <dialog.Dialog class="situation" aria-label="How this is answered" on.close={on.close()}>
     <div class="stack">
       <hgroup>
         <h2>{situation_text(book, situation)}</h2>
         if is_preview { <p>"If the waiting drafts are approved"</p> }
       </hgroup>
-      <ExplainedAnswer book={book} situation={situation}>
+      <ExplainedAnswer book={book} situation={situation} advice={@advice}>
         view extra(rule) {
           if not is_preview {
             <a href="/rules/{rule.number}/change" aria-label="Change rule {rule.number}">
@@ -112,12 +122,14 @@ view SituationDialog(book: Book, situation: Situation, is_preview: Bool, on.clos
         }
       </ExplainedAnswer>
       <div class="row">
-        <a
-          class="button primary"
-          href="/rules/new?pass={situation.pass}&vehicle={situation.vehicle}&occasion={situation.event}"
-        >
-          "Write a rule for this"
-        </a>
+        if @can_be_outranked {
+          <a
+            class="button primary"
+            href="/rules/new?pass={situation.pass}&vehicle={situation.vehicle}&occasion={situation.event}"
+          >
+            "Write a rule for this"
+          </a>
+        }
         <button autofocus on.click={on.close()}>"Close"</button>
       </div>
     </div>

@@ -98,7 +98,7 @@ pub view ProblemTable(book: Book, problems: List<Problem>, on.open: Situation) {
     view cell(row, field) {
       match field {
         "problem" => <span
-          class="badge"
+          class="status"
           class.danger={row.is_conflict}
           class.warning={not row.is_conflict}
         >

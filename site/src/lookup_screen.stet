@@ -28,7 +28,7 @@ view LookupScreen(
       </div>
       <div class="stack answer" aria-live="polite" tabindex="-1">
         if @situation is some(situation) {
-          <ExplainedAnswer book={@book} situation={situation}/>
+          <ExplainedAnswer book={@book} situation={situation} advice="Ask your supervisor."/>
           <button class="primary next" on.click={(@pass, @vehicle) = (none, none)}>
             "Next vehicle"
           </button>
