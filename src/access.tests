@@ -72,7 +72,7 @@ test "nothing that an attendant is sent depends on a draft" with scenarios {
 // A route that's added later has to refuse attendants too, unless it's listed here.
 const not_for_attendants = """
   /_calls/* except /_calls/answers/* /_calls/account/* /_calls/reset/* /_calls/session
-  /_calls/sign_out
+  /_calls/sign_out /_calls/today/current
   """
 
 fn play_with_lists(scene: fn()) {
@@ -97,7 +97,9 @@ fn set_up_users(name: Str) -> Customer {
   Customer {
     people: [leader, attendant],
     staff: [copy supervisor],
-    staff_only: ["/_calls/people/*", "/_calls/lists/*", "/_calls/review/*"],
+    staff_only: [
+      "/_calls/people/*", "/_calls/lists/*", "/_calls/review/*", "/_calls/today/announce",
+    ],
     refused: [(signed_out, "/_calls/account/me"), (attendant, not_for_attendants)],
     leavers: [(leaver, supervisor.new_call(Server.people.set_disabled(leaver_id, true)))],
   }

@@ -53,6 +53,7 @@ export mutation remove(staff: Staff, edit db: State, seen: Seen<Choice>) {
     )
   }
 
+  if db.today?.event == id { db.today = none }
   db.choices.remove(id)
 }
 

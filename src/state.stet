@@ -60,11 +60,14 @@ pub DraftIndexes is store.Indexes<Text, Private<SavedDraft>> {
   }
 }
 
+pub data Announcement { event: Int, until: Moment }
+
 pub type State {
   pub names: store.Table<Text, UserName> = store.Table(),  // by user id
   pub choices: store.Table<Int, SavedChoice, store.InMemory, ChoiceIndexes> = store.Table(),
   pub last_choice_id: Int = 0,
   pub approved: store.Table<Int, SavedRule, store.InMemory, RuleIndexes> = store.Table(),
+  pub today: Announcement? = none,
 
   // A draft's owner is its author.
   pub drafts: store.Table<Text, Private<SavedDraft>, store.InMemory, DraftIndexes> = store.Table(),
@@ -91,7 +94,7 @@ pub State is saved_state.Stored {
   // This runs after every change, and nothing is saved if a rule is broken. Each `proved require`
   // shows that no mutation can break its rule.
   fn rules(before: State, after: State, edit tx: saved_state.Tx) {
-    State { names, choices, last_choice_id: _, approved, drafts } = after
+    State { names, choices, last_choice_id: _, approved, today, drafts } = after
     is_supervisor = tx.role >= Role.supervisor.rank
 
     only_own_name = names.all_changes(before.names, (member_id, _, _) => member_id == tx.user_id)
@@ -99,6 +102,7 @@ pub State is saved_state.Stored {
 
     is_book_unchanged = choices.all_changes(before.choices, (_, _, _) => false)
       and approved.all_changes(before.approved, (_, _, _) => false)
+      and today == before.today
     kept_book = tx.keeps_rule(
       "only a supervisor changes what attendants see",
       is_supervisor or is_book_unchanged,

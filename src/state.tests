@@ -65,6 +65,13 @@ test "only a supervisor changes the lists" {
   expect broken_by(other, db => db.choices.put(1, named(:pass, "Blue"))) == rule
 }
 
+test "only a supervisor says what today's event is" {
+  announced = Announcement { event: 1, until: Moment.epoch() }
+  expect broken_by("sam", db => { db.today = announced }) is none
+  expect broken_by("lee", db => { db.today = announced })
+    == "only a supervisor changes what attendants see"
+}
+
 test "only a supervisor approves" {
   expect broken_by("sam", db => force_approval(edit db, "add", 3, to_south)) is none
   expect broken_by("sam", db => force_approval(edit db, "reword", 1, to_south)) is none

@@ -1,6 +1,7 @@
 .lookup { display: grid; grid-template-columns: 1fr 1fr; gap: 1rem 2.5rem; align-items: start }
 .pickers { display: grid; gap: 1.5rem }
-.picker { display: grid; gap: .5rem }
+.picker, .event-picker { display: grid; gap: .5rem }
+.event-picker :global(.today:empty) { display: none }
 .picker h2 {
   display: flex; align-items: center; gap: .4rem; margin: 0; color: var(--muted-foreground);
   font-size: .8rem; letter-spacing: .06em; text-transform: uppercase;

@@ -4,9 +4,11 @@ import ../../share/book { Book }
 import ../../share/choice { Kind }
 import ../../share/rule { Situation }
 import ../../src/answers
+import ../../src/today
 import ./answer_sign { ExplainedAnswer }
 import ./labels { KindIcon, LabelText }
 import ./layout { ListsNeeded, Shell }
+import ./today_line { TodayLine }
 
 view LookupScreen(
   edit pass: Int? = none,
@@ -14,7 +16,11 @@ view LookupScreen(
   edit occasion: Int? = none,
 ) at "/" in Shell {
   live book = await Server.answers.approved()
-  live situation = picked_situation(@book, @pass, @vehicle, @occasion)
+  live announced = await Server.today.current()
+
+  // `occasion` is only set while the attendant has picked something other than today's event.
+  live event_id = @book.if_listed(:event, @occasion) else @announced?.event
+  live situation = picked_situation(@book, @pass, @vehicle, @event_id)
 
   <h1 class="sr-only">"Which lot?"</h1>
   if not @book.has_every_list() {
@@ -22,7 +28,20 @@ view LookupScreen(
   } else {
     <div class="lookup">
       <div class="pickers">
-        <Picker book={@book} kind={:event} picked={@occasion} on.pick={@occasion = value}/>
+        <div class="event-picker">
+          <Picker
+            book={@book}
+            kind={:event}
+            picked={@event_id}
+            on.pick={@occasion = if value == @announced?.event { none } else { value }}
+          />
+          <TodayLine
+            book={@book}
+            announced={@announced}
+            picked={@event_id}
+            on.follow={@occasion = none}
+          />
+        </div>
         <Picker book={@book} kind={:pass} picked={@pass} on.pick={@pass = value}/>
         <Picker book={@book} kind={:vehicle} picked={@vehicle} on.pick={@vehicle = value}/>
       </div>

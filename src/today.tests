@@ -1,0 +1,55 @@
+import calls { Seen }
+import test_tabs { BrowserTab, css }
+import server/scenarios { becomes_true, kill, start, wait }
+import ./lists
+import ./main { play }
+import ./stadium { attendant, car, concert, game, gold, leader, north, set_up_book, set_up_lists }
+
+with scenarios, test_tabs
+
+fn sign(tab: BrowserTab) -> Text { tab.texts(css(".sign h2")).join("") }
+
+test "today's event is picked for attendants, who are told if they leave it" {
+  play(() => {
+    office = set_up_book().open_tab("/")
+    booth = attendant("ada").open_tab("/?pass={gold}&vehicle={car}")
+    office.click("Concert")
+    office.click("Make this today's event")
+    expect becomes_true(5s, () => sign(booth) == "South")
+
+    wait(1s)
+    booth.click("Game")
+    expect sign(booth) == "North" and booth.is_visible("Today's event is Concert.")
+    expect booth.texts(css(".today button")) == ["Switch back"]
+    booth.click(each("Switch back", "Concert"))
+    expect sign(booth) == "South"
+
+    office.click("End it now")
+    expect becomes_true(5s, () => sign(booth) == "")
+  })
+}
+
+test "today's event lasts through a restart, but not into tomorrow" {
+  play(() => {
+    sam = set_up_lists()
+    sam.send(Server.today.announce(game))
+    kill()
+    start([])
+    wait(15h + 58m)
+    expect sam.send(Server.today.current())?.event == game
+    wait(3m)
+    expect sam.send(Server.today.current()) is none
+  })
+}
+
+test "today's event is a listed event, and only a supervisor sets it" {
+  play(() => {
+    sam = set_up_lists()
+    expect leader("lee").send(Server.today.announce(game)) fails e and e.kind is :forbidden
+    expect sam.send(Server.today.announce(north)) fails e and e.kind is :invalid
+    sam.send(Server.today.announce(game))
+    listed = sam.send(Server.lists.all()).first_where(it => it.id == game) else never
+    sam.send(Server.lists.remove(Seen.of(listed)))
+    expect sam.send(Server.today.current()) is none
+  })
+}
