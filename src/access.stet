@@ -2,11 +2,12 @@
 import calls
 import server/backend { User }
 import server/private_rows { Private }
+import server/store
 import ../share/book { Book }
 import ../share/choice { Choice }
 import ../share/rule { Rule }
 import ./roles { Role }
-import ./state { SavedDraft, State }
+import ./state { Approval, SavedDraft, State }
 
 pub fn may_draft(user: User) -> Bool { user.role >= Role.leader.rank }
 pub fn may_supervise(user: User) -> Bool { user.role >= Role.supervisor.rank }
@@ -25,6 +26,13 @@ pub fn approved_book(db: State) -> Book {
     .to_list()
     .filter_map(((number, saved)) => saved.wording.map(wording => Rule { number, wording }))
   Book { choices, rules }
+}
+
+// The newest come first. They have the drafts' reasons, which aren't for attendants.
+pub fn approvals(db: State, user: User, cursor: Str, count: Int) -> store.Page<(Text, Approval)> {
+  check_may_draft(user)
+  newest_first = db.history.all_by(it => it.time).reversed()
+  newest_first.page(cursor, count, (id, approval) => some((id, approval)))
 }
 
 // ## Drafts

@@ -21,6 +21,7 @@ test "each route keeps users apart" with scenarios {
     :shared("/_calls/account/join"),
     :shared("/_calls/reset/*"),
     :shared("/_calls/answers/* /_calls/drafts/workbook /_calls/drafts/list"),
+    :shared("/_calls/history/list /_calls/today/current"),
     :shared("/_calls/drafts/reword /_calls/drafts/retire"),
     :shared_input("/_calls/drafts/*", "pass"),
     :shared_input("/_calls/drafts/*", "vehicle"),

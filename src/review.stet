@@ -1,14 +1,14 @@
 // A supervisor's decision on a draft.
 import calls { Seen }
-import server/backend { User }
+import server/backend { Tx, User }
 import server/private_rows { Private }
 import ./drafts { Proposal }
-import ./state { SavedDraft, SavedRule, State }
+import ./state { Approval, SavedDraft, SavedRule, State }
 
 pub type Feedback = state.Feedback
 
 // Returns the rule's number.
-export mutation approve(user: User, edit db: State, seen: Seen<Proposal>) -> Int {
+export mutation approve(user: User, edit db: State, edit tx: Tx, seen: Seen<Proposal>) -> Int {
   draft = drafts.as_seen(db, user, seen, :review)
   asked = draft.saved.change
   drafts.check_makes_sense(db, asked)  // Its twin may have been approved since it was written.
@@ -17,6 +17,18 @@ export mutation approve(user: User, edit db: State, seen: Seen<Proposal>) -> Int
   saved = SavedRule { wording: asked.wording(), draft_id: draft.id }
   if asked is :add(_) { db.approved.insert(number, saved) } else { db.approved.put(number, saved) }
   db.drafts.remove(draft.id)
+
+  // The words come from the browser, but `as_seen` has found them to be the draft's own.
+  db.history.insert(draft.id, Approval {
+    number,
+    before: seen.value.before,
+    after: seen.value.after,
+    reason: draft.saved.reason,
+    author_id: draft.author_id,
+    approver_id: tx.user_id,
+    approved_at: tx.now,
+  })
+
   number
 }
 

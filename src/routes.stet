@@ -5,6 +5,7 @@ import ./account
 import ./account_mail
 import ./answers
 import ./drafts
+import ./history
 import ./lists
 import ./people
 import ./reset
@@ -23,6 +24,7 @@ pub fn add(edit router: backend.Router) {
   account.add_routes(edit router)
   answers.add_routes(edit router)
   drafts.add_routes(edit router)
+  history.add_routes(edit router)
   lists.add_routes(edit router)
   people.add_routes(edit router)
   reset.add_routes(edit router)

@@ -4,6 +4,7 @@ import server/members
 import server/private_rows { Private }
 import server/saved_state
 import server/store
+import ../share/book { Phrase }
 import ../share/change { Change }
 import ../share/choice { Kind, Label }
 import ../share/rule { Note, Wording }
@@ -60,6 +61,23 @@ pub DraftIndexes is store.Indexes<Text, Private<SavedDraft>> {
   }
 }
 
+// It keeps the choices' names, since they may be changed or removed later.
+pub data Approval {
+  number: Int,
+  before: Phrase?,
+  after: Phrase?,
+  reason: Text,
+  author_id: Text,
+  approver_id: Text,
+  approved_at: Moment,
+}
+
+pub data ApprovalIndexes { time: store.Index<Moment> }
+
+pub ApprovalIndexes is store.Indexes<Text, Approval> {
+  fn add_keys(edit self, _draft_id: Text, approval: Approval) { @time.add(approval.approved_at) }
+}
+
 pub data Announcement { event: Int, until: Moment }
 
 pub type State {
@@ -71,6 +89,9 @@ pub type State {
 
   // A draft's owner is its author.
   pub drafts: store.Table<Text, Private<SavedDraft>, store.InMemory, DraftIndexes> = store.Table(),
+
+  // An approval is kept under its draft's id.
+  pub history: store.Table<Text, Approval, store.InMemory, ApprovalIndexes> = store.Table(),
 }
 
 pub State is store.Tables
@@ -94,7 +115,7 @@ pub State is saved_state.Stored {
   // This runs after every change, and nothing is saved if a rule is broken. Each `proved require`
   // shows that no mutation can break its rule.
   fn rules(before: State, after: State, edit tx: saved_state.Tx) {
-    State { names, choices, last_choice_id: _, approved, today, drafts } = after
+    State { names, choices, last_choice_id: _, approved, today, drafts, history } = after
     is_supervisor = tx.role >= Role.supervisor.rank
 
     only_own_name = names.all_changes(before.names, (member_id, _, _) => member_id == tx.user_id)
@@ -140,6 +161,19 @@ pub State is saved_state.Stored {
 
     kept_authors = tx.keeps_rule("only its author words a draft", is_by_author)
     proved require kept_authors
+
+    is_recorded = approved.all_changes(before.approved, (number, _, new_rule) => {
+      saved = new_rule else return false
+      approval = history.get(saved.draft_id) else return false
+      approval.number == number and approval.approver_id == tx.user_id
+    })
+
+    kept_record = tx.keeps_rule("every approval is in the history", is_recorded)
+    proved require kept_record
+
+    is_history_fixed = history.all_old_rows(before.history, _ => false)
+    kept_history = tx.keeps_rule("the history never changes", is_history_fixed)
+    proved require kept_history
   }
 
   // These are proved too, and a release tests them on the rows that it starts with.

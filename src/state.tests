@@ -28,12 +28,26 @@ fn sample_state() -> State {
   sample.drafts.insert("retire", draft_by("lee", :retire(2)))
   sample.drafts.insert("sent back", draft_by("lee", :add(to_south), is_waiting: false))
   sample.drafts.insert("muddled", draft_by("lee", :add(Wording { pass: 2, lot: 1 })))
+  sample.history.insert("earlier", approval_of(1))
   sample
+}
+
+fn approval_of(number: Int, approver_id: Str = "sam") -> Approval {
+  Approval {
+    number,
+    before: none,
+    after: none,
+    reason: "",
+    author_id: "lee",
+    approver_id,
+    approved_at: Moment.epoch(),
+  }
 }
 
 fn force_approval(edit db: State, draft_id: Str, number: Int, wording: Wording?) {
   db.approved.put(number, SavedRule { wording, draft_id })
   db.drafts.remove(draft_id)
+  db.history.put(draft_id, approval_of(number))
 }
 
 // Returns the name of the first rule that the edit breaks. Sam is the supervisor, Ada is an
@@ -117,4 +131,16 @@ test "a rule's choices are on the right lists, and stay there" {
   expect broken_by("sam", db => db.choices.remove(3)) is none
   expect broken_by("sam", db => db.choices.remove(each(1, 2))) == rule
   expect broken_by("sam", db => db.choices.put(1, named(:event, "Gold"))) == rule
+}
+
+test "every approval is in the history, which never changes" {
+  record = each(none, some(approval_of(9)), some(approval_of(3, approver_id: "sue")))
+  expect broken_by("sam", db => {
+    force_approval(edit db, "add", 3, to_south)
+    if record is some(wrong) { db.history.put("add", wrong) } else { db.history.remove("add") }
+  }) == "every approval is in the history"
+
+  rule = "the history never changes"
+  expect broken_by("sam", db => db.history.remove("earlier")) == rule
+  expect broken_by("sam", db => db.history.put("earlier", approval_of(2))) == rule
 }

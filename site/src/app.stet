@@ -6,6 +6,7 @@ import ./account_screen
 import ./drafts_screen
 import ./editor_screens
 import ./grid_screen
+import ./history_screen
 import ./lists_screen
 import ./lookup_screen
 import ./people_screen

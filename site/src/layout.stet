@@ -38,6 +38,7 @@ pub view Shell(children: view()) in Layout {
         if @me.may_draft {
           <DraftsLink/>
           <NavLink section="grid"><Icon name={icons.layout_grid}/>"Grid"</NavLink>
+          <NavLink section="history"><Icon name={icons.history}/>"History"</NavLink>
         }
         if @me.may_supervise {
           <NavLink section="lists"><Icon name={icons.list}/>"Lists"</NavLink>
