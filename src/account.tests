@@ -70,6 +70,15 @@ test "signing in takes the right password, which its owner can change" with scen
   })
 }
 
+test "the first supervisor gives their name" with scenarios, test_tabs {
+  play(() => {
+    tab = signed_in("admin").open_tab("/account")
+    tab.type("Your name", "Sam Ortiz")
+    tab.click("Change name")
+    expect tab.is_visible("Sam Ortiz · Supervisor")
+  })
+}
+
 test "nobody joins without the code that was mailed to their address" with scenarios {
   play(() => {
     since = checkpoint()

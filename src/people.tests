@@ -1,4 +1,4 @@
-import test_tabs { open_tab }
+import test_tabs { css }
 import server/scenarios { TestClient, anonymous, checkpoint }
 import ./account { mailed_code, signed_in }
 import ./main { play }
@@ -24,17 +24,25 @@ test "a supervisor invites another, demotes them, and disables them" with scenar
     (office, since) = (signed_in("admin").open_tab("/"), checkpoint())
     office.click("Account")
     office.click("Crew")
+    office.click("Invite someone")
     office.type("Their name", "ann")
     office.type("Their email", "ann@example.com")
     office.type("Their role", "Supervisor")
     office.click("Invite")
+    expect office.texts(css("tbody tr")) == [
+      "ann ann@example.com Supervisor Invited",
+      "Supervisor admin@example.com Supervisor Active",
+    ]
     anonymous().send(Server.reset.set_password(mailed_code("ann", since), "a-password"))
 
     ann = signed_in("ann")
     expect ann.send(Server.people.list()).size == 2
-    office.click("Make ann@example.com attendant")
+    office.click("Manage ann@example.com")
+    office.click("Make attendant")
     expect ann.send(Server.people.list()) fails e and e.kind is :forbidden
-    office.click("Disable ann@example.com")
+    office.click("Manage ann@example.com")
+    office.click("Disable")
+    expect office.texts(css("tbody tr"))[0] == "ann ann@example.com Attendant Disabled"
     expect ann.send(Server.people.list()) fails e and e.kind is :signed_out
   })
 }

@@ -1,4 +1,5 @@
 // A user's own account.
+import widgets/toasts
 import ../../src/account
 import ./layout { Field, Shell }
 
@@ -8,6 +9,16 @@ view AccountScreen() at "/account" in Shell {
 
   <title>"Your account"</title>
   <hgroup><h1>"Your account"</h1><p>"{@me.name} · {@me.role.title}"</p></hgroup>
+  <form
+    class="card short-form"
+    on.submit={
+      await Server.account.rename(form)
+      toasts.show("Your name has been changed.", kind: :success)
+    }
+  >
+    <Field label="Your name" name="name" value={@me.name} required autocomplete="name"/>
+    <button>"Change name"</button>
+  </form>
   <form
     class="card short-form"
     on.submit={
