@@ -10,6 +10,9 @@
 .shell nav a { position: relative }
 .shell nav .badge { background: var(--paint); color: var(--asphalt); font-weight: 700 }
 @media (width < 48rem) { .shell nav .badge { position: absolute; top: .2rem; inset-inline-start: 58% } }
+@media (width < 68rem) { .role-title, .shell .crew-link { display: none } }
+@media (48rem <= width < 60rem) { .shell .brand-name { display: none } }
+@media print { .shell > header { display: none } }
 .brand-mark {
   display: inline-grid; place-items: center; flex: none; width: 1.7em; height: 1.7em;
   border-radius: .35em; background: #1d4ed8; color: white; font-weight: 800;

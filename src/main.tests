@@ -1,6 +1,10 @@
 // Scenes run the real main on a simulated network, disk and clock.
+import test_tabs { css }
 import server/scenarios
-import ./account { joined }  // so that stet eval has it
+import ../share/choice { Label }
+import ../share/rule { Wording }
+import ./lists
+import ./stadium { car, game, propose, publish, set_up_book, south }
 
 // Starts the server and runs a scene.
 pub fn play(scene: fn()) {
@@ -13,4 +17,47 @@ pub fn play(scene: fn()) {
   ]
 
   scenarios.run(main, settings: settings, scene)
+}
+
+test "every screen fits a phone and a tablet, even with the longest names"
+    with scenarios, test_tabs {
+  set_time_limit(3m)
+  play(() => {
+    sam = set_up_book()
+    longest = Label { name: "W".repeat(30), color: :red }
+    (pass, lot) =
+      (sam.send(Server.lists.add(:pass, longest)), sam.send(Server.lists.add(:lot, longest)))
+    publish(sam, Wording { pass, lot, note: "W".repeat(200) })
+    _ = propose(sam, Wording { pass, vehicle: car, lot: south, note: "W".repeat(200) })
+
+    tab = sam.open_tab("/")
+    lookup: Text = "/?pass={pass}&vehicle={car}&occasion={game}"
+    for address in [
+      lookup,
+      "/rules",
+      "/rules/5/change",
+      "/drafts",
+      "/grid",
+      "/history",
+      "/lists",
+      "/people",
+    ] {
+      tab.visit(address)
+      too_narrow = [360, 700, 780, 1000, 1100].filter(width => {
+        tab.resize(width, 800)
+        tab.overflows_horizontally(css("html"))
+      })
+
+      expect too_narrow == []
+    }
+  })
+}
+
+test "no run of clicks breaks a screen" with scenarios, test_tabs {
+  set_time_limit(3m)
+  play(() => {
+    sam = set_up_book()
+    _ = propose(sam, Wording { lot: south })
+    sam.open_tab(each("/", "/grid", "/drafts", "/lists", "/rules/1/change")).run_random_steps(40)
+  })
 }

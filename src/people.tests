@@ -22,7 +22,6 @@ fn id_of(staff: TestClient, name: Str) -> Text {
 test "a supervisor invites another, demotes them, and disables them" with scenarios, test_tabs {
   play(() => {
     (office, since) = (signed_in("admin").open_tab("/"), checkpoint())
-    office.click("Account")
     office.click("Crew")
     office.click("Invite someone")
     office.type("Their name", "ann")

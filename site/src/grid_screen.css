@@ -1,4 +1,8 @@
 .situation { width: 44rem }
 .stats { grid-template-columns: repeat(3, auto) }
 
-@media print { .screen-only { display: none } }
+/* On paper it's one event's answers, for a booth that has no signal. */
+@media print {
+  .screen-only, .events :global([aria-selected=false]), .events .badge { display: none }
+  .events :global([aria-selected=true]) { font-size: 1.5rem; font-weight: 700 }
+}

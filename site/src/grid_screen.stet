@@ -48,6 +48,7 @@ view GridScreen(edit occasion: Int? = none, edit preview: Bool = false) at "/gri
     <Totals total={coverage.situations(@book).size} problems={@problems}/>
     <tabs.Tabs
       id="events"
+      class="events"
       aria-label="Events"
       items={@events}
       selected={shown_event}

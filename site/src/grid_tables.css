@@ -1,5 +1,6 @@
 .matrix :global(td) { padding: .25rem }
-.matrix :global(td:first-child) { padding-inline: 0 .75rem }
+.matrix :global(td:first-child) { padding-inline: 2px .75rem }
+.matrix :global(.label-text) { overflow-wrap: normal }
 .matrix :global(tr:hover) { --row-background: var(--background) }
 
 .bay {

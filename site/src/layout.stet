@@ -31,7 +31,7 @@ pub view Shell(children: view()) in Layout {
 
   <div class="shell">
     <header class="dark">
-      <a class="brand" href="/"><Brand/></a>
+      <a class="brand" href="/" aria-label="Which Lot Today"><Brand/></a>
       <nav>
         <NavLink section=""><Icon name={icons.signpost}/>"Look up"</NavLink>
         <NavLink section="rules"><Icon name={icons.book_open}/>"Rules"</NavLink>
@@ -42,6 +42,7 @@ pub view Shell(children: view()) in Layout {
         }
         if @me.may_supervise {
           <NavLink section="lists"><Icon name={icons.list}/>"Lists"</NavLink>
+          <NavLink section="people" class="crew-link"><Icon name={icons.users}/>"Crew"</NavLink>
         }
       </nav>
       <AccountMenu me={@me}/>
@@ -62,13 +63,13 @@ pub view Entrance(children: view()) {
 
 view Brand() {
   <span class="brand-mark" aria-hidden="true">"P"</span>
-  "Which Lot Today"
+  <span class="brand-name">"Which Lot Today"</span>
 }
 
-view NavLink(section: Str, children: view()) {
+view NavLink(section: Str, children: view(), ...a) {
   live is_current = (router.segments().first() else "") == section
 
-  <a href="/{section}" aria-current={if @is_current { "page" }}>
+  <a href="/{section}" aria-current={if @is_current { "page" }} ...>
     children()
   </a>
 }
@@ -90,7 +91,7 @@ view AccountMenu(me: Me) {
     <menus.Menu aria-label="Account" class="ghost">
       view label() {
         <Avatar name={me.name}/>
-        <span class="wide-only">{me.role.title}</span>
+        <span class="role-title">{me.role.title}</span>
       }
       <menus.MenuLink href="/account">"Your account"</menus.MenuLink>
       if me.may_supervise { <menus.MenuLink href="/people">"Crew"</menus.MenuLink> }
