@@ -1,0 +1,68 @@
+#!/usr/bin/env node
+// Fills the built server's lists to their limits, approves 500 rules, leaves 30 drafts waiting, and
+// checks that all of it is there after the server has been killed.
+import assert from "node:assert/strict";
+import { spawn } from "node:child_process";
+import { once } from "node:events";
+import { setTimeout as sleep } from "node:timers/promises";
+
+const { PROGRAM, URL: site } = process.env;
+const supervisor = { email: "sam@example.com", password: "a long password for a test" };
+let server, cookie = "";
+
+async function start() {
+  const env = { ...process.env, ADMIN_EMAIL: supervisor.email, ADMIN_PASSWORD: supervisor.password };
+  server = spawn(PROGRAM, { env, stdio: "ignore", timeout: 120_000 });
+  for (let tries = 0; tries < 300; tries++) {
+    if (await fetch(`${site}/healthz`).then(reply => reply.ok, () => false)) return;
+    await sleep(100);
+  }
+  assert.fail("the server didn't start");
+}
+
+async function call(name, args = {}) {
+  const reply = await fetch(`${site}/_calls/${name}`, {
+    method: "POST",
+    headers: { "content-type": "application/json", "idempotency-key": crypto.randomUUID(), origin: site, cookie },
+    body: JSON.stringify(args),
+  });
+  const body = await reply.text();
+  assert(reply.ok, `${name}: ${reply.status} ${body}`);
+  cookie ||= reply.headers.getSetCookie().map(line => line.split(";")[0]).join("; ");
+  return JSON.parse(body);
+}
+
+async function fill(kind, count) {
+  const ids = [];
+  while (ids.length < count) {
+    ids.push(await call("lists/add", { kind, label: { name: `${kind} ${ids.length + 1}` } }));
+  }
+  return ids;
+}
+
+try {
+  await start();
+  await call("account/sign_in", supervisor);
+  const passes = await fill("pass", 20), vehicles = await fill("vehicle", 20);
+  const events = await fill("event", 20), lots = await fill("lot", 40);
+
+  const wordings = [
+    ...passes.flatMap(pass => vehicles.map(vehicle => ({ pass, vehicle }))),
+    ...passes.slice(0, 5).flatMap(pass => events.map(event => ({ pass, event }))),
+  ].map((conditions, at) => ({ ...conditions, lot: lots[at % 40], note: "n".repeat(200) }));
+  for (const wording of wordings) {
+    await call("drafts/add", { writing: { wording } });
+    await call("review/approve", { seen: (await call("drafts/list"))[0].proposal });
+  }
+  for (let at = 0; at < 30; at++) {
+    await call("drafts/add", { writing: { wording: { vehicle: vehicles[at % 20], lot: lots[at] } } });
+  }
+
+  server.kill("SIGKILL");
+  await once(server, "exit");
+  await start();
+  assert.deepEqual((await call("answers/approved")).rules.map(rule => rule.wording), wordings);
+  assert.equal((await call("drafts/list")).length, 30);
+} finally {
+  server.kill("SIGKILL");
+}
