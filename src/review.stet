@@ -9,6 +9,15 @@ pub type Feedback = state.Feedback
 
 // Returns the rule's number.
 export mutation approve(user: User, edit db: State, edit tx: Tx, seen: Seen<Proposal>) -> Int {
+  // Attendants get just the wording that was in front of the supervisor, under the same number.
+  claim if succeeds {
+    db.approved.row(result) is some(published) and match seen.value.change {
+      :add(wording) => published.wording == wording
+      :reword(rule) => result == rule.number and published.wording == rule.wording
+      :retire(retired) => result == retired and published.wording is none
+    }
+  }
+
   draft = drafts.as_seen(db, user, seen, :review)
   asked = draft.saved.change
   drafts.check_makes_sense(db, asked)  // Its twin may have been approved since it was written.
