@@ -1,5 +1,5 @@
 // Joining, signing in, and a user's own account.
-import calls
+import calls { Edit }
 import server/backend { Password, Session, User }
 import ../share/joining { anyone_may_join }
 import ./access
@@ -11,11 +11,11 @@ pub type UserName = state.UserName
 
 pub fn name_of(db: State, user_id: Str) -> Text { db.names.get(user_id) else "" }
 
-pub data Me { name: Text, role: Role, may_draft: Bool, may_supervise: Bool }
+pub data Me { name: UserName, role: Role, may_draft: Bool, may_supervise: Bool }
 
 export query me(user: User, db: State) -> Me {
   Me {
-    name: name_of(db, user.id),
+    name: own_name(db, user),
     role: roles.with_rank(user.role),
     may_draft: access.may_draft(user),
     may_supervise: access.may_supervise(user),
@@ -23,7 +23,15 @@ export query me(user: User, db: State) -> Me {
 }
 
 // The first supervisor comes from the server's settings, and has no name of their own until this.
-export mutation rename(user: User, edit db: State, name: UserName) { db.names.put(user.id, name) }
+export mutation rename(user: User, edit db: State, name: Edit<UserName>) -> UserName {
+  typed = name.over(own_name(db, user))
+  db.names.put(user.id, typed)
+  typed
+}
+
+fn own_name(db: State, user: User) -> UserName {
+  db.names.get(user.id) else panic("every account is added with a name")
+}
 
 // The page calls this twice: the first call mails a code, and the second brings it. Without that, a
 // stranger could take someone's address, and be given their records by staff who go by it. The

@@ -31,6 +31,7 @@ pub view DraftCard(book: Book, draft: ListedDraft) {
   }
 
   fn withdraw(verb: Str) {
+    // allow(unchecked-edit): a draft is usually withdrawn because it has just been sent back.
     seen = calls.Seen.of(draft.proposal)
     if await dialog.confirm("{verb} this draft?", accept: "{verb} it", is_destructive: true) {
       await Server.drafts.withdraw(seen)

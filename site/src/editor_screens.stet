@@ -1,5 +1,5 @@
 // Where a leader writes: a new rule, a change to an approved one, or a draft of their own again.
-import calls { Seen }
+import calls
 import editing { Draft }
 import router
 import widgets/dialog
@@ -111,10 +111,12 @@ view RuleChanger(book: Book, current: Rule, rival: ListedDraft?) {
 }
 
 view RetireDialog(book: Book, current: Rule, on.close) {
+  live decision = calls.deciding_on(current)
+
   <dialog.Dialog aria-label="Retire rule {current.number}" on.close={on.close()}>
     <form
       on.submit={
-        await Server.drafts.retire(Seen.of(current), form)
+        await Server.drafts.retire(@decision.seen, form)
         show_sent()
       }
     >
