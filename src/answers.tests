@@ -1,11 +1,14 @@
 // The attendant's screens.
+import calls { Edit }
 import test_tabs { BrowserTab, css }
 import server/scenarios { anonymous, becomes_true, wait }
+import ../share/choice { Label }
 import ../share/rule { Wording }
+import ./lists
 import ./main { play }
 import ./stadium {
   approve_newest, attendant, bus, car, depot, game, gold, leader, media, north, propose, publish,
-  set_up_book,
+  set_up_book, south,
 }
 
 with scenarios, test_tabs
@@ -103,5 +106,26 @@ test "the rules are listed with what each of them answers" {
       "Rule 5 Any Car Any North 4 0",
       "Rule 6 Any Any Any Depot Always outranked 0",
     ]
+  })
+}
+
+test "the sign has the lot's color and the rule's note" {
+  play(() => {
+    sam = set_up_book()
+    colored = Edit.of(Label { name: "South" }, Label { name: "South", color: :green })
+    _ = sam.send(Server.lists.relabel(south, colored))
+    tab = sam.open_tab("/")
+    _ = look_up(tab, ["Concert", "Gold", "Car"])
+    expect tab.texts(css(".sign.paint-green")) == ["Send them to South Use Gate 4"]
+  })
+}
+
+test "on a phone a list folds down to its pick, which unfolds it again" {
+  play(() => {
+    tab = set_up_book().open_tab("/")
+    tab.resize(390, 800)
+    expect look_up(tab, ["Game", "Gold", "Car"]) == "North"
+    expect not tab.is_visible("General")
+    expect look_up(tab, ["Gold", "General"]) == "South"
   })
 }

@@ -4,8 +4,10 @@ import server/scenarios { becomes_true, wait }
 import ./answers
 import ./lists
 import ./main { play }
+import ./review
 import ./stadium {
-  attendant, bus, concert, depot, game, gold, leader, media, north, propose, set_up_book, south,
+  add_choices, attendant, bus, concert, depot, game, gold, leader, media, north, propose,
+  set_up_book, seen_by, south,
 }
 
 with scenarios, test_tabs
@@ -156,5 +158,44 @@ test "a condition that's removed while the form is open doesn't turn into Any" {
     wait(2s)
     tab.click("Send for approval")
     expect sam.send(Server.drafts.list()).is_empty() and tab.count(css(".field-error")) == 1
+  })
+}
+
+test "a change that's sent back and edited is still a change, and its gap is warned of" {
+  play(() => {
+    (sam, booth) = (set_up_book(), leader("lee").open_tab("/rules/1/change"))
+    booth.type("Send them to", "Depot")
+    booth.click("Send for approval")
+    sam.send(Server.review.send_back(seen_by(sam), "Only buses"))
+    wait(2s)
+    booth.click("Edit")
+    booth.type("Vehicle", "Bus")
+    expect booth.is_visible("Causes 1 conflict")  // It ties with rule 3 at a concert.
+    booth.type("Event", "Game")
+    expect booth.texts(css("summary"))
+      == ["Leaves 1 situation with no answer", "Settles 1 conflict"]
+    booth.click("Send for approval")
+
+    office = sam.open_tab("/drafts")
+    expect office.is_visible("Sent back earlier: Only buses")
+    office.click("Approve")
+    expect office.is_visible(
+      "Leaves 1 situation with no answer. Attendants will be told to ask you."
+    )
+    office.click("Approve anyway")
+    expect office.is_visible("Rule 1 is in force.")
+  })
+}
+
+test "a long list of effects is cut short, and says how many more there are" {
+  play(() => {
+    sam = set_up_book()
+
+    // Each of these leaves General and Media with no answer at both events. There were 3 gaps.
+    for number in 1..=13 { add_choices(sam, :vehicle, ["Van {number}"]) }
+    tab = sam.open_tab("/rules/new")
+    tab.type("Send them to", "South")
+    expect tab.texts(css("summary")) == ["Answers 55 situations that had no answer"]
+    expect tab.texts(css("details li"))[50..] == ["and 5 more"]
   })
 }
