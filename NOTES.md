@@ -39,9 +39,9 @@
 - Sending a draft back takes a reason. It can't be approved until its author sends it again, and the reason stays on it.
 - Its author can withdraw a draft at any time. A supervisor can discard someone else's only after it has been sent back.
 - A draft that retires a rule can't be edited. If it's sent back, withdraw it and ask again.
-- What a draft would do is worked out against the approved rules, without the other drafts. The grid can preview all the waiting drafts together.
-- A list holds up to 20 passes, vehicles or events, or 40 lots.
+- What a draft would do is worked out against the approved rules, without the other drafts. So two drafts that are approved at the same moment can conflict with no warning, which the grid then shows. It can also preview all the waiting drafts together.
+- A list holds up to 20 passes, vehicles or events, or 40 lots. A name has up to 30 characters, and a note or a reason up to 200.
 - A choice can't be removed while a rule or a draft names it.
 - Today's event is picked for attendants for 16 hours from when it's set, so that it doesn't carry over to tomorrow's shift. They can pick another, and are then told that it isn't today's.
 - A page that's open keeps answering with no signal, from the rules that it last had, and says that it's behind.
-- The history keeps the names that choices had when each draft was approved.
+- The history keeps the names that choices had when each draft was approved. People can change their own names, and it shows their current ones.
