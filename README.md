@@ -17,7 +17,7 @@ About saved data, for every mutation (src/state.stet and src/review.stet):
 - Only a supervisor changes the approved rules, the lists or today's event.
 - A rule is added, changed or retired only as a waiting draft says, and an approval saves just the wording that the supervisor's page sent as seen.
 - Only its author words a draft, and only while they're a leader or a supervisor.
-- A rule is approved only with choices from the right lists, and they aren't removed while the index of rules names them.
+- A rule is approved only with choices from the right lists. A choice isn't removed while a rule is found that names it. Finding those rules is only tested.
 - Each change to a rule has an entry in the history with its number and its approver, and no entry is ever changed or removed.
 - The one function that opens a draft for a query or a mutation refuses attendants.
 

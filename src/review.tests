@@ -10,8 +10,8 @@ import ./lists
 import ./main { play }
 import ./people { invited }
 import ./stadium {
-  approve_newest, attendant, gold, leader, newest_draft, north, propose, publish, seen_by,
-  set_up_lists, south,
+  approve_newest, attendant, car, game, gold, leader, newest_draft, north, propose, publish,
+  seen_by, set_up_lists, south,
 }
 
 with scenarios
@@ -170,13 +170,15 @@ test "a draft that repeats a rule, changes nothing or names the wrong list is re
 
 test "a choice can't be removed while a rule or a draft names it" {
   play(() => {
-    sam = set_up_lists()
-    removing = Server.lists.remove(Seen.of(sam.send(Server.lists.all())[0]))
-    _ = propose(sam, to_north)
-    expect sam.send(removing) fails e and e.message.starts_with("A draft names “Gold”.")
+    (sam, name) = (set_up_lists(), each("Gold", "Car", "Game", "North"))
+    listed = sam.send(Server.lists.all()).first_where(it => it.label.name == name) else never
+    removing = Server.lists.remove(Seen.of(listed))
+    wording = Wording { pass: gold, vehicle: car, event: game, lot: north }
+    _ = propose(sam, wording)
+    expect sam.send(removing) fails e and e.message.starts_with("A draft names “{name}”.")
     approve_newest(sam)
-    expect sam.send(removing) fails e and e.message.starts_with("Rule 1 names “Gold”.")
-    sam.send(Server.drafts.retire(Seen.of(first_rule), ""))
+    expect sam.send(removing) fails e and e.message.starts_with("Rule 1 names “{name}”.")
+    sam.send(Server.drafts.retire(Seen.of(Rule { number: 1, wording }), ""))
     approve_newest(sam)
     sam.send(removing)
   })

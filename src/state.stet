@@ -201,6 +201,13 @@ pub State is saved_state.Stored {
 }
 
 pub fn State.lists_all_of(self, wording: Wording) -> Bool {
+  // The invariant and the mutations both call this, so only this claim would notice a slip in it.
+  claim result
+    == ((if wording.pass is some(id) { @choices.row(id)?.kind == :pass })
+      and (if wording.vehicle is some(id) { @choices.row(id)?.kind == :vehicle })
+      and (if wording.event is some(id) { @choices.row(id)?.kind == :event })
+      and @choices.row(wording.lot)?.kind == :lot)
+
   @is_open_or_listed(wording.pass, :pass)
     and @is_open_or_listed(wording.vehicle, :vehicle)
     and @is_open_or_listed(wording.event, :event)
