@@ -1,5 +1,6 @@
 import test_tabs { css }
 import server/scenarios { TestClient }
+import ./account { signed_in }
 import ./answers
 import ./main { play }
 import ./people { invited }
@@ -29,12 +30,23 @@ test "a name is trimmed, and can be on a list only once" {
   })
 }
 
-test "a list holds 20 passes" {
+test "a list holds 20 passes, vehicles or events, or 40 lots" {
+  (kind, limit) = each((Kind.pass, 20), (Kind.vehicle, 20), (Kind.event, 20), (Kind.lot, 40))
   play(() => {
-    sam = set_up_lists()
-    for number in 4..=20 { add_choices(sam, :pass, ["Pass {number}"]) }
-    expect add_choices(sam, :pass, ["More"]) fails e and e.message.starts_with("This list is full")
-    add_choices(sam, :vehicle, ["Van"])
+    sam = signed_in("admin")
+    for number in 1..=limit { add_choices(sam, kind, ["Choice {number}"]) }
+    expect add_choices(sam, kind, ["More"]) fails e
+      and e.message == "This list is full at {limit}. Remove one to make room."
+    full = sam.send(Server.lists.all())
+    expect full.size == limit
+
+    // The other lists still have room, and so has this one once a choice is removed.
+    for other in Kind.all {
+      if other != kind { add_choices(sam, other, ["More"]) }
+    }
+
+    sam.send(Server.lists.remove(Seen.of(full[0])))
+    add_choices(sam, kind, ["More"])
   })
 }
 
