@@ -1,6 +1,7 @@
 // Drafts and approvals, through the page.
 import test_tabs { css }
 import server/scenarios { becomes_true, wait }
+import ../share/choice { Label }
 import ./answers
 import ./lists
 import ./main { play }
@@ -52,6 +53,50 @@ test "Approve is stopped once if the wording changes while it's on the screen" {
     expect sam.send(Server.answers.approved()).rule(5) is none
     tab.click("Approve")
     expect sam.send(Server.answers.approved()).rule(5)?.wording == second.wording
+  })
+}
+
+// What may happen to a draft while a supervisor is being warned about it.
+type Meanwhile = edited | sent_back_and_edited | lot_renamed
+
+test "Approve anyway is refused if the draft changes while the warning is open" {
+  meanwhile: Meanwhile = each(:edited, :sent_back_and_edited, :lot_renamed)
+
+  // A page that has heard of the change stops the approval itself. Otherwise the server has to.
+  has_heard = each(true, false)
+  play(() => {
+    (sam, lee) = (set_up_book(), leader("lee"))
+    first = Writing { wording: Wording { pass: media, lot: north } }
+    second = Writing { wording: Wording { pass: media, lot: south } }
+    id = propose(lee, first.wording)
+    tab = sam.open_tab("/drafts")
+    tab.click("Approve")
+
+    if not has_heard { tab.set_network(:offline) }
+    if meanwhile is :sent_back_and_edited { sam.send(Server.review.send_back(seen_by(sam), "No")) }
+    (wording, lot_name) = if meanwhile is :lot_renamed {
+      renaming = Edit.of(Label { name: "North" }, Label { name: "Far" })
+      _ = sam.send(Server.lists.relabel(north, renaming))
+      (first.wording, "Far")
+    } else {
+      _ = lee.send(Server.drafts.revise(id, Edit.of(first, second)))
+      (second.wording, "South")
+    }
+
+    wait(2s)
+    on_screen = if has_heard { lot_name } else { "North" }
+    expect tab.texts(css(".phrase")) == ["Media Any vehicle Any event → {on_screen}"]
+    expect tab.is_visible("Approve it anyway?")
+    tab.click("Approve anyway")
+    tab.set_network(:ok)
+    expect becomes_true(30s, () => tab.has_text(css("body"), "has changed since"))
+    expect sam.send(Server.answers.approved()).rule(5) is none
+
+    wait(2s)
+    expect tab.texts(css(".phrase")) == ["Media Any vehicle Any event → {lot_name}"]
+    tab.click("Approve")
+    tab.click("Approve anyway")
+    expect sam.send(Server.answers.approved()).rule(5)?.wording == wording
   })
 }
 
