@@ -133,7 +133,7 @@ pub State is saved_state.Stored {
     is_as_drafted = approved.all_changes(before.approved, (number, old_rule, new_rule) => {
       saved = new_rule else return false
       stored = before.drafts.get(saved.draft_id) else return false
-      draft = stored.read(private_rows.read_as(stored.owner)) else return false
+      draft = opened(stored)
       says_that = match draft.change {
         :add(wording) => old_rule is none and saved.wording == wording
         :reword(rule) => rule.number == number and saved.wording == rule.wording
@@ -145,22 +145,6 @@ pub State is saved_state.Stored {
 
     kept_wording = tx.keeps_rule("a rule changes only as a waiting draft says", is_as_drafted)
     proved require kept_wording
-
-    is_by_author = drafts.all_changes(before.drafts, (_, old_draft, new_draft) => {
-      is_own = tx.role >= Role.leader.rank
-        and (old_draft is none or old_draft?.owner == tx.user_id)
-        and (new_draft is none or new_draft?.owner == tx.user_id)
-      if is_own { return true }
-
-      // A supervisor may close anyone's draft or send it back, but can't put words in their mouth.
-      kept = new_draft else return is_supervisor
-      was = old_draft else return false
-      reader = private_rows.read_as(was.owner)
-      is_supervisor and kept.read(reader)?.change == was.read(reader)?.change
-    })
-
-    kept_authors = tx.keeps_rule("only its author words a draft", is_by_author)
-    proved require kept_authors
 
     is_recorded = approved.all_changes(before.approved, (number, _, new_rule) => {
       saved = new_rule else return false
@@ -174,6 +158,31 @@ pub State is saved_state.Stored {
     is_history_fixed = history.all_old_rows(before.history, _ => false)
     kept_history = tx.keeps_rule("the history never changes", is_history_fixed)
     proved require kept_history
+
+    is_by_author = drafts.all_changes(before.drafts, (id, old_draft, new_draft) => {
+      is_own = tx.role >= Role.leader.rank
+        and (old_draft is none or old_draft?.owner == tx.user_id)
+        and (new_draft is none or new_draft?.owner == tx.user_id)
+      if is_own { return true }
+      if not is_supervisor { return false }
+      was = old_draft else return false
+
+      // Someone else's draft is closed by approving it, or once it has been sent back.
+      kept = new_draft else return history.has(id) or not opened(was).is_waiting
+      kept.owner == was.owner and is_only_sent_back(opened(was), opened(kept))
+    })
+
+    kept_authors = tx.keeps_rule("only its author words a draft", is_by_author)
+    proved require kept_authors
+
+    // An approval goes by the revision to notice a new reason, or a change that was changed back.
+    is_counted = drafts.all_changes(before.drafts, (_, old_draft, new_draft) => {
+      (some(was), some(now)) = (old_draft, new_draft) else return true
+      opened(now).revision > opened(was).revision
+    })
+
+    kept_revisions = tx.keeps_rule("a draft's revision goes up whenever it changes", is_counted)
+    proved require kept_revisions
   }
 
   // These are proved too, and a release tests them on the rows that it starts with.
@@ -198,6 +207,19 @@ pub State is saved_state.Stored {
       checks.keeps_rule("a choice stays listed while a rule names it", keeps_named_choices)
     proved require kept_choices
   }
+}
+
+// Only `State.rules` may call this, by the claim in main.stet.
+fn opened(stored: Private<SavedDraft>) -> SavedDraft {
+  stored.read(private_rows.read_as(stored.owner)) else never
+}
+
+// It lists what may differ, so a field that's added later is the author's alone.
+fn is_only_sent_back(was: SavedDraft, now: SavedDraft) -> Bool {
+  was.is_waiting
+    and now.feedback is not none
+    and now
+      == SavedDraft { ..was, is_waiting: false, feedback: now.feedback, revision: now.revision }
 }
 
 pub fn State.lists_all_of(self, wording: Wording) -> Bool {

@@ -13,6 +13,16 @@ fn draft_by(author_id: Str, change: Change, is_waiting: Bool = true) -> Private<
   Private(author_id, SavedDraft { change, reason: "", sent_at: Moment.epoch(), is_waiting })
 }
 
+// The next revision of the draft "add" or "sent back", as it's sent again and as it's sent back.
+const resent = SavedDraft {
+  change: :add(to_south),
+  reason: "",
+  sent_at: Moment.epoch(),
+  revision: 2,
+}
+
+const returned = SavedDraft { ..resent, is_waiting: false, feedback: "No" }
+
 // Rules 1 and 2 send Gold to North, and Lee has a draft of each kind.
 fn sample_state() -> State {
   var sample = State {}
@@ -111,16 +121,52 @@ test "a rule changes only as a waiting draft says" {
 
 test "only its author words a draft" {
   (other, rule) = (each("sam", "kim", "ada"), "only its author words a draft")
-  expect broken_by("lee", db => db.drafts.put("add", draft_by("lee", :add(to_north)))) is none
-  expect broken_by(other, db => db.drafts.put("add", draft_by("lee", :add(to_north)))) == rule
+  reworded = Private("lee", SavedDraft { ..resent, change: :add(to_north) })
+  expect broken_by("lee", db => db.drafts.put("add", reworded)) is none
+  expect broken_by(other, db => db.drafts.put("add", reworded)) == rule
   expect broken_by(other, db => db.drafts.put("add", draft_by(other, :add(to_south)))) == rule
   expect broken_by(other, db => db.drafts.put("new", draft_by("lee", :add(to_north)))) == rule
   expect broken_by("ada", db => db.drafts.put("new", draft_by("ada", :add(to_north)))) == rule
   expect broken_by("kim", db => db.drafts.remove("add")) == rule
 
-  sent_back = draft_by("lee", :add(to_south), is_waiting: false)
+  sent_back = Private("lee", returned)
   expect broken_by("sam", db => db.drafts.put("add", sent_back)) is none
   expect broken_by("kim", db => db.drafts.put("add", sent_back)) == rule
+}
+
+test "a supervisor who sends a draft back says why, and changes nothing else" {
+  tampered = each(
+    Private("sam", returned),
+    Private("kim", returned),
+    Private("lee", SavedDraft { ..returned, change: :add(to_north) }),
+    Private("lee", SavedDraft { ..returned, reason: "Sam's own" }),
+    Private("lee", SavedDraft { ..returned, sent_at: Moment.epoch() + 1h }),
+    Private("lee", SavedDraft { ..returned, feedback: none }),
+    Private("lee", SavedDraft { ..returned, is_waiting: true }),
+  )
+
+  expect broken_by("sam", db => db.drafts.put("add", tampered)) == "only its author words a draft"
+}
+
+test "a draft that was sent back stays as it is until its author sends it again" {
+  waiting = Private("lee", SavedDraft { ..returned, is_waiting: true })
+  expect broken_by("lee", db => db.drafts.put("sent back", waiting)) is none
+  expect broken_by("sam", db => db.drafts.put("sent back", each(waiting, Private("lee", returned))))
+    == "only its author words a draft"
+}
+
+test "a supervisor discards someone else's draft only after it has been sent back" {
+  rule = "only its author words a draft"
+  expect broken_by("lee", db => db.drafts.remove(each("add", "sent back"))) is none
+  expect broken_by("sam", db => db.drafts.remove("sent back")) is none
+  expect broken_by("sam", db => db.drafts.remove("add")) == rule
+  expect broken_by("kim", db => db.drafts.remove("sent back")) == rule
+}
+
+test "a draft's revision goes up whenever it changes" {
+  uncounted = Private("lee", SavedDraft { ..returned, revision: each(0, 1) })
+  expect broken_by(each("lee", "sam"), db => db.drafts.put("add", uncounted))
+    == "a draft's revision goes up whenever it changes"
 }
 
 test "a rule's choices are on the right lists, and stay there" {
