@@ -1,6 +1,7 @@
 // Starts the server, which embeds the built page. Its settings are HOST, PORT, HOSTS, DATA,
 // STET_BEHIND_PROXY, ADMIN_EMAIL, ADMIN_PASSWORD and those in mail_settings.stet.
 
+import calls
 import cores
 import settings
 import system
@@ -14,11 +15,16 @@ import server/private_rows
 import server/saved_state
 import ./access
 import ./people
+import ./review
 import ./routes
 import ./state { database }
 
 // Nothing else can look inside a draft.
 claim never uses private_rows.read_as except [access.read_draft, state.State.rules]
+
+// Nothing but an approval changes a rule, and only a page says what a supervisor has seen.
+claim never uses state.State.publish except [review.approve]
+claim never uses calls.Seen.of
 
 fn main() {
   system.private_file_modes()  // so that this machine's other users can't read what it saves

@@ -3,7 +3,7 @@ import calls { Seen }
 import server/backend { Tx, User }
 import server/private_rows { Private }
 import ./drafts { Proposal }
-import ./state { Approval, SavedDraft, SavedRule, State }
+import ./state { Approval, SavedDraft, State }
 
 pub type Feedback = state.Feedback
 
@@ -12,19 +12,25 @@ export mutation approve(user: User, edit db: State, edit tx: Tx, seen: Seen<Prop
   // Attendants get just the wording that was in front of the supervisor, under the same number.
   claim if succeeds {
     db.approved.row(result) is some(published) and match seen.value.change {
-      :add(wording) => published.wording == wording
+      :add(wording) => (old db).approved.row(result) is none and published.wording == wording
       :reword(rule) => result == rule.number and published.wording == rule.wording
       :retire(retired) => result == retired and published.wording is none
     }
+  }
+
+  // Nothing comes along with it unseen.
+  claim if succeeds {
+    db.approved.differs_only_at(old db.approved, result)
+      and db.drafts.differs_only_at(old db.drafts, seen.value.id)
+      and identical(db.choices, old db.choices)
+      and db.today == old db.today
   }
 
   draft = drafts.as_seen(db, user, seen, :review)
   asked = draft.saved.change
   drafts.check_makes_sense(db, asked)  // Its twin may have been approved since it was written.
 
-  number = asked.number() else (db.approved.size() + 1)
-  saved = SavedRule { wording: asked.wording(), draft_id: draft.id }
-  if asked is :add(_) { db.approved.insert(number, saved) } else { db.approved.put(number, saved) }
+  number = db.publish(draft.id, asked)
   db.drafts.remove(draft.id)
 
   // The words come from the browser, but `as_seen` has found them to be the draft's own.

@@ -84,7 +84,7 @@ pub type State {
   pub names: store.Table<Text, UserName> = store.Table(),  // by user id
   pub choices: store.Table<Int, SavedChoice, store.InMemory, ChoiceIndexes> = store.Table(),
   pub last_choice_id: Int = 0,
-  pub approved: store.Table<Int, SavedRule, store.InMemory, RuleIndexes> = store.Table(),
+  pub readonly approved: store.Table<Int, SavedRule, store.InMemory, RuleIndexes> = store.Table(),
   pub today: Announcement? = none,
 
   // A draft's owner is its author.
@@ -95,6 +95,15 @@ pub type State {
 }
 
 pub State is store.Tables
+
+// This is the only way to change an approved rule, and a claim in main.stet says who may call it.
+// Returns the rule's number.
+pub fn State.publish(edit self, draft_id: Str, asked: Change) -> Int {
+  number = asked.number() else (@approved.size() + 1)
+  saved = SavedRule { wording: asked.wording(), draft_id }
+  if asked is :add(_) { @approved.insert(number, saved) } else { @approved.put(number, saved) }
+  number
+}
 
 pub const database = saved_state.Database<State>.new()
 
