@@ -155,6 +155,9 @@ pub State is saved_state.Stored {
     kept_wording = tx.keeps_rule("a rule changes only as a waiting draft says", is_as_drafted)
     proved require kept_wording
 
+    stays_retired = approved.all_old_rows(before.approved, saved => saved.wording is not none)
+    tx.guard_rule("a retired rule's number is never used again", stays_retired)
+
     is_recorded = approved.all_changes(before.approved, (number, _, new_rule) => {
       saved = new_rule else return false
       approval = history.get(saved.draft_id) else return false
@@ -167,6 +170,17 @@ pub State is saved_state.Stored {
     is_history_fixed = history.all_old_rows(before.history, _ => false)
     kept_history = tx.keeps_rule("the history never changes", is_history_fixed)
     proved require kept_history
+
+    is_truthful = history.all_changes(before.history, (draft_id, _, new_entry) => {
+      (some(entry), some(stored)) = (new_entry, before.drafts.get(draft_id)) else return false
+      approved.get(entry.number)?.draft_id == draft_id
+        and entry.author_id == stored.owner
+        and entry.reason == opened(stored).reason
+        and entry.approved_at == tx.now
+    })
+
+    kept_truth = tx.keeps_rule("the history tells only of approvals, as they were", is_truthful)
+    proved require kept_truth
 
     is_by_author = drafts.all_changes(before.drafts, (id, old_draft, new_draft) => {
       is_own = tx.role >= Role.leader.rank

@@ -23,7 +23,7 @@ const resent = SavedDraft {
 
 const returned = SavedDraft { ..resent, is_waiting: false, feedback: "No" }
 
-// Rules 1 and 2 send Gold to North, and Lee has a draft of each kind.
+// Rules 1 and 2 send Gold to North, rule 7 is retired, and Lee has a draft of each kind.
 fn sample_state() -> State {
   var sample = State {}
   sample.choices.insert(1, named(:pass, "Gold"))
@@ -33,6 +33,8 @@ fn sample_state() -> State {
     sample.approved.insert(number, SavedRule { wording: to_north, draft_id: "" })
   }
 
+  sample.approved.insert(7, SavedRule { wording: none, draft_id: "" })
+  sample.drafts.insert("revive", draft_by("lee", :reword(Rule { number: 7, wording: to_south })))
   sample.drafts.insert("add", draft_by("lee", :add(to_south)))
   sample.drafts.insert("reword", draft_by("lee", :reword(Rule { number: 1, wording: to_south })))
   sample.drafts.insert("retire", draft_by("lee", :retire(2)))
@@ -119,6 +121,11 @@ test "a rule changes only as a waiting draft says" {
   expect broken_by("sam", db => db.approved.put(3, still_open)) == rule
 }
 
+test "a retired rule's number is never used again, even if a draft asks for it" {
+  expect broken_by("sam", db => force_approval(edit db, "revive", 7, to_south))
+    == "a retired rule's number is never used again"
+}
+
 test "only its author words a draft" {
   (other, rule) = (each("sam", "kim", "ada"), "only its author words a draft")
   reworded = Private("lee", SavedDraft { ..resent, change: :add(to_north) })
@@ -189,4 +196,20 @@ test "every approval is in the history, which never changes" {
   rule = "the history never changes"
   expect broken_by("sam", db => db.history.remove("earlier")) == rule
   expect broken_by("sam", db => db.history.put("earlier", approval_of(2))) == rule
+}
+
+test "the history tells only of approvals, as they were" {
+  rule = "the history tells only of approvals, as they were"
+  expect broken_by("sam", db => db.history.put(each("add", "unknown"), approval_of(1))) == rule
+
+  misreported = each(
+    Approval { ..approval_of(3), author_id: "sam" },
+    Approval { ..approval_of(3), reason: "Sam's own" },
+    Approval { ..approval_of(3), approved_at: Moment.epoch() + 1h },
+  )
+
+  expect broken_by("sam", db => {
+    force_approval(edit db, "add", 3, to_south)
+    db.history.put("add", misreported)
+  }) == rule
 }
