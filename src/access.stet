@@ -20,12 +20,75 @@ pub fn check_may_draft(user: User) {
 
 // The whole crew may read the book.
 pub fn approved_book(db: State) -> Book {
+  claim is_as_saved(result, db)
+
+  Book { choices: listed_choices(db), rules: rules_in_force(db) }
+}
+
+fn listed_choices(db: State) -> List<Choice> {
+  claim has_saved_choices(result, db)
+
+  spec rows = db.choices.entries()
   in_order = db.choices.all().to_list().sorted_by(((_, saved)) => saved.position)
+  prove rows.all_distinct(row => row.0)
+  proof permutation_distinct(rows, in_order, row => row.0)
   choices = in_order.map(((id, saved)) => Choice { id, kind: saved.kind, label: saved.label })
+  prove choices.all_distinct(listed => listed.id)
+  prove every listed in choices {
+    db.choices.row(listed.id) is some(saved)
+      and saved.kind == listed.kind
+      and saved.label == listed.label
+  }
+
+  prove every id: Int {
+    if db.choices.row(id) is some(saved) {
+      choices.has(Choice { id, kind: saved.kind, label: saved.label })
+    }
+  }
+
+  choices
+}
+
+fn rules_in_force(db: State) -> List<Rule> {
+  claim has_saved_rules(result, db)
+
   rules = db.approved.all()
     .to_list()
     .filter_map(((number, saved)) => saved.wording.map(wording => Rule { number, wording }))
-  Book { choices, rules }
+  prove rules.all_distinct(rule => rule.number)
+  prove every rule in rules { db.approved.row(rule.number)?.wording == rule.wording }
+  prove every number: Int {
+    if db.approved.row(number)?.wording is some(wording) { rules.has(Rule { number, wording }) }
+  }
+
+  rules
+}
+
+// The book has each rule that's in force and each choice, once and unaltered, and nothing else.
+pub spec fn is_as_saved(book: Book, db: State) -> Bool {
+  has_saved_rules(book.rules, db) and has_saved_choices(book.choices, db)
+}
+
+spec fn has_saved_rules(rules: [Rule], db: State) -> Bool {
+  rules.all_distinct(rule => rule.number)
+    and every rule in rules { db.approved.row(rule.number)?.wording == rule.wording }
+    and every number: Int {
+      if db.approved.row(number)?.wording is some(wording) { rules.has(Rule { number, wording }) }
+    }
+}
+
+spec fn has_saved_choices(choices: [Choice], db: State) -> Bool {
+  choices.all_distinct(listed => listed.id)
+    and every listed in choices {
+      db.choices.row(listed.id) is some(saved)
+        and saved.kind == listed.kind
+        and saved.label == listed.label
+    }
+    and every id: Int {
+      if db.choices.row(id) is some(saved) {
+        choices.has(Choice { id, kind: saved.kind, label: saved.label })
+      }
+    }
 }
 
 // The newest come first. They have the drafts' reasons, which aren't for attendants.

@@ -42,6 +42,8 @@ pub fn Proposal.new(book: Book, draft: OpenDraft) -> Proposal {
 
 // The book, for the screens that are only for those who write rules.
 export query workbook(user: User, db: State) -> Book {
+  claim if succeeds { access.is_as_saved(result, db) }
+
   access.check_may_draft(user)
   access.approved_book(db)
 }
