@@ -1,5 +1,5 @@
 // The answer book: the lists and the approved rules. It's all that an attendant's page knows.
-import ./choice { Choice, Kind, Label }
+import ./choice { Choice, Kind, Label, has_distinct_ids }
 import ./rule { Rule, Wording }
 
 pub data Book { choices: List<Choice>, rules: List<Rule> }
@@ -7,7 +7,11 @@ pub data Book { choices: List<Choice>, rules: List<Rule> }
 // A wording as people read it, with names in place of ids.
 pub data Phrase { pass: Label?, vehicle: Label?, event: Label?, lot: Label, note: Text }
 
-pub fn Book.list(self, kind: Kind) -> List<Choice> { @choices.filter(it => it.kind == kind) }
+pub fn Book.list(self, kind: Kind) -> List<Choice> {
+  claim if has_distinct_ids(@choices) { has_distinct_ids(result) }
+
+  @choices.filter(it => it.kind == kind)
+}
 
 pub fn Book.has_every_list(self) -> Bool { Kind.all.all(kind => not @list(kind).is_empty()) }
 

@@ -18,6 +18,9 @@ pub data Label { name: Name, color: Color? = none }
 
 pub data Choice { key id: Int, kind: Kind, label: Label }
 
+// This is proved of the choices in the book that the server sends.
+pub spec fn has_distinct_ids(choices: [Choice]) -> Bool { choices.all_distinct(it => it.id) }
+
 // Puts a choice in front of another, or last if `before` isn't on the list.
 pub fn move_before(edit list: List<Choice>, id: Int, before: Int?) {
   at = list.find_where(listed => listed.id == id) else return

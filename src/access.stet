@@ -4,7 +4,7 @@ import server/backend { User }
 import server/private_rows { Private }
 import server/store
 import ../share/book { Book }
-import ../share/choice { Choice }
+import ../share/choice { Choice, has_distinct_ids }
 import ../share/rule { Rule }
 import ./roles { Role }
 import ./state { Approval, SavedDraft, State }
@@ -78,7 +78,7 @@ spec fn has_saved_rules(rules: [Rule], db: State) -> Bool {
 }
 
 spec fn has_saved_choices(choices: [Choice], db: State) -> Bool {
-  choices.all_distinct(listed => listed.id)
+  has_distinct_ids(choices)
     and every listed in choices {
       db.choices.row(listed.id) is some(saved)
         and saved.kind == listed.kind
