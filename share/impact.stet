@@ -1,7 +1,8 @@
 // What approving a draft would do to the answers.
 import ./book { Book }
 import ./change { Change }
-import ./coverage
+import ./choice { has_distinct_ids }
+import ./coverage { is_listed }
 import ./matching { Verdict, answer }
 import ./rule { Rule, Situation }
 
@@ -11,7 +12,20 @@ pub type Effect = opens_conflict | opens_gap | redirects | settles_conflict | fi
 // A situation whose verdict would be different.
 pub data Shift { situation: Situation, from: Verdict, to: Verdict }
 
-pub fn Shift.effect(self) -> Effect { effect_of(@from, @to) }
+pub fn Shift.effect(self) -> Effect {
+  // A supervisor is warned exactly when attendants would have no lot to give.
+  claim result.is_harmful() == (@to is not :go(_))
+
+  claim match result {
+    :opens_conflict => @to is :conflict
+    :opens_gap => @to is :gap
+    :redirects => @from is :go(_)
+    :settles_conflict => @from is :conflict
+    :fills_gap => @from is :gap
+  }
+
+  effect_of(@from, @to)
+}
 
 pub fn Effect.is_harmful(self) -> Bool { self is :opens_conflict | :opens_gap }
 
@@ -24,6 +38,21 @@ table effect_of(from: Verdict, to: Verdict) -> Effect {
 }
 
 pub fn shifts(book: Book, asked: Change) -> List<Shift> {
+  // Every listed combination whose verdict would change is there.
+  claim every situation: Situation {
+    shift = shift_at(situation, book, asked)
+    if is_listed(situation, book) and shift.from != shift.to { result.has(shift) }
+  }
+
+  // There are no false alarms, and none is counted twice.
+  claim every shift in result {
+    is_listed(shift.situation, book)
+      and shift == shift_at(shift.situation, book, asked)
+      and shift.from != shift.to
+  }
+
+  claim if has_distinct_ids(book.choices) { result.all_distinct(shift => shift.situation) }
+
   changed = with_changes(book, [asked])
   coverage.situations(book)
     .map(situation => Shift {
@@ -37,12 +66,43 @@ pub fn shifts(book: Book, asked: Change) -> List<Shift> {
 // The book as it would be if these were approved. A rule has no number until then, so each new one
 // is given its own below zero.
 pub fn with_changes(book: Book, changes: [Change]) -> Book {
+  claim result.choices == book.choices
+
+  // A rule stays unless a change is about it, and each change's wording is there unless a later
+  // one is about the same rule. Nothing else is.
+  claim every rule: Rule {
+    result.rules.has(rule) == is_left(rule, book.rules, changes, changes.size)
+  }
+
   var rules = copy book.rules
   for at, asked in changes {
+    invariant every rule: Rule { rules.has(rule) == is_left(rule, book.rules, changes, at) }
+
     number = asked.number() else (-1 - at)
     rules.retain(kept => kept.number != number)
     if asked.wording() is some(wording) { rules.push(Rule { number, wording }) }
   }
 
   Book { ..book, rules }
+}
+
+// ## What the claims mean
+
+spec fn shift_at(situation: Situation, book: Book, asked: Change) -> Shift {
+  Shift {
+    situation,
+    from: answer(book.rules, situation).verdict,
+    to: answer(with_changes(book, [asked]).rules, situation).verdict,
+  }
+}
+
+// Whether the rule is in the book once the first `done` of the changes have been made.
+spec fn is_left(rule: Rule, rules: [Rule], changes: [Change], done: Int) -> Bool {
+  if done <= 0 or done > changes.size { return rules.has(rule) }
+  match changes[done - 1] {
+    :add(wording) if rule.number == -done => rule.wording == wording
+    :reword(new) if rule.number == new.number => rule == new
+    :retire(number) if rule.number == number => false
+    else => is_left(rule, rules, changes, done - 1)
+  }
 }

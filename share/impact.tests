@@ -22,3 +22,12 @@ test "a changed rule also lets go of what it used to answer" {
 test "retiring a rule can leave a gap" {
   expect effects(:retire(2)) == [:settles_conflict, :opens_gap]
 }
+
+test "a preview of several drafts keeps each new rule, so they can conflict" {
+  (to_north, to_depot) = (Wording { lot: north }, Wording { lot: depot })
+  moved = Rule { number: 1, wording: Wording { pass: gold, lot: depot } }
+  changes: List<Change> = [:add(to_north), :retire(2), :add(to_depot), :reword(moved)]
+  previewed = with_changes(small_book(), changes)
+  expect coverage.situations(previewed).map(it => answer(previewed.rules, it).verdict)
+    == [:go(depot), :go(depot), :conflict, :conflict]
+}

@@ -84,3 +84,16 @@ pub proof fn nobody_is_sent_against_a_rule(rules: [Rule], situation: Situation, 
     }
   }
 }
+
+// Only what the rules say counts, and not their numbers, their age or their order.
+pub proof fn only_wordings_count(these: [Rule], those: [Rule], situation: Situation) {
+  require every one in these {
+    any other in those { other.wording == one.wording }
+  }
+
+  require every other in those {
+    any one in these { one.wording == other.wording }
+  }
+
+  claim answer(these, situation).verdict == answer(those, situation).verdict
+}
