@@ -3,6 +3,7 @@ import calls { Seen }
 import server/backend { Tx, User }
 import server/private_rows { Private }
 import ./drafts { Proposal }
+import ./review_spec { is_published, reads_as }
 import ./state { Approval, SavedDraft, State }
 
 pub type Feedback = state.Feedback
@@ -10,18 +11,14 @@ pub type Feedback = state.Feedback
 // Returns the rule's number.
 export mutation approve(user: User, edit db: State, edit tx: Tx, seen: Seen<Proposal>) -> Int {
   // Attendants get just the wording that was in front of the supervisor, under the same number.
-  claim if succeeds {
-    db.approved.row(result) is some(published) and match seen.value.change {
-      :add(wording) => (old db).approved.row(result) is none and published.wording == wording
-      :reword(rule) => result == rule.number and published.wording == rule.wording
-      :retire(retired) => result == retired and published.wording is none
-    }
-  }
+  claim if succeeds { is_published(seen.value.change, result, old db, db) }
+
+  // The words that the supervisor read are that wording's, by the names that its choices have now.
+  claim if succeeds { reads_as(seen.value.change.wording(), seen.value.after, db) }
 
   // Nothing comes along with it unseen.
   claim if succeeds {
-    db.approved.differs_only_at(old db.approved, result)
-      and db.drafts.differs_only_at(old db.drafts, seen.value.id)
+    db.drafts.differs_only_at(old db.drafts, seen.value.id)
       and identical(db.choices, old db.choices)
       and db.today == old db.today
   }
