@@ -3,7 +3,7 @@ import calls { Seen }
 import server/backend { Tx, User }
 import server/private_rows { Private }
 import ./drafts { Proposal }
-import ./review_spec { is_published, reads_as }
+import ./review_spec { is_published, is_waiting_as, reads_as }
 import ./state { Approval, SavedDraft, State }
 
 pub type Feedback = state.Feedback
@@ -15,6 +15,9 @@ export mutation approve(user: User, edit db: State, edit tx: Tx, seen: Seen<Prop
 
   // The words that the supervisor read are that wording's, by the names that its choices have now.
   claim if succeeds { reads_as(seen.value.change.wording(), seen.value.after, db) }
+
+  // It's refused unless the draft is still waiting, at the revision that was seen.
+  claim if succeeds { is_waiting_as(seen.value, old db) }
 
   // Nothing comes along with it unseen.
   claim if succeeds {

@@ -1,4 +1,5 @@
 // What the claims on an approval mean, and what follows from them. None of this runs.
+import server/private_rows
 import ../share/book { Book, Phrase }
 import ../share/change { Change }
 import ../share/choice { Label }
@@ -7,6 +8,7 @@ import ../share/impact { Shift }
 import ../share/matching { answer }
 import ../share/rule { Rule, Situation, Wording }
 import ./access { is_as_saved }
+import ./drafts { Proposal }
 import ./state { State }
 
 // The rule that has this number says what was asked for, and every other rule is as it was.
@@ -17,6 +19,12 @@ pub spec fn is_published(asked: Change, number: Int, before: State, after: State
     :reword(rule) => number == rule.number and published.wording == rule.wording
     :retire(retired) => number == retired and published.wording is none
   }
+}
+
+pub spec fn is_waiting_as(seen: Proposal, db: State) -> Bool {
+  stored = db.drafts.row(seen.id) else return false
+  draft = stored.read(private_rows.read_as(stored.owner)) else return false
+  draft.is_waiting and draft.revision == seen.revision and draft.change == seen.change
 }
 
 pub spec fn reads_as(asked: Wording?, shown: Phrase?, db: State) -> Bool {

@@ -229,8 +229,19 @@ pub State is saved_state.Stored {
     kept_choices =
       checks.keeps_rule("a choice stays listed while a rule names it", keeps_named_choices)
     proved require kept_choices
+
+    // Together they cover every rule, so the index misses none that names a choice.
+    proved require if before.is_valid() and checks.have_passed() { after.is_valid() }
   }
 }
+
+spec fn State.is_valid(self) -> Bool {
+  every number: Int {
+    if @approved.row(number)?.wording is some(wording) { @lists_all_of(wording) }
+  }
+}
+
+pub proof fn new_state_is_valid() { claim State {}.is_valid() }
 
 // Only `State.rules` may call this, by the claim in main.stet.
 fn opened(stored: Private<SavedDraft>) -> SavedDraft {
