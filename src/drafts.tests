@@ -37,6 +37,19 @@ test "a supervisor reads what a draft would do, and approves it after a warning"
   })
 }
 
+test "Approve publishes its own card's draft, and leaves the others waiting" {
+  play(() => {
+    (sam, lee) = (set_up_book(), leader("lee"))
+    for lot in [north, south, depot] { _ = propose(lee, Wording { lot }) }
+    tab = sam.open_tab("/drafts")
+    tab.click(css("article:nth-child(2) button", text: "Approve"))
+    expect sam.send(Server.answers.approved()).rules[4..]
+      == [Rule { number: 5, wording: Wording { lot: south } }]
+    expect tab.texts(css(".phrase strong")) == ["→ North", "→ Depot"]
+    expect tab.texts(css("summary")) == ["Causes 3 conflicts", "Causes 3 conflicts"]
+  })
+}
+
 test "Approve is stopped once if the wording changes while it's on the screen" {
   play(() => {
     (sam, lee) = (set_up_book(), leader("lee"))

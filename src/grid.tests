@@ -1,12 +1,14 @@
 // The grid, read back and compared with the answers in `set_up_book`'s comment.
+import calls { Edit, Seen }
 import test_tabs { BrowserTab, css }
 import server/scenarios { becomes_true }
 import ../share/rule { Wording }
+import ./drafts { Writing }
 import ./main { play }
 import ./review
 import ./stadium {
-  add_choices, attendant, bus, car, game, general, gold, leader, north, propose, publish, seen_by,
-  set_up_book, south,
+  add_choices, approve_newest, attendant, bus, car, depot, game, general, gold, leader, media,
+  north, propose, publish, seen_by, set_up_book, south,
 }
 
 with scenarios, test_tabs
@@ -86,6 +88,40 @@ test "drafts count only in a preview, and not if they've been sent back" {
     expect totals(tab) == ["11 of 12", "1", "0"]
     expect tab.texts(css("[role=tab]")) == ["Game 1 to fix", "Concert"]
     expect grid(tab)[3] == "Media South Draft Depot Rule 2"
+  })
+}
+
+test "a preview of several drafts has the answers that approving them all gives" {
+  play(() => {
+    (sam, lee) = (set_up_book(), leader("lee"))
+    rules = sam.send(Server.drafts.workbook()).rules
+    moved = Writing { wording: Wording { pass: gold, lot: depot } }
+    _ = lee.send(Server.drafts.reword(1, Edit.of(Writing { wording: rules[0].wording }, moved)))
+    lee.send(Server.drafts.retire(Seen.of(rules[3]), ""))
+
+    // Neither of these causes a conflict without the other.
+    _ = propose(lee, Wording { pass: media, vehicle: car, lot: north })
+    _ = propose(lee, Wording { pass: media, event: game, lot: south })
+
+    tab = sam.open_tab("/grid")
+    tab.click("Preview 4 waiting drafts")
+    expect totals(tab) == ["9 of 12", "1", "2"]
+    expect grid(tab) == [
+      "Pass Car Bus",
+      "Gold Depot Rule 1 Depot Rule 2, Rule 1",  // A preview lists the drafts' rules last.
+      "General No answer Depot Rule 2",
+      "Media Conflict Draft, Draft South Draft",
+    ]
+
+    for _ in 0..4 { approve_newest(sam) }
+    tab.reload()
+    expect totals(tab) == ["9 of 12", "1", "2"]
+    expect grid(tab) == [
+      "Pass Car Bus",
+      "Gold Depot Rule 1 Depot Rule 1, Rule 2",
+      "General No answer Depot Rule 2",
+      "Media Conflict Rule 5, Rule 6 South Rule 5",
+    ]
   })
 }
 
