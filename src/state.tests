@@ -186,6 +186,16 @@ test "a rule's choices are on the right lists, and stay there" {
   expect broken_by("sam", db => db.choices.put(1, named(:event, "Gold"))) == rule
 }
 
+test "the store refuses a name that's on the list already, and a second draft for a rule" {
+  sample = sample_state()
+  expect sample.choices.has_conflict(9, named(:pass, " gOLD "))
+  expect not sample.choices.has_conflict(9, named(:lot, "Gold"))
+
+  rewording = Change.to(to_south, 2)
+  expect sample.drafts.has_conflict("new", draft_by("kim", each(rewording, :retire(1))))
+  expect not sample.drafts.has_conflict("new", draft_by("kim", :add(to_south)))
+}
+
 test "every approval is in the history, which never changes" {
   record = each(none, some(approval_of(9)), some(approval_of(3, approver_id: "sue")))
   expect broken_by("sam", db => {
