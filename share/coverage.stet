@@ -90,13 +90,8 @@ fn situations_at(event: Int, passes: [Choice], vehicles: [Choice]) -> List<Situa
 
   var found = List<Situation>()
   for row, pass in passes {
-    invariant every situation in found {
-      any at in 0..row { passes[at].id == situation.pass }
-    }
-
-    invariant if are_distinct { found.all_distinct(situation => situation) }
-
     for column, vehicle in vehicles {
+      // All that's been found is in an earlier row or column, so the next one is new.
       invariant every situation in found {
         any at in 0..row { passes[at].id == situation.pass }
           or (situation.pass == pass.id

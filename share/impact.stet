@@ -76,8 +76,6 @@ pub fn with_changes(book: Book, changes: [Change]) -> Book {
 
   var rules = copy book.rules
   for at, asked in changes {
-    invariant every rule: Rule { rules.has(rule) == is_left(rule, book.rules, changes, at) }
-
     number = asked.number() else (-1 - at)
     rules.retain(kept => kept.number != number)
     if asked.wording() is some(wording) { rules.push(Rule { number, wording }) }

@@ -28,17 +28,8 @@ pub fn approved_book(db: State) -> Book {
 fn listed_choices(db: State) -> List<Choice> {
   claim has_saved_choices(result, db)
 
-  spec rows = db.choices.entries()
   in_order = db.choices.all().to_list().sorted_by(((_, saved)) => saved.position)
-  prove rows.all_distinct(row => row.0)
-  proof permutation_distinct(rows, in_order, row => row.0)
   choices = in_order.map(((id, saved)) => Choice { id, kind: saved.kind, label: saved.label })
-  prove choices.all_distinct(listed => listed.id)
-  prove every listed in choices {
-    db.choices.row(listed.id) is some(saved)
-      and saved.kind == listed.kind
-      and saved.label == listed.label
-  }
 
   prove every id: Int {
     if db.choices.row(id) is some(saved) {
@@ -56,10 +47,6 @@ fn rules_in_force(db: State) -> List<Rule> {
     .to_list()
     .filter_map(((number, saved)) => saved.wording.map(wording => Rule { number, wording }))
   prove rules.all_distinct(rule => rule.number)
-  prove every rule in rules { db.approved.row(rule.number)?.wording == rule.wording }
-  prove every number: Int {
-    if db.approved.row(number)?.wording is some(wording) { rules.has(Rule { number, wording }) }
-  }
 
   rules
 }

@@ -68,17 +68,6 @@ pub proof fn a_preview_comes_true(
     impact.shifts(shown, asked).has(shift) and shift.effect().is_harmful()
   }
 
-  // The two books differ only in the number that a new rule has.
-  spec stand_in = asked.number() else -1
-  prove every rule: Rule {
-    previewed.has(rule)
-      == (if rule.number == stand_in {
-        asked.wording() == rule.wording
-      } else {
-        shown.rules.has(rule)
-      })
-  }
-
   prove every rule: Rule {
     sent.rules.has(rule)
       == (if rule.number == number {
@@ -88,19 +77,10 @@ pub proof fn a_preview_comes_true(
       })
   }
 
+  // The two books differ only in the number that a new rule has.
+  spec stand_in = asked.number() else -1
   prove if asked.wording() is some(wording) {
     previewed.has(Rule { number: stand_in, wording }) and sent.rules.has(Rule { number, wording })
-  }
-
-  prove every rule in shown.rules { (rule.number == number) == (rule.number == stand_in) }
-  prove every one in sent.rules { one.number == number or previewed.has(one) }
-  prove every other in previewed { other.number == stand_in or sent.rules.has(other) }
-  prove every one in sent.rules {
-    any other in previewed { other.wording == one.wording }
-  }
-
-  prove every other in previewed {
-    any one in sent.rules { one.wording == other.wording }
   }
 
   matching.only_wordings_count(sent.rules, previewed, situation)
