@@ -23,9 +23,9 @@
 
 ### Drafts
 - Only a supervisor changes what attendants see.
-- A rule is added, changed or retired only by approving a waiting draft that says exactly that.
+- A rule is added, changed or retired only by approving a waiting draft that says exactly that. An approval publishes that one draft, and no other.
 - An approval is refused if the draft, or the name of anything in it, has changed since the supervisor saw it.
-- Only its author can change a draft's wording.
+- Only its author can change a draft's wording or its reason, or send it again. Its author never changes.
 - A rule has at most one open draft, so one approval can't undo another unseen.
 - Every approval is in the history, and the history never changes.
 

@@ -9,20 +9,45 @@ Those two settings add the first supervisor. Sign in, fill in **Lists**, and inv
 
 ## What's proved
 About answers, for any rules (share/matching.stet and share/coverage.stet):
-- The rules that decide are just the matching ones that name the most conditions. It's a conflict exactly when two of them name different lots, and there's no answer exactly when no rule matches.
+- The rules that decide are just the matching ones that name the most conditions. It's a conflict exactly when two of them name different lots, and there's no answer exactly when no rule matches. The rules' numbers and order make no difference to the verdict.
 - A driver whom one rule sends to a lot is only sent to another if a more specific rule says so.
-- The search behind the grid's counts and its list of things to fix misses no listed combination, and reports none that has an answer.
+- The search behind the grid's counts and its list of things to fix goes through each listed combination once, and no others. It reports each gap and conflict once, and nothing that has an answer.
 
-About saved data, for every mutation (src/state.stet and src/review.stet):
+About the book (src/access.stet and src/answers.stet):
+- Attendants are sent each rule that's in force and each choice, once and as it's saved, and nothing else. The grid and the editor are sent the same. Their order is only tested.
+
+About what a draft would do (share/impact.stet and src/review_spec.stet):
+- Its effects are just the listed combinations whose verdict would change, each once. One counts as harmful exactly when it ends in a conflict or a gap.
+- Approving it gives the verdicts that its preview gave, if the book hasn't changed in between. This assumes that rules are numbered from 1, which is only tested.
+- The preview of several drafts has the rules that making each change in turn would leave. That approving them all gives the same answers is only tested.
+
+About an approval (src/review.stet):
+- It's refused unless the draft is still waiting, with the revision, the wording and the choices' names that the supervisor's page sent as seen. Comparing the old wording, which is shown as "Before", is only tested.
+- It saves just that wording, and changes no other rule, draft or list.
+
+About saved data, for every mutation (src/state.stet and src/main.stet):
 - Only a supervisor changes the approved rules, the lists or today's event.
-- A rule is added, changed or retired only as a waiting draft says, and an approval saves just the wording that the supervisor's page sent as seen.
-- Only its author words a draft, and only while they're a leader or a supervisor.
-- A rule is approved only with choices from the right lists. A choice isn't removed while a rule is found that names it. Finding those rules is only tested.
-- Each change to a rule has an entry in the history with its number and its approver, and no entry is ever changed or removed.
+- A rule is added, changed or retired only as a waiting draft says. Outside state.stet the only way to do that is `State.publish`, which only an approval can call.
+- Only its author words a draft, and only while they're a leader or a supervisor. All that a supervisor can do to someone else's is approve it, send it back with feedback, or discard it once it's sent back. So they can't take it over, change its reason or make it wait again.
+- A draft's revision goes up whenever it changes.
+- Every rule in force names only choices that are on the right lists, so none is removed while a rule names it.
+- Each change to a rule has an entry in the history, with its number, author, reason, approver and time. No other entry is added, and none is ever changed or removed.
+
+About what attendants can learn (src/privacy.stet and src/access.stet):
+- No reply or refusal that a query gives them depends on the drafts or the history. Each mutation about drafts refuses them in the same way, whatever drafts there are. This covers the calls that privacy.stet lists. Those that take `Staff`, and the mutations for accounts, are only tested, and timing isn't checked.
 - The one function that opens a draft for a query or a mutation refuses attendants.
 
+The proofs trust Stet's store and sign-in, and say nothing of a call that panics. Those about changes don't cover rows that another release saved.
+
+## What's checked on every change
+These aren't proved, but a change that breaks one saves nothing: the names on a list are unique, a rule has one draft at a time, a retired rule stays retired, and only a supervisor sets someone else's name.
+
 ## What's only tested
-Everything that the screens draw, including the grid's cells, what a draft would do, and that Approve sends the draft that was on the screen. So are reading the book from the store, the words in the history, that an out-of-date approval is refused, that allowed calls succeed, and that nothing sent to an attendant depends on a draft. Unique names, and one draft to a rule, are checked on every change. The tests include races, lost replies, crashes, and a full book of 500 rules on the built server.
+- Everything that the screens draw and do. That includes the grid's cells, each rule's counts, the warning before a harmful approval, and that Approve sends the draft that was on the screen, even if it changes while that warning is open.
+- That allowed mutations succeed. src/model.tests compares drafts and approvals with a plain model, on generated steps.
+- The four list limits, that a choice stays while a draft names it, that a draft which repeats a rule or changes nothing is refused, how long today's event lasts, and the rules' words in the history.
+
+The tests include races, lost replies, crashes, and a full book of 500 rules on the built server.
 
 ## The code
 share/ has the matching, which is plain functions. src/ is the server: start at state.stet for the data and its rules, and access.stet for who may do what. site/src/ has a file for each screen. After changing a saved type, run `stet accept`.
