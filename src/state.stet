@@ -161,7 +161,8 @@ pub State is saved_state.Stored {
     is_recorded = approved.all_changes(before.approved, (number, _, new_rule) => {
       saved = new_rule else return false
       approval = history.get(saved.draft_id) else return false
-      approval.number == number and approval.approver_id == tx.user_id
+      is_new = not before.history.has(saved.draft_id)
+      is_new and approval.number == number and approval.approver_id == tx.user_id
     })
 
     kept_record = tx.keeps_rule("every approval is in the history", is_recorded)
@@ -191,7 +192,8 @@ pub State is saved_state.Stored {
       was = old_draft else return false
 
       // Someone else's draft is closed by approving it, or once it has been sent back.
-      kept = new_draft else return history.has(id) or not opened(was).is_waiting
+      is_approved = history.has(id) and not before.history.has(id)
+      kept = new_draft else return is_approved or not opened(was).is_waiting
       kept.owner == was.owner and is_only_sent_back(opened(was), opened(kept))
     })
 

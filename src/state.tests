@@ -40,7 +40,8 @@ fn sample_state() -> State {
   sample.drafts.insert("retire", draft_by("lee", :retire(2)))
   sample.drafts.insert("sent back", draft_by("lee", :add(to_south), is_waiting: false))
   sample.drafts.insert("muddled", draft_by("lee", :add(Wording { pass: 2, lot: 1 })))
-  sample.history.insert("earlier", approval_of(1))
+  sample.drafts.insert("earlier", draft_by("lee", :add(to_south)))  // Its id is in the history too.
+  sample.history.insert("earlier", approval_of(3))
   sample
 }
 
@@ -222,4 +223,10 @@ test "the history tells only of approvals, as they were" {
     force_approval(edit db, "add", 3, to_south)
     db.history.put("add", misreported)
   }) == rule
+}
+
+test "an old entry in the history doesn't count for a draft that has the same id" {
+  expect broken_by("sam", db => force_approval(edit db, "earlier", 3, to_south))
+    == "every approval is in the history"
+  expect broken_by("sam", db => db.drafts.remove("earlier")) == "only its author words a draft"
 }
