@@ -129,3 +129,13 @@ test "on a phone a list folds down to its pick, which unfolds it again" {
     expect look_up(tab, ["Gold", "General"]) == "South"
   })
 }
+
+test "an attendant gets back from the rules by Look up" {
+  play(() => {
+    _ = set_up_book()
+    tab = attendant("ada").open_tab("/rules")
+    tab.click("Look up")
+    expect look_up(tab, ["Game", "Gold", "Car"]) == "North"
+    expect tab.texts(css("nav [aria-current=page]")) == ["Look up"]
+  })
+}
