@@ -53,6 +53,24 @@ test "every screen fits a phone and a tablet, even with the longest names"
   })
 }
 
+// A link whose data doesn't fit its address is drawn without one, and nothing else reports that.
+test "each section opens from the header, and every link on it has an address"
+    with scenarios, test_tabs {
+  play(() => {
+    sam = set_up_book()
+    _ = propose(sam, Wording { lot: south })
+    tab = sam.open_tab("/account")
+    for at, section in tab.texts(css("header nav a")) {
+      expect tab.texts(css("a:not([href])")) == []
+      tab.click(css("header nav a:nth-child({at + 1})"))
+      expect tab.texts(css("header nav [aria-current=page]")) == [section]
+      expect not tab.is_visible("Back to the answer book")
+    }
+
+    expect tab.texts(css("a:not([href])")) == []
+  })
+}
+
 test "no run of clicks breaks a screen" with scenarios, test_tabs {
   set_time_limit(3m)
   play(() => {
