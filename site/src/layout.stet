@@ -33,16 +33,16 @@ pub view Shell(children: view()) in Layout {
     <header class="dark">
       <a class="brand" href="/" aria-label="Which Lot Today"><Brand/></a>
       <nav>
-        <NavLink section=""><Icon name={icons.signpost}/>"Look up"</NavLink>
-        <NavLink section="rules"><Icon name={icons.book_open}/>"Rules"</NavLink>
+        <NavLink href="/"><Icon name={icons.signpost}/>"Look up"</NavLink>
+        <NavLink href="/rules"><Icon name={icons.book_open}/>"Rules"</NavLink>
         if @me.may_draft {
           <DraftsLink/>
-          <NavLink section="grid"><Icon name={icons.layout_grid}/>"Grid"</NavLink>
-          <NavLink section="history"><Icon name={icons.history}/>"History"</NavLink>
+          <NavLink href="/grid"><Icon name={icons.layout_grid}/>"Grid"</NavLink>
+          <NavLink href="/history"><Icon name={icons.history}/>"History"</NavLink>
         }
         if @me.may_supervise {
-          <NavLink section="lists"><Icon name={icons.list}/>"Lists"</NavLink>
-          <NavLink section="people" class="crew-link"><Icon name={icons.users}/>"Crew"</NavLink>
+          <NavLink href="/lists"><Icon name={icons.list}/>"Lists"</NavLink>
+          <NavLink href="/people" class="crew-link"><Icon name={icons.users}/>"Crew"</NavLink>
         }
       </nav>
       <AccountMenu me={@me}/>
@@ -66,10 +66,10 @@ view Brand() {
   <span class="brand-name">"Which Lot Today"</span>
 }
 
-view NavLink(section: Str, children: view(), ...a) {
-  live is_current = (router.segments().first() else "") == section
+view NavLink(href: Href, children: view(), ...a) {
+  live is_current = "{href}" == "/{router.segments().first() else ""}"
 
-  <a href="/{section}" aria-current={if @is_current { "page" }} ...>
+  <a href={href} aria-current={if @is_current { "page" }} ...>
     children()
   </a>
 }
@@ -79,7 +79,7 @@ view DraftsLink() {
   live all = Server.drafts.list()
   live count = @all?.count(it => it.may_review or (it.is_mine and not it.is_waiting)) else 0
 
-  <NavLink section="drafts">
+  <NavLink href="/drafts">
     <Icon name={icons.pencil_line}/>
     "Drafts"
     if @count > 0 { <span class="badge">"{@count}"</span> }
