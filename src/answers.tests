@@ -139,3 +139,16 @@ test "an attendant gets back from the rules by Look up" {
     expect tab.texts(css("nav [aria-current=page]")) == ["Look up"]
   })
 }
+
+test "with no signal an attendant gets back from the rules, and still gets an answer" {
+  play(() => {
+    _ = set_up_book()
+    tab = attendant("ada").open_tab("/")
+    tab.set_network(:offline)
+    tab.click("Rules")
+    wait(1m)
+    tab.click("Look up")
+    wait(1m)
+    expect look_up(tab, ["Game", "Gold", "Car"]) == "North"
+  })
+}
