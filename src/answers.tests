@@ -11,6 +11,8 @@ import ./stadium {
   set_up_book, south,
 }
 
+import ./today
+
 with scenarios, test_tabs
 
 fn sign(tab: BrowserTab) -> Text { tab.texts(css(".sign h2")).join("") }
@@ -150,5 +152,20 @@ test "with no signal an attendant gets back from the rules, and still gets an an
     tab.click("Look up")
     wait(1m)
     expect look_up(tab, ["Game", "Gold", "Car"]) == "North"
+  })
+}
+
+test "wherever the signal goes, and wherever an attendant goes next, Look up still answers" {
+  (first, next) = (each("/", "/rules", "/account"), each("Look up", "Rules", "Your account"))
+  play(() => {
+    set_up_book().send(Server.today.announce(game))
+    tab = attendant("ada").open_tab(first)
+    tab.set_network(:offline)
+    if next == "Your account" { tab.click("Account") }
+    tab.click(next)
+    wait(10m)
+    tab.click("Look up")
+    wait(1s)
+    expect look_up(tab, ["Gold", "Car"]) == "North"
   })
 }
