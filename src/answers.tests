@@ -6,12 +6,11 @@ import ../share/choice { Label }
 import ../share/rule { Wording }
 import ./lists
 import ./main { play }
+import ./today
 import ./stadium {
   approve_newest, attendant, bus, car, depot, game, gold, leader, media, north, propose, publish,
   set_up_book, south,
 }
-
-import ./today
 
 with scenarios, test_tabs
 
@@ -163,7 +162,7 @@ test "wherever the signal goes, and wherever an attendant goes next, Look up sti
     tab.set_network(:offline)
     if next == "Your account" { tab.click("Account") }
     tab.click(next)
-    wait(10m)
+    wait(1m)
     tab.click("Look up")
     wait(1s)
     expect look_up(tab, ["Gold", "Car"]) == "North"

@@ -6,7 +6,9 @@ import widgets/dialog
 import widgets/menus
 import widgets/toasts
 import ../../src/account { Me }
+import ../../src/answers
 import ../../src/drafts
+import ../../src/today
 import ./sign_in { SignInAgain }
 
 // Goes around every screen, including the sign-in form.
@@ -26,6 +28,11 @@ pub view Layout(children: view()) {
 // Goes around the screens that need an account.
 pub view Shell(children: view()) in Layout {
   live me = await Server.account.me()
+
+  // A page forgets a result that nothing asks for. These keep what Look up needs on every screen,
+  // so that it still opens with no signal.
+  live _book = await Server.answers.approved()
+  live _today = await Server.today.current()
 
   task live { await Server.follow_changes() }
 
