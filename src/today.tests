@@ -53,3 +53,26 @@ test "today's event is a listed event, and only a supervisor sets it" {
     expect sam.send(Server.today.current()) is none
   })
 }
+
+test "a phone with no signal doesn't carry today's event into tomorrow" {
+  play(() => {
+    set_up_book().send(Server.today.announce(concert))
+    booth = attendant("ada").open_tab("/?pass={gold}&vehicle={car}")
+    booth.hide()
+    booth.set_network(:offline)
+    wait(24h)
+    booth.show()
+    expect sign(booth) == "" and not booth.has_text(css("main"), "Today:")
+  })
+}
+
+test "an attendant who picked the event before it was announced follows a correction" {
+  play(() => {
+    (sam, booth) = (set_up_book(), attendant("ada").open_tab("/?pass={gold}&vehicle={car}"))
+    booth.click("Game")
+    sam.send(Server.today.announce(game))
+    expect becomes_true(5s, () => booth.has_text(css("main"), "Today: Game"))
+    sam.send(Server.today.announce(concert))
+    expect becomes_true(5s, () => sign(booth) == "South")
+  })
+}
