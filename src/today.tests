@@ -76,3 +76,43 @@ test "an attendant who picked the event before it was announced follows a correc
     expect becomes_true(5s, () => sign(booth) == "South")
   })
 }
+
+type Event = game | concert
+type Step = announce(Event?) | pick(Event) | nine_hours_with_no_signal
+type Steps = List<Step> where it.size <= 8
+
+test "Look up goes by today's event, unless the attendant has picked a different one" (
+  steps: Steps,
+) {
+  set_time_limit(3m)
+  play(() => {
+    (sam, booth) = (set_up_lists(), attendant("ada").open_tab("/"))
+    var announced: Event? = none, own: Event? = none, age = 0h
+    for step in steps {
+      match step {
+        :announce(event) => {
+          booth.set_network(:ok)
+          sam.send(Server.today.announce(event.map(it => if it is :game { game } else { concert })))
+          wait(5s)
+          (announced, age) = (event, 0h)
+        }
+        :pick(event) => {
+          booth.click(if event is :game { "Game" } else { "Concert" })
+          own = event
+        }
+        :nine_hours_with_no_signal => {
+          booth.hide()
+          booth.set_network(:offline)
+          wait(9h)
+          booth.show()
+          age += 9h
+        }
+      }
+
+      if age >= 16h { announced = none }
+      if own == announced { own = none }
+      shown = booth.texts(css(".event-picker [aria-pressed=true]")).join("").lower_ascii()
+      expect shown == ((own else announced)?.name else "")
+    }
+  })
+}
