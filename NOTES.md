@@ -42,6 +42,6 @@
 - What a draft would do is worked out against the approved rules, without the other drafts. So two drafts that are approved at the same moment can conflict with no warning, which the grid then shows. It can also preview all the waiting drafts together.
 - A list holds up to 20 passes, vehicles or events, or 40 lots. A name has up to 30 characters, and a note or a reason up to 200.
 - A choice can't be removed while a rule or a draft names it.
-- Today's event is picked for attendants for 16 hours from when it's set, so that it doesn't carry over to tomorrow's shift. They can pick another, and are then told that it isn't today's.
+- Today's event is picked for attendants for 16 hours from when it's set, so that it doesn't carry over to tomorrow's shift. A phone also ends it by its own clock, in case it has no signal. They can pick another, and are then told that it isn't today's. If their pick becomes today's event, it changes and ends with that.
 - A page that's open keeps answering with no signal, from the rules that it last had, and Look up opens from any of its screens. It says that it's behind, until that's dismissed. A reload needs a signal.
 - The history keeps the names that choices had when each draft was approved. People can change their own names, and it shows their current ones.

@@ -78,7 +78,7 @@ test "an attendant who picked the event before it was announced follows a correc
 }
 
 type Event = game | concert
-type Step = announce(Event?) | pick(Event) | nine_hours_with_no_signal
+type Step = announce(Event?) | pick(Event) | time_with_no_signal
 type Steps = List<Step> where it.size <= 8
 
 test "Look up goes by today's event, unless the attendant has picked a different one" (
@@ -86,8 +86,13 @@ test "Look up goes by today's event, unless the attendant has picked a different
 ) {
   set_time_limit(3m)
   play(() => {
-    (sam, booth) = (set_up_lists(), attendant("ada").open_tab("/"))
-    var announced: Event? = none, own: Event? = none, age = 0h
+    (sam, ada) = (set_up_lists(), attendant("ada"))
+
+    // A page is slow to simulate for hours, so it opens in the last minute of today's event.
+    var announced: Event? = :game, own: Event? = none, age = 15h + 59m
+    sam.send(Server.today.announce(game))
+    wait(age, jumps: 1)
+    booth = ada.open_tab("/")
     for step in steps {
       match step {
         :announce(event) => {
@@ -100,12 +105,12 @@ test "Look up goes by today's event, unless the attendant has picked a different
           booth.click(if event is :game { "Game" } else { "Concert" })
           own = event
         }
-        :nine_hours_with_no_signal => {
+        :time_with_no_signal => {
           booth.hide()
           booth.set_network(:offline)
-          wait(9h)
+          wait(40s)
           booth.show()
-          age += 9h
+          age += 40s
         }
       }
 

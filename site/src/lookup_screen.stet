@@ -1,5 +1,6 @@
 // The attendant's screen. The picks are in the address, so they last through a reload.
 import icons { Icon }
+import tab
 import ../../share/book { Book }
 import ../../share/choice { Kind }
 import ../../share/rule { Situation }
@@ -16,11 +17,31 @@ view LookupScreen(
   edit occasion: Int? = none,
 ) at "/" in Shell {
   live book = await Server.answers.approved()
-  live announced = await Server.today.current()
+  live last_heard = await Server.today.current()
+
+  // With no signal the page isn't told that today's event is over, so it watches the clock too.
+  var now = Clock.now()
+  live announced = if @last_heard is some(heard) and @now < heard.until { heard } else { none }
 
   // `occasion` is only set while the attendant has picked something other than today's event.
   live event_id = @book.if_listed(:event, @occasion) else @announced?.event
   live situation = picked_situation(@book, @pass, @vehicle, @event_id)
+
+  task watch_clock {
+    run while tab.visible
+
+    loop {
+      @now = Clock.now()
+      await sleep(10s)
+    }
+  }
+
+  // A pick that turns out to be today's event then changes and ends with it.
+  task follow_today {
+    restart on @announced, @occasion
+
+    if @occasion == @announced?.event { @occasion = none }
+  }
 
   <h1 class="sr-only">"Which lot?"</h1>
   if not @book.has_every_list() {
@@ -29,12 +50,7 @@ view LookupScreen(
     <div class="lookup">
       <div class="pickers">
         <div class="event-picker">
-          <Picker
-            book={@book}
-            kind={:event}
-            picked={@event_id}
-            on.pick={@occasion = if value == @announced?.event { none } else { value }}
-          />
+          <Picker book={@book} kind={:event} picked={@event_id} on.pick={@occasion = value}/>
           <TodayLine
             book={@book}
             announced={@announced}
