@@ -121,3 +121,21 @@ test "Look up goes by today's event, unless the attendant has picked a different
     }
   })
 }
+
+test "a page that's behind doesn't end an event that it hasn't shown" {
+  play(() => {
+    sam = set_up_lists()
+    sam.send(Server.today.announce(game))
+    office = sam.open_tab("/")
+    office.set_network(:offline)
+    sam.send(Server.today.announce(concert))
+    office.click("End it now")
+    office.set_network(:ok)
+    wait(30s)
+    expect sam.send(Server.today.current())?.event == concert
+    expect office.has_text(css("body"), "has changed since")
+
+    office.click("End it now")
+    expect sam.send(Server.today.current()) is none
+  })
+}
