@@ -6,10 +6,9 @@ import ../share/choice { Label }
 import ../share/rule { Wording }
 import ./lists
 import ./main { play }
-import ./today
 import ./stadium {
-  approve_newest, attendant, bus, car, depot, game, gold, leader, media, north, propose, publish,
-  set_up_book, south,
+  approve_newest, attendant, bus, car, depot, game, gold, leader, make_today, media, north, propose,
+  publish, set_up_book, south,
 }
 
 with scenarios, test_tabs
@@ -157,7 +156,7 @@ test "with no signal an attendant gets back from the rules, and still gets an an
 test "wherever the signal goes, and wherever an attendant goes next, Look up still answers" {
   (first, next) = (each("/", "/rules", "/account"), each("Look up", "Rules", "Your account"))
   play(() => {
-    set_up_book().send(Server.today.announce(game))
+    make_today(set_up_book(), game)
     tab = attendant("ada").open_tab(first)
     tab.set_network(:offline)
     if next == "Your account" { tab.click("Account") }

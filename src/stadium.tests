@@ -8,6 +8,7 @@ import ./drafts { ListedDraft, Proposal, Writing }
 import ./lists
 import ./people { invited }
 import ./review
+import ./today
 
 // These are the ids that `set_up_lists` gives out.
 pub const gold = 1
@@ -73,4 +74,9 @@ pub fn approve_newest(supervisor: TestClient) {
 pub fn publish(supervisor: TestClient, wording: Wording) {
   _ = propose(supervisor, wording)
   approve_newest(supervisor)
+}
+
+pub fn make_today(supervisor: TestClient, event: Int?) {
+  seen = Seen.of(supervisor.send(Server.today.current()))
+  supervisor.send(Server.today.announce(seen, event))
 }

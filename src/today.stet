@@ -1,5 +1,5 @@
 // Today's event, which is picked for attendants so that they only have to pick the other two.
-import calls
+import calls { Seen }
 import server/backend { Now, Staff, Tx, User }
 import ./state { Announcement, State }
 
@@ -15,7 +15,14 @@ export query current(_: User, db: State, now: Now) -> Today? {
 }
 
 // Passing none takes the announcement down.
-export mutation announce(_: Staff, edit db: State, edit tx: Tx, event: Int?) {
+export mutation announce(_: Staff, edit db: State, edit tx: Tx, seen: Seen<Today?>, event: Int?) {
+  // An event that's still on is only ended or replaced by someone who has seen it.
+  claim if succeeds and old db.today is some(was) and tx.now < was.until {
+    seen.value == Today { event: was.event, until: was.until }
+  }
+
+  claim if succeeds { db.today?.event == event }
+
   if event is some(id) and db.choices.get(id)?.kind != :event {
     fail calls.invalid("That event is no longer on the list.")
   }

@@ -3,7 +3,9 @@ import test_tabs { BrowserTab, css }
 import server/scenarios { becomes_true, kill, start, wait }
 import ./lists
 import ./main { play }
-import ./stadium { attendant, car, concert, game, gold, leader, north, set_up_book, set_up_lists }
+import ./stadium {
+  attendant, car, concert, game, gold, leader, make_today, north, set_up_book, set_up_lists,
+}
 
 with scenarios, test_tabs
 
@@ -32,7 +34,7 @@ test "today's event is picked for attendants, who are told if they leave it" {
 test "today's event lasts through a restart, but not into tomorrow" {
   play(() => {
     sam = set_up_lists()
-    sam.send(Server.today.announce(game))
+    make_today(sam, game)
     kill()
     start([])
     wait(15h + 58m)
@@ -45,9 +47,9 @@ test "today's event lasts through a restart, but not into tomorrow" {
 test "today's event is a listed event, and only a supervisor sets it" {
   play(() => {
     sam = set_up_lists()
-    expect leader("lee").send(Server.today.announce(game)) fails e and e.kind is :forbidden
-    expect sam.send(Server.today.announce(north)) fails e and e.kind is :invalid
-    sam.send(Server.today.announce(game))
+    expect make_today(leader("lee"), game) fails e and e.kind is :forbidden
+    expect make_today(sam, north) fails e and e.kind is :invalid
+    make_today(sam, game)
     listed = sam.send(Server.lists.all()).first_where(it => it.id == game) else never
     sam.send(Server.lists.remove(Seen.of(listed)))
     expect sam.send(Server.today.current()) is none
@@ -56,7 +58,7 @@ test "today's event is a listed event, and only a supervisor sets it" {
 
 test "a phone with no signal doesn't carry today's event into tomorrow" {
   play(() => {
-    set_up_book().send(Server.today.announce(concert))
+    make_today(set_up_book(), concert)
     booth = attendant("ada").open_tab("/?pass={gold}&vehicle={car}")
     booth.hide()
     booth.set_network(:offline)
@@ -70,9 +72,9 @@ test "an attendant who picked the event before it was announced follows a correc
   play(() => {
     (sam, booth) = (set_up_book(), attendant("ada").open_tab("/?pass={gold}&vehicle={car}"))
     booth.click("Game")
-    sam.send(Server.today.announce(game))
+    make_today(sam, game)
     expect becomes_true(5s, () => booth.has_text(css("main"), "Today: Game"))
-    sam.send(Server.today.announce(concert))
+    make_today(sam, concert)
     expect becomes_true(5s, () => sign(booth) == "South")
   })
 }
@@ -90,14 +92,14 @@ test "Look up goes by today's event, unless the attendant has picked a different
 
     // A page is slow to simulate for hours, so it opens in the last minute of today's event.
     var announced: Event? = :game, own: Event? = none, age = 15h + 59m
-    sam.send(Server.today.announce(game))
+    make_today(sam, game)
     wait(age, jumps: 1)
     booth = ada.open_tab("/")
     for step in steps {
       match step {
         :announce(event) => {
           booth.set_network(:ok)
-          sam.send(Server.today.announce(event.map(it => if it is :game { game } else { concert })))
+          make_today(sam, event.map(it => if it is :game { game } else { concert }))
           wait(5s)
           (announced, age) = (event, 0h)
         }
@@ -125,10 +127,10 @@ test "Look up goes by today's event, unless the attendant has picked a different
 test "a page that's behind doesn't end an event that it hasn't shown" {
   play(() => {
     sam = set_up_lists()
-    sam.send(Server.today.announce(game))
+    make_today(sam, game)
     office = sam.open_tab("/")
     office.set_network(:offline)
-    sam.send(Server.today.announce(concert))
+    make_today(sam, concert)
     office.click("End it now")
     office.set_network(:ok)
     wait(30s)

@@ -1,4 +1,5 @@
 // The attendant's screen. The picks are in the address, so they last through a reload.
+import calls { Seen }
 import icons { Icon }
 import tab
 import ../../share/book { Book }
@@ -22,6 +23,9 @@ view LookupScreen(
   // With no signal the page isn't told that today's event is over, so it watches the clock too.
   var now = Clock.now()
   live announced = if @last_heard is some(heard) and @now < heard.until { heard } else { none }
+
+  // allow(unchecked-edit): it ends by itself each night, which shouldn't stop the morning's press.
+  live seen = Seen.of(@last_heard)
 
   // `occasion` is only set while the attendant has picked something other than today's event.
   live event_id = @book.if_listed(:event, @occasion) else @announced?.event
@@ -54,6 +58,7 @@ view LookupScreen(
           <TodayLine
             book={@book}
             announced={@announced}
+            seen={@seen}
             picked={@event_id}
             on.follow={@occasion = none}
           />

@@ -1,11 +1,12 @@
 // The line under the events, which says what's on today and lets a supervisor change that.
+import calls { Seen }
 import locale
 import ../../share/book { Book }
 import ../../src/account
 import ../../src/today { Today }
 
 // `on.follow` asks the screen to drop its own pick, and go by today's event.
-pub view TodayLine(book: Book, announced: Today?, picked: Int?, on.follow) {
+pub view TodayLine(book: Book, announced: Today?, seen: Seen<Today?>, picked: Int?, on.follow) {
   live me = Server.account.me()
   live may_announce = @me?.may_supervise == true
 
@@ -15,7 +16,9 @@ pub view TodayLine(book: Book, announced: Today?, picked: Int?, on.follow) {
       if picked == current.event {
         <small class="muted">"Today: {name}, until {locale.date_time(current.until)}"</small>
         if @may_announce {
-          <button class="small" on.click={await Server.today.announce(none)}>"End it now"</button>
+          <button class="small" on.click={await Server.today.announce(seen, none)}>
+            "End it now"
+          </button>
         }
       } else {
         <span class="status warning">"Today's event is {name}."</span>
@@ -26,7 +29,7 @@ pub view TodayLine(book: Book, announced: Today?, picked: Int?, on.follow) {
       <button
         class="small"
         on.click={
-          await Server.today.announce(id)
+          await Server.today.announce(seen, id)
           on.follow()
         }
       >
