@@ -43,5 +43,6 @@
 - A list holds up to 20 passes, vehicles or events, or 40 lots. A name has up to 30 characters, and a note or a reason up to 200.
 - A choice can't be removed while a rule or a draft names it.
 - Today's event is picked for attendants for 16 hours from when it's set, so that it doesn't carry over to tomorrow's shift. A phone also ends it by its own clock, in case it has no signal. They can pick another, and are then told that it isn't today's. If their pick becomes today's event, it changes and ends with that.
+- Setting or ending today's event is refused if it has changed since the supervisor's page last heard.
 - A page that's open keeps answering with no signal, from the rules that it last had, and Look up opens from any of its screens. It says that it's behind, until that's dismissed. A reload needs a signal.
 - The history keeps the names that choices had when each draft was approved. People can change their own names, and it shows their current ones.

@@ -8,7 +8,9 @@ const lasts = 16h
 
 pub data Today { event: Int, until: Moment }
 
-export query current(_: User, db: State, now: Now) -> Today? {
+export query current(_: User, db: State, now: Now) -> Today? { still_on(db, now) }
+
+fn still_on(db: State, now: Moment) -> Today? {
   announced = try db.today
   if now >= announced.until { return none }
   Today { event: announced.event, until: announced.until }
@@ -23,6 +25,7 @@ export mutation announce(_: Staff, edit db: State, edit tx: Tx, seen: Seen<Today
 
   claim if succeeds { db.today?.event == event }
 
+  seen.check_unchanged(still_on(db, tx.now), message: "Today's event has changed since you saw it.")
   if event is some(id) and db.choices.get(id)?.kind != :event {
     fail calls.invalid("That event is no longer on the list.")
   }
