@@ -113,6 +113,26 @@ test "Approve anyway is refused if the draft changes while the warning is open" 
   })
 }
 
+test "two quick approvals on a slow network don't cause a conflict with no warning" {
+  play(() => {
+    sam = set_up_book()
+    for lot in [north, south] { _ = propose(sam, Wording { lot }) }
+    tab = sam.open_tab("/drafts")
+    tab.set_network(:late_request(3s))
+    tab.click(css("article:nth-child(1) button", text: "Approve"))
+    wait(1s)
+    tab.click(css("article:nth-child(2) button", text: "Approve"))
+    wait(10s)
+    expect sam.send(Server.answers.approved()).rules.size == 5
+    expect tab.has_text(css("body"), "that you weren't warned of")
+
+    tab.click("Approve")
+    expect tab.is_visible("Causes 3 conflicts. Attendants will be told to ask you.")
+    tab.click("Approve anyway")
+    expect tab.is_visible("Rule 6 is in force.")
+  })
+}
+
 test "a draft is approved once, whatever the network does" {
   play(() => {
     sam = set_up_book()
