@@ -2,7 +2,7 @@
 import ./book { Book }
 import ./change { Change }
 import ./choice { has_distinct_ids }
-import ./coverage { is_listed }
+import ./coverage { Problem, is_listed }
 import ./matching { Verdict, answer }
 import ./rule { Rule, Situation }
 
@@ -61,6 +61,13 @@ pub fn shifts(book: Book, asked: Change) -> List<Shift> {
       to: answer(changed.rules, situation).verdict,
     })
     .filter(shift => shift.from != shift.to)
+}
+
+// The conflicts and gaps that a supervisor has to accept.
+pub fn harms(all: [Shift]) -> List<Problem> {
+  all
+    .filter(shift => shift.effect().is_harmful())
+    .map(shift => Problem { situation: shift.situation, verdict: shift.to })
 }
 
 // The book as it would be if these were approved. A rule has no number until then, so each new one

@@ -133,6 +133,21 @@ test "two quick approvals on a slow network don't cause a conflict with no warni
   })
 }
 
+test "Approve anyway doesn't accept a conflict that came while the warning was open" {
+  play(() => {
+    sam = set_up_book()
+    _ = propose(sam, Wording { pass: media, lot: north })
+    tab = sam.open_tab("/drafts")
+    tab.click("Approve")
+    add_choices(sam, :event, ["Fair"])
+    wait(2s)
+    expect tab.is_visible("Causes 2 conflicts. Attendants will be told to ask you.")
+    tab.click("Approve anyway")
+    expect tab.has_text(css("body"), "that you weren't warned of")
+    expect sam.send(Server.answers.approved()).rule(5) is none
+  })
+}
+
 test "a draft is approved once, whatever the network does" {
   play(() => {
     sam = set_up_book()

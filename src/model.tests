@@ -9,7 +9,9 @@ import ./drafts { ListedDraft, Writing }
 import ./history
 import ./main { play }
 import ./review
-import ./stadium { attendant, bus, gold, leader, north, propose, publish, set_up_lists, south }
+import ./stadium {
+  attendant, bus, gold, harms_of, leader, north, propose, publish, set_up_lists, south,
+}
 
 with scenarios
 
@@ -137,7 +139,7 @@ fn call_about(
     :revise => member.post_call(Server.drafts.revise(seen.value.id, Edit.of(saved, typed)))
     :withdraw => member.post_call(Server.drafts.withdraw(seen))
     :send_back => member.post_call(Server.review.send_back(seen, "No"))
-    else => member.post_call(Server.review.approve(seen))
+    else => member.post_call(Server.review.approve(seen, harms_of(seen, member)))
   }
 }
 

@@ -2,14 +2,23 @@
 import calls { Seen }
 import server/backend { Tx, User }
 import server/private_rows { Private }
+import ../share/coverage { Problem }
+import ./access
 import ./drafts { Proposal }
-import ./review_spec { is_published, is_waiting_as, reads_as }
+import ./review_spec { harms_only, is_published, is_waiting_as, reads_as }
 import ./state { Approval, SavedDraft, State }
 
 pub type Feedback = state.Feedback
 
-// Returns the rule's number.
-export mutation approve(user: User, edit db: State, edit tx: Tx, seen: Seen<Proposal>) -> Int {
+// `warned_of` has the conflicts and gaps that the supervisor has accepted. Returns the rule's
+// number.
+export mutation approve(
+  user: User,
+  edit db: State,
+  edit tx: Tx,
+  seen: Seen<Proposal>,
+  warned_of: List<Problem> = [],
+) -> Int {
   // Attendants get just the wording that was in front of the supervisor, under the same number.
   claim if succeeds { is_published(seen.value.change, result, old db, db) }
 
@@ -18,6 +27,11 @@ export mutation approve(user: User, edit db: State, edit tx: Tx, seen: Seen<Prop
 
   // It's refused unless the draft is still waiting, at the revision that was seen.
   claim if succeeds { is_waiting_as(seen.value, old db) }
+
+  // It opens no conflict or gap but those, however far behind the supervisor's page was.
+  claim if succeeds {
+    harms_only(warned_of, access.approved_book(old db), access.approved_book(db))
+  }
 
   // Nothing comes along with it unseen.
   claim if succeeds {

@@ -205,6 +205,20 @@ test "when an edit races two approvals, just one works, and the edit is never pu
   })
 }
 
+test "when two supervisors race to approve drafts that conflict, just one works" {
+  play(() => {
+    supervisors = [set_up_lists(), invited("sue", :supervisor).0]
+    for wording in [to_north, to_south] { _ = propose(supervisors[0], wording) }
+    waiting = supervisors[0].send(Server.drafts.list())
+    replies = simulate(only: [], () => tasks.map_index(2, at => {
+      supervisors[at].post_call(Server.review.approve(Seen.of(waiting[at].proposal)))
+    }))
+
+    expect replies.map(reply => reply.status()).sorted() == [200, 400]
+    expect rules_for(supervisors[0]).size == 1
+  })
+}
+
 test "an approval is saved once, even if the server crashes or its disk fails" {
   play(() => {
     sam = set_up_lists()

@@ -3,7 +3,7 @@ import server/private_rows
 import ../share/book { Book, Phrase }
 import ../share/change { Change }
 import ../share/choice { Label }
-import ../share/coverage { is_listed }
+import ../share/coverage { Problem, is_listed }
 import ../share/impact { Shift }
 import ../share/matching { answer }
 import ../share/rule { Rule, Situation, Wording }
@@ -43,6 +43,15 @@ spec fn is_named(choice_id: Int?, label: Label?, db: State) -> Bool {
 }
 
 // ## The harm that mustn't happen
+
+pub spec fn harms_only(warned_of: [Problem], before: Book, after: Book) -> Bool {
+  every situation: Situation {
+    (was, now) = (answer(before.rules, situation).verdict, answer(after.rules, situation).verdict)
+    if is_listed(situation, after) and now != was and now is not :go(_) {
+      warned_of.has(Problem { situation, verdict: now })
+    }
+  }
+}
 
 // An approval leaves attendants with no conflict or gap that its preview didn't warn of. `shown` is
 // the book that's sent just before it, and `sent` is the one just after.

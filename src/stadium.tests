@@ -2,6 +2,8 @@
 import calls { Seen }
 import server/scenarios { TestClient }
 import ../share/choice { Kind, Label }
+import ../share/coverage { Problem }
+import ../share/impact
 import ../share/rule { Wording }
 import ./account { signed_in }
 import ./drafts { ListedDraft, Proposal, Writing }
@@ -67,8 +69,14 @@ pub fn newest_draft(member: TestClient) -> ListedDraft {
 
 pub fn seen_by(member: TestClient) -> Seen<Proposal> { Seen.of(newest_draft(member).proposal) }
 
+// What a page that's up to date would warn of.
+pub fn harms_of(seen: Seen<Proposal>, member: TestClient) -> List<Problem> {
+  impact.harms(impact.shifts(member.send(Server.drafts.workbook()), seen.value.change))
+}
+
 pub fn approve_newest(supervisor: TestClient) {
-  _ = supervisor.send(Server.review.approve(seen_by(supervisor)))
+  seen = seen_by(supervisor)
+  _ = supervisor.send(Server.review.approve(seen, harms_of(seen, supervisor)))
 }
 
 pub fn publish(supervisor: TestClient, wording: Wording) {

@@ -21,9 +21,11 @@ pub view DraftCard(book: Book, draft: ListedDraft) {
   live decision = calls.deciding_on(draft.proposal)
 
   fn approve() {
+    // This is read before the warning opens, since the book may change behind it.
+    warned_of = impact.harms(@shifts)
     if not await accepts_any_harm(@shifts) { return }
     is_retiring = @asked is :retire(_)
-    number = await Server.review.approve(@decision.seen)
+    number = await Server.review.approve(@decision.seen, warned_of)
     toasts.show(
       "Rule {number} is {if is_retiring { "retired" } else { "in force" }}.",
       kind: :success,
