@@ -25,6 +25,7 @@
 - Only a supervisor changes what attendants see.
 - A rule is added, changed or retired only by approving a waiting draft that says exactly that. An approval publishes that one draft, and no other.
 - An approval is refused if the draft, or the name of anything in it, has changed since the supervisor saw it.
+- An approval is refused if it would cause a conflict or a gap that the supervisor wasn't warned of.
 - Only its author can change a draft's wording or its reason, or send it again. Its author never changes.
 - A rule has at most one open draft, so one approval can't undo another unseen.
 - Every approval is in the history, and the history never changes.
@@ -39,7 +40,7 @@
 - Sending a draft back takes a reason. It can't be approved until its author sends it again, and the reason stays on it.
 - Its author can withdraw a draft at any time. A supervisor can discard someone else's only after it has been sent back.
 - A draft that retires a rule can't be edited. If it's sent back, withdraw it and ask again.
-- What a draft would do is worked out against the approved rules, without the other drafts. So two drafts that are approved at the same moment can conflict with no warning, which the grid then shows. It can also preview all the waiting drafts together.
+- What a draft would do is worked out against the approved rules, without the other drafts. The grid can preview all the waiting drafts together.
 - A list holds up to 20 passes, vehicles or events, or 40 lots. A name has up to 30 characters, and a note or a reason up to 200.
 - A choice can't be removed while a rule or a draft names it.
 - Today's event is picked for attendants for 16 hours from when it's set, so that it doesn't carry over to tomorrow's shift. A phone also ends it by its own clock, in case it has no signal. They can pick another, and are then told that it isn't today's. If their pick becomes today's event, it changes and ends with that.

@@ -10,7 +10,8 @@ import ./main { play }
 import ./people { invited }
 import ./review
 import ./stadium {
-  add_choices, approve_newest, car, game, north, propose, publish, seen_by, set_up_lists, south,
+  add_choices, approve_newest, car, game, harms_of, north, propose, publish, seen_by, set_up_lists,
+  south,
 }
 
 // This finds each export by itself, and fails if a role can use one that isn't meant for it. The
@@ -112,7 +113,8 @@ fn use_every_draft_route(name: Str, leader: TestClient, supervisor: TestClient) 
   first = Writing { wording: unused_wording(leader, name) }
   second = Writing { wording: Wording { ..first.wording, note: "{name} again" } }
   _ = propose(leader, first.wording)
-  number = supervisor.send(Server.review.approve(seen_by(supervisor)))
+  seen = seen_by(supervisor)
+  number = supervisor.send(Server.review.approve(seen, harms_of(seen, supervisor)))
   _ = leader.send(Server.drafts.reword(number, Edit.of(first, second)))
   approve_newest(supervisor)
   leader.send(Server.drafts.retire(Seen.of(Rule { number, wording: second.wording }), name))

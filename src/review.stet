@@ -2,6 +2,7 @@
 import calls { Seen }
 import server/backend { Tx, User }
 import server/private_rows { Private }
+import ../share/book { Book }
 import ../share/coverage { Problem }
 import ./access
 import ./drafts { Proposal }
@@ -44,6 +45,7 @@ export mutation approve(
   asked = draft.saved.change
   drafts.check_makes_sense(db, asked)  // Its twin may have been approved since it was written.
 
+  book_before = access.approved_book(db)
   number = db.publish(draft.id, asked)
   db.drafts.remove(draft.id)
 
@@ -58,7 +60,19 @@ export mutation approve(
     approved_at: tx.now,
   })
 
+  check_warned(warned_of, book_before, access.approved_book(db))  // A refusal saves nothing.
   number
+}
+
+fn check_warned(warned_of: [Problem], before: Book, after: Book) {
+  claim if succeeds { harms_only(warned_of, before, after) }
+
+  (accepted, earlier) = (Set.of(warned_of), Set.of(coverage.problems(before)))
+  if not coverage.problems(after).all(found => accepted.has(found) or earlier.has(found)) {
+    fail calls.invalid(
+      "This would now cause a conflict or a gap that you weren't warned of. Read it again."
+    )
+  }
 }
 
 export mutation send_back(user: User, edit db: State, seen: Seen<Proposal>, feedback: Feedback) {

@@ -50,9 +50,14 @@ try {
     ...passes.flatMap(pass => vehicles.map(vehicle => ({ pass, vehicle }))),
     ...passes.slice(0, 5).flatMap(pass => events.map(event => ({ pass, event }))),
   ].map((conditions, at) => ({ ...conditions, lot: lots[at % 40], note: "n".repeat(200) }));
+
+  // The last hundred cause conflicts, and are approved with the longest warning that there can be.
+  const everything = passes.flatMap(pass => vehicles.flatMap(vehicle =>
+    events.map(event => ({ situation: { pass, vehicle, event }, verdict: "conflict" }))));
   for (const wording of wordings) {
     await call("drafts/add", { writing: { wording } });
-    await call("review/approve", { seen: (await call("drafts/list"))[0].proposal });
+    const seen = (await call("drafts/list"))[0].proposal;
+    await call("review/approve", { seen, warned_of: wording.event ? everything : [] });
   }
   for (let at = 0; at < 30; at++) {
     await call("drafts/add", { writing: { wording: { vehicle: vehicles[at % 20], lot: lots[at] } } });
