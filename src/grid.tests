@@ -1,7 +1,7 @@
 // The grid, read back and compared with the answers in `set_up_book`'s comment.
 import calls { Edit, Seen }
 import test_tabs { BrowserTab, css }
-import server/scenarios { becomes_true }
+import server/scenarios { TestClient, becomes_true }
 import ../share/rule { Wording }
 import ./drafts { Writing }
 import ./main { play }
@@ -142,4 +142,23 @@ test "the grid isn't for attendants, and waits for the lists" {
       .is_visible("That's only for lot leaders and supervisors.")
     expect leader("lee").open_tab("/grid").is_visible("The lists aren't ready yet")
   })
+}
+
+test "a printed grid doesn't cut off the last of ten vehicles" {
+  play(() => {
+    sam = set_up_book()
+    for number in 1..=8 { add_choices(sam, :vehicle, ["Van {number}"]) }
+    tab = printed_grid(sam)
+    last = tab.bounding_box("Gold · Van 8 · Game: North")
+    expect last.x + last.width <= F64(paper_width)
+  })
+}
+
+const paper_width = 700  // pixels, between the margins of an A4 sheet
+
+fn printed_grid(member: TestClient) -> BrowserTab {
+  tab = member.open_tab("/grid")
+  tab.resize(paper_width, 1000)
+  tab.set_printing(true)
+  tab
 }
