@@ -2,8 +2,10 @@
 import calls { Edit, Seen }
 import test_tabs { BrowserTab, css }
 import server/scenarios { TestClient, becomes_true }
+import ../share/choice { Label }
 import ../share/rule { Wording }
 import ./drafts { Writing }
+import ./lists
 import ./main { play }
 import ./review
 import ./stadium {
@@ -151,6 +153,24 @@ test "a printed grid doesn't cut off the last of ten vehicles" {
     tab = printed_grid(sam)
     last = tab.bounding_box("Gold · Van 8 · Game: North")
     expect last.x + last.width <= F64(paper_width)
+  })
+}
+
+test "every answer is on the paper, however many vehicles there are and however long the names" {
+  set_time_limit(2m)
+  (added, name_size) = (each(1, 4, 18), each(3, 30))
+  play(() => {
+    sam = set_up_book()
+    names = List.filled_by(added, at => "{at}".pad_start(name_size, fill: 'W'))
+    for name in names { add_choices(sam, :vehicle, [name]) }
+    add_choices(sam, :pass, [names[0]])
+    publish(sam, Wording { lot: sam.send(Server.lists.add(:lot, Label { name: names[0] })) })
+
+    tab = printed_grid(sam)
+    cells = tab.bounding_boxes(css(".bay"))
+    expect cells.size == 4 * (2 + added)
+    expect cells.all(cell => cell.x >= 0.0 and cell.x + cell.width <= F64(paper_width))
+    expect not tab.overflows_horizontally(css("html, .matrix td, .bay"))
   })
 }
 
