@@ -47,3 +47,4 @@
 - Setting or ending today's event is refused if it has changed since the supervisor's page last heard.
 - A page that's open keeps answering with no signal, from the rules that it last had, and Look up opens from any of its screens. It says that it's behind, until that's dismissed. A reload needs a signal.
 - The history keeps the names that choices had when each draft was approved. People can change their own names, and it shows their current ones.
+- Printing the grid gives one event's answers, with each pass's listed under its name.

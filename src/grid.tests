@@ -153,6 +153,7 @@ test "a printed grid doesn't cut off the last of ten vehicles" {
     tab = printed_grid(sam)
     last = tab.bounding_box("Gold · Van 8 · Game: North")
     expect last.x + last.width <= F64(paper_width)
+    expect tab.texts("Gold · Van 8 · Game: North") == ["Van 8 North Rule 1"]
   })
 }
 

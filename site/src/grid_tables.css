@@ -13,3 +13,15 @@
 .bay.gap { border-style: dashed }
 .bay small { color: var(--ink, var(--muted-foreground)) }
 .verdict { display: flex; align-items: center; gap: .4em; font-weight: 600 }
+.vehicle { display: none }
+
+/* Paper can't scroll, so each pass's answers wrap under its name, and each names its vehicle. */
+@media print {
+  .matrix :global(:is(table, tbody)) { display: block; min-width: 0 }
+  .matrix :global(thead) { display: none }
+  .matrix :global(tr) { display: grid; grid-template-columns: repeat(auto-fill, minmax(8rem, 1fr)); break-inside: avoid }
+  .matrix :global(td) { display: grid; height: auto; border: 0 }
+  .matrix :global(td:first-child) { grid-column: 1 / -1; padding-top: .75rem }
+  .matrix :global(.label-text), .bay { min-width: 0; white-space: normal; overflow-wrap: anywhere }
+  .vehicle { display: block }
+}

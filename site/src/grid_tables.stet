@@ -41,6 +41,7 @@ view Cell(book: Book, situation: Situation, on.click) {
     aria-label="{situation_text(book, situation)}: {verdict_text(book, @answer.verdict)}"
     on.click={on.click()}
   >
+    <span class="vehicle">{book.label(situation.vehicle).name}</span>
     <span class="verdict"><VerdictText book={book} verdict={@answer.verdict}/></span>
     <small>{deciding_titles(book, situation)}</small>
   </button>
