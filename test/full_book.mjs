@@ -1,6 +1,7 @@
 #!/usr/bin/env node
 // Fills the built server's lists to their limits, approves 500 rules, leaves 30 drafts waiting, and
-// checks that all of it is there after the server has been killed.
+// checks that all of it is there after the server has been killed. Then it checks that
+// drawing a screen of such a book doesn't keep attendants waiting.
 import assert from "node:assert/strict";
 import { spawn } from "node:child_process";
 import { once } from "node:events";
@@ -40,6 +41,19 @@ async function fill(kind, count) {
   return ids;
 }
 
+// The server draws a visit's first screen, and that core serves nobody else meanwhile.
+async function checkIsDrawnQuickly(screen) {
+  let quickest = Infinity;
+  for (let tries = 0; tries < 3; tries++) {
+    const began = performance.now();
+    const reply = await fetch(site + screen, { headers: { cookie, accept: "text/html" } });
+    await reply.text();
+    assert(reply.ok, `${screen}: ${reply.status}`);
+    quickest = Math.min(quickest, Math.round(performance.now() - began));
+  }
+  assert(quickest < 500, `a visit to ${screen} held the server for ${quickest} ms`);
+}
+
 try {
   await start();
   await call("account/sign_in", supervisor);
@@ -68,6 +82,9 @@ try {
   await start();
   assert.deepEqual((await call("answers/approved")).rules.map(rule => rule.wording), wordings);
   assert.equal((await call("drafts/list")).length, 30);
+
+  for (let at = 0; at < 100; at++) await call("drafts/add", { writing: { wording: { lot: lots[at % 40] } } });
+  await checkIsDrawnQuickly("/drafts");
 } finally {
   server.kill("SIGKILL");
 }
