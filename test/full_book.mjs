@@ -84,7 +84,11 @@ try {
   assert.equal((await call("drafts/list")).length, 30);
 
   for (let at = 0; at < 100; at++) await call("drafts/add", { writing: { wording: { lot: lots[at % 40] } } });
-  await checkIsDrawnQuickly("/drafts");
+  const { id } = (await call("drafts/list"))[0].proposal;
+  for (const screen of [
+    "/", "/rules", "/rules/new", "/rules/1/change", "/grid", "/grid?preview=true", "/history", "/lists",
+    "/people", "/account", `/drafts/${id}`, "/drafts",
+  ]) await checkIsDrawnQuickly(screen);
 } finally {
   server.kill("SIGKILL");
 }
