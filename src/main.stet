@@ -51,7 +51,11 @@ fn main() {
         router => {
           routes.add(edit router)
 
-          router.public_page("GET /*", page)
+          // The server only draws attendants' screens. Working out what every draft would do can
+          // take seconds, and they'd have to wait for it.
+          router.public_page("GET /*", page, drawn_queries: [
+            "/_calls/account/me", "/_calls/answers/approved", "/_calls/today/current",
+          ])
           router.health("/healthz", () => true)
         },
         order: compression.Gzipped(),
