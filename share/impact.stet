@@ -54,13 +54,40 @@ pub fn shifts(book: Book, asked: Change) -> List<Shift> {
   claim if has_distinct_ids(book.choices) { result.all_distinct(shift => shift.situation) }
 
   changed = with_changes(book, [asked])
-  coverage.situations(book)
+  prove every situation: Situation {
+    touches(asked, book.rules, situation)
+      or answer(book.rules, situation).verdict == answer(changed.rules, situation).verdict
+  } by {
+    matching.only_matching_rules_count(book.rules, changed.rules, situation)
+  }
+
+  touched_situations(book, asked)
     .map(situation => Shift {
       situation,
       from: answer(book.rules, situation).verdict,
       to: answer(changed.rules, situation).verdict,
     })
     .filter(shift => shift.from != shift.to)
+}
+
+// Those that the rule matches, in its old wording or its new one. It's slow to answer all the
+// others.
+fn touched_situations(book: Book, asked: Change) -> List<Situation> {
+  claim every situation: Situation {
+    if is_listed(situation, book) and touches(asked, book.rules, situation) {
+      result.has(situation)
+    }
+  }
+
+  claim every situation in result { is_listed(situation, book) }
+  claim if has_distinct_ids(book.choices) { result.all_distinct(situation => situation) }
+
+  number = asked.number() else -1  // as in `with_changes`
+  replaced = book.rules.filter(rule => rule.number == number)
+  new = asked.wording()
+  coverage.situations(book).filter(situation => {
+    new?.matches(situation) == true or replaced.any(rule => rule.wording.matches(situation))
+  })
 }
 
 // The conflicts and gaps that a supervisor has to accept.
@@ -98,6 +125,12 @@ spec fn shift_at(situation: Situation, book: Book, asked: Change) -> Shift {
     situation,
     from: answer(book.rules, situation).verdict,
     to: answer(with_changes(book, [asked]).rules, situation).verdict,
+  }
+}
+
+spec fn touches(asked: Change, rules: [Rule], situation: Situation) -> Bool {
+  asked.wording()?.matches(situation) == true or any rule in rules {
+    rule.number == (asked.number() else -1) and rule.wording.matches(situation)
   }
 }
 

@@ -97,3 +97,12 @@ pub proof fn only_wordings_count(these: [Rule], those: [Rule], situation: Situat
 
   claim answer(these, situation).verdict == answer(those, situation).verdict
 }
+
+// A rule that doesn't match makes no difference.
+pub proof fn only_matching_rules_count(these: [Rule], those: [Rule], situation: Situation) {
+  claim if every rule: Rule {
+    if rule.wording.matches(situation) { these.has(rule) == those.has(rule) }
+  } {
+    answer(these, situation).verdict == answer(those, situation).verdict
+  }
+}
