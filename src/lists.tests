@@ -30,6 +30,15 @@ test "a name is trimmed, and can be on a list only once" {
   })
 }
 
+test "a name with two spaces is the same as one with one" {
+  play(() => {
+    sam = signed_in("admin")
+    add_choices(sam, :pass, ["Gold Club"])
+    expect add_choices(sam, :pass, ["Gold  Club"]) fails e
+      and e.message == "“Gold Club” is already on this list."
+  })
+}
+
 test "a list holds 20 passes, vehicles or events, or 40 lots" {
   (kind, limit) = each((Kind.pass, 20), (Kind.vehicle, 20), (Kind.event, 20), (Kind.lot, 40))
   play(() => {
