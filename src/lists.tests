@@ -39,6 +39,37 @@ test "a name with two spaces is the same as one with one" {
   })
 }
 
+const spaces: List<Text> = [" ", "\t", "\n", "\u{a0}", "\u{2009}"]
+const invisibles: List<Text> = ["", "\u{ad}", "\u{200b}", "\u{200e}", "\u{2060}", "\u{feff}"]
+
+// The ways in which typing or pasting can change a name, and not how it reads.
+fn disguised(name: Str, picks: [u8; 8]) -> Name {
+  var text = ""
+  for at, byte in name.bytes {
+    pick = Int(picks[at])
+    text.add(invisibles[pick % invisibles.size])
+    text.add(
+      if byte == ' ' { spaces[pick % spaces.size].repeat(1 + pick / 64) } else { "{Char(byte)}" }
+    )
+  }
+
+  text
+}
+
+test "a name is refused just if it reads the same as another" (first: [u8; 8], second: [u8; 8]) {
+  others = [Choice { id: 1, kind: :lot, label: Label { name: disguised("Lot A", first) } }]
+  expect distinct(Label { name: disguised(" lot A ", second) }, others) fails e
+    and e.kind is :invalid
+  for name in ["Lot B", "LotA"] {
+    _ = distinct(Label { name: disguised(name, second) }, others)
+  }
+}
+
+test "a name that can't be seen is refused" {
+  expect distinct(Label { name: each("\u{ad}", "\u{200e} \u{200e}") }, []) fails e
+    and e.message == "Enter a name."
+}
+
 test "a list holds 20 passes, vehicles or events, or 40 lots" {
   (kind, limit) = each((Kind.pass, 20), (Kind.vehicle, 20), (Kind.event, 20), (Kind.lot, 40))
   play(() => {
