@@ -32,7 +32,7 @@
 
 ### Lists
 - An approved rule only names choices that are on the right list.
-- No two choices on a list have the same name, ignoring case and the spaces around it.
+- No two choices on a list have the same name, ignoring case, extra spaces and invisible characters.
 
 ## Other rules that a user would notice
 - A rule gets its number when it's first approved, and keeps it through changes. A retired rule's number is never used again.

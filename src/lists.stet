@@ -2,7 +2,7 @@
 import calls { Edit, Seen }
 import unicode
 import server/backend { Staff, User }
-import ../share/choice { Choice, Kind, Label, Name }
+import ../share/choice { Choice, Kind, Label }
 import ./access
 import ./state { SavedChoice, State }
 
@@ -63,12 +63,19 @@ fn saved_choice(db: State, id: Int) -> SavedChoice {
 
 // Trims the name, and refuses one that an attendant couldn't tell from the others.
 fn distinct(label: Label, others: [Choice]) -> Label {
-  name = Name.of(unicode.trim(label.name)) else fail calls.invalid("Enter a name.", field: "name")
+  reading = as_read(label.name)
+  if reading.is_empty() { fail calls.invalid("Enter a name.", field: "name") }
   for other in others {
-    if unicode.name_key(other.label.name) == unicode.name_key(name) {
+    if as_read(other.label.name) == reading {
       fail calls.invalid("“{other.label.name}” is already on this list.", field: "name")
     }
   }
 
-  Label { name, color: label.color }
+  Label { name: unicode.trim(label.name), color: label.color }
+}
+
+// A page shows any run of spaces as one, and some characters not at all.
+fn as_read(name: Str) -> Text {
+  visible = unicode.split_where(name, unicode.is_default_ignorable).join("")
+  unicode.name_key(unicode.words(visible).join(" "))
 }

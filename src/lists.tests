@@ -43,7 +43,7 @@ const spaces: List<Text> = [" ", "\t", "\n", "\u{a0}", "\u{2009}"]
 const invisibles: List<Text> = ["", "\u{ad}", "\u{200b}", "\u{200e}", "\u{2060}", "\u{feff}"]
 
 // The ways in which typing or pasting can change a name, and not how it reads.
-fn disguised(name: Str, picks: [u8; 8]) -> Name {
+fn disguised(name: Str, picks: [u8; 8]) -> Text {
   var text = ""
   for at, byte in name.bytes {
     pick = Int(picks[at])
@@ -68,6 +68,15 @@ test "a name is refused just if it reads the same as another" (first: [u8; 8], s
 test "a name that can't be seen is refused" {
   expect distinct(Label { name: each("\u{ad}", "\u{200e} \u{200e}") }, []) fails e
     and e.message == "Enter a name."
+}
+
+test "any name is either trimmed or refused" (label: Label) {
+  kept = distinct(label, []) catch e {
+    expect e.message == "Enter a name."
+    return
+  }
+
+  expect kept.name == unicode.trim(label.name)
 }
 
 test "a list holds 20 passes, vehicles or events, or 40 lots" {
