@@ -2,13 +2,14 @@
 import calls { Edit }
 import test_tabs { BrowserTab, css }
 import server/scenarios { anonymous, becomes_true, wait }
-import ../share/choice { Label }
+import ../share/choice { Kind, Label }
 import ../share/rule { Wording }
+import ./account { signed_in }
 import ./lists
 import ./main { play }
 import ./stadium {
-  approve_newest, attendant, bus, car, depot, game, gold, leader, make_today, media, north, propose,
-  publish, set_up_book, south,
+  add_choices, approve_newest, attendant, bus, car, depot, game, gold, leader, make_today, media,
+  north, propose, publish, set_up_book, south,
 }
 
 with scenarios, test_tabs
@@ -106,6 +107,19 @@ test "the rules are listed with what each of them answers" {
       "Rule 5 Any Car Any North 4 0",
       "Rule 6 Any Any Any Depot Always outranked 0",
     ]
+  })
+}
+
+test "the only rule isn't called outranked while a list is still empty" {
+  play(() => {
+    sam = signed_in("admin")
+    publish(sam, Wording { lot: sam.send(Server.lists.add(:lot, Label { name: "North" })) })
+    missing = each(Kind.pass, Kind.vehicle, Kind.event)
+    for kind in Kind.all {
+      if kind != missing { add_choices(sam, kind, ["First"]) }
+    }
+
+    expect sam.open_tab("/rules").texts(css("tbody tr")) == ["Rule 1 Any Any Any North 0 0"]
   })
 }
 
