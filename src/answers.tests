@@ -3,6 +3,8 @@ import calls { Edit }
 import test_tabs { BrowserTab, css }
 import server/scenarios { anonymous, becomes_true, wait }
 import ../share/choice { Kind, Label }
+import ../share/coverage
+import ../share/matching
 import ../share/rule { Wording }
 import ./account { signed_in }
 import ./lists
@@ -120,6 +122,33 @@ test "the only rule isn't called outranked while a list is still empty" {
     }
 
     expect sam.open_tab("/rules").texts(css("tbody tr")) == ["Rule 1 Any Any Any North 0 0"]
+  })
+}
+
+type ListSize = Int where 0 <= it <= 2
+type Conditions = List<[Bool; 3]> where it.size <= 4
+
+test "a rule is called outranked just if it loses somewhere and wins nowhere" (
+  sizes: [ListSize; 3],
+  named: Conditions,
+) {
+  play(() => {
+    (sam, kinds) = (signed_in("admin"), [Kind.pass, Kind.vehicle, Kind.event])
+    for at, kind in kinds { add_choices(sam, kind, ["A", "B"][..sizes[at]]) }
+    firsts = kinds.map(kind => sam.send(Server.answers.approved()).list(kind).first()?.id)
+    for at, is_named in named {
+      ids = List.filled_by(3, kind => if is_named[kind] { firsts[kind] } else { none })
+      lot = sam.send(Server.lists.add(:lot, Label { name: "Lot {at}" }))
+      publish(sam, Wording { pass: ids[0], vehicle: ids[1], event: ids[2], lot })
+    }
+
+    (book, rows) =
+      (sam.send(Server.answers.approved()), sam.open_tab("/rules").texts(css("tbody tr")))
+    for at, rule in book.rules {
+      matched = coverage.situations(book).filter(it => rule.wording.matches(it))
+      wins = matched.any(it => matching.answer(book.rules, it).deciding.has(rule))
+      expect rows[at].contains("Always outranked") == (not matched.is_empty() and not wins)
+    }
   })
 }
 
