@@ -56,9 +56,10 @@ view RulesScreen() at "/rules" in Shell {
       match field {
         "title" => <b>{row.title}</b>
         "lot" => <LotCell row={row}/>
-        "answers" if row.answers + row.conflicts == 0 => <span class="badge">
-          "Always outranked"
-        </span>
+        "answers"
+          if row.answers + row.conflicts == 0 and @book.has_every_list() => <span class="badge">
+            "Always outranked"
+          </span>
         "conflicts" if row.conflicts > 0 => <span class="badge danger">"{row.conflicts}"</span>
         "actions" => {
           <a
