@@ -280,6 +280,17 @@ test "a change that's sent back and edited is still a change, and its gap is war
   })
 }
 
+test "the editor doesn't call a draft sent back once it's waiting again" {
+  play(() => {
+    (sam, lee) = (set_up_book(), leader("lee"))
+    writing = Writing { wording: Wording { lot: south } }
+    id = propose(lee, writing.wording)
+    sam.send(Server.review.send_back(seen_by(sam), "Why?"))
+    _ = lee.send(Server.drafts.revise(id, Edit.of(writing, writing)))
+    expect lee.open_tab("/drafts/{id}").texts(css(".alert")) == ["Sent back earlier: Why?"]
+  })
+}
+
 test "a long list of effects is cut short, and says how many more there are" {
   play(() => {
     sam = set_up_book()
