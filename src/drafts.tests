@@ -280,14 +280,20 @@ test "a change that's sent back and edited is still a change, and its gap is war
   })
 }
 
-test "the editor doesn't call a draft sent back once it's waiting again" {
+test "the card and the editor both say where a draft stands, as it goes back and forth" {
   play(() => {
     (sam, lee) = (set_up_book(), leader("lee"))
     writing = Writing { wording: Wording { lot: south } }
     id = propose(lee, writing.wording)
-    sam.send(Server.review.send_back(seen_by(sam), "Why?"))
-    _ = lee.send(Server.drafts.revise(id, Edit.of(writing, writing)))
-    expect lee.open_tab("/drafts/{id}").texts(css(".alert")) == ["Sent back earlier: Why?"]
+    tab = lee.open_tab(if each(false, true) { "/drafts/{id}" } else { "/drafts" })
+    remarks = css(".alert, .remark")
+    expect tab.texts(remarks) == []
+    for feedback in ["Why?", "Still no"] {
+      sam.send(Server.review.send_back(seen_by(sam), feedback))
+      expect becomes_true(5s, () => tab.texts(remarks) == ["Sent back: {feedback}"])
+      _ = lee.send(Server.drafts.revise(id, Edit.of(writing, writing)))
+      expect becomes_true(5s, () => tab.texts(remarks) == ["Sent back earlier: {feedback}"])
+    }
   })
 }
 
