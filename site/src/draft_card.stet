@@ -96,13 +96,12 @@ view DraftText(draft: ListedDraft) {
   <BeforeAndAfter before={draft.proposal.before} after={draft.proposal.after}/>
   if not draft.reason.is_blank() { <p class="remark"><b>"Why: "</b>{draft.reason}</p> }
   if draft.feedback is some(feedback) {
-    <p class="remark">
-      <b>
-        if draft.is_waiting { "Sent back earlier: " } else { "Sent back: " }
-      </b>
-      {feedback}
-    </p>
+    <p class="remark"><b>"{feedback_title(draft)}: "</b>{feedback}</p>
   }
+}
+
+pub fn feedback_title(draft: ListedDraft) -> Text {
+  if draft.is_waiting { "Sent back earlier" } else { "Sent back" }
 }
 
 fn title(asked: Change) -> Text {

@@ -7,6 +7,7 @@ import widgets/toasts
 import ../../share/book { Book }
 import ../../share/rule { Rule }
 import ../../src/drafts { ListedDraft, Writing }
+import ./draft_card { feedback_title }
 import ./labels { PhraseText }
 import ./layout { Field, ListsNeeded, Shell }
 import ./writing_fields { WritingFields }
@@ -139,7 +140,9 @@ view EditDraftScreen(id: Text) at "/drafts/{id}" in Shell {
   <title>"Edit your draft"</title>
   if @own is some(own) and own.proposal.change.wording() is some(wording) {
     <h1>"Edit your draft"</h1>
-    if own.feedback is some(feedback) { <p class="alert warning">"Sent back: {feedback}"</p> }
+    if own.feedback is some(feedback) {
+      <p class="alert warning">"{feedback_title(own)}: {feedback}"</p>
+    }
     <DraftReviser
       book={@book}
       id={id}
