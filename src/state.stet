@@ -158,6 +158,10 @@ pub State is saved_state.Stored {
     stays_retired = approved.all_old_rows(before.approved, saved => saved.wording is not none)
     tx.guard_rule("a retired rule's number is never used again", stays_retired)
 
+    // A preview gives new rules numbers below zero, and its proof needs those to be free.
+    is_numbered = approved.all_changes(before.approved, (number, _, _) => number >= 1)
+    tx.guard_rule("rules are numbered from 1", is_numbered)
+
     is_recorded = approved.all_changes(before.approved, (number, _, new_rule) => {
       saved = new_rule else return false
       approval = history.get(saved.draft_id) else return false

@@ -127,6 +127,11 @@ test "a retired rule's number is never used again, even if a draft asks for it" 
     == "a retired rule's number is never used again"
 }
 
+test "rules are numbered from 1" {
+  expect broken_by("sam", db => force_approval(edit db, "add", each(0, -1), to_south))
+    == "rules are numbered from 1"
+}
+
 test "only its author words a draft" {
   (other, rule) = (each("sam", "kim", "ada"), "only its author words a draft")
   reworded = Private("lee", SavedDraft { ..resent, change: :add(to_north) })
