@@ -26,6 +26,17 @@ export mutation approve(
   // The words that the supervisor read are that wording's, by the names that its choices have now.
   claim if succeeds { reads_as(seen.value.change.wording(), seen.value.after, db) }
 
+  // What they read as "Before" is the wording that's replaced, and the history keeps both as read.
+  claim if succeeds and (old db).is_valid() {
+    reads_as((old db).approved.row(result)?.wording, seen.value.before, old db)
+  }
+
+  claim if succeeds {
+    db.history.row(seen.value.id) is some(entry)
+      and entry.before == seen.value.before
+      and entry.after == seen.value.after
+  }
+
   // It's refused unless the draft is still waiting, at the revision that was seen.
   claim if succeeds { is_waiting_as(seen.value, old db) }
 

@@ -241,7 +241,7 @@ pub State is saved_state.Stored {
   }
 }
 
-spec fn State.is_valid(self) -> Bool {
+pub spec fn State.is_valid(self) -> Bool {
   every number: Int {
     if @approved.row(number)?.wording is some(wording) { @lists_all_of(wording) }
   }
