@@ -10,8 +10,8 @@ import ./main { play }
 import ./people { invited }
 import ./review
 import ./stadium {
-  add_choices, approve_newest, car, game, harms_of, north, propose, publish, seen_by, set_up_lists,
-  south,
+  add_choices, approve_newest, car, game, harms_of, make_today, north, propose, publish, seen_by,
+  set_up_lists, south,
 }
 
 // This finds each export by itself, and fails if a role can use one that isn't meant for it. The
@@ -46,6 +46,7 @@ test "only a supervisor can tell what a member's email address is" with scenario
     )
 
     expect propose(bo, Wording { lot: north }) fails e and e.kind is :forbidden
+    expect make_today(bo, none) fails e and e.kind is :forbidden
   })
 }
 

@@ -70,13 +70,9 @@ test "a name that can't be seen is refused" {
     and e.message == "Enter a name."
 }
 
-test "any name is either trimmed or refused" (label: Label) {
-  kept = distinct(label, []) catch e {
-    expect e.message == "Enter a name."
-    return
-  }
-
-  expect kept.name == unicode.trim(label.name)
+test "a name that can be seen is trimmed, and otherwise kept as it was typed" (label: Label) {
+  if as_read(label.name).is_empty() { return }
+  expect distinct(label, []).name == unicode.trim(label.name)
 }
 
 test "a list holds 20 passes, vehicles or events, or 40 lots" {
