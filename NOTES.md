@@ -1,10 +1,13 @@
 # Notes
 
 ## Open questions
+- **May people choose their own names?** Yes, and names needn't be unique. Drafts and the history show the current ones. So a leader can pose as a colleague, and a supervisor can make their old approvals read as someone else's. The alternatives are that only a supervisor sets names, or that email addresses are shown beside them.
 - **May a supervisor write rules too?** Yes, and they may approve their own, since a small crew may have only one supervisor. Their wording is still a draft until they approve it.
 - **May a supervisor approve a draft that causes a conflict or a gap?** Yes, after a warning, since some repairs take two rules. The grid then shows it.
-- **What if equally specific rules name the same lot, but their notes differ?** That's one answer and no conflict. Attendants see each of those rules with its note.
-- **Is renaming a choice a change of wording?** Only a supervisor can do it, so it needs no draft, and shows in every rule at once.
+- **What if equally specific rules name the same lot, but their notes differ?** That's one answer and no conflict. Attendants see each of those rules with its note. So "Use Gate 4" can show beside "Use Gate 9", and the grid won't say so. The alternative is to list those as things to fix.
+- **Is renaming a choice a change of wording?** Only a supervisor can do it, so it needs no draft, and shows in every rule at once. So renaming a lot redirects its drivers, with nothing in the history. The alternative is to record renames there.
+- **How long should an attendant's own pick of an event last?** As long as their tab does, even overnight. They're only told that it's wrong if a supervisor has set today's event. The alternative is to end it after 16 hours too.
+- **Should open drafts be limited?** They aren't. With full lists and 500 rules, each draft that leaves all three conditions open adds about 40 ms to drawing the Drafts screen, so a leader could stall it with hundreds. The alternative is a limit for each author.
 
 ## Rules that always hold
 
@@ -46,5 +49,5 @@
 - Today's event is picked for attendants for 16 hours from when it's set, so that it doesn't carry over to tomorrow's shift. A phone also ends it by its own clock, in case it has no signal. They can pick another, and are then told that it isn't today's. If their pick becomes today's event, it changes and ends with that.
 - Setting or ending today's event is refused if it has changed since the supervisor's page last heard.
 - A page that's open keeps answering with no signal, from the rules that it last had, and Look up opens from any of its screens. It says that it's behind, until that's dismissed. A reload needs a signal.
-- The history keeps the names that choices had when each draft was approved. People can change their own names, and it shows their current ones.
+- The history keeps the names that choices had when each draft was approved.
 - Printing the grid gives one event's answers, with each pass's listed under its name.

@@ -5,7 +5,7 @@ A parking crew's answer book. Lot leaders write rules that send a driver to a lo
     ADMIN_EMAIL=you@example.com ADMIN_PASSWORD=… stet run --watch    # then open http://127.0.0.1:8081
     stet prove --thorough && stet test --thorough --scripts          # needs Node 22.15 and Chromium
 
-Those two settings add the first supervisor. Sign in, fill in **Lists**, and invite the others from **Crew**. Until mail is set up, each invitation's link is printed in the log.
+Those two settings add the first supervisor. Sign in, fill in **Lists**, and invite the others from **Crew**. Until mail is set up, `stet run` prints each invitation's link in the log, and a built server can't invite anyone.
 
 ## What's proved
 About answers, for any rules (share/matching.stet and share/coverage.stet):
@@ -18,12 +18,16 @@ About the book (src/access.stet and src/answers.stet):
 
 About what a draft would do (share/impact.stet and src/review_spec.stet):
 - Its effects are just the listed combinations whose verdict would change, each once. One counts as harmful exactly when it ends in a conflict or a gap.
-- Approving it gives the verdicts that its preview gave, if the book hasn't changed in between. This assumes that rules are numbered from 1, which is only tested.
+- Approving it gives the verdicts that its preview gave, if the book hasn't changed in between. This assumes that rules are numbered from 1, which is checked on every change.
 - The preview of several drafts has the rules that making each change in turn would leave. That approving them all gives the same answers is only tested.
 
 About an approval (src/review.stet):
-- It's refused unless the draft is still waiting, with the revision, the wording and the choices' names that the supervisor's page sent as seen. Comparing the old wording, which is shown as "Before", is only tested.
+- It's refused unless the draft is still waiting, with the revision, the wording and the choices' names that the supervisor's page sent as seen. That includes the old wording, which is shown as "Before". The history keeps both in those words.
+- It leaves attendants with no new conflict or gap but those that the page sent as warned of, whatever has changed meanwhile. The server checks that on every approval, and refuses it otherwise. What's proved is that the check misses none.
 - It saves just that wording, and changes no other rule, draft or list.
+
+About today's event (src/today.stet):
+- Setting or ending it is refused if one is still on that the supervisor's page didn't send as seen. Removing that event from its list ends it without that check.
 
 About saved data, for every mutation (src/state.stet and src/main.stet):
 - Only a supervisor changes the approved rules, the lists or today's event.
@@ -40,12 +44,12 @@ About what attendants can learn (src/privacy.stet and src/access.stet):
 The proofs trust Stet's store and sign-in, and say nothing of a call that panics. Those about changes don't cover rows that another release saved.
 
 ## What's checked on every change
-These aren't proved, but a change that breaks one saves nothing: the names on a list are unique, a rule has one draft at a time, a retired rule stays retired, and only a supervisor sets someone else's name.
+These aren't proved, but a change that breaks one saves nothing: the names on a list differ by more than case and outer spaces, rules are numbered from 1, a rule has one draft at a time, a retired rule stays retired, and only a supervisor sets someone else's name.
 
 ## What's only tested
-- Everything that the screens draw and do. That includes the grid's cells, each rule's counts, the warning before a harmful approval, and that Approve sends the draft that was on the screen, even if it changes while that warning is open.
+- Everything that the screens draw and do. That includes the grid's cells, each rule's counts, the warning before a harmful approval, that Approve sends the draft and the warning that were on the screen, even if they change while that warning is open, printing, and answering with no signal.
 - That allowed mutations succeed. src/model.tests compares drafts and approvals with a plain model, on generated steps.
-- The four list limits, that a choice stays while a draft names it, that a draft which repeats a rule or changes nothing is refused, how long today's event lasts, and the rules' words in the history.
+- The four list limits, that a choice stays while a draft names it, that a draft which repeats a rule or changes nothing is refused, that a name which differs only by spaces or invisible characters is refused, that feedback stays on a draft that's sent again, and how long today's event lasts.
 
 The tests include races, lost replies, crashes, and a full book of 500 rules on the built server.
 
