@@ -42,9 +42,9 @@ pub fn set_up_arena() -> Crew {
 }
 
 // It's five hours behind UTC when a scene begins, which is on Monday March 1 at 4 a.m. by its clock.
-pub fn adas_phone() -> BrowserTab {
+pub fn adas_phone(zone: Str = "America/New_York") -> BrowserTab {
   phone = open_blank_tab(browser: "phone")
-  phone.set_time_zone("America/New_York")
+  phone.set_time_zone(zone)
   phone.resize(390, 760)
   phone.visit("/")
   sign_in_by_form(phone, "ada", "a-password")

@@ -1,7 +1,8 @@
 // How long an attendant's own pick of an event lasts. Times are by Ada's clock.
 import test_tabs { BrowserTab, css, open_tab }
-import server/scenarios
-import ./arena { adas_phone, football, look_up, set_up_arena, sign, wait_until }
+import tzdata
+import server/scenarios { wait }
+import ./arena { adas_phone, concert, football, look_up, set_up_arena, sign, wait_until }
 import ./main { play }
 import ./stadium { make_today }
 
@@ -64,5 +65,69 @@ test "with no signal a pick gives way to today's event at 4 a.m., and the next l
     expect sign(phone) == "Overflow"
     wait_until(4, 0)
     expect (picked_event(phone), sign(phone)) == ("", "")
+  })
+}
+
+test "an address that doesn't say when its event was picked gives no lot" {
+  play(() => {
+    phone = set_up_arena().ada.open_tab("/?occasion={concert}")
+    expect look_up(phone, ["Season", "Car"]) == ""
+  })
+}
+
+// The clocks change on the night after each scene begins, in those zones that change them.
+table Place | zone: Str          | days_in: Int {
+  new_york  | "America/New_York" | 12
+  helsinki  | "Europe/Helsinki"  | 26
+  kathmandu | "Asia/Kathmandu"   | 0
+  auckland  | "Pacific/Auckland" | 33
+}
+
+type QuarterHours = Int where 1 <= it <= 100
+type Absence = lasting(QuarterHours) | until_3_45 | until_4
+type Step = pick | reload | bookmark | open_bookmark | put_away(Absence)
+type Steps = List<Step> where it.size <= 6
+
+test "a pick counts just until the phone's clock next shows 4 a.m., wherever it has been kept" (
+  place: Place,
+  steps: Steps,
+) {
+  set_time_limit(3m)
+  clock = tzdata.load(place.zone) else never
+  play(() => {
+    _ = set_up_arena()
+    wait(24h * place.days_in, jumps: 1)
+    phone = adas_phone(place.zone)
+    _ = look_up(phone, ["Concert", "Season", "Car"])
+    var is_picked = true, bookmark = phone.address(), is_bookmark_picked = true
+    for step in steps {
+      match step {
+        :pick => {
+          if not is_picked { phone.click("Concert") }
+          is_picked = true
+        }
+        :reload => phone.reload()
+        :bookmark => (bookmark, is_bookmark_picked) = (phone.address(), is_picked)
+        :open_bookmark => {
+          phone.visit(bookmark)
+          is_picked = is_bookmark_picked
+        }
+        :put_away(absence) => {
+          shown = List.filled_by(200, at => clock.format("%H:%M", Clock.now() + 15m * (at + 1)))
+          count = match absence {
+            :lasting(quarters) => quarters
+            :until_3_45 => (shown.find("03:45") else never) + 1
+            :until_4 => (shown.find("04:00") else never) + 1
+          }
+
+          phone.hide()
+          wait(15m * count, jumps: 1)
+          phone.show()
+          if shown[..count].has("04:00") { (is_picked, is_bookmark_picked) = (false, false) }
+        }
+      }
+
+      expect sign(phone) == (if is_picked { "Overflow" } else { "" })
+    }
   })
 }
