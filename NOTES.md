@@ -6,7 +6,6 @@
 - **May a supervisor approve a draft that causes a conflict or a gap?** Yes, after a warning, since some repairs take two rules. The grid then shows it.
 - **What if equally specific rules name the same lot, but their notes differ?** That's one answer and no conflict. Attendants see each of those rules with its note. So "Use Gate 4" can show beside "Use Gate 9", and the grid won't say so. The alternative is to list those as things to fix.
 - **Is renaming a choice a change of wording?** Only a supervisor can do it, so it needs no draft, and shows in every rule at once. So renaming a lot redirects its drivers, with nothing in the history. The alternative is to record renames there.
-- **How long should an attendant's own pick of an event last?** As long as their tab does, even overnight. They're only told that it's wrong if a supervisor has set today's event. The alternative is to end it after 16 hours too.
 - **Should open drafts be limited?** They aren't. With full lists and 500 rules, each draft that leaves all three conditions open adds about 40 ms to drawing the Drafts screen, so a leader could stall it with hundreds. The alternative is a limit for each author.
 
 ## Rules that always hold
@@ -22,6 +21,7 @@
 - The matching rule that names the most conditions wins. No condition counts for more than another, and a rule's age doesn't count.
 - A tie between different lots is always shown as a conflict. Nobody is sent to a lot while an equally specific rule says another.
 - If no rule matches, the app says so, and never guesses.
+- No attendant is given a lot by an event that they picked before the last 4 a.m. by their phone's clock, unless it's today's event.
 - The grid shows every combination that has no answer or has a conflict.
 
 ### Drafts
@@ -47,6 +47,7 @@
 - A list holds up to 20 passes, vehicles or events, or 40 lots. A name has up to 30 characters, and a note or a reason up to 200.
 - A choice can't be removed while a rule or a draft names it.
 - Today's event is picked for attendants for 16 hours from when it's set, so that it doesn't carry over to tomorrow's shift. A phone also ends it by its own clock, in case it has no signal. They can pick another, and are then told that it isn't today's. If their pick becomes today's event, it changes and ends with that.
+- Anyone's own pick of an event ends at the next 4 a.m. by their phone's clock, with or without a signal, and a reload neither ends nor extends it. Look up then follows today's event, or gives no lot until one is picked. A bookmark or a link keeps the event only until then too.
 - Setting or ending today's event is refused if it has changed since the supervisor's page last heard.
 - A page that's open keeps answering with no signal, from the rules that it last had, and Look up opens from any of its screens. It says that it's behind, until that's dismissed. A reload needs a signal.
 - The history keeps the names that choices had when each draft was approved.

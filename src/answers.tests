@@ -86,9 +86,10 @@ test "with no signal the screen still answers, and says that it's behind" {
 
 test "an address with a choice that isn't on its list gets no answer" {
   play(() => {
-    tab = set_up_book().open_tab("/?pass={media}&vehicle={bus}&occasion={game}")
+    picked: Text = "vehicle={bus}&occasion={game}&picked_at={Clock.now().ms()}"
+    tab = set_up_book().open_tab("/?pass={media}&{picked}")
     expect sign(tab) == "Depot"
-    tab.visit("/?pass={each(99, north)}&vehicle={bus}&occasion={game}")
+    tab.visit("/?pass={each(99, north)}&{picked}")
     expect sign(tab) == ""
   })
 }

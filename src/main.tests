@@ -31,7 +31,7 @@ test "every screen fits a phone and a tablet, even with the longest names"
     _ = propose(sam, Wording { pass, vehicle: car, lot: south, note: "W".repeat(200) })
 
     tab = sam.open_tab("/")
-    lookup: Text = "/?pass={pass}&vehicle={car}&occasion={game}"
+    lookup: Text = "/?pass={pass}&vehicle={car}&occasion={game}&picked_at={Clock.now().ms()}"
     for address in [
       lookup,
       "/rules",

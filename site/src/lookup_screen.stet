@@ -1,4 +1,5 @@
-// The attendant's screen. The picks are in the address, so they last through a reload.
+// The attendant's screen. The picks are in the address, so they last through a reload. So is the
+// time when the event was picked, in milliseconds, so that a reload doesn't extend it.
 import calls { Seen }
 import icons { Icon }
 import tab
@@ -11,11 +12,13 @@ import ./answer_sign { ExplainedAnswer }
 import ./labels { KindIcon, LabelText }
 import ./layout { ListsNeeded, Shell }
 import ./today_line { TodayLine }
+import ./work_day { WorkDay }
 
 view LookupScreen(
   edit pass: Int? = none,
   edit vehicle: Int? = none,
   edit occasion: Int? = none,
+  edit picked_at: Int? = none,
 ) at "/" in Shell {
   live book = await Server.answers.approved()
   live last_heard = await Server.today.current()
@@ -28,23 +31,33 @@ view LookupScreen(
   live seen = Seen.of(@last_heard)
 
   // `occasion` is only set while the attendant has picked something other than today's event.
-  live event_id = @book.if_listed(:event, @occasion) else @announced?.event
+  live day = WorkDay.around(@now)
+  live own_pick = if @picked_at is some(ms) and @day?.has_ms(ms) == true { @occasion } else { none }
+  live event_id = @book.if_listed(:event, @own_pick) else @announced?.event
   live situation = picked_situation(@book, @pass, @vehicle, @event_id)
+
+  fn pick_event(id: Int) {
+    @now = Clock.now()
+    (@occasion, @picked_at) = (id, @now.ms())
+  }
+
+  fn drop_pick() { (@occasion, @picked_at) = (none, none) }
 
   task watch_clock {
     run while tab.visible
+    restart on @pass, @vehicle  // Timers stand still while a device sleeps.
 
     loop {
       @now = Clock.now()
-      await sleep(10s)
+      await sleep(if @day is some(day) { min(10s, day.until - @now) } else { 10s })
     }
   }
 
   // A pick that turns out to be today's event then changes and ends with it.
   task follow_today {
-    restart on @announced, @occasion
+    restart on @announced, @own_pick
 
-    if @occasion == @announced?.event { @occasion = none }
+    if @own_pick is none or @own_pick == @announced?.event { drop_pick() }
   }
 
   <h1 class="sr-only">"Which lot?"</h1>
@@ -54,13 +67,13 @@ view LookupScreen(
     <div class="lookup">
       <div class="pickers">
         <div class="event-picker">
-          <Picker book={@book} kind={:event} picked={@event_id} on.pick={@occasion = value}/>
+          <Picker book={@book} kind={:event} picked={@event_id} on.pick={pick_event(value)}/>
           <TodayLine
             book={@book}
             announced={@announced}
             seen={@seen}
             picked={@event_id}
-            on.follow={@occasion = none}
+            on.follow={drop_pick()}
           />
         </div>
         <Picker book={@book} kind={:pass} picked={@pass} on.pick={@pass = value}/>
