@@ -1,0 +1,81 @@
+// What a page says when it has lost the server. Times are by Ada's clock.
+import calls { Edit }
+import test_tabs { BrowserTab, css }
+import server/scenarios { becomes_true, wait }
+import ../share/rule { Wording }
+import ./arena {
+  Crew, adas_phone, look_up, lot_c, overflow, season, set_up_arena, sign, wait_until,
+}
+import ./drafts { Writing }
+import ./main { play }
+import ./stadium { approve_newest }
+
+with scenarios, test_tabs
+
+// Some browsers put a narrow space before "PM".
+fn line(tab: BrowserTab) -> Text {
+  tab.texts(css(".no-signal")).join("|").replace("\u{202f}", " ")
+}
+
+fn move_rule_1(crew: Crew, from: Int, to: Int) {
+  (was, now) = (Wording { pass: season, lot: from }, Wording { pass: season, lot: to })
+  moving = Edit.of(Writing { wording: was }, Writing { wording: now })
+  _ = crew.lee.send(Server.drafts.reword(1, moving))
+  approve_newest(crew.sam)
+}
+
+test "with no signal both screens say how old the rules are, until the page has caught up" {
+  set_time_limit(3m)
+  play(() => {
+    crew = set_up_arena()
+    wait_until(13, 0)
+    phone = adas_phone()
+    expect look_up(phone, ["Football", "Season", "Car"]) == "Lot C"
+    wait_until(14, 5)
+    wait_until(14, 10)
+    expect line(phone) == ""
+    phone.set_network(:offline)
+    wait_until(14, 11)
+    said = line(phone)
+    expect said is "No signal. Rules as of 2:09 PM" | "No signal. Rules as of 2:10 PM"
+
+    wait_until(14, 20)
+    move_rule_1(crew, lot_c, overflow)
+    wait_until(14, 30)
+    phone.click("Rules")
+    expect becomes_true(10s, () => phone.address() == "/rules") and line(phone) == said
+    phone.click("Look up")
+    expect becomes_true(10s, () => phone.address() == "/")
+    expect look_up(phone, ["Football", "Season", "Car"]) == "Lot C"
+    expect line(phone) == said and not phone.is_visible("Dismiss")
+
+    phone.set_network(:ok)
+    expect becomes_true(10s, () => line(phone) == "")
+    expect sign(phone) == "Overflow"
+  })
+}
+
+test "on a phone the line is in view with the lot, and no notice covers a tab or a button" {
+  set_time_limit(3m)
+  play(() => {
+    _ = set_up_arena()
+    phone = adas_phone()
+    _ = look_up(phone, ["Football", "Season", "Car"])
+    phone.set_network(:offline)
+    wait(1m)
+    expect covered_controls(phone) == 0
+    for box in phone.bounding_boxes(css(".no-signal, .sign h2")) {
+      expect 0.0 <= box.y and box.y + box.height <= phone.bounding_box(css("header nav")).y
+    }
+
+    expect (line(phone).is_empty(), sign(phone)) == (false, "Lot C")
+  })
+}
+
+// Counts the links and buttons that lie under a notice, apart from a notice's own.
+fn covered_controls(tab: BrowserTab) -> Int {
+  notice = ".no-signal, #notices, [role=alert], [role=status]"
+  covers = if tab.count(css(notice)) == 0 { [] } else { tab.bounding_boxes(css(notice)) }
+  controls = tab.bounding_boxes(css(":is(a, button):not(:is({notice}) *)"))
+  controls.count(control => covers.any(cover => cover.overlaps(control)))
+}
