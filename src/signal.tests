@@ -1,7 +1,8 @@
 // What a page says when it has lost the server. Times are by Ada's clock.
 import calls { Edit }
 import test_tabs { BrowserTab, css }
-import server/scenarios { becomes_true, wait }
+import tzdata
+import server/scenarios { becomes_true, kill, start, wait }
 import ../share/rule { Wording }
 import ./arena {
   Crew, adas_phone, look_up, lot_c, overflow, season, set_up_arena, sign, wait_until,
@@ -78,4 +79,69 @@ fn covered_controls(tab: BrowserTab) -> Int {
   covers = if tab.count(css(notice)) == 0 { [] } else { tab.bounding_boxes(css(notice)) }
   controls = tab.bounding_boxes(css(":is(a, button):not(:is({notice}) *)"))
   controls.count(control => covers.any(cover => cover.overlaps(control)))
+}
+
+type Step = toggle_signal | toggle_server | toggle_pocket | switch_screen | move_rule | pause
+type Steps = List<Step> where it.size <= 8
+
+test "the line shows just while the page is out of touch, and says when it was last in touch" (
+  steps: Steps,
+) {
+  set_time_limit(3m)
+  play(() => {
+    crew = set_up_arena()
+    wait_until(23, 57)
+    phone = adas_phone()
+    var has_signal = true, is_up = true, is_showing = true, is_on_rules = false
+    var lot = lot_c, known_lot = lot_c, in_touch_at = Clock.now()
+    for step in steps {
+      match step {
+        :toggle_signal => {
+          has_signal = not has_signal
+          phone.set_network(if has_signal { :ok } else { :offline })
+        }
+        :toggle_server => {
+          is_up = not is_up
+          if is_up { start([]) } else { kill() }
+        }
+        :toggle_pocket => {
+          is_showing = not is_showing
+          if is_showing { phone.show() } else { phone.hide() }
+        }
+        :switch_screen if is_showing => {
+          is_on_rules = not is_on_rules
+          phone.click(if is_on_rules { "Rules" } else { "Look up" })
+        }
+        :move_rule if is_up => {
+          moved_to = if lot == lot_c { overflow } else { lot_c }
+          move_rule_1(crew, lot, moved_to)
+          lot = moved_to
+        }
+        else => {}
+      }
+
+      wait(1m)
+      if not is_showing { continue }
+      if has_signal and is_up {
+        (known_lot, in_touch_at) = (lot, Clock.now())
+        expect line(phone) == ""
+      } else {
+        expect [line_for(in_touch_at - 1m), line_for(in_touch_at)].has(line(phone))
+      }
+
+      expect not phone.is_visible("Dismiss")
+      if is_on_rules {
+        expect phone.texts(css("tbody tr"))[0]
+          .contains(if known_lot == lot_c { "Lot C" } else { "Overflow" })
+      }
+    }
+  })
+}
+
+// What the line should say of rules that were current at this time.
+fn line_for(at: Moment) -> Text {
+  clock = tzdata.load("America/New_York") else never
+  is_today = clock.format("%F", at) == clock.format("%F", Clock.now())
+  pattern = if is_today { "%-I:%M %p" } else { "%b %-d, %Y, %-I:%M %p" }
+  "No signal. Rules as of {clock.format(pattern, at)}"
 }
