@@ -49,6 +49,7 @@
 - Today's event is picked for attendants for 16 hours from when it's set, so that it doesn't carry over to tomorrow's shift. A phone also ends it by its own clock, in case it has no signal. They can pick another, and are then told that it isn't today's. If their pick becomes today's event, it changes and ends with that.
 - Anyone's own pick of an event ends at the next 4 a.m. by their phone's clock, with or without a signal, and a reload neither ends nor extends it. Look up then follows today's event, or gives no lot until one is picked. A bookmark or a link keeps the event only until then too.
 - Setting or ending today's event is refused if it has changed since the supervisor's page last heard.
-- A page that's open keeps answering with no signal, from the rules that it last had, and Look up opens from any of its screens. It says that it's behind, until that's dismissed. A reload needs a signal.
+- A page that's open keeps answering with no signal, from the rules that it last had, and Look up opens from any of its screens.
+- Within a minute of losing the server, the header of every screen says "No signal. Rules as of 2:10 PM", with the date if it isn't today. That's when the page last knew its rules to be current, to within a minute, by the phone's clock. The line can't be dismissed, and goes once the page has caught up. No notice about the signal covers a tab or a button.
 - The history keeps the names that choices had when each draft was approved.
 - Printing the grid gives one event's answers, with each pass's listed under its name.

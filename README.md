@@ -7,6 +7,8 @@ A parking crew's answer book. Lot leaders write rules that send a driver to a lo
 
 Those two settings add the first supervisor. Sign in, fill in **Lists**, and invite the others from **Crew**. Until mail is set up, `stet run` prints each invitation's link in the log, and a built server can't invite anyone.
 
+A page that's open goes on answering with no signal, and says how old its rules are. **Opening or reloading it needs a signal.**
+
 ## What's proved
 About answers, for any rules (share/matching.stet and share/coverage.stet):
 - The rules that decide are just the matching ones that name the most conditions. It's a conflict exactly when two of them name different lots, and there's no answer exactly when no rule matches. The rules' numbers and order make no difference to the verdict.

@@ -20,6 +20,22 @@
 .short-form { max-width: 28rem }
 form:has(> .writing) { max-width: none }
 
+/* With no signal. On a phone the line takes the name's place, so that no button moves when it comes. */
+.no-signal {
+  margin: 0; padding: .25rem .6rem; border-radius: var(--radius);
+  background: var(--paint); color: var(--asphalt); font-weight: 650; line-height: 1.15;
+}
+.shell > header:has(.no-signal, .notice-row) { flex-wrap: wrap; row-gap: 0; height: auto }
+.shell > header > .brand { min-height: calc(3.25rem - 3px) }
+.signal-notices { order: 2; flex-basis: 100% }
+.signal-notices:not(:has(.notice-row)) { position: absolute }
+.notice-row { flex-wrap: nowrap; justify-content: space-between; padding-bottom: .5rem }
+@media (width < 48rem) {
+  .no-signal { flex: 1 1 0; font-size: .9rem }
+  .shell > header:has(.no-signal) .brand-name { display: none }
+}
+@media (width >= 48rem) { .no-signal { order: 1; flex-basis: 100%; margin-bottom: .5rem; text-align: center } }
+
 /* The colors of passes and lots. Each has an ink that can be read on it. */
 .paint-red { --fill: #c81e1e; --ink: white }
 .paint-orange { --fill: #fb923c; --ink: #1c1206 }

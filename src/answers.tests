@@ -80,7 +80,7 @@ test "with no signal the screen still answers, and says that it's behind" {
     tab.set_network(:offline)
     wait(1m)
     expect look_up(tab, ["Game", "Gold", "Car"]) == "North"
-    expect tab.has_text(css("body"), "up to date")
+    expect tab.is_visible("No signal. Rules as of 9:00 AM")
   })
 }
 

@@ -41,7 +41,8 @@ pub fn set_up_arena() -> Crew {
   Crew { sam, lee, ada: invited("Ada").0 }
 }
 
-// It's five hours behind UTC when a scene begins, which is on Monday March 1 at 4 a.m. by its clock.
+// It's five hours behind UTC when a scene begins, which is on Monday March 1 at 4 a.m. by its
+// clock.
 pub fn adas_phone(zone: Str = "America/New_York") -> BrowserTab {
   phone = open_blank_tab(browser: "phone")
   phone.set_time_zone(zone)

@@ -1,15 +1,16 @@
 // What a page says when it has lost the server. Times are by Ada's clock.
 import calls { Edit }
+import test_server
 import test_tabs { BrowserTab, css }
 import tzdata
-import server/scenarios { becomes_true, kill, start, wait }
+import server/scenarios { becomes_true, consistently, kill, start, wait }
 import ../share/rule { Wording }
 import ./arena {
   Crew, adas_phone, look_up, lot_c, overflow, season, set_up_arena, sign, wait_until,
 }
 import ./drafts { Writing }
 import ./main { play }
-import ./stadium { approve_newest }
+import ./stadium { add_choices, approve_newest }
 
 with scenarios, test_tabs
 
@@ -70,6 +71,71 @@ test "on a phone the line is in view with the lot, and no notice covers a tab or
     }
 
     expect (line(phone).is_empty(), sign(phone)) == (false, "Lot C")
+  })
+}
+
+test "the line stays in view down a long screen, and moves no button when it comes" {
+  set_time_limit(3m)
+  play(() => {
+    crew = set_up_arena()
+    for number in 1..=18 { add_choices(crew.sam, :pass, ["Pass {number}"]) }
+    phone = adas_phone()
+    before = phone.bounding_boxes(css("main button"))
+    phone.hide()
+    phone.set_network(:offline)
+    wait(24h, jumps: 1)
+    phone.show()
+    expect becomes_true(5s, () => line(phone) == "No signal. Rules as of Mar 1, 2027, 4:00 AM")
+    expect phone.bounding_boxes(css("main button")) == before
+    phone.scroll_by(css("main"), 0.0, 2000.0)
+    expect phone.bounding_boxes(css("main button")) != before
+    expect phone.bounding_box(css(".no-signal")).y >= 0.0
+  })
+}
+
+test "what a supervisor is told of a press with no signal covers nothing either" {
+  set_time_limit(3m)
+  play(() => {
+    phone = set_up_arena().sam.open_tab("/")
+    phone.resize(390, 760)
+    _ = look_up(phone, ["Football", "Season", "Car"])
+    phone.set_network(:offline)
+    phone.click("Make this today's event")
+    for told in ["Waiting for the server.", "The server can't be reached."] {
+      expect becomes_true(40s, () => phone.has_text(css("body"), told))
+      expect covered_controls(phone) == 0
+    }
+  })
+}
+
+test "a phone that wakes with a signal never says that it has none" {
+  is_changed = each(false, true)
+  play(() => {
+    crew = set_up_arena()
+    phone = adas_phone()
+    _ = look_up(phone, ["Football", "Season", "Car"])
+    phone.hide()
+    wait(1h, jumps: 1)
+    if is_changed { move_rule_1(crew, lot_c, overflow) }
+    phone.show()
+    expect consistently(1m, () => line(phone) == "")
+    expect sign(phone) == (if is_changed { "Overflow" } else { "Lot C" })
+  })
+}
+
+test "a phone that wakes with a signal too weak for any reply soon says how old its rules are" {
+  play(() => {
+    crew = set_up_arena()
+    phone = adas_phone()
+    _ = look_up(phone, ["Football", "Season", "Car"])
+    phone.hide()
+    wait(1h, jumps: 1)
+    move_rule_1(crew, lot_c, overflow)
+    phone.set_network(:lost_reply(test_server.every_time), only: "/_calls/")
+    phone.show()
+    wait(3s)
+    expect consistently(1m, () => line(phone) == "No signal. Rules as of 4:00 AM")
+    expect sign(phone) == "Lot C"
   })
 }
 

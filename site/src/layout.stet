@@ -10,6 +10,7 @@ import ../../src/answers
 import ../../src/drafts
 import ../../src/today
 import ./sign_in { SignInAgain }
+import ./signal_line { SignalLine, SignalNotices }
 
 // Goes around every screen, including the sign-in form.
 pub view Layout(children: view()) {
@@ -31,7 +32,7 @@ pub view Shell(children: view()) in Layout {
 
   // A page forgets a result that nothing asks for. These keep what Look up needs on every screen,
   // so that it still opens with no signal.
-  live _book = await Server.answers.approved()
+  live book = await Server.answers.approved()
   live _today = await Server.today.current()
 
   task live { await Server.follow_changes() }
@@ -52,6 +53,8 @@ pub view Shell(children: view()) in Layout {
           <NavLink href="/people" class="crew-link"><Icon name={icons.users}/>"Crew"</NavLink>
         }
       </nav>
+      <SignalLine book={@book}/>
+      <SignalNotices/>
       <AccountMenu me={@me}/>
     </header>
     <main class="flow">children()</main>
