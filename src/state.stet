@@ -130,6 +130,10 @@ pub State is saved_state.Stored {
     only_own_name = names.all_changes(before.names, (member_id, _, _) => member_id == tx.user_id)
     tx.guard_rule("only a supervisor sets someone else's name", only_own_name or is_supervisor)
 
+    are_names_kept = names.all_old_rows(before.names, _ => false)
+    kept_people = tx.keeps_rule("only a supervisor changes a name", is_supervisor or are_names_kept)
+    proved require kept_people
+
     is_book_unchanged = choices.all_changes(before.choices, (_, _, _) => false)
       and approved.all_changes(before.approved, (_, _, _) => false)
       and today == before.today

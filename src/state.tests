@@ -26,6 +26,8 @@ const returned = SavedDraft { ..resent, is_waiting: false, feedback: "No" }
 // Rules 1 and 2 send Gold to North, rule 7 is retired, and Lee has a draft of each kind.
 fn sample_state() -> State {
   var sample = State {}
+  sample.names.insert("lee", "Lee")
+  sample.names.insert("sam", "Sam")
   sample.choices.insert(1, named(:pass, "Gold"))
   sample.choices.insert(2, named(:lot, "North"))
   sample.choices.insert(3, named(:lot, "South"))
@@ -83,6 +85,12 @@ test "only a supervisor sets someone else's name" {
   expect broken_by(each("ada", "sam"), db => db.names.put("ada", "Ada")) is none
   expect broken_by("lee", db => db.names.put("ada", "Ada"))
     == "only a supervisor sets someone else's name"
+}
+
+test "only a supervisor changes a name, even their own" {
+  expect broken_by("sam", db => db.names.put(each("lee", "sam"), "New")) is none
+  expect broken_by("lee", db => db.names.put("lee", "Sam")) == "only a supervisor changes a name"
+  expect broken_by("lee", db => db.names.remove("lee")) == "only a supervisor changes a name"
 }
 
 test "only a supervisor changes the lists" {
