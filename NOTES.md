@@ -1,7 +1,6 @@
 # Notes
 
 ## Open questions
-- **May people choose their own names?** Yes, and names needn't be unique. Drafts and the history show the current ones. So a leader can pose as a colleague, and a supervisor can make their old approvals read as someone else's. The alternatives are that only a supervisor sets names, or that email addresses are shown beside them.
 - **May a supervisor write rules too?** Yes, and they may approve their own, since a small crew may have only one supervisor. Their wording is still a draft until they approve it.
 - **May a supervisor approve a draft that causes a conflict or a gap?** Yes, after a warning, since some repairs take two rules. The grid then shows it.
 - **What if equally specific rules name the same lot, but their notes differ?** That's one answer and no conflict. Attendants see each of those rules with its note. So "Use Gate 4" can show beside "Use Gate 9", and the grid won't say so. The alternative is to list those as things to fix.
@@ -15,6 +14,7 @@
 - An **attendant** looks up answers and reads the approved rules. They never see a draft.
 - A **lot leader** also sees the grid, the history and everyone's drafts. They draft a new rule, a change to a rule, or its retirement.
 - A **supervisor** also approves drafts or sends them back, keeps the lists of choices, says what today's event is, and manages the crew.
+- Only a supervisor sets a name: their own, or anyone's from Crew.
 
 ### Answers
 - A rule matches when each condition that it names is the one in front of the attendant. It may leave any of the three open, or all of them.
@@ -31,7 +31,10 @@
 - An approval is refused if it would cause a conflict or a gap that the supervisor wasn't warned of.
 - Only its author can change a draft's wording or its reason, or send it again. Its author never changes.
 - A rule has at most one open draft, so one approval can't undo another unseen.
-- Every approval is in the history, and the history never changes.
+
+### History
+- Every approval is in the history.
+- What an entry says never changes, whoever or whatever is renamed later.
 
 ### Lists
 - An approved rule only names choices that are on the right list.
@@ -51,5 +54,6 @@
 - Setting or ending today's event is refused if it has changed since the supervisor's page last heard.
 - A page that's open keeps answering with no signal, from the rules that it last had, and Look up opens from any of its screens.
 - Within a minute of losing the server, the header of every screen says "No signal. Rules as of 2:10 PM", with the date if it isn't today. That's when the page last knew its rules to be current, to within a minute, by the phone's clock. The line can't be dismissed, and goes once the page has caught up. No notice about the signal covers a tab or a button.
-- The history keeps the names that choices had when each draft was approved.
+- An entry keeps the names that its choices and people had when it was made. One that was saved before entries kept people's names has those that it showed at that upgrade. A draft shows its author's current name.
+- People's names needn't be unique.
 - Printing the grid gives one event's answers, with each pass's listed under its name.

@@ -102,6 +102,7 @@ fn set_up_users(name: Str) -> Customer {
     staff: [copy supervisor],
     staff_only: [
       "/_calls/people/*", "/_calls/lists/*", "/_calls/review/*", "/_calls/today/announce",
+      "/_calls/account/rename",
     ],
     refused: [(signed_out, "/_calls/account/me"), (attendant, not_for_attendants)],
     leavers: [(leaver, supervisor.new_call(Server.people.set_disabled(leaver_id, true)))],

@@ -1,21 +1,19 @@
 // Joining, signing in, and a user's own account.
 import calls { Edit }
-import server/backend { Password, Session, User }
+import server/backend { Password, Session, Staff, User }
 import ../share/joining { anyone_may_join }
 import ./access
 import ./account_mail
 import ./roles { Role }
-import ./state { database, State }
+import ./state { database, SavedName, State }
 
 pub type UserName = state.UserName
-
-pub fn name_of(db: State, user_id: Str) -> Text { db.names.get(user_id) else "" }
 
 pub data Me { name: UserName, role: Role, may_draft: Bool, may_supervise: Bool }
 
 export query me(user: User, db: State) -> Me {
   Me {
-    name: own_name(db, user),
+    name: own_name(db, user.id),
     role: roles.with_rank(user.role),
     may_draft: access.may_draft(user),
     may_supervise: access.may_supervise(user),
@@ -23,14 +21,14 @@ export query me(user: User, db: State) -> Me {
 }
 
 // The first supervisor comes from the server's settings, and has no name of their own until this.
-export mutation rename(user: User, edit db: State, name: Edit<UserName>) -> UserName {
-  typed = name.over(own_name(db, user))
-  db.names.put(user.id, typed)
+export mutation rename(staff: Staff, edit db: State, name: Edit<UserName>) -> UserName {
+  typed = name.over(own_name(db, staff.id))
+  db.set_name(staff.id, typed)
   typed
 }
 
-fn own_name(db: State, user: User) -> UserName {
-  db.names.get(user.id) else panic("every account is added with a name")
+fn own_name(db: State, user_id: Str) -> UserName {
+  db.names.get(user_id)?.current else panic("every account is added with a name")
 }
 
 // The page calls this twice: the first call mails a code, and the second brings it. Without that, a
@@ -49,7 +47,7 @@ export mutation join(
   if not anyone_may_join { fail calls.forbidden("You need an invitation to join.") }
   account_mail.check_can_send()
   backend.sign_up_with_code(edit session, email, password, code, database, (draft, user) => {
-    draft.state.names.insert(user.id, name)
+    draft.state.names.insert(user.id, SavedName(name))
   })
 }
 

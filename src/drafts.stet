@@ -6,7 +6,6 @@ import ../share/book { Book, Phrase }
 import ../share/change { Change }
 import ../share/rule { Note, Rule, Wording }
 import ./access { OpenDraft }
-import ./account
 import ./state { SavedDraft, State }
 
 // What's typed in the editor. The reason is for the supervisor, and attendants never see it.
@@ -53,7 +52,7 @@ export query list(user: User, db: State) -> List<ListedDraft> {
   book = access.approved_book(db)
   listed = access.all_drafts(db, user).map(draft => ListedDraft {
     proposal: Proposal(book, draft),
-    author: account.name_of(db, draft.author_id),
+    author: db.name_of(draft.author_id),
     reason: draft.saved.reason,
     sent_at: draft.saved.sent_at,
     is_waiting: draft.saved.is_waiting,
@@ -148,7 +147,7 @@ fn open(edit db: State, edit tx: Tx, asked: Change, reason: Note) -> Text {
 fn rule_to_change(db: State, user: User, number: Int) -> Rule {
   if access.all_drafts(db, user).first_where(it => it.saved.change.number() == number)
       is some(rival) {
-    author = account.name_of(db, rival.author_id)
+    author = db.name_of(rival.author_id)
     fail calls.invalid(
       "{author} already has a draft for rule {number}. That has to be approved or withdrawn first."
     )

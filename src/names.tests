@@ -7,6 +7,7 @@ import ./account { signed_in }
 import ./arena { football, lot_c, set_up_arena }
 import ./history
 import ./main { play, play_on }
+import ./people
 import ./stadium { approve_newest, propose }
 
 with scenarios, test_tabs
@@ -33,6 +34,10 @@ test "a leader or an attendant can change their password, but not their name" {
     member = if name == "Lee" { crew.lee } else { crew.ada }
     expect member.send(Server.account.rename(Edit.of(name, "Supervisor"))) fails e
       and e.kind is :forbidden
+    for person in crew.sam.send(Server.people.list()) {
+      expect member.send(Server.people.rename(person.id, Edit.of(person.name, "Boss"))) fails e
+        and e.kind is :forbidden
+    }
 
     tab = member.open_tab("/account")
     expect tab.texts(css("hgroup p"))[0].starts_with("{name} · ")

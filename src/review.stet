@@ -67,7 +67,9 @@ export mutation approve(
     after: seen.value.after,
     reason: draft.saved.reason,
     author_id: draft.author_id,
+    author_name: db.name_of(draft.author_id),
     approver_id: tx.user_id,
+    approver_name: db.name_of(tx.user_id),
     approved_at: tx.now,
   })
 

@@ -13,6 +13,16 @@ import ./roles { Role }
 pub type UserName = Text
   where not it.is_blank() and it.char_count() <= 100, "Enter a name of up to 100 characters."
 
+// `earliest` is the oldest name on record. It stands in for the names that an approval lacks.
+pub data SavedName { current: UserName, earliest: UserName }
+
+pub SavedName is store.Row {
+  version = 2
+  fn upgrade(take old: UserName) -> SavedName { SavedName(old) }
+}
+
+pub fn SavedName.new(name: UserName) -> SavedName { SavedName { current: name, earliest: name } }
+
 // A list is shown in the order of `position`.
 pub data SavedChoice { kind: Kind, label: Label, position: Int }
 
@@ -61,14 +71,17 @@ pub DraftIndexes is store.Indexes<Text, Private<SavedDraft>> {
   }
 }
 
-// It keeps the choices' names, since they may be changed or removed later.
+// It keeps the names of its choices and its people, since they may be changed later. One that an
+// earlier release saved has only its people's ids.
 pub data Approval {
   number: Int,
   before: Phrase?,
   after: Phrase?,
   reason: Text,
   author_id: Text,
+  author_name: Text? = none,
   approver_id: Text,
+  approver_name: Text? = none,
   approved_at: Moment,
 }
 
@@ -81,7 +94,7 @@ pub ApprovalIndexes is store.Indexes<Text, Approval> {
 pub data Announcement { event: Int, until: Moment }
 
 pub type State {
-  pub names: store.Table<Text, UserName> = store.Table(),  // by user id
+  pub names: store.Table<Text, SavedName> = store.Table(),  // by user id
   pub choices: store.Table<Int, SavedChoice, store.InMemory, ChoiceIndexes> = store.Table(),
   pub last_choice_id: Int = 0,
   pub readonly approved: store.Table<Int, SavedRule, store.InMemory, RuleIndexes> = store.Table(),
@@ -103,6 +116,13 @@ pub fn State.publish(edit self, draft_id: Str, asked: Change) -> Int {
   saved = SavedRule { wording: asked.wording(), draft_id }
   if asked is :add(_) { @approved.insert(number, saved) } else { @approved.put(number, saved) }
   number
+}
+
+pub fn State.name_of(self, user_id: Str) -> Text { @names.get(user_id)?.current else "" }
+
+pub fn State.set_name(edit self, user_id: Str, name: UserName) {
+  saved = @names.get(user_id) else SavedName(name)
+  @names.put(user_id, SavedName { ..saved, current: name })
 }
 
 pub const database = saved_state.Database<State>.new()
@@ -133,6 +153,14 @@ pub State is saved_state.Stored {
     are_names_kept = names.all_old_rows(before.names, _ => false)
     kept_people = tx.keeps_rule("only a supervisor changes a name", is_supervisor or are_names_kept)
     proved require kept_people
+
+    are_earliest_names_kept = names.all_changes(before.names, (_, was, now) => {
+      was is none or now is none or now?.earliest == was?.earliest
+    })
+
+    kept_earliest_names =
+      tx.keeps_rule("the earliest name on record never changes", are_earliest_names_kept)
+    proved require kept_earliest_names
 
     is_book_unchanged = choices.all_changes(before.choices, (_, _, _) => false)
       and approved.all_changes(before.approved, (_, _, _) => false)
@@ -184,6 +212,8 @@ pub State is saved_state.Stored {
       (some(entry), some(stored)) = (new_entry, before.drafts.get(draft_id)) else return false
       approved.get(entry.number)?.draft_id == draft_id
         and entry.author_id == stored.owner
+        and entry.author_name == before.name_of(stored.owner)
+        and entry.approver_name == before.name_of(tx.user_id)
         and entry.reason == opened(stored).reason
         and entry.approved_at == tx.now
     })

@@ -26,8 +26,8 @@ const returned = SavedDraft { ..resent, is_waiting: false, feedback: "No" }
 // Rules 1 and 2 send Gold to North, rule 7 is retired, and Lee has a draft of each kind.
 fn sample_state() -> State {
   var sample = State {}
-  sample.names.insert("lee", "Lee")
-  sample.names.insert("sam", "Sam")
+  sample.names.insert("lee", SavedName("Lee"))
+  sample.names.insert("sam", SavedName("Sam"))
   sample.choices.insert(1, named(:pass, "Gold"))
   sample.choices.insert(2, named(:lot, "North"))
   sample.choices.insert(3, named(:lot, "South"))
@@ -54,7 +54,9 @@ fn approval_of(number: Int, approver_id: Str = "sam") -> Approval {
     after: none,
     reason: "",
     author_id: "lee",
+    author_name: "Lee",
     approver_id,
+    approver_name: "Sam",
     approved_at: Moment.epoch(),
   }
 }
@@ -82,15 +84,20 @@ fn broken_by(user_id: Str, make_edit: fn(edit State)) -> Text? {
 }
 
 test "only a supervisor sets someone else's name" {
-  expect broken_by(each("ada", "sam"), db => db.names.put("ada", "Ada")) is none
-  expect broken_by("lee", db => db.names.put("ada", "Ada"))
+  expect broken_by(each("ada", "sam"), db => db.set_name("ada", "Ada")) is none
+  expect broken_by("lee", db => db.set_name("ada", "Ada"))
     == "only a supervisor sets someone else's name"
 }
 
 test "only a supervisor changes a name, even their own" {
-  expect broken_by("sam", db => db.names.put(each("lee", "sam"), "New")) is none
-  expect broken_by("lee", db => db.names.put("lee", "Sam")) == "only a supervisor changes a name"
+  expect broken_by("sam", db => db.set_name(each("lee", "sam"), "New")) is none
+  expect broken_by("lee", db => db.set_name("lee", "Sam")) == "only a supervisor changes a name"
   expect broken_by("lee", db => db.names.remove("lee")) == "only a supervisor changes a name"
+}
+
+test "the earliest name on record never changes" {
+  expect broken_by("sam", db => db.names.put("lee", SavedName { current: "Lee", earliest: "Kim" }))
+    == "the earliest name on record never changes"
 }
 
 test "only a supervisor changes the lists" {
@@ -228,6 +235,8 @@ test "the history tells only of approvals, as they were" {
 
   misreported = each(
     Approval { ..approval_of(3), author_id: "sam" },
+    Approval { ..approval_of(3), author_name: each(none, some("Sam")) },
+    Approval { ..approval_of(3), approver_name: each(none, some("Lee")) },
     Approval { ..approval_of(3), reason: "Sam's own" },
     Approval { ..approval_of(3), approved_at: Moment.epoch() + 1h },
   )

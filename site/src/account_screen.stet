@@ -6,23 +6,11 @@ import ./layout { Field, Shell }
 
 view AccountScreen() at "/account" in Shell {
   live me = await Server.account.me()
-  var name = Draft.of(@me.name)
   var is_changed = false
 
   <title>"Your account"</title>
   <hgroup><h1>"Your account"</h1><p>"{@me.name} · {@me.role.title}"</p></hgroup>
-  <form
-    class="card short-form"
-    edits={edit @name}
-    key={1}
-    on.submit={
-      await Server.account.rename(form)
-      toasts.show("Your name has been changed.", kind: :success)
-    }
-  >
-    <Field label="Your name" value={edit @name} required autocomplete="name"/>
-    <button>"Change name"</button>
-  </form>
+  if @me.may_supervise { <NameForm saved={@me.name}/> }
   <form
     class="card short-form"
     on.submit={
@@ -50,5 +38,22 @@ view AccountScreen() at "/account" in Shell {
     <p role="status">
       if @is_changed { "Your password has been changed." }
     </p>
+  </form>
+}
+
+view NameForm(saved: account.UserName) {
+  var name = Draft.of(saved)
+
+  <form
+    class="card short-form"
+    edits={edit @name}
+    key={1}
+    on.submit={
+      await Server.account.rename(form)
+      toasts.show("Your name has been changed.", kind: :success)
+    }
+  >
+    <Field label="Your name" value={edit @name} required autocomplete="name"/>
+    <button>"Change name"</button>
   </form>
 }

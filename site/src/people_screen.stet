@@ -1,10 +1,12 @@
-// The supervisor's list of the crew, where they invite people and give out roles.
+// The supervisor's list of the crew, where they invite people, name them and give out roles.
+import editing { Draft }
 import fields
 import icons { Icon }
 import extra/data_table { DataTable }
 import widgets/dialog
 import widgets/menus
 import widgets/toasts
+import ../../src/account { UserName }
 import ../../src/people { Person }
 import ../../src/roles { Role }
 import ./layout { Field, Shell }
@@ -15,6 +17,7 @@ CrewRow is fields.Fields
 view PeopleScreen() at "/people" in Shell {
   live everyone = await Server.people.list()
   var is_inviting = false
+  var renamed_id: Text? = none
   live rows =
     @everyone.map(person => CrewRow { person, role: person.role.title, status: status_of(person) })
   live columns = [
@@ -40,35 +43,64 @@ view PeopleScreen() at "/people" in Shell {
     view cell(row, field) {
       if field != "actions" {
         "{@table.cell_text(row, field)}"
-      } else if row.person.may_change {
-        <PersonMenu person={row.person}/>
+      } else {
+        <PersonMenu person={row.person} on.rename={@renamed_id = row.person.id}/>
       }
     }
   </DataTable>
   if @is_inviting { <InviteDialog on.close={@is_inviting = false}/> }
+  if @everyone.first_where(it => it.id == @renamed_id) is some(person)
+      and UserName.of(person.name) is some(name) {
+    <RenameDialog person={person} saved={name} on.close={@renamed_id = none}/>
+  }
 }
 
 fn status_of(person: Person) -> Text {
   if person.is_disabled { "Disabled" } else if person.is_invited { "Invited" } else { "Active" }
 }
 
-view PersonMenu(person: Person) {
+view PersonMenu(person: Person, on.rename) {
   <menus.Menu aria-label="Manage {person.email}" class="ghost icon small">
     view label() { <Icon name={icons.ellipsis}/> }
-    for role in Role.all.filter(it => it != person.role) key role {
-      <menus.MenuItem on.click={Server.people.set_role(person.id, role)}>
-        "Make {role.title.lower_ascii()}"
+    <menus.MenuItem on.click={on.rename()}>"Rename"</menus.MenuItem>
+    if person.may_change {
+      for role in Role.all.filter(it => it != person.role) key role {
+        <menus.MenuItem on.click={Server.people.set_role(person.id, role)}>
+          "Make {role.title.lower_ascii()}"
+        </menus.MenuItem>
+      }
+      <menus.MenuItem on.click={Server.people.set_disabled(person.id, not person.is_disabled)}>
+        if person.is_disabled { "Enable" } else { "Disable" }
       </menus.MenuItem>
-    }
-    <menus.MenuItem on.click={Server.people.set_disabled(person.id, not person.is_disabled)}>
-      if person.is_disabled { "Enable" } else { "Disable" }
-    </menus.MenuItem>
-    if person.is_invited {
-      <menus.MenuItem on.click={Server.people.withdraw(person.id)}>
-        "Withdraw the invitation"
-      </menus.MenuItem>
+      if person.is_invited {
+        <menus.MenuItem on.click={Server.people.withdraw(person.id)}>
+          "Withdraw the invitation"
+        </menus.MenuItem>
+      }
     }
   </menus.Menu>
+}
+
+view RenameDialog(person: Person, saved: UserName, on.close) {
+  var name = Draft.of(saved)
+
+  <dialog.Dialog aria-label="Rename {person.email}" on.close={on.close()}>
+    <form
+      edits={edit @name}
+      key={person.id}
+      on.submit={
+        await Server.people.rename(person.id, form)
+        on.close()
+      }
+    >
+      <hgroup><h2>"Rename"</h2><p>{person.email}</p></hgroup>
+      <Field label="Name" value={edit @name} required autofocus autocomplete="off"/>
+      <footer>
+        <button type="button" on.click={on.close()}>"Cancel"</button>
+        <button class="primary">"Save"</button>
+      </footer>
+    </form>
+  </dialog.Dialog>
 }
 
 view InviteDialog(on.close) {
