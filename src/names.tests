@@ -1,11 +1,13 @@
-// Who sets people's names, and what that does to the history.
+// Who renames people and choices, and what that does to the history.
 import calls { Edit }
 import test_tabs { BrowserTab, css }
 import server/scenarios { wait }
+import ../share/choice { Label }
 import ../share/rule { Wording }
 import ./account { signed_in }
-import ./arena { football, lot_c, set_up_arena }
+import ./arena { football, look_up, lot_c, set_up_arena }
 import ./history
+import ./lists
 import ./main { play, play_on }
 import ./people
 import ./stadium { approve_newest, propose }
@@ -23,6 +25,11 @@ fn rename_from_crew(office: BrowserTab, handle: Str, name: Str) {
 fn bylines(tab: BrowserTab) -> List<Text> {
   tab.visit("/history")
   tab.texts(css(".what > small"))
+}
+
+fn entries(tab: BrowserTab) -> List<Text> {
+  tab.visit("/history")
+  tab.texts(css(".what"))
 }
 
 const by_lee_and_sam: List<Text> = List.filled(3, "Written by Lee, approved by Sam.")
@@ -66,11 +73,53 @@ test "a new name shows on a waiting draft and in later entries, but not in earli
     rename_from_crew(office, "lee", "Lee Park")
     rename_from_crew(office, "sam", "Sam Ortiz")
     expect bylines(office) == by_lee_and_sam
+    expect entries(office).size == 5
+    expect entries(office)[..2] == ["Sam renamed Sam to Sam Ortiz.", "Sam renamed Lee to Lee Park."]
 
     office.visit("/drafts")
     expect office.has_text(css("main"), "Lee Park")
     approve_newest(crew.sam)
     expect bylines(office) == ["Written by Lee Park, approved by Sam Ortiz."] + by_lee_and_sam
+  })
+}
+
+test "renaming a lot adds an entry, and a color, a move or a refusal adds none" {
+  play(() => {
+    crew = set_up_arena()
+    wait(1h)
+    (plain, red) = (Label { name: "Lot Z" }, Label { name: "Lot Z", color: :red })
+    _ = crew.sam.send(Server.lists.relabel(lot_c, Edit.of(Label { name: "Lot C" }, plain)))
+    expect look_up(crew.ada.open_tab("/"), ["Season", "Car", "Football"]) == "Lot Z"
+
+    office = crew.sam.open_tab("/")
+    said = entries(office)
+    expect said.size == 4 and said[0] == "Sam renamed the lot Lot C to Lot Z."
+    expect said[3] == "Season Any vehicle Any event → Lot C Written by Lee, approved by Sam."
+    expect office.texts(css(".history li > div:first-child"))[0].replace("\u{202f}", " ")
+      == "Lot renamed Mar 1, 2027, 10:00 AM"
+
+    _ = crew.sam.send(Server.lists.relabel(lot_c, Edit.of(plain, red)))
+    crew.sam.send(Server.lists.move(lot_c, none))
+    expect crew.sam.send(Server.lists.relabel(lot_c, Edit.of(red, Label {
+      name: "overflow",
+    }))) fails e and e.kind is :invalid
+
+    scenarios.kill()
+    scenarios.start([])
+    expect entries(office) == said
+    expect crew.ada.send(Server.history.list(none)) fails e and e.kind is :forbidden
+  })
+}
+
+test "inviting someone again under another name is a rename" {
+  play(() => {
+    sam = set_up_arena().sam
+    for name in ["Kim", "Kim", "Kim Novak"] {
+      sam.send(Server.people.invite(name, "kim@example.com", :attendant))
+    }
+
+    said = entries(sam.open_tab("/"))
+    expect said.size == 4 and said[0] == "Sam renamed Kim to Kim Novak."
   })
 }
 
