@@ -204,6 +204,20 @@ pub State is saved_state.Stored {
     kept_record = tx.keeps_rule("every approval is in the history", is_recorded)
     proved require kept_record
 
+    are_people_logged = names.all_changes(before.names, (_, old_row, new_row) => {
+      (some(was), some(now)) = (old_row, new_row) else return true
+      was.current == now.current or history.size() > before.history.size()
+    })
+
+    are_choices_logged = choices.all_changes(before.choices, (_, old_row, new_row) => {
+      (some(was), some(now)) = (old_row, new_row) else return true
+      was.label.name == now.label.name or history.size() > before.history.size()
+    })
+
+    kept_renames =
+      tx.keeps_rule("every rename is in the history", are_people_logged and are_choices_logged)
+    proved require kept_renames
+
     is_history_fixed = history.all_old_rows(before.history, _ => false)
     kept_history = tx.keeps_rule("the history never changes", is_history_fixed)
     proved require kept_history
