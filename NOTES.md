@@ -4,7 +4,6 @@
 - **May a supervisor write rules too?** Yes, and they may approve their own, since a small crew may have only one supervisor. Their wording is still a draft until they approve it.
 - **May a supervisor approve a draft that causes a conflict or a gap?** Yes, after a warning, since some repairs take two rules. The grid then shows it.
 - **What if equally specific rules name the same lot, but their notes differ?** That's one answer and no conflict. Attendants see each of those rules with its note. So "Use Gate 4" can show beside "Use Gate 9", and the grid won't say so. The alternative is to list those as things to fix.
-- **Is renaming a choice a change of wording?** Only a supervisor can do it, so it needs no draft, and shows in every rule at once. So renaming a lot redirects its drivers, with nothing in the history. The alternative is to record renames there.
 - **Should open drafts be limited?** They aren't. With full lists and 500 rules, each draft that leaves all three conditions open adds about 40 ms to drawing the Drafts screen, so a leader could stall it with hundreds. The alternative is a limit for each author.
 
 ## Rules that always hold
@@ -34,6 +33,7 @@
 
 ### History
 - Every approval is in the history.
+- No name changes unless a supervisor changes it, and every such change is in the history.
 - What an entry says never changes, whoever or whatever is renamed later.
 
 ### Lists
@@ -56,4 +56,6 @@
 - Within a minute of losing the server, the header of every screen says "No signal. Rules as of 2:10 PM", with the date if it isn't today. That's when the page last knew its rules to be current, to within a minute, by the phone's clock. The line can't be dismissed, and goes once the page has caught up. No notice about the signal covers a tab or a button.
 - An entry keeps the names that its choices and people had when it was made. One that was saved before entries kept people's names has those that it showed at that upgrade. A draft shows its author's current name.
 - People's names needn't be unique.
+- A rename needs no draft, and shows everywhere at once. Each rename of a pass, vehicle, event, lot or person adds one entry, in time order among the approvals, with what was renamed, both names, who did it and when. Someone who renames themselves is given by their old name.
+- A new color, a reordering, a refused rename and a name that's unchanged but for its outer spaces add no entry. Inviting someone again under another name is a rename.
 - Printing the grid gives one event's answers, with each pass's listed under its name.

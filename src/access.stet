@@ -7,7 +7,7 @@ import ../share/book { Book }
 import ../share/choice { Choice, has_distinct_ids }
 import ../share/rule { Rule }
 import ./roles { Role }
-import ./state { Approval, SavedDraft, State }
+import ./state { SavedDraft, SavedEntry, State }
 
 pub fn may_draft(user: User) -> Bool { user.role >= Role.leader.rank }
 pub fn may_supervise(user: User) -> Bool { user.role >= Role.supervisor.rank }
@@ -79,10 +79,10 @@ spec fn has_saved_choices(choices: [Choice], db: State) -> Bool {
 }
 
 // The newest come first. They have the drafts' reasons, which aren't for attendants.
-pub fn approvals(db: State, user: User, cursor: Str, count: Int) -> store.Page<(Text, Approval)> {
+pub fn history_page(db: State, user: User, cursor: Str, count: Int) -> store.Page<(Text, SavedEntry)> {
   check_may_draft(user)
-  newest_first = db.history.all_by(it => it.time).reversed()
-  newest_first.page(cursor, count, (id, approval) => some((id, approval)))
+  newest_first = db.history.all_by(it => it.order).reversed()
+  newest_first.page(cursor, count, (id, entry) => some((id, entry)))
 }
 
 // ## Drafts

@@ -1,6 +1,6 @@
 // Joining, signing in, and a user's own account.
 import calls { Edit }
-import server/backend { Password, Session, Staff, User }
+import server/backend { Password, Session, Staff, Tx, User }
 import ../share/joining { anyone_may_join }
 import ./access
 import ./account_mail
@@ -21,10 +21,13 @@ export query me(user: User, db: State) -> Me {
 }
 
 // The first supervisor comes from the server's settings, and has no name of their own until this.
-export mutation rename(staff: Staff, edit db: State, name: Edit<UserName>) -> UserName {
-  typed = name.over(own_name(db, staff.id))
-  db.set_name(staff.id, typed)
-  typed
+export mutation rename(
+  staff: Staff,
+  edit db: State,
+  edit tx: Tx,
+  name: Edit<UserName>,
+) -> UserName {
+  db.set_name(tx, staff.id, name.over(own_name(db, staff.id)))
 }
 
 fn own_name(db: State, user_id: Str) -> UserName {

@@ -1,14 +1,19 @@
 import calls { Edit, Seen }
+import tasks
 import test_tabs { css }
-import server/scenarios
-import ../share/choice { Label }
+import server/scenarios { TestClient }
+import ../share/choice { Color, Label }
 import ../share/rule { Rule, Wording }
 import ./account
-import ./arena { lot_c, set_up_arena }
+import ./arena { Crew, oversize, set_up_arena }
 import ./drafts { Writing }
 import ./lists
 import ./main { play }
-import ./stadium { approve_newest, attendant, leader, north, propose, publish, set_up_lists, south }
+import ./people
+import ./review
+import ./stadium {
+  approve_newest, attendant, leader, north, propose, publish, seen_by, set_up_lists, south,
+}
 
 with scenarios, test_tabs
 
@@ -28,9 +33,10 @@ test "the history keeps each approval in the words that it had then" {
 
     (tab, anyone) = (lee.open_tab("/history"), "Any pass Any vehicle Any event")
     expect tab.texts(css(".history li > div > b"))
-      == ["Rule 1 retired", "Rule 1 changed", "Rule 1 added"]
+      == ["Rule 1 retired", "Lot renamed", "Rule 1 changed", "Rule 1 added"]
     expect tab.texts(css(".what")) == [
       "Before {anyone} → River After Out of the book Written by lee, approved by Supervisor.",
+      "Supervisor renamed the lot South to River.",
       "Before {anyone} → North After {anyone} → South Written by lee, approved by Supervisor. Why: Paving",
       "{anyone} → North Written by Supervisor, approved by Supervisor.",
     ]
@@ -56,41 +62,125 @@ test "the second page starts where the first one ends" {
   })
 }
 
+// With so few words, a new name is often the old one, or is taken.
 type Word = alpha | beta | gamma
-type Step = rename_self(by_sam: Bool, to: Word) | rename_lot(to: Word) | approve(by_sam: Bool)
-type Steps = List<Step> where it.size <= 10
+type Who = sam | lee
 
-test "an entry goes on saying what it said, whatever is done afterward" (steps: Steps) {
+type Step =
+  | rename_self(by: Who, to: Word)
+  | rename_person(by: Who, pick: u8, to: Word)
+  | invite(name: Word)
+  | relabel(by: Who, pick: u8, to: Word?, color: Color?)
+  | move(pick: u8)
+  | approve(author: Who)
+
+type Steps = List<Step> where it.size <= 12
+
+// Takes the step, and returns what the history should say of it.
+fn take_step(crew: Crew, step: Step, note: Str) -> ShownDeed? {
+  (book, everyone) = (crew.sam.send(Server.drafts.workbook()), crew.sam.send(Server.people.list()))
+  sam = name_of(crew.sam)
+  match step {
+    :rename_self(by, to) => {
+      member = crew.member(by)
+      reply = member.post_call(Server.account.rename(Edit.of(name_of(member), to.name)))
+      expect reply.status() == (if by is :sam { 200 } else { 403 })
+      if by is :sam { renaming(sam, none, sam, to.name) } else { none }
+    }
+    :rename_person(by, pick, to) => {
+      person = everyone[pick % everyone.size]
+      reply =
+        crew.member(by).post_call(Server.people.rename(person.id, Edit.of(person.name, to.name)))
+      expect reply.status() == (if by is :sam { 200 } else { 403 })
+      if by is :sam { renaming(sam, none, person.name, to.name) } else { none }
+    }
+    :invite(name) => {
+      crew.sam.send(Server.people.invite(name.name, "kim@example.com", :attendant))
+      renaming(sam, none, (try everyone.first_where(it => it.is_invited)).name, name.name)
+    }
+    :relabel(by, pick, to, color) => {
+      listed = book.choices[pick % book.choices.size]
+      label = Label { name: to?.name else listed.label.name, color }
+      is_taken =
+        book.list(listed.kind).any(it => it.id != listed.id and it.label.name == label.name)
+      reply =
+        crew.member(by).post_call(Server.lists.relabel(listed.id, Edit.of(listed.label, label)))
+      expect (reply.status() == 200) == (by is :sam and not is_taken)
+      if reply.status() == 200 {
+        renaming(sam, listed.kind, listed.label.name, label.name)
+      } else {
+        none
+      }
+    }
+    :move(pick) => {
+      crew.sam.send(Server.lists.move(book.choices[pick % book.choices.size].id, none))
+      none
+    }
+    :approve(author) => {
+      was = book.rules[0].wording
+      now = Wording { ..was, note }
+      rewording = Edit.of(Writing { wording: was }, Writing { wording: now })
+      _ = crew.member(author).send(Server.drafts.reword(1, rewording))
+      approve_newest(crew.sam)
+      :approval(ShownApproval {
+        number: 1,
+        before: book.phrase(was),
+        after: book.phrase(now),
+        reason: "",
+        author: name_of(crew.member(author)),
+        approver: sam,
+      })
+    }
+  }
+}
+
+fn Crew.member(self, who: Who) -> TestClient {
+  if who is :sam { @sam } else { @lee }
+}
+
+fn name_of(member: TestClient) -> Text { member.send(Server.account.me()).name }
+
+fn renaming(renamer: Str, kind: Kind?, old_name: Str, new_name: Str) -> ShownDeed? {
+  if old_name == new_name { return none }
+  :rename(ShownRename { kind, old_name, new_name, renamer })
+}
+
+test "each rename or approval adds one entry, which goes on saying what it said" (steps: Steps) {
   set_time_limit(3m)
   play(() => {
     crew = set_up_arena()
     var earlier = crew.lee.send(Server.history.list(none)).entries
     for at, step in steps {
-      book = crew.sam.send(Server.drafts.workbook())
-      match step {
-        :rename_self(by_sam, to) => {
-          member = if by_sam { crew.sam } else { crew.lee }
-          name = member.send(Server.account.me()).name
-          _ = member.post_call(Server.account.rename(Edit.of(name, to.name)))
-        }
-        :rename_lot(to) => {
-          _ = crew.sam.send(Server.lists.relabel(lot_c, Edit.of(book.label(lot_c), Label {
-            name: to.name,
-          })))
-        }
-        :approve(by_sam) => {
-          was = Writing { wording: book.rules[0].wording }
-          now = Writing { wording: Wording { ..was.wording, note: "Step {at}" } }
-          _ = (if by_sam { crew.sam } else { crew.lee }).send(
-            Server.drafts.reword(1, Edit.of(was, now))
-          )
-          approve_newest(crew.sam)
-        }
-      }
-
+      added = take_step(crew, step, "Step {at}")
       entries = crew.lee.send(Server.history.list(none)).entries
-      expect entries[entries.size - earlier.size..] == earlier
+      count = if added is none { 0 } else { 1 }
+      expect entries[count..] == earlier and entries[..count].first()?.deed == added
       earlier = entries
+    }
+  })
+}
+
+test "renames and an approval at the same time each get an entry, in the order that they were saved" {
+  set_time_limit(3m)
+  play(() => {
+    crew = set_up_arena()
+    _ = propose(crew.lee, Wording { lot: oversize })
+    lee = crew.sam.send(Server.people.list()).first_where(it => it.name == "Lee") else never
+    seen = seen_by(crew.sam)
+    replies = simulate(only: [], () => tasks.map_index(3, at => match at {
+      0 => crew.sam.post_call(Server.review.approve(seen))
+      else => crew.sam.post_call(Server.people.rename(lee.id, Edit.of("Lee", "Lee {at}")))
+    }))
+
+    // One rename is refused, since it began from a name that the other has changed.
+    expect replies[0].status() == 200 and replies.count(reply => reply.status() == 200) == 2
+    name = name_of(crew.lee)
+    match crew.lee.send(Server.history.list(none)).entries.map(it => it.deed) {
+      [:approval(approval), :rename(rename), _, _, _] =>
+        expect (approval.author, rename.new_name) == (name, name)
+      [:rename(rename), :approval(approval), _, _, _] =>
+        expect (approval.author, rename.new_name) == ("Lee", name)
+      else => panic("there should be one new entry of each kind")
     }
   })
 }

@@ -1,7 +1,7 @@
 // A supervisor keeps the lists of passes, vehicles, events and lots.
 import calls { Edit, Seen }
 import unicode
-import server/backend { Staff, User }
+import server/backend { Staff, Tx, User }
 import ../share/choice { Choice, Kind, Label }
 import ./access
 import ./state { SavedChoice, State }
@@ -21,10 +21,18 @@ export mutation add(_: Staff, edit db: State, kind: Kind, label: Label) -> Int {
   id
 }
 
-export mutation relabel(_: Staff, edit db: State, id: Int, label: Edit<Label>) -> Label {
+export mutation relabel(
+  _: Staff,
+  edit db: State,
+  edit tx: Tx,
+  id: Int,
+  label: Edit<Label>,
+) -> Label {
   var saved = saved_choice(db, id)
   others = access.approved_book(db).list(saved.kind).filter(other => other.id != id)
-  saved.label = distinct(label.over(saved.label), others)
+  typed = distinct(label.over(saved.label), others)
+  db.record_rename(tx, :choice(id, saved.kind), saved.label.name, typed.name)
+  saved.label = typed
   db.choices.put(id, saved)
   saved.label
 }

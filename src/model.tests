@@ -156,7 +156,10 @@ fn as_served(to_supervisor: TestClient, to_attendant: TestClient) -> Model {
       reason: it.reason,
       is_waiting: it.is_waiting,
     }),
-    approvals: to_supervisor.send(Server.history.list(none)).entries.map(entry => entry.number),
+    approvals: to_supervisor.send(Server.history.list(none)).entries.map(entry => {
+      :approval(approval) = entry.deed else panic("nothing is renamed here")
+      approval.number
+    }),
   }
 }
 

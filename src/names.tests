@@ -114,7 +114,7 @@ test "renaming a lot adds an entry, and a color, a move or a refusal adds none" 
 test "inviting someone again under another name is a rename" {
   play(() => {
     sam = set_up_arena().sam
-    for name in ["Kim", "Kim", "Kim Novak"] {
+    for name in ["Kim", "Kim", "Kim ", "Kim Novak"] {
       sam.send(Server.people.invite(name, "kim@example.com", :attendant))
     }
 
@@ -138,5 +138,7 @@ test "entries that an earlier release saved keep the names that they showed then
     scenarios.kill()
     scenarios.start([])
     expect bylines(office) == by_lee_and_sam
+    expect office.texts(css(".history li > div > b"))
+      == List<Text>.filled(3, "Person renamed") + ["Rule 3 added", "Rule 2 added", "Rule 1 added"]
   })
 }

@@ -61,7 +61,7 @@ Invitation is backend.Change {
   fn save(self, staff: Staff, edit db: State, edit tx: Tx) {
     member = password_reset.invite(edit tx, @email, members.as_staff(staff), database)
     members.set_role(edit tx, member.id, @role.rank, members.as_staff(staff), database)
-    db.set_name(member.id, @name)
+    _ = db.set_name(tx, member.id, @name)
   }
 }
 
@@ -71,11 +71,15 @@ export mutation withdraw(staff: Staff, edit db: State, edit tx: Tx, id: Text) {
   db.names.remove(id)
 }
 
-export mutation rename(_: Staff, edit db: State, id: Text, name: Edit<UserName>) -> UserName {
+export mutation rename(
+  _: Staff,
+  edit db: State,
+  edit tx: Tx,
+  id: Text,
+  name: Edit<UserName>,
+) -> UserName {
   saved = db.names.get(id) else fail calls.not_found("They're no longer on the crew.")
-  typed = name.over(saved.current)
-  db.set_name(id, typed)
-  typed
+  db.set_name(tx, id, name.over(saved.current))
 }
 
 export mutation set_role(staff: Staff, edit _db: State, edit tx: Tx, id: Text, role: Role) {

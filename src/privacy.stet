@@ -18,7 +18,7 @@ fn outcome<T, E>(call: fn() -> T fails E) -> Outcome<T, E> {
 }
 
 // Every query that doesn't take `Staff`. Add a case for each new one.
-pub type Query = me | book | todays_event | workbook | open_drafts | approvals(cursor: Text?)
+pub type Query = me | book | todays_event | workbook | open_drafts | entries(cursor: Text?)
 
 // An attendant gets the same reply or the same refusal, whatever the drafts and their history are.
 pub fn no_query_tells(
@@ -38,7 +38,7 @@ pub fn no_query_tells(
     :todays_event => agree(db, swapped, it => today.current(user, it, now))
     :workbook => agree(db, swapped, it => drafts.workbook(user, it))
     :open_drafts => agree(db, swapped, it => drafts.list(user, it))
-    :approvals(cursor) => agree(db, swapped, it => history.list(user, it, cursor))
+    :entries(cursor) => agree(db, swapped, it => history.list(user, it, cursor))
   }
 }
 

@@ -32,7 +32,7 @@ export mutation approve(
   }
 
   claim if succeeds {
-    db.history.row(seen.value.id) is some(entry)
+    db.history.row(seen.value.id)?.deed is some(:approval(entry))
       and entry.before == seen.value.before
       and entry.after == seen.value.after
   }
@@ -61,7 +61,7 @@ export mutation approve(
   db.drafts.remove(draft.id)
 
   // The words come from the browser, but `as_seen` has found them to be the draft's own.
-  db.history.insert(draft.id, Approval {
+  approval = Approval {
     number,
     before: seen.value.before,
     after: seen.value.after,
@@ -71,7 +71,9 @@ export mutation approve(
     approver_id: tx.user_id,
     approver_name: db.name_of(tx.user_id),
     approved_at: tx.now,
-  })
+  }
+
+  db.record(draft.id, :approval(approval))
 
   check_warned(warned_of, book_before, access.approved_book(db))  // A refusal saves nothing.
   number

@@ -85,10 +85,42 @@ pub data Approval {
   approved_at: Moment,
 }
 
-pub data ApprovalIndexes { time: store.Index<Moment> }
+pub type Renamed = person(id: Text) | choice(id: Int, kind: Kind)
 
-pub ApprovalIndexes is store.Indexes<Text, Approval> {
-  fn add_keys(edit self, _draft_id: Text, approval: Approval) { @time.add(approval.approved_at) }
+// `renamer_name` is the one that they had just before.
+pub data Rename {
+  what: Renamed,
+  old_name: Text,
+  new_name: Text,
+  renamer_id: Text,
+  renamer_name: Text,
+  renamed_at: Moment,
+}
+
+pub type Deed = approval(Approval) | rename(Rename)
+
+// `position` counts up, since two entries may have the same time. It's 0 in all those that an
+// earlier release saved, which go by their times.
+pub data SavedEntry { position: Int, deed: Deed }
+
+pub SavedEntry is store.Row {
+  version = 2
+  fn upgrade(take old: Approval) -> SavedEntry { SavedEntry { position: 0, deed: :approval(old) } }
+}
+
+pub fn SavedEntry.made_at(self) -> Moment {
+  match @deed {
+    :approval(approval) => approval.approved_at
+    :rename(rename) => rename.renamed_at
+  }
+}
+
+pub data EntryIndexes { order: store.Index<(Int, Moment)> }
+
+pub EntryIndexes is store.Indexes<Text, SavedEntry> {
+  fn add_keys(edit self, _id: Text, entry: SavedEntry) {
+    @order.add((entry.position, entry.made_at()))
+  }
 }
 
 pub data Announcement { event: Int, until: Moment }
@@ -103,8 +135,8 @@ pub type State {
   // A draft's owner is its author.
   pub drafts: store.Table<Text, Private<SavedDraft>, store.InMemory, DraftIndexes> = store.Table(),
 
-  // An approval is kept under its draft's id.
-  pub history: store.Table<Text, Approval, store.InMemory, ApprovalIndexes> = store.Table(),
+  // An approval is kept under its draft's id, and a rename under `next_rename_id`.
+  pub history: store.Table<Text, SavedEntry, store.InMemory, EntryIndexes> = store.Table(),
 }
 
 pub State is store.Tables
@@ -120,10 +152,47 @@ pub fn State.publish(edit self, draft_id: Str, asked: Change) -> Int {
 
 pub fn State.name_of(self, user_id: Str) -> Text { @names.get(user_id)?.current else "" }
 
-pub fn State.set_name(edit self, user_id: Str, name: UserName) {
-  saved = @names.get(user_id) else SavedName(name)
+// Gives someone their name, or a new one. Returns the name that they have now, which stays as it
+// was if `name` only differs by its outer spaces.
+pub fn State.set_name(edit self, tx: saved_state.Tx, user_id: Str, name: UserName) -> UserName {
+  saved = @names.get(user_id) else {
+    @names.insert(user_id, SavedName(name))
+    return name
+  }
+
+  if unicode.trim(name) == unicode.trim(saved.current) { return saved.current }
+  @record_rename(tx, :person(user_id), saved.current, name)
   @names.put(user_id, SavedName { ..saved, current: name })
+  name
 }
+
+// Call this before the new name is saved.
+pub fn State.record_rename(
+  edit self,
+  tx: saved_state.Tx,
+  what: Renamed,
+  old_name: Str,
+  new_name: Str,
+) {
+  if old_name == new_name { return }
+  rename = Rename {
+    what,
+    old_name,
+    new_name,
+    renamer_id: tx.user_id,
+    renamer_name: @name_of(tx.user_id),
+    renamed_at: tx.now,
+  }
+
+  @record(@next_rename_id(), :rename(rename))
+}
+
+pub fn State.record(edit self, id: Str, deed: Deed) {
+  @history.insert(id, SavedEntry { position: @history.size() + 1, deed })
+}
+
+// The rules find a change's rename by this, so one change can rename only one thing.
+fn State.next_rename_id(self) -> Text { "rename {@history.size() + 1}" }
 
 pub const database = saved_state.Database<State>.new()
 
@@ -196,7 +265,7 @@ pub State is saved_state.Stored {
 
     is_recorded = approved.all_changes(before.approved, (number, _, new_rule) => {
       saved = new_rule else return false
-      approval = history.get(saved.draft_id) else return false
+      some(:approval(approval)) = history.get(saved.draft_id)?.deed else return false
       is_new = not before.history.has(saved.draft_id)
       is_new and approval.number == number and approval.approver_id == tx.user_id
     })
@@ -204,14 +273,14 @@ pub State is saved_state.Stored {
     kept_record = tx.keeps_rule("every approval is in the history", is_recorded)
     proved require kept_record
 
-    are_people_logged = names.all_changes(before.names, (_, old_row, new_row) => {
+    are_people_logged = names.all_changes(before.names, (id, old_row, new_row) => {
       (some(was), some(now)) = (old_row, new_row) else return true
-      was.current == now.current or history.size() > before.history.size()
+      was.current == now.current or logs_rename(before, after, :person(id))
     })
 
-    are_choices_logged = choices.all_changes(before.choices, (_, old_row, new_row) => {
+    are_choices_logged = choices.all_changes(before.choices, (id, old_row, new_row) => {
       (some(was), some(now)) = (old_row, new_row) else return true
-      was.label.name == now.label.name or history.size() > before.history.size()
+      was.label.name == now.label.name or logs_rename(before, after, :choice(id, was.kind))
     })
 
     kept_renames =
@@ -222,17 +291,31 @@ pub State is saved_state.Stored {
     kept_history = tx.keeps_rule("the history never changes", is_history_fixed)
     proved require kept_history
 
-    is_truthful = history.all_changes(before.history, (draft_id, _, new_entry) => {
-      (some(entry), some(stored)) = (new_entry, before.drafts.get(draft_id)) else return false
-      approved.get(entry.number)?.draft_id == draft_id
-        and entry.author_id == stored.owner
-        and entry.author_name == before.name_of(stored.owner)
-        and entry.approver_name == before.name_of(tx.user_id)
-        and entry.reason == opened(stored).reason
-        and entry.approved_at == tx.now
+    is_truthful = history.all_changes(before.history, (id, _, new_entry) => {
+      entry = new_entry else return false
+      is_so = match entry.deed {
+        :approval(approval) => {
+          stored = before.drafts.get(id) else return false
+          approved.get(approval.number)?.draft_id == id
+            and approval.author_id == stored.owner
+            and approval.author_name == before.name_of(stored.owner)
+            and approval.approver_name == before.name_of(tx.user_id)
+            and approval.reason == opened(stored).reason
+        }
+        :rename(rename) => {
+          id == before.next_rename_id()
+            and rename.old_name != rename.new_name
+            and rename.old_name == before.current_name(rename.what)
+            and rename.new_name == after.current_name(rename.what)
+            and rename.renamer_id == tx.user_id
+            and rename.renamer_name == before.name_of(tx.user_id)
+        }
+      }
+
+      is_so and entry.made_at() == tx.now and entry.position == before.history.size() + 1
     })
 
-    kept_truth = tx.keeps_rule("the history tells only of approvals, as they were", is_truthful)
+    kept_truth = tx.keeps_rule("the history tells only of what was done, as it was", is_truthful)
     proved require kept_truth
 
     is_by_author = drafts.all_changes(before.drafts, (id, old_draft, new_draft) => {
@@ -244,7 +327,7 @@ pub State is saved_state.Stored {
       was = old_draft else return false
 
       // Someone else's draft is closed by approving it, or once it has been sent back.
-      is_approved = history.has(id) and not before.history.has(id)
+      is_approved = history.get(id)?.deed is some(:approval(_)) and not before.history.has(id)
       kept = new_draft else return is_approved or not opened(was).is_waiting
       kept.owner == was.owner and is_only_sent_back(opened(was), opened(kept))
     })
@@ -300,6 +383,24 @@ pub proof fn new_state_is_valid() { claim State {}.is_valid() }
 // Only `State.rules` may call this, by the claim in main.stet.
 fn opened(stored: Private<SavedDraft>) -> SavedDraft {
   stored.read(private_rows.read_as(stored.owner)) else never
+}
+
+fn logs_rename(before: State, after: State, what: Renamed) -> Bool {
+  id = before.next_rename_id()
+  not before.history.has(id)
+    and after.history.get(id)?.deed is some(:rename(it))
+    and it.what == what
+}
+
+fn State.current_name(self, what: Renamed) -> Text? {
+  match what {
+    :person(id) => @names.get(id)?.current
+    :choice(id, kind) => if @choices.get(id) is some(saved) and saved.kind == kind {
+      saved.label.name
+    } else {
+      none
+    }
+  }
 }
 
 // It lists what may differ, so a field that's added later is the author's alone.

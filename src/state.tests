@@ -43,7 +43,7 @@ fn sample_state() -> State {
   sample.drafts.insert("sent back", draft_by("lee", :add(to_south), is_waiting: false))
   sample.drafts.insert("muddled", draft_by("lee", :add(Wording { pass: 2, lot: 1 })))
   sample.drafts.insert("earlier", draft_by("lee", :add(to_south)))  // Its id is in the history too.
-  sample.history.insert("earlier", approval_of(3))
+  sample.history.insert("earlier", SavedEntry { position: 1, deed: :approval(approval_of(3)) })
   sample
 }
 
@@ -61,10 +61,18 @@ fn approval_of(number: Int, approver_id: Str = "sam") -> Approval {
   }
 }
 
+fn force_entry(edit db: State, id: Str, approval: Approval) {
+  db.history.put(id, SavedEntry { position: 2, deed: :approval(approval) })
+}
+
+fn force_name(edit db: State, user_id: Str, name: UserName) {
+  _ = db.set_name(saved_state.fake_tx("sam", Moment.epoch(), Role.supervisor.rank), user_id, name)
+}
+
 fn force_approval(edit db: State, draft_id: Str, number: Int, wording: Wording?) {
   db.approved.put(number, SavedRule { wording, draft_id })
   db.drafts.remove(draft_id)
-  db.history.put(draft_id, approval_of(number))
+  force_entry(edit db, draft_id, approval_of(number))
 }
 
 // Returns the name of the first rule that the edit breaks. Sam is the supervisor, Ada is an
@@ -84,14 +92,15 @@ fn broken_by(user_id: Str, make_edit: fn(edit State)) -> Text? {
 }
 
 test "only a supervisor sets someone else's name" {
-  expect broken_by(each("ada", "sam"), db => db.set_name("ada", "Ada")) is none
-  expect broken_by("lee", db => db.set_name("ada", "Ada"))
+  expect broken_by(each("ada", "sam"), db => force_name(edit db, "ada", "Ada")) is none
+  expect broken_by("lee", db => force_name(edit db, "ada", "Ada"))
     == "only a supervisor sets someone else's name"
 }
 
 test "only a supervisor changes a name, even their own" {
-  expect broken_by("sam", db => db.set_name(each("lee", "sam"), "New")) is none
-  expect broken_by("lee", db => db.set_name("lee", "Sam")) == "only a supervisor changes a name"
+  expect broken_by("sam", db => force_name(edit db, each("lee", "sam"), "New")) is none
+  expect broken_by("lee", db => force_name(edit db, "lee", "Sam"))
+    == "only a supervisor changes a name"
   expect broken_by("lee", db => db.names.remove("lee")) == "only a supervisor changes a name"
 }
 
@@ -221,17 +230,22 @@ test "every approval is in the history, which never changes" {
   record = each(none, some(approval_of(9)), some(approval_of(3, approver_id: "sue")))
   expect broken_by("sam", db => {
     force_approval(edit db, "add", 3, to_south)
-    if record is some(wrong) { db.history.put("add", wrong) } else { db.history.remove("add") }
+    if record is some(wrong) {
+      force_entry(edit db, "add", wrong)
+    } else {
+      db.history.remove("add")
+    }
   }) == "every approval is in the history"
 
   rule = "the history never changes"
   expect broken_by("sam", db => db.history.remove("earlier")) == rule
-  expect broken_by("sam", db => db.history.put("earlier", approval_of(2))) == rule
+  expect broken_by("sam", db => force_entry(edit db, "earlier", approval_of(2))) == rule
 }
 
-test "the history tells only of approvals, as they were" {
-  rule = "the history tells only of approvals, as they were"
-  expect broken_by("sam", db => db.history.put(each("add", "unknown"), approval_of(1))) == rule
+test "the history tells only of what was done, as it was" {
+  rule = "the history tells only of what was done, as it was"
+  expect broken_by("sam", db => force_entry(edit db, each("add", "unknown"), approval_of(1)))
+    == rule
 
   misreported = each(
     Approval { ..approval_of(3), author_id: "sam" },
@@ -243,7 +257,7 @@ test "the history tells only of approvals, as they were" {
 
   expect broken_by("sam", db => {
     force_approval(edit db, "add", 3, to_south)
-    db.history.put("add", misreported)
+    force_entry(edit db, "add", misreported)
   }) == rule
 }
 
@@ -251,4 +265,55 @@ test "an old entry in the history doesn't count for a draft that has the same id
   expect broken_by("sam", db => force_approval(edit db, "earlier", 3, to_south))
     == "every approval is in the history"
   expect broken_by("sam", db => db.drafts.remove("earlier")) == "only its author words a draft"
+}
+
+const north_to_far = Rename {
+  what: :choice(2, :lot),
+  old_name: "North",
+  new_name: "Far",
+  renamer_id: "sam",
+  renamer_name: "Sam",
+  renamed_at: Moment.epoch(),
+}
+
+fn force_rename(edit db: State, rename: Rename, position: Int = 2) {
+  db.choices.put(2, named(:lot, "Far"))
+  db.history.put("rename 2", SavedEntry { position, deed: :rename(rename) })
+}
+
+test "every rename is in the history" {
+  rule = "every rename is in the history"
+  renamed = SavedName { current: "Kim", earliest: "Lee" }
+  expect broken_by("sam", db => force_rename(edit db, north_to_far)) is none
+  expect broken_by("sam", db => db.choices.put(2, named(:lot, "Far"))) == rule
+  expect broken_by("sam", db => db.names.put("lee", renamed)) == rule
+
+  other: Renamed = each(:choice(3, :lot), :choice(2, :pass), :person("lee"))
+  expect broken_by("sam", db => force_rename(edit db, Rename { ..north_to_far, what: other }))
+    == rule
+}
+
+test "a rename's entry is the only one for it, and has the names, the renamer and the time" {
+  rule = "the history tells only of what was done, as it was"
+  misreported = each(
+    Rename { ..north_to_far, old_name: "South" },
+    Rename { ..north_to_far, new_name: "Near" },
+    Rename { ..north_to_far, renamer_id: "lee" },
+    Rename { ..north_to_far, renamer_name: "Lee" },
+    Rename { ..north_to_far, renamed_at: Moment.epoch() + 1h },
+  )
+
+  expect broken_by("sam", db => force_rename(edit db, misreported)) == rule
+  expect broken_by("sam", db => force_rename(edit db, north_to_far, position: 1)) == rule
+  expect broken_by("sam", db => {
+    force_rename(edit db, north_to_far)
+    db.history.put("again", SavedEntry { position: 2, deed: :rename(north_to_far) })
+  }) == rule
+
+  unchanged = SavedEntry {
+    position: 2,
+    deed: :rename(Rename { ..north_to_far, new_name: "North" }),
+  }
+
+  expect broken_by("sam", db => db.history.put("rename 2", unchanged)) == rule
 }
