@@ -4,6 +4,7 @@ import test_tabs { BrowserTab, css }
 import server/scenarios { TestClient, becomes_true }
 import ../share/choice { Label }
 import ../share/rule { Wording }
+import ./arena { lot_c, season, set_up_arena }
 import ./drafts { Writing }
 import ./lists
 import ./main { play }
@@ -110,7 +111,7 @@ test "a preview of several drafts has the answers that approving them all gives"
     expect totals(tab) == ["9 of 12", "1", "2"]
     expect grid(tab) == [
       "Pass Car Bus",
-      "Gold Depot Rule 1 Depot Rule 2, Rule 1",  // A preview lists the drafts' rules last.
+      "Gold Depot Rule 1 Depot Rule 1, Rule 2",
       "General No answer Depot Rule 2",
       "Media Conflict Draft, Draft South Draft",
     ]
@@ -124,6 +125,23 @@ test "a preview of several drafts has the answers that approving them all gives"
       "General No answer Depot Rule 2",
       "Media Conflict Rule 5, Rule 6 South Rule 5",
     ]
+  })
+}
+
+test "a preview lists a changed rule in its place" {
+  play(() => {
+    lee = set_up_arena().lee
+    was = Wording { pass: season, lot: lot_c }
+    noted = Writing { wording: Wording { ..was, note: "Gate 2" } }
+    _ = lee.send(Server.drafts.reword(1, Edit.of(Writing { wording: was }, noted)))
+
+    tab = lee.open_tab("/grid")
+    tab.click("Preview 1 waiting draft")
+    expect grid(tab)[2] == "Season Lot C Rule 1 Conflict Rule 1, Rule 3"
+    expect tab.texts(css(".problems tbody tr"))[0]
+      == "Conflict Season Bus Football Rule 1 says Lot C, Rule 3 says Oversize Fix"
+    tab.click("Season · Bus · Football: Conflict")
+    expect tab.texts(css("#deciding .rule-number")) == ["Rule 1", "Rule 3"]
   })
 }
 
