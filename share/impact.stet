@@ -108,6 +108,15 @@ pub fn with_changes(book: Book, changes: [Change]) -> Book {
     result.rules.has(rule) == is_left(rule, book.rules, changes, changes.size)
   }
 
+  // They're in the order of their numbers, and new ones come after all the others.
+  claim every later in 0..result.rules.size {
+    every earlier in 0..later {
+      if result.rules[later].number > 0 {
+        0 < result.rules[earlier].number <= result.rules[later].number
+      }
+    }
+  }
+
   var rules = copy book.rules
   for at, asked in changes {
     number = asked.number() else (-1 - at)

@@ -79,7 +79,12 @@ spec fn has_saved_choices(choices: [Choice], db: State) -> Bool {
 }
 
 // The newest come first. They have the drafts' reasons, which aren't for attendants.
-pub fn history_page(db: State, user: User, cursor: Str, count: Int) -> store.Page<(Text, SavedEntry)> {
+pub fn history_page(
+  db: State,
+  user: User,
+  cursor: Str,
+  count: Int,
+) -> store.Page<(Text, SavedEntry)> {
   check_may_draft(user)
   newest_first = db.history.all_by(it => it.order).reversed()
   newest_first.page(cursor, count, (id, entry) => some((id, entry)))

@@ -14,7 +14,9 @@ view HistoryScreen(cursor: Text? = none) at "/history" in Shell {
     <p>"Every change to the rules, in the words that were approved, and every rename."</p>
   </hgroup>
   if @page.entries.is_empty() {
-    <div class="empty"><Icon name={icons.history}/><h2>"Nothing has been approved or renamed yet"</h2></div>
+    <div class="empty">
+      <Icon name={icons.history}/><h2>"Nothing has been approved or renamed yet"</h2>
+    </div>
   }
   <ol class="history">
     for entry in @page.entries { <EntryRow entry={entry}/> }
