@@ -46,7 +46,7 @@
 - Sending a draft back takes a reason. It can't be approved until its author sends it again, and the reason stays on it.
 - Its author can withdraw a draft at any time. A supervisor can discard someone else's only after it has been sent back.
 - A draft that retires a rule can't be edited. If it's sent back, withdraw it and ask again.
-- What a draft would do is worked out against the approved rules, without the other drafts. The grid can preview all the waiting drafts together.
+- What a draft would do is worked out against the approved rules, without the other drafts. The grid can preview all the waiting drafts together. It then lists rules by number, and new ones after them.
 - A list holds up to 20 passes, vehicles or events, or 40 lots. A name has up to 30 characters, and a note or a reason up to 200.
 - A choice can't be removed while a rule or a draft names it.
 - Today's event is picked for attendants for 16 hours from when it's set, so that it doesn't carry over to tomorrow's shift. A phone also ends it by its own clock, in case it has no signal. They can pick another, and are then told that it isn't today's. If their pick becomes today's event, it changes and ends with that.

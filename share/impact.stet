@@ -124,6 +124,7 @@ pub fn with_changes(book: Book, changes: [Change]) -> Book {
     if asked.wording() is some(wording) { rules.push(Rule { number, wording }) }
   }
 
+  rules.sort_by(rule => (rule.number <= 0, max(rule.number, 0)))  // New ones keep their order.
   Book { ..book, rules }
 }
 
