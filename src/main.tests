@@ -1,8 +1,10 @@
 // Scenes run the real main on a simulated network, disk and clock.
+import calls { Edit }
 import test_tabs { css }
 import server/scenarios
 import ../share/choice { Label }
 import ../share/rule { Wording }
+import ./account
 import ./lists
 import ./stadium { car, game, propose, publish, set_up_book, south }
 
@@ -32,6 +34,7 @@ test "every screen fits a phone and a tablet, even with the longest names"
       (sam.send(Server.lists.add(:pass, longest)), sam.send(Server.lists.add(:lot, longest)))
     publish(sam, Wording { pass, lot, note: "W".repeat(200) })
     _ = propose(sam, Wording { pass, vehicle: car, lot: south, note: "W".repeat(200) })
+    _ = sam.send(Server.account.rename(Edit.of("Supervisor", "W".repeat(100))))
 
     tab = sam.open_tab("/")
     lookup: Text = "/?pass={pass}&vehicle={car}&occasion={game}&picked_at={Clock.now().ms()}"

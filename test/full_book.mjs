@@ -1,7 +1,7 @@
 #!/usr/bin/env node
-// Fills the built server's lists to their limits, approves 500 rules, leaves 30 drafts waiting, and
-// checks that all of it is there after the server has been killed. Then it checks that
-// drawing a screen of such a book doesn't keep attendants waiting.
+// Fills the built server's lists to their limits, approves 500 rules, leaves 30 drafts waiting,
+// renames everything, and checks that all of it is there after the server has been killed. Then it
+// checks that drawing a screen of such a book doesn't keep attendants waiting.
 import assert from "node:assert/strict";
 import { spawn } from "node:child_process";
 import { once } from "node:events";
@@ -41,6 +41,11 @@ async function fill(kind, count) {
   return ids;
 }
 
+async function wholeHistory(cursor = null) {
+  const { entries, next } = await call("history/list", { cursor });
+  return next ? [...entries, ...await wholeHistory(next)] : entries;
+}
+
 // The server draws a visit's first screen, and that core serves nobody else meanwhile.
 async function checkIsDrawnQuickly(screen) {
   let quickest = Infinity;
@@ -77,11 +82,24 @@ try {
     await call("drafts/add", { writing: { wording: { vehicle: vehicles[at % 20], lot: lots[at] } } });
   }
 
+  const newNames = [];
+  for (const { id, label } of await call("lists/all")) {
+    newNames.unshift(label.name.padEnd(30, "W"));
+    await call("lists/relabel", { id, label: { was: label, now: { name: newNames[0] } } });
+  }
+  const [sam] = await call("people/list");
+  newNames.unshift("W".repeat(100));
+  await call("people/rename", { id: sam.id, name: { was: sam.name, now: newNames[0] } });
+
   server.kill("SIGKILL");
   await once(server, "exit");
   await start();
   assert.deepEqual((await call("answers/approved")).rules.map(rule => rule.wording), wordings);
   assert.equal((await call("drafts/list")).length, 30);
+  assert.deepEqual(
+    (await wholeHistory()).map(({ deed }) => deed.rename?.new_name ?? `${deed.approval.number} by ${deed.approval.approver}`),
+    [...newNames, ...wordings.map((_, at) => `${wordings.length - at} by Supervisor`)],
+  );
 
   for (let at = 0; at < 100; at++) await call("drafts/add", { writing: { wording: { lot: lots[at % 40] } } });
   const { id } = (await call("drafts/list"))[0].proposal;
