@@ -1,10 +1,7 @@
 # Notes
 
 ## Open questions
-- **May a supervisor write rules too?** Yes, and they may approve their own, since a small crew may have only one supervisor. Their wording is still a draft until they approve it.
-- **May a supervisor approve a draft that causes a conflict or a gap?** Yes, after a warning, since some repairs take two rules. The grid then shows it.
-- **What if equally specific rules name the same lot, but their notes differ?** That's one answer and no conflict. Attendants see each of those rules with its note. So "Use Gate 4" can show beside "Use Gate 9", and the grid won't say so. The alternative is to list those as things to fix.
-- **Should open drafts be limited?** They aren't. With full lists and 500 rules, each draft that leaves all three conditions open adds about 40 ms to drawing the Drafts screen, so a leader could stall it with hundreds. The alternative is a limit for each author.
+None.
 
 ## Rules that always hold
 
@@ -19,6 +16,7 @@
 - A rule matches when each condition that it names is the one in front of the attendant. It may leave any of the three open, or all of them.
 - The matching rule that names the most conditions wins. No condition counts for more than another, and a rule's age doesn't count.
 - A tie between different lots is always shown as a conflict. Nobody is sent to a lot while an equally specific rule says another.
+- Tied rules with the same lot are one answer, and show every note, even notes that disagree.
 - If no rule matches, the app says so, and never guesses.
 - No attendant is given a lot by an event that they picked before the last 4 a.m. by their phone's clock, unless it's today's event.
 - The grid shows every combination that has no answer or has a conflict.
@@ -43,6 +41,8 @@
 ## Other rules that a user would notice
 - A rule gets its number when it's first approved, and keeps it through changes. A retired rule's number is never used again.
 - A draft is refused if another approved rule has the same conditions and the same lot, or if it changes nothing.
+- A supervisor may write drafts and approve their own. They may approve one that causes a conflict or a gap, after its warning.
+- Open drafts have no limit.
 - Sending a draft back takes a reason. It can't be approved until its author sends it again, and the reason stays on it.
 - Its author can withdraw a draft at any time. A supervisor can discard someone else's only after it has been sent back.
 - A draft that retires a rule can't be edited. If it's sent back, withdraw it and ask again.

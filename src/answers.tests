@@ -10,8 +10,8 @@ import ./account { signed_in }
 import ./lists
 import ./main { play }
 import ./stadium {
-  add_choices, approve_newest, attendant, bus, car, depot, game, gold, leader, make_today, media,
-  north, propose, publish, set_up_book, south,
+  add_choices, approve_newest, attendant, bus, car, concert, depot, game, gold, leader, make_today,
+  media, north, propose, publish, set_up_book, south,
 }
 
 with scenarios, test_tabs
@@ -161,6 +161,16 @@ test "the sign has the lot's color and the rule's note" {
     tab = sam.open_tab("/")
     _ = look_up(tab, ["Concert", "Gold", "Car"])
     expect tab.texts(css(".sign.paint-green")) == ["Send them to South Use Gate 4"]
+  })
+}
+
+test "tied rules with the same lot are one answer, with every note" {
+  play(() => {
+    sam = set_up_book()
+    publish(sam, Wording { vehicle: bus, event: concert, lot: south, note: "Use Gate 9" })
+    tab = sam.open_tab("/")
+    _ = look_up(tab, ["Concert", "Gold", "Bus"])
+    expect tab.texts(css(".sign")) == ["Send them to South Use Gate 4 Use Gate 9"]
   })
 }
 
