@@ -150,7 +150,12 @@ pub fn State.publish(edit self, draft_id: Str, asked: Change) -> Int {
   number
 }
 
-pub fn State.name_of(self, user_id: Str) -> Text { @names.get(user_id)?.current else "" }
+pub fn State.name_of(self, user_id: Str) -> Text {
+  // The rules and the mutations both call this, so only this claim would notice a slip in it.
+  claim if @names.row(user_id) is some(saved) { result == saved.current }
+
+  @names.get(user_id)?.current else ""
+}
 
 // Gives someone their name, or a new one. Returns the name that they have now, which stays as it
 // was if `name` only differs by its outer spaces.

@@ -30,7 +30,7 @@ view LookupScreen(
   // allow(unchecked-edit): it ends by itself each night, which shouldn't stop the morning's press.
   live seen = Seen.of(@last_heard)
 
-  // `occasion` is only set while the attendant has picked something other than today's event.
+  // The attendant only has their own pick while it's from this work day, and isn't today's event.
   live day = WorkDay.around(@now)
   live own_pick = if @picked_at is some(ms) and @day?.has_ms(ms) == true { @occasion } else { none }
   live event_id = @book.if_listed(:event, @own_pick) else @announced?.event
