@@ -1,13 +1,13 @@
 # Which Lot Today
 
-A parking crew's answer book. Lot leaders write rules that send a driver to a lot by their pass, their vehicle and the kind of event, and see what each would change as they write it. A supervisor approves them, keeps the lists, and gets a grid of every combination that the rules forget or contradict. Attendants tap what's in front of them, and get the lot with its rule. NOTES.md has the rules, and the questions that the brief left open.
+A parking crew's answer book. Lot leaders write rules that send a driver to a lot by their pass, their vehicle and the kind of event, and see what each would change as they write it. A supervisor approves them, keeps the lists, and gets a grid of every combination that the rules forget or contradict. Attendants tap what's in front of them, and get the lot with its rule. NOTES.md has the rules.
 
     ADMIN_EMAIL=you@example.com ADMIN_PASSWORD=… stet run --watch    # then open http://127.0.0.1:8081
     stet prove --thorough && stet test --thorough --scripts          # needs Node 22.15 and Chromium
 
 Those two settings add the first supervisor. Sign in, fill in **Lists**, and invite the others from **Crew**. Until mail is set up, `stet run` prints each invitation's link in the log, and a built server can't invite anyone.
 
-A page that's open goes on answering with no signal, and says how old its rules are. **Opening or reloading it needs a signal.**
+A page that's open goes on answering with no signal, and says how old its rules are. **Opening or reloading it needs a signal.** If the connection hangs and doesn't fail, moving to another screen can take half a minute.
 
 ## What's proved
 About answers, for any rules (share/matching.stet and share/coverage.stet):
@@ -21,7 +21,7 @@ About the book (src/access.stet and src/answers.stet):
 About what a draft would do (share/impact.stet and src/review_spec.stet):
 - Its effects are just the listed combinations whose verdict would change, each once. One counts as harmful exactly when it ends in a conflict or a gap.
 - Approving it gives the verdicts that its preview gave, if the book hasn't changed in between. This assumes that rules are numbered from 1, which is checked on every change.
-- The preview of several drafts has the rules that making each change in turn would leave. That approving them all gives the same answers is only tested.
+- The preview of several drafts has the rules that making each change in turn would leave, by number and with new ones last. That the grid keeps that order, and that approving them all gives the same answers, are only tested.
 
 About an approval (src/review.stet):
 - It's refused unless the draft is still waiting, with the revision, the wording and the choices' names that the supervisor's page sent as seen. That includes the old wording, which is shown as "Before". The history keeps both in those words.
@@ -37,7 +37,13 @@ About saved data, for every mutation (src/state.stet and src/main.stet):
 - Only its author words a draft, and only while they're a leader or a supervisor. All that a supervisor can do to someone else's is approve it, send it back with feedback, or discard it once it's sent back. So they can't take it over, change its reason or make it wait again.
 - A draft's revision goes up whenever it changes.
 - Every rule in force names only choices that are on the right lists, so none is removed while a rule names it.
-- Each change to a rule has an entry in the history, with its number, author, reason, approver and time. No other entry is added, and none is ever changed or removed.
+- Only a supervisor changes or removes a person's name.
+- Each change to a rule has an entry in the history, with its number, reason and time, and its author and approver by the names that they had then.
+- Each change to the name of a person or a choice has just one entry, with what was renamed, both names, the time, and who did it by the name that they had before.
+- No other entry is added, and none is ever changed or removed.
+
+About what an entry says (src/history.stet):
+- It depends only on the saved entry and on the earliest names on record for its people, which stand in where an earlier release saved none. No mutation changes either. One removes a name, as it withdraws an invitation, and Stet's sign-in only allows that for someone who never joined. That the upgrade records the right names is only tested.
 
 About what attendants can learn (src/privacy.stet and src/access.stet):
 - No reply or refusal that a query gives them depends on the drafts or the history. Each mutation about drafts refuses them in the same way, whatever drafts there are. This covers the calls that privacy.stet lists. Those that take `Staff`, and the mutations for accounts, are only tested, and timing isn't checked.
@@ -46,10 +52,11 @@ About what attendants can learn (src/privacy.stet and src/access.stet):
 The proofs trust Stet's store and sign-in, and say nothing of a call that panics. Those about changes don't cover rows that another release saved.
 
 ## What's checked on every change
-These aren't proved, but a change that breaks one saves nothing: the names on a list differ by more than case and outer spaces, rules are numbered from 1, a rule has one draft at a time, a retired rule stays retired, and only a supervisor sets someone else's name.
+These aren't proved, but a change that breaks one saves nothing: the names on a list differ by more than case and outer spaces, rules are numbered from 1, a rule has one draft at a time, a retired rule stays retired, and only a supervisor names someone else who has no name yet.
 
 ## What's only tested
-- Everything that the screens draw and do. That includes the grid's cells, each rule's counts, the warning before a harmful approval, that Approve sends the draft and the warning that were on the screen, even if they change while that warning is open, printing, and answering with no signal.
+- Everything that the screens draw and do. That includes the grid's cells, each rule's counts, the warning before a harmful approval, that Approve sends the draft and the warning that were on the screen, even if they change while that warning is open, printing, that an attendant's own pick ends at 4 a.m., answering with no signal, and the line that then says how old the rules are.
+- The order of the history, and that a store from before renames were recorded still opens (test/old_book).
 - That allowed mutations succeed. src/model.tests compares drafts and approvals with a plain model, on generated steps.
 - The four list limits, that a choice stays while a draft names it, that a draft which repeats a rule or changes nothing is refused, that a name which differs only by spaces or invisible characters is refused, that feedback stays on a draft that's sent again, and how long today's event lasts.
 
@@ -66,6 +73,6 @@ Stet's pages are experimental.
 For a hosting service, run `stet release --verify --target x86_64-linux-gnu` and then `stet deploy docker`, which adds a Dockerfile and out/backup. Ship everything in out/, and give it these settings. `stet doc DEPLOY BACKUPS` has the rest.
 - HOST=0.0.0.0 serves other machines, and PORT is 8080 by default. HOSTS lists the names that people call it by, separated by commas, such as notes.example.com or a router's nas.lan or nas.fritz.box. The server refuses any other, apart from an address or a local name such as localhost.
 - STET_BEHIND_PROXY=https says that a proxy in front of it handles TLS. With no proxy, as on a local network, set it to `none`. Passwords and cookies then travel unencrypted.
-- DATA is the folder that it saves in, which has to be on a disk that lasts. After the first start, set DATA_THERE=1, so that it won't start empty if that disk is missing. Back it up with `out/backup --from FOLDER --to NEW_FOLDER`, and never with cp.
+- DATA is the folder that it saves in, which has to be on a disk that lasts. After the first start, set DATA_THERE=1, so that it won't start empty if that disk is missing. Back it up with `out/backup --from FOLDER --to NEW_FOLDER`, and never with cp. Do that before replacing a release that didn't record renames, since it can't read this one's data.
 - ADMIN_EMAIL and ADMIN_PASSWORD add a supervisor. Use an address that's yours, since its mail can reset the password. If no supervisor can sign in, a new address adds another. Supervisors can demote or disable each other.
 - SMTP is the mail relay's HOST:PORT, and SMTP_LOGIN is user:password@HOST if it needs a login. MAIL_FROM is the sender's address, and SITE_URL is where a mail's links lead.
