@@ -9,17 +9,25 @@ None.
 - A **visitor** sees only the sign-in form. Nobody joins without a supervisor's invitation.
 - An **attendant** looks up answers and reads the approved rules. They never see a draft.
 - A **lot leader** also sees the grid, the history and everyone's drafts. They draft a new rule, a change to a rule, or its retirement.
-- A **supervisor** also approves drafts or sends them back, keeps the lists of choices, says what today's event is, and manages the crew.
+- A **supervisor** also approves drafts or sends them back, keeps the lists of choices, says what today's event is, marks lots full, and manages the crew.
 - Only a supervisor sets a name: their own, or anyone's from Crew.
 
 ### Answers
 - A rule matches when each condition that it names is the one in front of the attendant. It may leave any of the three open, or all of them.
 - The matching rule that names the most conditions wins. No condition counts for more than another, and a rule's age doesn't count.
-- A tie between different lots is always shown as a conflict. Nobody is sent to a lot while an equally specific rule says another.
+- A tie between different lots is always shown as a conflict, even if one is full or both lead to the same place. The rules send nobody to a lot while an equally specific rule says another.
 - Tied rules with the same lot are one answer, and show every note, even notes that disagree.
 - If no rule matches, the app says so, and never guesses.
 - No attendant is given a lot by an event that they picked before the last 4 a.m. by their phone's clock, unless it's today's event.
 - The grid shows every combination that has no answer or has a conflict.
+
+### Full lots
+- Look up never sends a driver to a lot that the page has heard is still full, and marks never lead in a circle.
+- A mark changes no answer but those whose rules give a full lot. A less specific rule never takes over.
+- Only a supervisor marks, changes or reopens a lot, and each time is in the history.
+- Marking, changing or reopening is refused if that lot's mark has changed since the supervisor's page last heard.
+- A mark ends at one moment for everyone, with or without a signal, and never more than 25 hours after it was saved.
+- The grid's cells and counts, its printout, a draft's effects and the approval's warning go by the rules alone. A mark never makes an approval fail.
 
 ### Drafts
 - Only a supervisor changes what attendants see.
@@ -48,12 +56,19 @@ None.
 - A draft that retires a rule can't be edited. If it's sent back, withdraw it and ask again.
 - What a draft would do is worked out against the approved rules, without the other drafts. The grid can preview all the waiting drafts together. It then lists rules by number, and new ones after them.
 - A list holds up to 20 passes, vehicles or events, or 40 lots. A name has up to 30 characters, and a note or a reason up to 200.
-- A choice can't be removed while a rule or a draft names it.
+- A draft that changes a rule's note, and no answer, says that attendants will see a different note.
+- A choice can't be removed while a rule, a draft or a mark that's still on names it. A mark names its own lot too.
+- A supervisor marks a lot full from Lots, with no draft. A mark names a replacement lot or none, and any vehicle can have its own. Each of those can have a note. Lots shows where each vehicle ends up from each full lot.
+- A newly chosen replacement must be another lot that's open. A changed mark may keep one that has since filled, but only for the drivers that it was already for.
+- A driver whose lot is full goes to its replacement for their vehicle, and on from there if that's full too. The sign names the full lots, and has only the last replacement's note. If that's no lot, it says to ask the supervisor. The deciding rule shows below with its own lot and note.
+- Rules tags a full lot as "Full". On screen, the grid has a line that names the full lots, and the dialog for a cell goes by the rules alone.
+- A mark ends at the next 4 a.m. by the clock of the supervisor who last saved it, even if they changed nothing. Today's event has no effect on it. A page allows for its own clock being wrong, to the nearest minute.
+- Each marking, change and reopening adds one entry, with the lot, its replacements and notes before and after, who did it and when. A refused or unchanged mark adds none, nor does one that ends by itself.
 - Today's event is picked for attendants for 16 hours from when it's set, so that it doesn't carry over to tomorrow's shift. A phone also ends it by its own clock, in case it has no signal. They can pick another, and are then told that it isn't today's. If their pick becomes today's event, it changes and ends with that.
 - Anyone's own pick of an event ends at the next 4 a.m. by their phone's clock, with or without a signal, and a reload neither ends nor extends it. Look up then follows today's event, or gives no lot until one is picked. A bookmark or a link keeps the event only until then too.
 - Setting or ending today's event is refused if it has changed since the supervisor's page last heard.
-- A page that's open keeps answering with no signal, from the rules that it last had, and Look up opens from any of its screens.
-- Within a minute of losing the server, the header of every screen says "No signal. Rules as of 2:10 PM", with the date if it isn't today. That's when the page last knew its rules to be current, to within a minute, by the phone's clock. The line can't be dismissed, and goes once the page has caught up. No notice about the signal covers a tab or a button.
+- A page that's open keeps answering with no signal, from the rules and marks that it last had, and Look up opens from any of its screens.
+- Within a minute of losing the server, the header of every screen says "No signal. Rules as of 2:10 PM", with the date if it isn't today. That's when the page last knew its rules and marks to be current, to within a minute, by the phone's clock. The line can't be dismissed, and goes once the page has caught up. No notice about the signal covers a tab or a button.
 - An entry keeps the names that its choices and people had when it was made. One that was saved before entries kept people's names has those that it showed at that upgrade. A draft shows its author's current name.
 - People's names needn't be unique.
 - A rename needs no draft, and shows everywhere at once. Each rename of a pass, vehicle, event, lot or person adds one entry, in time order among the approvals, with what was renamed, both names, who did it and when. Someone who renames themselves is given by their old name.
