@@ -8,7 +8,7 @@ import ../../share/change { Change }
 import ../../share/impact { Effect, Shift }
 import ../../src/drafts { ListedDraft }
 import ../../src/review
-import ./impact_report { ImpactReport, headline }
+import ./impact_report { ImpactReport, headline, is_new_note }
 import ./labels { BeforeAndAfter }
 import ./layout { Field }
 
@@ -16,6 +16,7 @@ pub view DraftCard(book: Book, draft: ListedDraft) {
   var is_sending_back = false
   live asked = draft.proposal.change
   live shifts = impact.shifts(book, @asked)
+  live changes_note = @asked is :reword(rule) and is_new_note(book, rule.number, rule.wording.note)
 
   // If the draft changes under a supervisor's eyes, their next press is stopped.
   live decision = calls.deciding_on(draft.proposal)
@@ -46,7 +47,7 @@ pub view DraftCard(book: Book, draft: ListedDraft) {
     </div>
     <div class="outcome">
       <h3>"If it's approved"</h3>
-      <ImpactReport book={book} shifts={@shifts}/>
+      <ImpactReport book={book} shifts={@shifts} changes_note={@changes_note}/>
     </div>
     if @is_sending_back and draft.may_review {
       <form

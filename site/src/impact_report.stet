@@ -7,10 +7,13 @@ import ../../share/rule { Situation }
 // A rule that leaves everything open can change thousands, which nobody would read.
 const most_listed = 50
 
-pub view ImpactReport(book: Book, shifts: List<Shift>, is_open: Bool = false) {
+pub view ImpactReport(book: Book, shifts: List<Shift>, changes_note: Bool, is_open: Bool = false) {
   <div class="impact">
     if shifts.is_empty() {
-      <p class="muted">"No driver would be sent anywhere different."</p>
+      <p class="muted">
+        "No driver would be sent anywhere different."
+        if changes_note { " Attendants will see a different note." }
+      </p>
     }
     for effect in Effect.all {
       group = shifts.filter(shift => shift.effect() == effect)
@@ -31,6 +34,12 @@ pub view ImpactReport(book: Book, shifts: List<Shift>, is_open: Bool = false) {
       </details>
     }
   </div>
+}
+
+// `number` is the approved rule that would get this note, if there is one.
+pub fn is_new_note(book: Book, number: Int?, note: Str) -> Bool {
+  current = book.rules.first_where(it => it.number == number) else return false
+  current.wording.note.trim() != note.trim()
 }
 
 pub fn headline(effect: Effect, count: Int) -> Text {

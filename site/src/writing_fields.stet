@@ -6,7 +6,7 @@ import ../../share/choice { Kind }
 import ../../share/impact
 import ../../share/rule { Wording }
 import ../../src/drafts { Writing }
-import ./impact_report { ImpactReport }
+import ./impact_report { ImpactReport, is_new_note }
 
 // `number` is the approved rule that's being changed, if there is one.
 pub view WritingFields(edit writing: Draft<Writing>, book: Book, number: Int?, on.cancel) {
@@ -17,6 +17,8 @@ pub view WritingFields(edit writing: Draft<Writing>, book: Book, number: Int?, o
     event: @writing.wording.event.value(),
     lot,
   })
+
+  live changes_note = is_new_note(book, number, @writing.wording.note.text())
 
   <div class="writing">
     <div class="card stack">
@@ -62,7 +64,7 @@ pub view WritingFields(edit writing: Draft<Writing>, book: Book, number: Int?, o
     <div class="outcome">
       <h2>"If it's approved"</h2>
       if @wording is some(wording) {
-        <ImpactReport book={book} shifts={impact.shifts(book, Change.to(wording, number))} is_open/>
+        <ImpactReport book={book} shifts={impact.shifts(book, Change.to(wording, number))} changes_note={@changes_note} is_open/>
       } else {
         <p class="muted">"Choose a lot to see which answers would change."</p>
       }

@@ -1,0 +1,52 @@
+// The book that the scenes about full lots share. Times are by Sam's clock, which is New York's.
+//
+//     Rule 1   Suite                → Lot A, "Gate 1"
+//     Rule 2   Season               → Lot C
+//     Rule 3   Season at a Concert  → Overflow
+//     Rule 4   Bus at a Concert     → Oversize
+import server/scenarios { TestClient }
+import ../share/rule { Wording }
+import ./arena { wait_until }
+import ./people { invited }
+import ./stadium { add_choices, approve_newest, make_today, propose }
+
+// These are the ids that `set_up_night` gives out.
+pub const suite = 1
+pub const season = 2
+pub const day = 3
+pub const car = 4
+pub const bus = 5
+pub const football = 6
+pub const concert = 7
+pub const lot_a = 8
+pub const lot_c = 9
+pub const garage = 10
+pub const overflow = 11
+pub const oversize = 12
+
+// Sam and Sue are supervisors, Lee is a leader and Ada an attendant.
+pub data NightCrew { sam: TestClient, sue: TestClient, lee: TestClient, ada: TestClient }
+
+// It ends at 6 p.m., and Football has been today's event since 3.
+pub fn set_up_night() -> NightCrew {
+  (sam, lee) = (invited("Sam", :supervisor).0, invited("Lee", :leader).0)
+  crew = NightCrew { sam, sue: invited("Sue", :supervisor).0, lee, ada: invited("Ada").0 }
+  add_choices(sam, :pass, ["Suite", "Season", "Day"])
+  add_choices(sam, :vehicle, ["Car", "Bus"])
+  add_choices(sam, :event, ["Football", "Concert"])
+  add_choices(sam, :lot, ["Lot A", "Lot C", "Garage", "Overflow", "Oversize"])
+  for wording in [
+    Wording { pass: suite, lot: lot_a, note: "Gate 1" },
+    Wording { pass: season, lot: lot_c },
+    Wording { pass: season, event: concert, lot: overflow },
+    Wording { vehicle: bus, event: concert, lot: oversize },
+  ] {
+    _ = propose(lee, wording)
+    approve_newest(sam)
+  }
+
+  wait_until(15, 0)
+  make_today(sam, football)
+  wait_until(18, 0)
+  crew
+}
