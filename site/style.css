@@ -48,6 +48,7 @@ form:has(> .writing) { max-width: none }
 .paint-silver { --fill: #c5ccd6; --ink: #11161d }
 .paint-black { --fill: #16181d; --ink: white }
 .label-text { display: inline-flex; align-items: baseline; gap: .45em; min-width: 0; overflow-wrap: anywhere }
+.label-text:has(.swatch) { text-align: start } /* Centered lines would drift away from the color. */
 .swatch {
   flex: none; width: .75em; height: .75em; border-radius: .2em;
   background: var(--fill); box-shadow: 0 0 0 1px light-dark(#0003, #fff6);
