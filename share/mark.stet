@@ -1,4 +1,6 @@
 // A supervisor's mark that a lot is full, and where that sends its drivers.
+import json { Json }
+import ./choice { Label }
 import ./matching { Verdict }
 import ./rule { Note }
 
@@ -11,7 +13,14 @@ pub data Plan { usual: Replacement = Replacement {}, own: Map<Int, Replacement> 
 // `turn` counts up in the order that the lots filled, and stays the same when a mark is changed.
 pub data Mark { plan: Plan, until: Moment, turn: Int }
 
+pub Mark is Json  // It's saved as it is, and the whole crew may read all of it.
+
 pub type Marks = Map<Int, Mark>  // by lot
+
+// A plan as people read it, with names in place of ids.
+pub data PlanPhrase { usual: ReplacementPhrase, own: List<OwnPhrase> }
+pub data ReplacementPhrase { lot: Label?, note: Text }
+pub data OwnPhrase { vehicle: Label, replacement: ReplacementPhrase }
 
 pub fn Plan.for_vehicle(self, vehicle: Int) -> Replacement { @own.get(vehicle) else @usual }
 

@@ -5,6 +5,7 @@ import server/two_worlds
 import ../share/rule { Rule, Wording }
 import ./account { joined, signed_in }
 import ./answers
+import ./big_night { mark_full, reopen_lot, to }
 import ./drafts { Writing }
 import ./main { play }
 import ./people { invited }
@@ -22,7 +23,7 @@ test "each route keeps users apart" with scenarios {
     :shared("/_calls/account/join"),
     :shared("/_calls/reset/*"),
     :shared("/_calls/answers/* /_calls/drafts/workbook /_calls/drafts/list"),
-    :shared("/_calls/history/list /_calls/today/current"),
+    :shared("/_calls/history/list /_calls/today/current /_calls/marks/current"),
     :shared("/_calls/drafts/reword /_calls/drafts/retire"),
     :shared_input("/_calls/drafts/*", "pass"),
     :shared_input("/_calls/drafts/*", "vehicle"),
@@ -75,7 +76,7 @@ test "nothing that an attendant is sent depends on a draft" with scenarios {
 // A route that's added later has to refuse attendants too, unless it's listed here.
 const not_for_attendants = """
   /_calls/* except /_calls/answers/* /_calls/account/* /_calls/reset/* /_calls/session
-  /_calls/sign_out /_calls/today/current
+  /_calls/sign_out /_calls/today/current /_calls/marks/current
   """
 
 fn play_with_lists(scene: fn()) {
@@ -97,12 +98,15 @@ fn set_up_users(name: Str) -> Customer {
   (leader, _) = invited("leader-{name}", :leader)
   (leaver, leaver_id) = invited("left-{name}", :supervisor)
   use_every_draft_route(name, leader, supervisor)
+  mark_full(supervisor, north, to(south, note: name), until: Clock.now() + 1h)
+  reopen_lot(supervisor, north)
   Customer {
     people: [leader, attendant],
     staff: [copy supervisor],
     staff_only: [
       "/_calls/people/*", "/_calls/lists/*", "/_calls/review/*", "/_calls/today/announce",
-      "/_calls/account/rename",
+      "/_calls/account/rename", "/_calls/marks/standings", "/_calls/marks/save",
+      "/_calls/marks/reopen",
     ],
     refused: [(signed_out, "/_calls/account/me"), (attendant, not_for_attendants)],
     leavers: [(leaver, supervisor.new_call(Server.people.set_disabled(leaver_id, true)))],

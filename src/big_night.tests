@@ -4,9 +4,14 @@
 //     Rule 2   Season               → Lot C
 //     Rule 3   Season at a Concert  → Overflow
 //     Rule 4   Bus at a Concert     → Oversize
+import calls { Seen }
+import time
 import server/scenarios { TestClient }
+import ../share/mark { Plan, Replacement }
 import ../share/rule { Wording }
 import ./arena { wait_until }
+import ./history
+import ./marks { Standing }
 import ./people { invited }
 import ./stadium { add_choices, approve_newest, make_today, propose }
 
@@ -50,3 +55,31 @@ pub fn set_up_night() -> NightCrew {
   wait_until(18, 0)
   crew
 }
+
+pub fn to(lot: Int?, note: Str = "") -> Plan { Plan { usual: Replacement { lot, note } } }
+
+pub fn with_buses_to(lot: Int?, plan: Plan) -> Plan {
+  Plan { ..plan, own: Map.of_pairs([(bus, Replacement { lot })]) }
+}
+
+pub fn standing_of(lot: Int, supervisor: TestClient) -> Seen<Standing> {
+  Seen.of(supervisor.send(Server.marks.standings()).first_where(it => it.lot == lot) else never)
+}
+
+// This is 4 a.m. on the night that a scene begins.
+pub const closing_time = time.parse("2027-03-02T09:00:00Z") else never
+
+pub fn mark_full(supervisor: TestClient, lot: Int, plan: Plan, until: Moment = closing_time) {
+  supervisor.send(Server.marks.save(standing_of(lot, supervisor), plan, until))
+}
+
+// This is the mark that most scenes start from.
+pub fn fill_lot_a(supervisor: TestClient) {
+  mark_full(supervisor, lot_a, with_buses_to(oversize, to(garage, note: "Level 2")))
+}
+
+pub fn reopen_lot(supervisor: TestClient, lot: Int) {
+  supervisor.send(Server.marks.reopen(standing_of(lot, supervisor)))
+}
+
+pub fn entry_count(crew: NightCrew) -> Int { crew.lee.send(Server.history.list(none)).entries.size }

@@ -1,7 +1,9 @@
-// Who asked for each change to the rules and who approved it, and who renamed what.
+// Who asked for each change to the rules and who approved it, who renamed what, and who marked a
+// lot full.
 import server/backend { User }
 import ../share/book { Phrase }
-import ../share/choice { Kind }
+import ../share/choice { Kind, Label }
+import ../share/mark { PlanPhrase }
 import ./access
 import ./state { SavedEntry, State }
 
@@ -17,7 +19,9 @@ pub data ShownApproval {
 // `kind` is none for a person.
 pub data ShownRename { kind: Kind?, old_name: Text, new_name: Text, renamer: Text }
 
-pub type ShownDeed = approval(ShownApproval) | rename(ShownRename)
+pub data ShownMarking { lot: Label, before: PlanPhrase?, after: PlanPhrase?, marker: Text }
+
+pub type ShownDeed = approval(ShownApproval) | rename(ShownRename) | marking(ShownMarking)
 
 pub data Entry { key id: Text, made_at: Moment, deed: ShownDeed }
 
@@ -47,6 +51,12 @@ fn shown(db: State, id: Str, saved: SavedEntry) -> Entry {
       old_name: rename.old_name,
       new_name: rename.new_name,
       renamer: rename.renamer_name,
+    })
+    :marking(marking) => :marking(ShownMarking {
+      lot: marking.lot,
+      before: marking.before,
+      after: marking.after,
+      marker: marking.marker_name,
     })
   }
 

@@ -6,6 +6,7 @@ import ./account
 import ./answers
 import ./drafts { Proposal, Writing }
 import ./history
+import ./marks
 import ./review
 import ./roles { Role }
 import ./state { Feedback, State }
@@ -18,7 +19,7 @@ fn outcome<T, E>(call: fn() -> T fails E) -> Outcome<T, E> {
 }
 
 // Every query that doesn't take `Staff`. Add a case for each new one.
-pub type Query = me | book | todays_event | workbook | open_drafts | entries(cursor: Text?)
+pub type Query = me | book | todays_event | full_lots | workbook | open_drafts | entries(cursor: Text?)
 
 // An attendant gets the same reply or the same refusal, whatever the drafts and their history are.
 pub fn no_query_tells(
@@ -36,6 +37,7 @@ pub fn no_query_tells(
     :me => agree(db, swapped, it => account.me(user, it))
     :book => agree(db, swapped, it => answers.approved(user, it))
     :todays_event => agree(db, swapped, it => today.current(user, it, now))
+    :full_lots => agree(db, swapped, it => marks.current(user, it, now))
     :workbook => agree(db, swapped, it => drafts.workbook(user, it))
     :open_drafts => agree(db, swapped, it => drafts.list(user, it))
     :entries(cursor) => agree(db, swapped, it => history.list(user, it, cursor))

@@ -7,6 +7,7 @@ import ./answers
 import ./drafts
 import ./history
 import ./lists
+import ./marks
 import ./people
 import ./reset
 import ./review
@@ -26,6 +27,7 @@ pub fn add(edit router: backend.Router) {
   drafts.add_routes(edit router)
   history.add_routes(edit router)
   lists.add_routes(edit router)
+  marks.add_routes(edit router)
   people.add_routes(edit router)
   reset.add_routes(edit router)
   review.add_routes(edit router)

@@ -7,6 +7,7 @@ import server/store
 import ../share/book { Phrase }
 import ../share/change { Change }
 import ../share/choice { Kind, Label }
+import ../share/mark { Mark, OwnPhrase, Plan, PlanPhrase, Replacement, ReplacementPhrase }
 import ../share/rule { Note, Wording }
 import ./roles { Role }
 
@@ -97,7 +98,18 @@ pub data Rename {
   renamed_at: Moment,
 }
 
-pub type Deed = approval(Approval) | rename(Rename)
+// A lot that's marked has no `before`, and one that's reopened has no `after`.
+pub data Marking {
+  lot_id: Int,
+  lot: Label,
+  before: PlanPhrase?,
+  after: PlanPhrase?,
+  marker_id: Text,
+  marker_name: Text,
+  marked_at: Moment,
+}
+
+pub type Deed = approval(Approval) | rename(Rename) | marking(Marking)
 
 // `position` counts up, since two entries may have the same time. It's 0 in all those that an
 // earlier release saved, which go by their times.
@@ -112,18 +124,23 @@ pub fn SavedEntry.made_at(self) -> Moment {
   match @deed {
     :approval(approval) => approval.approved_at
     :rename(rename) => rename.renamed_at
+    :marking(marking) => marking.marked_at
   }
 }
 
-pub data EntryIndexes { order: store.Index<(Int, Moment)> }
+pub data EntryIndexes { order: store.Index<(Int, Moment)>, lot: store.Index<Int> }
 
 pub EntryIndexes is store.Indexes<Text, SavedEntry> {
   fn add_keys(edit self, _id: Text, entry: SavedEntry) {
     @order.add((entry.position, entry.made_at()))
+    if entry.deed is :marking(marking) { @lot.add(marking.lot_id) }
   }
 }
 
 pub data Announcement { event: Int, until: Moment }
+
+// This is as long as the crew's day can be, on the night that the clocks go back.
+pub const longest_mark = 25h
 
 pub type State {
   pub names: store.Table<Text, SavedName> = store.Table(),  // by user id
@@ -132,10 +149,14 @@ pub type State {
   pub readonly approved: store.Table<Int, SavedRule, store.InMemory, RuleIndexes> = store.Table(),
   pub today: Announcement? = none,
 
+  // These are by lot. One that has ended stays until `drop_ended_marks`.
+  pub marks: store.Table<Int, Mark> = store.Table(),
+
   // A draft's owner is its author.
   pub drafts: store.Table<Text, Private<SavedDraft>, store.InMemory, DraftIndexes> = store.Table(),
 
-  // An approval is kept under its draft's id, and a rename under `next_rename_id`.
+  // An approval is kept under its draft's id, and the rest under `next_rename_id` or
+  // `next_marking_id`.
   pub history: store.Table<Text, SavedEntry, store.InMemory, EntryIndexes> = store.Table(),
 }
 
@@ -199,6 +220,60 @@ pub fn State.record(edit self, id: Str, deed: Deed) {
 // The rules find a change's rename by this, so one change can rename only one thing.
 fn State.next_rename_id(self) -> Text { "rename {@history.size() + 1}" }
 
+// ## Full lots
+
+pub fn State.mark_on(self, lot: Int, now: Moment) -> Mark? {
+  saved = try @marks.get(lot)
+  if now < saved.until { saved } else { none }
+}
+
+// Call this before a change that an ended mark would get in the way of. Then no such mark can come
+// back if the server's clock is put back.
+pub fn State.drop_ended_marks(edit self, now: Moment) {
+  for lot in @marks.all().keys() {
+    if @mark_on(lot, now) is none { @marks.remove(lot) }
+  }
+}
+
+// Call this before the lot's mark is saved, or with no plan before it's removed.
+pub fn State.record_marking(edit self, tx: saved_state.Tx, lot: Int, plan: Plan?) {
+  was = @mark_on(lot, tx.now)?.plan
+  if was == plan { return }
+  marking = Marking {
+    lot_id: lot,
+    lot: @label_of(lot),
+    before: was.map(it => @plan_phrase(it)),
+    after: plan.map(it => @plan_phrase(it)),
+    marker_id: tx.user_id,
+    marker_name: @name_of(tx.user_id),
+    marked_at: tx.now,
+  }
+
+  @record(@next_marking_id(), :marking(marking))
+}
+
+fn State.next_marking_id(self) -> Text { "marking {@history.size() + 1}" }
+
+fn State.plan_phrase(self, plan: Plan) -> PlanPhrase {
+  PlanPhrase {
+    usual: @replacement_phrase(plan.usual),
+    own: plan.own.map((vehicle, own) => OwnPhrase {
+      vehicle: @label_of(vehicle),
+      replacement: @replacement_phrase(own),
+    }),
+  }
+}
+
+fn State.replacement_phrase(self, replacement: Replacement) -> ReplacementPhrase {
+  ReplacementPhrase { lot: replacement.lot.map(id => @label_of(id)), note: replacement.note }
+}
+
+pub fn State.label_of(self, choice_id: Int) -> Label {
+  @choices.get(choice_id)?.label else panic("a mark only names listed choices")
+}
+
+// ## The store and its rules
+
 pub const database = saved_state.Database<State>.new()
 
 // Users sign in with an email address that they've shown is theirs. Their session is in a cookie.
@@ -218,7 +293,7 @@ pub State is saved_state.Stored {
   // This runs after every change, and nothing is saved if a rule is broken. Each `proved require`
   // shows that no mutation can break its rule.
   fn rules(before: State, after: State, edit tx: saved_state.Tx) {
-    State { names, choices, last_choice_id: _, approved, today, drafts, history } = after
+    State { names, choices, last_choice_id: _, approved, today, marks, drafts, history } = after
     is_supervisor = tx.role >= Role.supervisor.rank
 
     only_own_name = names.all_changes(before.names, (member_id, _, _) => member_id == tx.user_id)
@@ -239,6 +314,7 @@ pub State is saved_state.Stored {
     is_book_unchanged = choices.all_changes(before.choices, (_, _, _) => false)
       and approved.all_changes(before.approved, (_, _, _) => false)
       and today == before.today
+      and marks.all_changes(before.marks, (_, _, _) => false)
     kept_book = tx.keeps_rule(
       "only a supervisor changes what attendants see",
       is_supervisor or is_book_unchanged,
@@ -292,6 +368,19 @@ pub State is saved_state.Stored {
       tx.keeps_rule("every rename is in the history", are_people_logged and are_choices_logged)
     proved require kept_renames
 
+    are_marks_logged = marks.all_changes(before.marks, (lot, _, _) => {
+      before.mark_on(lot, tx.now)?.plan == after.mark_on(lot, tx.now)?.plan
+        or logs_marking(before, after, lot)
+    })
+
+    kept_markings = tx.keeps_rule("every change to a mark is in the history", are_marks_logged)
+    proved require kept_markings
+
+    end_in_time =
+      marks.all_new_values(before.marks, it => it.until, until => until <= tx.now + longest_mark)
+    kept_ends = tx.keeps_rule("a mark ends within 25 hours", end_in_time)
+    proved require kept_ends
+
     is_history_fixed = history.all_old_rows(before.history, _ => false)
     kept_history = tx.keeps_rule("the history never changes", is_history_fixed)
     proved require kept_history
@@ -314,6 +403,17 @@ pub State is saved_state.Stored {
             and rename.new_name == after.current_name(rename.what)
             and rename.renamer_id == tx.user_id
             and rename.renamer_name == before.name_of(tx.user_id)
+        }
+        :marking(marking) => {
+          was = before.mark_on(marking.lot_id, tx.now)?.plan
+          now = after.mark_on(marking.lot_id, tx.now)?.plan
+          id == before.next_marking_id()
+            and was != now
+            and marking.lot == before.label_of(marking.lot_id)
+            and marking.before == was.map(it => before.plan_phrase(it))
+            and marking.after == now.map(it => before.plan_phrase(it))
+            and marking.marker_id == tx.user_id
+            and marking.marker_name == before.name_of(tx.user_id)
         }
       }
 
@@ -395,6 +495,13 @@ fn logs_rename(before: State, after: State, what: Renamed) -> Bool {
   not before.history.has(id)
     and after.history.get(id)?.deed is some(:rename(it))
     and it.what == what
+}
+
+fn logs_marking(before: State, after: State, lot: Int) -> Bool {
+  id = before.next_marking_id()
+  not before.history.has(id)
+    and after.history.get(id)?.deed is some(:marking(it))
+    and it.lot_id == lot
 }
 
 fn State.current_name(self, what: Renamed) -> Text? {

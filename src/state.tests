@@ -77,14 +77,13 @@ fn force_approval(edit db: State, draft_id: Str, number: Int, wording: Wording?)
 
 // Returns the name of the first rule that the edit breaks. Sam is the supervisor, Ada is an
 // attendant, and anyone else is a lot leader.
-fn broken_by(user_id: Str, make_edit: fn(edit State)) -> Text? {
+fn broken_by(user_id: Str, make_edit: fn(edit State), before: State = sample_state()) -> Text? {
   role: Role = match user_id {
     "sam" => :supervisor
     "ada" => :attendant
     else => :leader
   }
 
-  before = sample_state()
   var after = copy before, tx = saved_state.fake_tx(user_id, Moment.epoch(), role.rank)
   make_edit(edit after)
   saved_state.run_rules(before, after, edit tx)
@@ -316,4 +315,65 @@ test "a rename's entry is the only one for it, and has the names, the renamer an
   }
 
   expect broken_by("sam", db => db.history.put("rename 2", unchanged)) == rule
+}
+
+const north_full = Mark {
+  plan: Plan { usual: Replacement { lot: 3, note: "Gate 2" } },
+  until: Moment.epoch() + 25h,
+  turn: 1,
+}
+
+fn force_mark(edit db: State, user_id: Str, lot: Int, mark: Mark) {
+  db.record_marking(saved_state.fake_tx(user_id, Moment.epoch(), 0), lot, mark.plan)
+  db.marks.put(lot, mark)
+}
+
+test "only a supervisor marks a lot, and for 25 hours at most" {
+  other = each("ada", "lee")
+  expect broken_by("sam", db => force_mark(edit db, "sam", 2, north_full)) is none
+  expect broken_by(other, db => force_mark(edit db, other, 2, north_full))
+    == "only a supervisor changes what attendants see"
+
+  too_long = Mark { ..north_full, until: north_full.until + 1ms }
+  expect broken_by("sam", db => force_mark(edit db, "sam", 2, too_long))
+    == "a mark ends within 25 hours"
+}
+
+test "every marking, change and reopening is in the history" {
+  rule = "every change to a mark is in the history"
+  expect broken_by("sam", db => db.marks.put(2, north_full)) == rule
+
+  var marked = sample_state()
+  marked.marks.put(2, north_full)
+  for changed in [
+    Mark { ..north_full, plan: Plan {} },
+    Mark { ..north_full, until: Moment.epoch() },
+  ] {
+    expect broken_by("sam", db => db.marks.put(2, changed), before: marked) == rule
+  }
+
+  expect broken_by("sam", db => db.marks.remove(2), before: marked) == rule
+}
+
+test "a mark's entry has the lot, the replacements, the supervisor and the time" {
+  var marked = sample_state()
+  force_mark(edit marked, "sam", 2, north_full)
+  some(:marking(marking)) = marked.history.get("marking 2")?.deed else never
+  misreported = each(
+    Marking { ..marking, lot: Label { name: "South" } },
+    Marking { ..marking, before: marking.after },
+    Marking { ..marking, after: each(none, some(marked.plan_phrase(Plan {}))) },
+    Marking { ..marking, marker_id: "lee" },
+    Marking { ..marking, marker_name: "Lee" },
+    Marking { ..marking, marked_at: Moment.epoch() + 1h },
+  )
+
+  rule = "the history tells only of what was done, as it was"
+  expect broken_by("sam", db => {
+    db.marks.put(2, north_full)
+    db.record("marking 2", :marking(misreported))
+  }) == rule
+
+  unchanged = Marking { ..marking, after: none }
+  expect broken_by("sam", db => db.record("marking 2", :marking(unchanged))) == rule
 }

@@ -1,8 +1,9 @@
-// Every approval and rename, newest first.
+// Every approval, rename and mark, newest first.
 import icons { Icon }
 import locale
-import ../../src/history { Entry, ShownApproval, ShownRename }
-import ./labels { BeforeAndAfter }
+import ../../share/mark { PlanPhrase, ReplacementPhrase }
+import ../../src/history { Entry, ShownApproval, ShownMarking, ShownRename }
+import ./labels { BeforeAndAfter, LabelText }
 import ./layout { Shell }
 
 view HistoryScreen(cursor: Text? = none) at "/history" in Shell {
@@ -11,7 +12,7 @@ view HistoryScreen(cursor: Text? = none) at "/history" in Shell {
   <title>"History"</title>
   <hgroup>
     <h1>"History"</h1>
-    <p>"Every change to the rules, in the words that were approved, and every rename."</p>
+    <p>"Every change to the rules, in the words that were approved, every rename and every full lot."</p>
   </hgroup>
   if @page.entries.is_empty() {
     <div class="empty">
@@ -37,6 +38,7 @@ view EntryRow(entry: Entry) {
       match entry.deed {
         :approval(approval) => <ApprovalText approval={approval}/>
         :rename(rename) => <RenameText rename={rename}/>
+        :marking(marking) => <MarkingText marking={marking}/>
       }
     </div>
   </li>
@@ -48,6 +50,9 @@ fn title_of(entry: Entry) -> Text {
     :approval(it) if it.after is none => "Rule {it.number} retired"
     :approval(it) => "Rule {it.number} changed"
     :rename(it) => "{it.kind?.title else "Person"} renamed"
+    :marking(it) if it.before is none => "Lot marked full"
+    :marking(it) if it.after is none => "Lot reopened"
+    :marking(_) => "Mark changed"
   }
 }
 
@@ -68,4 +73,47 @@ view RenameText(rename: ShownRename) {
     <strong>{rename.new_name}</strong>
     "."
   </p>
+}
+
+view MarkingText(marking: ShownMarking) {
+  if marking.before is some(was) {
+    <p>
+      "{marking.marker} {if marking.after is none { "reopened" } else { "changed the mark on" }} "
+      <strong>{marking.lot.name}</strong>
+      "."
+    </p>
+    <dl class="sides">
+      <dt>"Before"</dt>
+      <dd><PlanText plan={was}/></dd>
+      if marking.after is some(now) {
+        <dt>"After"</dt>
+        <dd><PlanText plan={now}/></dd>
+      }
+    </dl>
+  } else if marking.after is some(now) {
+    <p>"{marking.marker} marked " <strong>{marking.lot.name}</strong> " full."</p>
+    <PlanText plan={now}/>
+  }
+}
+
+view PlanText(plan: PlanPhrase) {
+  <div class="phrase">
+    for at, own in plan.own key at {
+      <ReplacementText drivers={own.vehicle.name} replacement={own.replacement}/>
+    }
+    <ReplacementText
+      drivers={if plan.own.is_empty() { "Any vehicle" } else { "Any other vehicle" }}
+      replacement={plan.usual}
+    />
+  </div>
+}
+
+view ReplacementText(drivers: Str, replacement: ReplacementPhrase) {
+  <div>
+    "{drivers} → "
+    <strong>
+      if replacement.lot is some(lot) { <LabelText label={lot}/> } else { "No replacement" }
+    </strong>
+    if not replacement.note.is_blank() { <span class="muted">" “{replacement.note}”"</span> }
+  </div>
 }

@@ -1,0 +1,87 @@
+// A supervisor marks a lot full, changes its mark or reopens it.
+import calls { Seen }
+import server/backend { Now, Staff, Tx, User }
+import ../share/mark { Mark, Marks, Plan }
+import ./access
+import ./state { State, longest_mark }
+
+// The page follows these by itself, so it goes on sending drivers on where there's no signal.
+export query current(_: User, db: State, now: Now) -> Marks {
+  mark.still_on(db.marks.all().to_map(), now)
+}
+
+// `revision` tells a lot that's been marked and reopened from one that's been left alone.
+pub data Standing { key lot: Int, mark: Mark?, revision: Int }
+
+export query standings(_: Staff, db: State, now: Now) -> List<Standing> {
+  access.approved_book(db).list(:lot).map(lot => standing(db, lot.id, now))
+}
+
+fn standing(db: State, lot: Int, now: Moment) -> Standing {
+  Standing { lot, mark: db.mark_on(lot, now), revision: db.history.count_by(it => it.lot, lot) }
+}
+
+// `until` is the next 4 a.m. by the supervisor's clock, which only their page knows.
+// allow(mass-assignment): the mark that was seen is only compared.
+export mutation save(
+  _: Staff,
+  edit db: State,
+  edit tx: Tx,
+  seen: Seen<Standing>,
+  plan: Plan,
+  until: Moment,
+) {
+  (lot, was) = (seen.value.lot, as_seen(db, seen, tx.now))
+  if until <= tx.now {
+    fail calls.invalid("That mark would have ended already. Try again.")
+  }
+
+  db.drop_ended_marks(tx.now)
+  check_replacement(db, lot, plan.usual.lot, kept: was?.plan.usual.lot)
+  for vehicle, own in plan.own {
+    if db.choices.get(vehicle)?.kind != :vehicle {
+      fail calls.invalid("One of those vehicles is no longer on the list.")
+    }
+
+    check_replacement(db, lot, own.lot, kept: was?.plan.for_vehicle(vehicle).lot)
+  }
+
+  turn = was?.turn else ((db.marks.all().values().map(it => it.turn).max() else 0) + 1)
+  db.record_marking(tx, lot, plan)
+  db.marks.put(lot, Mark { plan, until: min(until, tx.now + longest_mark), turn })
+}
+
+// allow(mass-assignment): the mark that was seen is only compared.
+export mutation reopen(_: Staff, edit db: State, edit tx: Tx, seen: Seen<Standing>) {
+  _ = as_seen(db, seen, tx.now)
+  db.record_marking(tx, seen.value.lot, none)
+  db.marks.remove(seen.value.lot)
+}
+
+// Returns the lot's mark, if the lot still stands as the supervisor saw it.
+fn as_seen(db: State, seen: Seen<Standing>, now: Moment) -> Mark? {
+  lot = seen.value.lot
+  if db.choices.get(lot)?.kind != :lot {
+    fail calls.not_found("That lot is no longer on the list.")
+  }
+
+  seen.check_unchanged(
+    standing(db, lot, now),
+    message: "This lot's mark has changed since you saw it. Check it, and try again.",
+  )
+
+  db.mark_on(lot, now)
+}
+
+// `kept` is the replacement that the same drivers have now.
+fn check_replacement(db: State, lot: Int, replacement: Int?, kept: Int? = none) {
+  id = replacement else return
+  if id == lot { fail calls.invalid("A lot can't be its own replacement.") }
+  if db.choices.get(id)?.kind != :lot {
+    fail calls.invalid("One of those lots is no longer on the list. Pick again.")
+  }
+
+  if id != kept and db.marks.has(id) {
+    fail calls.invalid("“{db.label_of(id).name}” is full. Pick a lot that's open.")
+  }
+}
