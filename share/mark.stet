@@ -24,6 +24,10 @@ pub data OwnPhrase { vehicle: Label, replacement: ReplacementPhrase }
 
 pub fn Plan.for_vehicle(self, vehicle: Int) -> Replacement { @own.get(vehicle) else @usual }
 
+pub fn Plan.names(self, choice_id: Int) -> Bool {
+  @usual.lot == choice_id or @own.any((vehicle, own) => vehicle == choice_id or own.lot == choice_id)
+}
+
 pub fn still_on(marks: Marks, now: Moment) -> Marks { marks.filter((_, mark) => now < mark.until) }
 
 // `full` has the lots that a driver passes, in order. `last` is the last one's replacement.

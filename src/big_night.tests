@@ -11,6 +11,7 @@ import ../share/mark { Plan, Replacement }
 import ../share/rule { Wording }
 import ./arena { wait_until }
 import ./history
+import ./lists
 import ./marks { Standing }
 import ./people { invited }
 import ./stadium { add_choices, approve_newest, make_today, propose }
@@ -83,3 +84,8 @@ pub fn reopen_lot(supervisor: TestClient, lot: Int) {
 }
 
 pub fn entry_count(crew: NightCrew) -> Int { crew.lee.send(Server.history.list(none)).entries.size }
+
+pub fn remove_choice(supervisor: TestClient, id: Int) {
+  listed = supervisor.send(Server.lists.all()).first_where(it => it.id == id) else never
+  supervisor.send(Server.lists.remove(Seen.of(listed)))
+}

@@ -45,7 +45,7 @@ export mutation move(_: Staff, edit db: State, id: Int, before: Int?) {
   }
 }
 
-export mutation remove(staff: Staff, edit db: State, seen: Seen<Choice>) {
+export mutation remove(staff: Staff, edit db: State, edit tx: Tx, seen: Seen<Choice>) {
   id = seen.value.id
   saved = db.choices.get(id) else return
   seen.check_unchanged(Choice { id, kind: saved.kind, label: saved.label })
@@ -58,6 +58,18 @@ export mutation remove(staff: Staff, edit db: State, seen: Seen<Choice>) {
   if open_drafts.any(draft => draft.saved.change.wording()?.names(id) == true) {
     fail calls.invalid(
       "A draft names “{saved.label.name}”. It has to be changed or withdrawn first."
+    )
+  }
+
+  db.drop_ended_marks(tx.now)
+  if db.lot_whose_mark_names(id) is some(lot) {
+    full = db.label_of(lot).name
+    fail calls.invalid(
+      if lot == id {
+        "“{full}” is marked full. Reopen it first."
+      } else {
+        "The mark on “{full}” names “{saved.label.name}”. Change that mark or reopen the lot first."
+      }
     )
   }
 

@@ -1,11 +1,13 @@
 // What the server does with marks.
 import test_tabs { css }
 import server/scenarios { TestClient, wait }
+import ../share/choice { Label }
 import ./arena { wait_until }
 import ./big_night {
   bus, car, closing_time, entry_count, fill_lot_a, garage, lot_a, lot_c, mark_full, overflow,
-  oversize, reopen_lot, set_up_night, standing_of, suite, to, with_buses_to,
+  oversize, remove_choice, reopen_lot, set_up_night, standing_of, suite, to, with_buses_to,
 }
+import ./lists
 import ./main { play }
 
 with scenarios, test_tabs
@@ -144,5 +146,29 @@ test "each marking, change and reopening has an entry" {
         "Lot marked full Mar 1, 2027, 11:00 PM",
       ]
     expect entry_count(crew) == 7
+  })
+}
+
+test "a lot or a vehicle can't be removed while a mark that's still on names it" {
+  is_reopened = each(false, true)
+  play(() => {
+    sam = set_up_night().sam
+    (east, west) = (
+      sam.send(Server.lists.add(:lot, Label { name: "East" })),
+      sam.send(Server.lists.add(:lot, Label { name: "West" })),
+    )
+    mark_full(sam, east, Plan {
+      ..to(garage),
+      own: Map.of_pairs([(car, mark.Replacement { lot: west })]),
+    })
+
+    expect remove_choice(sam, east) fails e
+      and e.message == "“East” is marked full. Reopen it first."
+    for named in [garage, car, west] {
+      expect remove_choice(sam, named) fails e and e.message.starts_with("The mark on “East” names")
+    }
+
+    if is_reopened { reopen_lot(sam, east) } else { wait_until(4, 0) }
+    for named in [garage, car, west, east] { remove_choice(sam, named) }
   })
 }

@@ -235,6 +235,10 @@ pub fn State.drop_ended_marks(edit self, now: Moment) {
   }
 }
 
+pub fn State.lot_whose_mark_names(self, choice_id: Int) -> Int? {
+  @marks.all().to_list().first_where(((lot, it)) => lot == choice_id or it.plan.names(choice_id))?.0
+}
+
 // Call this before the lot's mark is saved, or with no plan before it's removed.
 pub fn State.record_marking(edit self, tx: saved_state.Tx, lot: Int, plan: Plan?) {
   was = @mark_on(lot, tx.now)?.plan
@@ -375,6 +379,13 @@ pub State is saved_state.Stored {
 
     kept_markings = tx.keeps_rule("every change to a mark is in the history", are_marks_logged)
     proved require kept_markings
+
+    keeps_marked_choices = choices.all_changes(before.choices, (id, _, new_choice) => {
+      new_choice is not none or after.lot_whose_mark_names(id) is none
+    })
+
+    kept_marked = tx.keeps_rule("a choice stays listed while a mark names it", keeps_marked_choices)
+    proved require kept_marked
 
     end_in_time =
       marks.all_new_values(before.marks, it => it.until, until => until <= tx.now + longest_mark)

@@ -377,3 +377,10 @@ test "a mark's entry has the lot, the replacements, the supervisor and the time"
   unchanged = Marking { ..marking, after: none }
   expect broken_by("sam", db => db.record("marking 2", :marking(unchanged))) == rule
 }
+
+test "a choice stays listed while a mark names it" {
+  var marked = sample_state()
+  marked.marks.put(2, north_full)
+  expect broken_by("sam", db => db.choices.remove(3), before: marked)
+    == "a choice stays listed while a mark names it"
+}
