@@ -6,6 +6,7 @@
 //     Rule 4   Bus at a Concert     → Oversize
 import calls { Seen }
 import time
+import test_tabs { BrowserTab, css }
 import server/scenarios { TestClient }
 import ../share/mark { Plan, Replacement }
 import ../share/rule { Wording }
@@ -88,4 +89,20 @@ pub fn entry_count(crew: NightCrew) -> Int { crew.lee.send(Server.history.list(n
 pub fn remove_choice(supervisor: TestClient, id: Int) {
   listed = supervisor.send(Server.lists.all()).first_where(it => it.id == id) else never
   supervisor.send(Server.lists.remove(Seen.of(listed)))
+}
+
+// Picks these on Look up, unless they're picked already, and returns all that the sign then says.
+pub fn sign_for(tab: BrowserTab, picks: [Str]) -> Text {
+  for pick in picks {
+    if tab.texts(css(".picker [aria-pressed=true]")).has(pick) { continue }
+
+    // On a phone a list is folded down to its pick, which unfolds it.
+    for folded in tab.texts(css(".folded [aria-pressed=true]")) {
+      if not tab.is_visible(css(".picker button", text: pick)) { tab.click(css(".picker button", text: folded)) }
+    }
+
+    tab.click(css(".picker button", text: pick))
+  }
+
+  tab.texts(css(".sign")).join("")
 }

@@ -5,6 +5,7 @@ import ./account { signed_in }
 import ./big_night { set_up_night }
 import ./history
 import ./main { play, play_on }
+import ./marks
 
 with scenarios, test_tabs
 
@@ -16,11 +17,12 @@ fn summary(tab: BrowserTab) -> Text { tab.texts(css(".impact")).join("") }
 const old_head: [u8] = embed "../test/book_before_marks/state.0"
 const old_rows: [u8] = embed "../test/book_before_marks/state.1"
 
-test "in a book from before marks, a draft that changes only a note says so" {
+test "a book from before marks has every lot open, and a draft that changes only a note says so" {
   play_on([("data/state.0", old_head), ("data/state.1", old_rows)], () => {
     wait(15h)
     lee = signed_in("lee")
     expect lee.send(Server.history.list(none)).entries.size == 4
+    expect lee.send(Server.marks.current()).is_empty()
     tab = lee.open_tab("/rules/1/change")
     expect summary(tab) == no_driver
     tab.type("Note for attendants", "Gate 2")

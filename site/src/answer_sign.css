@@ -9,6 +9,7 @@
   font-size: clamp(2.25rem, 6vw, 3.5rem); font-weight: 800; line-height: 1.1;
 }
 .sign p { font-size: 1.1rem; font-weight: 550 }
+.sign .full { margin-bottom: .25rem; padding: .1rem .6rem; border-radius: .4rem; background: var(--ink); color: var(--fill) }
 
 /* Trouble is pale inside hazard tape, so that nobody takes it for the red lot or the gold one. */
 .trouble {

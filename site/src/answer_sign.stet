@@ -2,17 +2,23 @@
 import icons { Icon }
 import ../../share/book { Book }
 import ../../share/choice { Color }
+import ../../share/mark { Detour, Marks }
 import ../../share/matching { Answer }
 import ../../share/rule { Rule, Situation }
+import ./full_lots { full_text }
 import ./labels { RuleList }
 
 // `advice` says what to do about a gap or a conflict, and `extra` is drawn beside each deciding
-// rule.
-pub view ExplainedAnswer(book: Book, situation: Situation, advice: Str, extra: view(Rule)) {
+// rule. With no `marks` it goes by the rules alone.
+pub view ExplainedAnswer(book: Book, situation: Situation, marks: Marks = Map(), advice: Str, extra: view(Rule)) {
   live answer = matching.answer(book.rules, situation)
   live outranked = matching.outranked(book.rules, situation)
 
-  <Sign book={book} answer={@answer} advice={advice}/>
+  if mark.detour(marks, @answer.verdict, situation.vehicle) is some(detour) {
+    <DetourSign book={book} detour={detour} advice={advice}/>
+  } else {
+    <Sign book={book} answer={@answer} advice={advice}/>
+  }
   if not @answer.deciding.is_empty() {
     <RuleList id="deciding" book={book} rules={@answer.deciding} extra={extra}/>
   }
@@ -53,5 +59,24 @@ view Sign(book: Book, answer: Answer, advice: Str) {
         <p>"No rule covers this. {advice}"</p>
       </div>
     }
+  }
+}
+
+view DetourSign(book: Book, detour: Detour, advice: Str) {
+  if detour.last.lot is some(id) {
+    lot = book.label(id)
+    <div class="sign paint-{(lot.color else Color.black).name}">
+      <p class="full">{full_text(book, detour.full)}</p>
+      <p>"Send them to"</p>
+      <h2>{lot.name}</h2>
+      if not detour.last.note.is_blank() { <p>{detour.last.note}</p> }
+    </div>
+  } else {
+    <div class="sign trouble gap">
+      <h2><Icon name={icons.circle_parking_off}/>"No lot"</h2>
+      <p>{full_text(book, detour.full)}</p>
+      if not detour.last.note.is_blank() { <p>{detour.last.note}</p> }
+      <p>{advice}</p>
+    </div>
   }
 }

@@ -8,6 +8,7 @@ import widgets/toasts
 import ../../src/account { Me }
 import ../../src/answers
 import ../../src/drafts
+import ../../src/marks
 import ../../src/today
 import ./sign_in { SignInAgain }
 import ./signal_line { SignalLine, SignalNotices }
@@ -34,6 +35,7 @@ pub view Shell(children: view()) in Layout {
   // so that it still opens with no signal.
   live book = await Server.answers.approved()
   live _today = await Server.today.current()
+  live heard_marks = await Server.marks.current()
 
   task live { await Server.follow_changes() }
 
@@ -53,7 +55,7 @@ pub view Shell(children: view()) in Layout {
           <NavLink href="/people" class="crew-link"><Icon name={icons.users}/>"Crew"</NavLink>
         }
       </nav>
-      <SignalLine book={@book}/>
+      <SignalLine book={@book} heard_marks={@heard_marks}/>
       <SignalNotices/>
       <AccountMenu me={@me}/>
     </header>

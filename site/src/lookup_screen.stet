@@ -7,8 +7,10 @@ import ../../share/book { Book }
 import ../../share/choice { Kind }
 import ../../share/rule { Situation }
 import ../../src/answers
+import ../../src/marks
 import ../../src/today
 import ./answer_sign { ExplainedAnswer }
+import ./full_lots { marks_now }
 import ./labels { KindIcon, LabelText }
 import ./layout { ListsNeeded, Shell }
 import ./today_line { TodayLine }
@@ -22,6 +24,8 @@ view LookupScreen(
 ) at "/" in Shell {
   live book = await Server.answers.approved()
   live last_heard = await Server.today.current()
+  live heard_marks = await Server.marks.current()
+  live full = marks_now(@heard_marks)
 
   // With no signal the page isn't told that today's event is over, so it watches the clock too.
   var now = Clock.now()
@@ -81,7 +85,7 @@ view LookupScreen(
       </div>
       <div class="stack answer" aria-live="polite" tabindex="-1">
         if @situation is some(situation) {
-          <ExplainedAnswer book={@book} situation={situation} advice="Ask your supervisor."/>
+          <ExplainedAnswer book={@book} situation={situation} marks={@full.still_on} advice="Ask your supervisor."/>
           <button class="primary next" on.click={(@pass, @vehicle) = (none, none)}>
             "Next vehicle"
           </button>

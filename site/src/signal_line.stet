@@ -3,27 +3,29 @@ import locale
 import notices { Notice, Notices }
 import tab
 import ../../share/book { Book }
+import ../../share/mark { Marks }
 import ../../src/answers
+import ../../src/marks
 
 const check_every = 15s
 const overdue_after = 45s
 
-// `book` is the one that the screens answer from.
-pub view SignalLine(book: Book) {
+// `book` and `heard_marks` are those that the screens answer from.
+pub view SignalLine(book: Book, heard_marks: Marks) {
   var current_at = Clock.now()
   var now = Clock.now()
   var is_overdue = false
   live is_reported = notices.all.any(is_lost_touch)
 
   // Hearing of no change doesn't show that there was none, so this asks. The server only sends the
-  // book if it differs.
+  // book or the marks if they differ.
   task confirm_book {
     run while tab.visible and not Server.session_ended
-    restart on book, @is_reported
+    restart on book, heard_marks, @is_reported
 
     loop {
       asked_at = Clock.now()
-      is_current = (await Server.answers.approved() == book) catch _ { false }
+      is_current = (await Server.answers.approved() == book and await Server.marks.current() == heard_marks) catch _ { false }
       if is_current { (@current_at, @is_overdue) = (asked_at, false) }
       await sleep(check_every)
     }
