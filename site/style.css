@@ -12,6 +12,7 @@
 @media (width < 48rem) { .shell nav .badge { position: absolute; top: .2rem; inset-inline-start: 58% } }
 @media (width < 68rem) { .role-title, .shell .crew-link { display: none } }
 @media (48rem <= width < 60rem) { .shell .brand-name { display: none } }
+@media (48rem <= width < 74rem) { .shell nav:has(.crew-link) svg { display: none } } /* A supervisor has the most links. */
 @media print { .shell > header { display: none } }
 .brand-mark {
   display: inline-grid; place-items: center; flex: none; width: 1.7em; height: 1.7em;

@@ -9,7 +9,6 @@ import ./big_night {
   entry_count, fill_lot_a, garage, lot_a, mark_full, overflow, oversize, remove_choice, reopen_lot,
   set_up_night, sign_for, to, with_buses_to,
 }
-import ./history
 import ./lists
 import ./main { play }
 import ./marks

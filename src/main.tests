@@ -3,10 +3,12 @@ import calls { Edit }
 import test_tabs { css }
 import server/scenarios
 import ../share/choice { Label }
+import ../share/mark { Plan, Replacement }
 import ../share/rule { Wording }
 import ./account
+import ./big_night { mark_full, to }
 import ./lists
-import ./stadium { car, game, propose, publish, set_up_book, south }
+import ./stadium { car, game, north, propose, publish, set_up_book, south }
 
 // Starts the server and runs a scene.
 pub fn play(scene: fn()) { play_on([], scene) }
@@ -34,12 +36,17 @@ test "every screen fits a phone and a tablet, even with the longest names"
       (sam.send(Server.lists.add(:pass, longest)), sam.send(Server.lists.add(:lot, longest)))
     publish(sam, Wording { pass, lot, note: "W".repeat(200) })
     _ = propose(sam, Wording { pass, vehicle: car, lot: south, note: "W".repeat(200) })
+    van = sam.send(Server.lists.add(:vehicle, longest))
+    wordy = Replacement { lot, note: "W".repeat(200) }
+    mark_full(sam, north, Plan { usual: wordy, own: Map.of_pairs([(van, wordy)]) })
+    mark_full(sam, lot, to(south, note: wordy.note))
     _ = sam.send(Server.account.rename(Edit.of("Supervisor", "W".repeat(100))))
 
     tab = sam.open_tab("/")
     lookup: Text = "/?pass={pass}&vehicle={car}&occasion={game}&picked_at={Clock.now().ms()}"
     for address in [
       lookup,
+      "/lots",
       "/rules",
       "/rules/5/change",
       "/drafts",
@@ -82,6 +89,7 @@ test "no run of clicks breaks a screen" with scenarios, test_tabs {
   play(() => {
     sam = set_up_book()
     _ = propose(sam, Wording { lot: south })
-    sam.open_tab(each("/", "/grid", "/drafts", "/lists", "/rules/1/change")).run_random_steps(40)
+    sam.open_tab(each("/", "/grid", "/drafts", "/lists", "/lots", "/rules/1/change"))
+      .run_random_steps(40)
   })
 }

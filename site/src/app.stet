@@ -9,6 +9,7 @@ import ./grid_screen
 import ./history_screen
 import ./lists_screen
 import ./lookup_screen
+import ./lots_screen
 import ./people_screen
 import ./reset_screens
 import ./rules_screen

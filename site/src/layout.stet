@@ -44,6 +44,9 @@ pub view Shell(children: view()) in Layout {
       <a class="brand" href="/" aria-label="Which Lot Today"><Brand/></a>
       <nav>
         <NavLink href="/"><Icon name={icons.signpost}/>"Look up"</NavLink>
+        if @me.may_supervise {
+          <NavLink href="/lots"><Icon name={icons.square_parking}/>"Lots"</NavLink>
+        }
         <NavLink href="/rules"><Icon name={icons.book_open}/>"Rules"</NavLink>
         if @me.may_draft {
           <DraftsLink/>

@@ -1,0 +1,106 @@
+// Where a supervisor marks a lot full, and sees where its drivers end up.
+import calls
+import locale
+import widgets/toasts
+import ../../share/book { Book }
+import ../../share/mark { Detour, Marks }
+import ../../src/answers
+import ../../src/marks { Standing }
+import ./full_lots { full_text, marks_now }
+import ./labels { LabelText }
+import ./layout { ListsNeeded, Shell }
+import ./mark_editor { MarkEditor }
+
+view LotsScreen() at "/lots" in Shell {
+  live book = await Server.answers.approved()
+  live standings = await Server.marks.standings()
+  live full = marks_now(Map.of_pairs(@standings.filter_map(it => it.mark.map(on => (it.lot, on)))))
+  var edited_lot: Int? = none
+
+  <title>"Lots"</title>
+  <hgroup>
+    <h1>"Lots"</h1>
+    <p>"Mark a lot full, and attendants send its drivers on at once."</p>
+  </hgroup>
+  if not @book.has_every_list() {
+    <ListsNeeded/>
+  } else {
+    <ul class="lots">
+      for standing in @standings {
+        label = @book.label(standing.lot)
+        <li>
+          <h2><LabelText label={label}/></h2>
+          if @full.still_on.get(standing.lot) is some(on) {
+            <ReopenButton name={label.name} standing={standing}/>
+            <button aria-label="Change the mark on {label.name}" on.click={@edited_lot = standing.lot}>
+              "Change"
+            </button>
+            <p>
+              <span class="badge danger">"Full"</span>
+              <small class="muted">" until {locale.moment_time(on.until)}"</small>
+            </p>
+            <Outcomes book={@book} marks={@full.still_on} lot={standing.lot}/>
+          } else {
+            <span class="status success">"Open"</span>
+            <button aria-label="Mark {label.name} full" on.click={@edited_lot = standing.lot}>
+              "Mark full"
+            </button>
+          }
+        </li>
+      }
+    </ul>
+  }
+  if @standings.first_where(it => it.lot == @edited_lot) is some(edited) {
+    <MarkEditor book={@book} marks={@full.still_on} standing={edited} on.close={@edited_lot = none}/>
+  }
+}
+
+view ReopenButton(name: Str, standing: Standing) {
+  live decision = calls.deciding_on(standing)
+
+  <button
+    aria-label="Reopen {name}"
+    on.click={
+      await Server.marks.reopen(@decision.seen)
+      toasts.show("{name} is open.", kind: :success)
+    }
+  >
+    "Reopen"
+  </button>
+}
+
+// Where each vehicle ends up from a full lot.
+view Outcomes(book: Book, marks: Marks, lot: Int) {
+  <ul class="outcomes">
+    for at, outcome in outcomes(book, marks, lot) key at {
+      (passed, last) = (outcome.detour.full[1..], outcome.detour.last)
+      <li>
+        "{outcome.vehicles.join(", ")} → "
+        if last.lot is some(id) {
+          <strong><LabelText label={book.label(id)}/></strong>
+        } else {
+          <strong class="nowhere conflict">"Nowhere"</strong>
+        }
+        if not last.note.is_blank() { <span class="muted">" “{last.note}”"</span> }
+        if not passed.is_empty() { <div><small class="muted">{full_text(book, passed)}</small></div> }
+      </li>
+    }
+  </ul>
+}
+
+// Vehicles that go the same way share a line.
+data Outcome { vehicles: List<Text>, detour: Detour }
+
+fn outcomes(book: Book, marks: Marks, lot: Int) -> List<Outcome> {
+  var found = List<Outcome>()
+  for vehicle in book.list(:vehicle) {
+    detour = mark.detour(marks, :go(lot), vehicle.id) else continue
+    if found.find_where(it => it.detour == detour) is some(at) {
+      found[at].vehicles.push(vehicle.label.name)
+    } else {
+      found.push(Outcome { vehicles: [vehicle.label.name], detour })
+    }
+  }
+
+  found
+}
