@@ -1,4 +1,5 @@
 .situation { width: 44rem }
+.full-line { overflow-wrap: anywhere }
 .stats { grid-template-columns: repeat(3, auto) }
 
 /* On paper it's one event's answers, for a booth that has no signal. */

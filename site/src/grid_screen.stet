@@ -8,7 +8,9 @@ import ../../share/impact
 import ../../share/matching
 import ../../share/rule { Situation }
 import ../../src/drafts
+import ../../src/marks
 import ./answer_sign { ExplainedAnswer }
+import ./full_lots { full_text, marks_now }
 import ./grid_tables { EventGrid, ProblemTable }
 import ./impact_report { situation_text }
 import ./layout { ListsNeeded, Shell }
@@ -16,8 +18,11 @@ import ./layout { ListsNeeded, Shell }
 view GridScreen(edit occasion: Int? = none, edit preview: Bool = false) at "/grid" in Shell {
   live approved = await Server.drafts.workbook()
   live all = await Server.drafts.list()
+  live heard_marks = await Server.marks.current()
   var opened: Situation? = none
 
+  live full = marks_now(@heard_marks)
+  live full_ids = @approved.list(:lot).map(it => it.id).filter(id => @full.still_on.has(id))
   live waiting = @all.filter(it => it.is_waiting).map(it => it.proposal.change)
   live is_preview = @preview and not @waiting.is_empty()
   live book = if @is_preview { impact.with_changes(@approved, @waiting) } else { @approved }
@@ -44,6 +49,11 @@ view GridScreen(edit occasion: Int? = none, edit preview: Bool = false) at "/gri
   if @book.has_every_list() and @shown_event is some(shown_event) {
     if @is_preview {
       <p class="alert primary">"This is a preview. Attendants still get the approved answers."</p>
+    }
+    if not @full_ids.is_empty() {
+      <p class="alert warning screen-only full-line">
+        "{full_text(@approved, @full_ids)} The grid goes by the rules alone."
+      </p>
     }
     <Totals total={coverage.situations(@book).size} problems={@problems}/>
     <tabs.Tabs

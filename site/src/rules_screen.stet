@@ -7,6 +7,8 @@ import ../../share/choice { Color }
 import ../../share/coverage { Reach }
 import ../../src/account
 import ../../src/answers
+import ../../src/marks
+import ./full_lots { marks_now }
 import ./labels { Swatch }
 import ./layout { Shell }
 
@@ -16,6 +18,7 @@ data RuleRow {
   pass: Text,
   vehicle: Text,
   event: Text,
+  lot_id: Int,
   lot: Text,
   color: Color?,
   note: Text,
@@ -28,6 +31,8 @@ RuleRow is fields.Fields
 view RulesScreen() at "/rules" in Shell {
   live book = await Server.answers.approved()
   live me = await Server.account.me()
+  live heard_marks = await Server.marks.current()
+  live full = marks_now(@heard_marks)
   live columns = [
     data_table.column("title", "Rule"),
     data_table.column("pass", "Pass", filter: true),
@@ -55,7 +60,7 @@ view RulesScreen() at "/rules" in Shell {
     view cell(row, field) {
       match field {
         "title" => <b>{row.title}</b>
-        "lot" => <LotCell row={row}/>
+        "lot" => <LotCell row={row} is_full={@full.still_on.has(row.lot_id)}/>
         "answers"
           if row.answers + row.conflicts == 0 and @book.has_every_list() => <span class="badge">
             "Always outranked"
@@ -91,6 +96,7 @@ fn rows_of(book: Book) -> List<RuleRow> {
       pass: phrase.pass?.name else left_open,
       vehicle: phrase.vehicle?.name else left_open,
       event: phrase.event?.name else left_open,
+      lot_id: rule.wording.lot,
       lot: phrase.lot.name,
       color: phrase.lot.color,
       note: phrase.note,
@@ -100,9 +106,10 @@ fn rows_of(book: Book) -> List<RuleRow> {
   })
 }
 
-view LotCell(row: RuleRow) {
+view LotCell(row: RuleRow, is_full: Bool) {
   <div>
     <b class="label-text"><Swatch color={row.color}/>{row.lot}</b>
+    if is_full { " " <span class="badge danger">"Full"</span> }
     if not row.note.is_blank() { <div><small class="muted">{row.note}</small></div> }
   </div>
 }
