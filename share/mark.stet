@@ -25,7 +25,8 @@ pub data OwnPhrase { vehicle: Label, replacement: ReplacementPhrase }
 pub fn Plan.for_vehicle(self, vehicle: Int) -> Replacement { @own.get(vehicle) else @usual }
 
 pub fn Plan.names(self, choice_id: Int) -> Bool {
-  @usual.lot == choice_id or @own.any((vehicle, own) => vehicle == choice_id or own.lot == choice_id)
+  @usual.lot == choice_id
+    or @own.any((vehicle, own) => vehicle == choice_id or own.lot == choice_id)
 }
 
 pub fn still_on(marks: Marks, now: Moment) -> Marks { marks.filter((_, mark) => now < mark.until) }

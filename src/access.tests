@@ -23,7 +23,7 @@ test "each route keeps users apart" with scenarios {
     :shared("/_calls/account/join"),
     :shared("/_calls/reset/*"),
     :shared("/_calls/answers/* /_calls/drafts/workbook /_calls/drafts/list"),
-    :shared("/_calls/history/list /_calls/today/current /_calls/marks/current"),
+    :shared("/_calls/history/list /_calls/today/current /_calls/marks/current /_calls/marks/clock"),
     :shared("/_calls/drafts/reword /_calls/drafts/retire"),
     :shared_input("/_calls/drafts/*", "pass"),
     :shared_input("/_calls/drafts/*", "vehicle"),
@@ -76,7 +76,7 @@ test "nothing that an attendant is sent depends on a draft" with scenarios {
 // A route that's added later has to refuse attendants too, unless it's listed here.
 const not_for_attendants = """
   /_calls/* except /_calls/answers/* /_calls/account/* /_calls/reset/* /_calls/session
-  /_calls/sign_out /_calls/today/current /_calls/marks/current
+  /_calls/sign_out /_calls/today/current /_calls/marks/current /_calls/marks/clock
   """
 
 fn play_with_lists(scene: fn()) {

@@ -43,7 +43,9 @@ pub fn set_up_arena() -> Crew {
 
 // It's five hours behind UTC when a scene begins, which is on Monday March 1 at 4 a.m. by its
 // clock.
-pub fn adas_phone(zone: Str = "America/New_York") -> BrowserTab { phone_of("ada", zone, browser: "phone") }
+pub fn adas_phone(zone: Str = "America/New_York") -> BrowserTab {
+  phone_of("ada", zone, browser: "phone")
+}
 
 pub fn phone_of(handle: Str, zone: Str = "America/New_York", browser: Str? = none) -> BrowserTab {
   phone = open_blank_tab(browser: browser else handle)

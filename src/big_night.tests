@@ -5,8 +5,8 @@
 //     Rule 3   Season at a Concert  → Overflow
 //     Rule 4   Bus at a Concert     → Oversize
 import calls { Seen }
-import time
 import test_tabs { BrowserTab, css }
+import time
 import server/scenarios { TestClient }
 import ../share/mark { Plan, Replacement }
 import ../share/rule { Wording }
@@ -98,7 +98,9 @@ pub fn sign_for(tab: BrowserTab, picks: [Str]) -> Text {
 
     // On a phone a list is folded down to its pick, which unfolds it.
     for folded in tab.texts(css(".folded [aria-pressed=true]")) {
-      if not tab.is_visible(css(".picker button", text: pick)) { tab.click(css(".picker button", text: folded)) }
+      if not tab.is_visible(css(".picker button", text: pick)) {
+        tab.click(css(".picker button", text: folded))
+      }
     }
 
     tab.click(css(".picker button", text: pick))

@@ -160,3 +160,18 @@ test "a replacement's new name is on the sign, but not in the mark's entry" {
     remove_choice(crew.sam, garage)
   })
 }
+
+// A `wait` would put the simulated phone's clock right, so this can't go on until the mark ends.
+test "a phone whose clock is fast doesn't end a mark early, with or without a signal" {
+  play(() => {
+    fill_lot_a(set_up_night().sam)
+    device = scenarios.host("phone")
+    device.move_clock(11h)
+    device.run_function(() => {
+      phone = adas_phone()
+      expect sign_for(phone, ["Suite", "Car"]) == to_garage
+      phone.set_network(:offline)
+      expect sign_for(phone, ["Bus"]) == "Lot A is full. Send them to Oversize"
+    })
+  })
+}

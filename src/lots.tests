@@ -163,3 +163,19 @@ test "only a supervisor gets the list" {
     expect tab.is_visible("Back to the answer book")
   })
 }
+
+test "a supervisor whose clock is wrong gets a mark that ends when it shows 4 a.m." {
+  server_lead = each(-20m, 20m)
+  play(() => {
+    crew = set_up_night()
+    device = scenarios.host("phone")
+    device.move_clock(-server_lead)
+    device.run_function(() => {
+      phone = lots_on("sam")
+      mark_by_form(phone, "Lot A", "Garage")
+      expect rows(phone)[0].starts_with("Lot A Reopen Change Full until 4:00 AM")
+    })
+
+    expect crew.ada.send(Server.marks.current())[lot_a].until == closing_time + server_lead
+  })
+}

@@ -10,6 +10,9 @@ export query current(_: User, db: State, now: Now) -> Marks {
   mark.still_on(db.marks.all().to_map(), now)
 }
 
+// A mark ends by this clock, since a phone's may be wrong.
+export query clock(_: User, now: Now) -> Moment { now }
+
 // `revision` tells a lot that's been marked and reopened from one that's been left alone.
 pub data Standing { key lot: Int, mark: Mark?, revision: Int }
 

@@ -19,7 +19,15 @@ fn outcome<T, E>(call: fn() -> T fails E) -> Outcome<T, E> {
 }
 
 // Every query that doesn't take `Staff`. Add a case for each new one.
-pub type Query = me | book | todays_event | full_lots | workbook | open_drafts | entries(cursor: Text?)
+pub type Query =
+  | me
+  | book
+  | todays_event
+  | full_lots
+  | clock
+  | workbook
+  | open_drafts
+  | entries(cursor: Text?)
 
 // An attendant gets the same reply or the same refusal, whatever the drafts and their history are.
 pub fn no_query_tells(
@@ -38,6 +46,7 @@ pub fn no_query_tells(
     :book => agree(db, swapped, it => answers.approved(user, it))
     :todays_event => agree(db, swapped, it => today.current(user, it, now))
     :full_lots => agree(db, swapped, it => marks.current(user, it, now))
+    :clock => agree(db, swapped, _ => marks.clock(user, now))
     :workbook => agree(db, swapped, it => drafts.workbook(user, it))
     :open_drafts => agree(db, swapped, it => drafts.list(user, it))
     :entries(cursor) => agree(db, swapped, it => history.list(user, it, cursor))

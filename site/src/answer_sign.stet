@@ -10,7 +10,13 @@ import ./labels { RuleList }
 
 // `advice` says what to do about a gap or a conflict, and `extra` is drawn beside each deciding
 // rule. With no `marks` it goes by the rules alone.
-pub view ExplainedAnswer(book: Book, situation: Situation, marks: Marks = Map(), advice: Str, extra: view(Rule)) {
+pub view ExplainedAnswer(
+  book: Book,
+  situation: Situation,
+  marks: Marks = Map(),
+  advice: Str,
+  extra: view(Rule),
+) {
   live answer = matching.answer(book.rules, situation)
   live outranked = matching.outranked(book.rules, situation)
 

@@ -3,21 +3,37 @@ import locale
 import tab
 import ../../share/book { Book }
 import ../../share/mark { Marks }
+import ../../src/marks
+
+// How far the server's clock is ahead of this device's. It's in whole minutes, so that a slow reply
+// isn't taken for a wrong clock.
+var server_lead = 0s
+
+pub fn by_server_clock(on_device: Moment) -> Moment { on_device + @server_lead }
+pub fn by_device_clock(on_server: Moment) -> Moment { on_server - @server_lead }
+
+pub fn compare_clocks() {
+  // With no signal the last lead stands.
+  on_server = (await Server.marks.clock()) catch _ { return }
+  @server_lead = 1m * (on_server - Clock.now() + 30s).ms().floor_div(1m.ms())
+}
 
 // With no signal the page isn't told that a mark has ended, so this watches the clock too.
 pub helper marks_now(heard: Marks) {
   var now = Clock.now()
-  pub live still_on = mark.still_on(heard, @now)
+  pub live still_on = mark.still_on(heard, by_server_clock(@now))
 
   task watch_clock {
     run while tab.visible and not heard.is_empty()
-    restart on heard
+    restart on heard, @server_lead
 
     loop {
       @now = Clock.now()
 
       // Timers stand still while a device sleeps, so this never waits for long.
-      await sleep((@still_on.map((_, it) => it.until - @now) + [10s]).min() else never)
+      await sleep(
+        (@still_on.map((_, it) => by_device_clock(it.until) - @now) + [10s]).min() else never
+      )
     }
   }
 }

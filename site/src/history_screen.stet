@@ -12,7 +12,9 @@ view HistoryScreen(cursor: Text? = none) at "/history" in Shell {
   <title>"History"</title>
   <hgroup>
     <h1>"History"</h1>
-    <p>"Every change to the rules, in the words that were approved, every rename and every full lot."</p>
+    <p>
+      "Every change to the rules, in the words that were approved, every rename and every full lot."
+    </p>
   </hgroup>
   if @page.entries.is_empty() {
     <div class="empty">

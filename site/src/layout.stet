@@ -2,6 +2,7 @@
 import avatar { Avatar }
 import icons { Icon }
 import router
+import tab
 import widgets/dialog
 import widgets/menus
 import widgets/toasts
@@ -10,6 +11,7 @@ import ../../src/answers
 import ../../src/drafts
 import ../../src/marks
 import ../../src/today
+import ./full_lots { compare_clocks }
 import ./sign_in { SignInAgain }
 import ./signal_line { SignalLine, SignalNotices }
 
@@ -38,6 +40,15 @@ pub view Shell(children: view()) in Layout {
   live heard_marks = await Server.marks.current()
 
   task live { await Server.follow_changes() }
+
+  task check_clock {
+    run while tab.visible and not Server.session_ended
+
+    loop {
+      await compare_clocks()
+      await sleep(1m)
+    }
+  }
 
   <div class="shell">
     <header class="dark">

@@ -85,7 +85,12 @@ view LookupScreen(
       </div>
       <div class="stack answer" aria-live="polite" tabindex="-1">
         if @situation is some(situation) {
-          <ExplainedAnswer book={@book} situation={situation} marks={@full.still_on} advice="Ask your supervisor."/>
+          <ExplainedAnswer
+            book={@book}
+            situation={situation}
+            marks={@full.still_on}
+            advice="Ask your supervisor."
+          />
           <button class="primary next" on.click={(@pass, @vehicle) = (none, none)}>
             "Next vehicle"
           </button>

@@ -6,7 +6,7 @@ import ../../share/book { Book }
 import ../../share/mark { Detour, Marks }
 import ../../src/answers
 import ../../src/marks { Standing }
-import ./full_lots { full_text, marks_now }
+import ./full_lots { by_device_clock, full_text, marks_now }
 import ./labels { LabelText }
 import ./layout { ListsNeeded, Shell }
 import ./mark_editor { MarkEditor }
@@ -32,12 +32,15 @@ view LotsScreen() at "/lots" in Shell {
           <h2><LabelText label={label}/></h2>
           if @full.still_on.get(standing.lot) is some(on) {
             <ReopenButton name={label.name} standing={standing}/>
-            <button aria-label="Change the mark on {label.name}" on.click={@edited_lot = standing.lot}>
+            <button
+              aria-label="Change the mark on {label.name}"
+              on.click={@edited_lot = standing.lot}
+            >
               "Change"
             </button>
             <p>
               <span class="badge danger">"Full"</span>
-              <small class="muted">" until {locale.moment_time(on.until)}"</small>
+              <small class="muted">" until {locale.moment_time(by_device_clock(on.until))}"</small>
             </p>
             <Outcomes book={@book} marks={@full.still_on} lot={standing.lot}/>
           } else {
@@ -51,7 +54,12 @@ view LotsScreen() at "/lots" in Shell {
     </ul>
   }
   if @standings.first_where(it => it.lot == @edited_lot) is some(edited) {
-    <MarkEditor book={@book} marks={@full.still_on} standing={edited} on.close={@edited_lot = none}/>
+    <MarkEditor
+      book={@book}
+      marks={@full.still_on}
+      standing={edited}
+      on.close={@edited_lot = none}
+    />
   }
 }
 
@@ -82,7 +90,9 @@ view Outcomes(book: Book, marks: Marks, lot: Int) {
           <strong class="nowhere conflict">"Nowhere"</strong>
         }
         if not last.note.is_blank() { <span class="muted">" “{last.note}”"</span> }
-        if not passed.is_empty() { <div><small class="muted">{full_text(book, passed)}</small></div> }
+        if not passed.is_empty() {
+          <div><small class="muted">{full_text(book, passed)}</small></div>
+        }
       </li>
     }
   </ul>

@@ -6,6 +6,7 @@ import ../../share/book { Book }
 import ../../share/mark { Marks, Plan, Replacement }
 import ../../share/rule { Note }
 import ../../src/marks { Standing }
+import ./full_lots { by_server_clock }
 import ./work_day { WorkDay }
 
 // A plan, with a row for every vehicle.
@@ -23,7 +24,7 @@ pub view MarkEditor(book: Book, marks: Marks, standing: Standing, on.close) {
     day = WorkDay.around(Clock.now()) else fail calls.invalid("Set this device's time zone first.")
     own = entries.rows.filter_map(row => row.own.map(it => (row.vehicle, it)))
     plan = Plan { usual: entries.usual, own: Map.of_pairs(own) }
-    await Server.marks.save(@decision.seen, plan, day.until)
+    await Server.marks.save(@decision.seen, plan, by_server_clock(day.until))
   }
 
   <dialog.Dialog aria-label={@title} on.close={on.close()}>
@@ -63,7 +64,9 @@ pub view MarkEditor(book: Book, marks: Marks, standing: Standing, on.close) {
       }
       <footer>
         <button type="button" on.click={on.close()}>"Cancel"</button>
-        <button class="primary">if marks.has(standing.lot) { "Save" } else { "Mark full" }</button>
+        <button class="primary">
+          if marks.has(standing.lot) { "Save" } else { "Mark full" }
+        </button>
       </footer>
     </form>
   </dialog.Dialog>
@@ -85,7 +88,12 @@ fn options(book: Book, marks: Marks, lot: Int, kept: Replacement) -> List<LotOpt
   })
 }
 
-view ReplacementFields(edit lot: Draft<Int?>, edit note: Draft<Note>, options: List<LotOption>, for_whom: Str = "") {
+view ReplacementFields(
+  edit lot: Draft<Int?>,
+  edit note: Draft<Note>,
+  options: List<LotOption>,
+  for_whom: Str = "",
+) {
   <div>
     <label>
       "Replacement{for_whom}"

@@ -25,7 +25,11 @@ pub view SignalLine(book: Book, heard_marks: Marks) {
 
     loop {
       asked_at = Clock.now()
-      is_current = (await Server.answers.approved() == book and await Server.marks.current() == heard_marks) catch _ { false }
+      is_current = (await Server.answers.approved() == book
+          and await Server.marks.current() == heard_marks) catch _ {
+        false
+      }
+
       if is_current { (@current_at, @is_overdue) = (asked_at, false) }
       await sleep(check_every)
     }

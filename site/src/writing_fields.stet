@@ -64,7 +64,12 @@ pub view WritingFields(edit writing: Draft<Writing>, book: Book, number: Int?, o
     <div class="outcome">
       <h2>"If it's approved"</h2>
       if @wording is some(wording) {
-        <ImpactReport book={book} shifts={impact.shifts(book, Change.to(wording, number))} changes_note={@changes_note} is_open/>
+        <ImpactReport
+          book={book}
+          shifts={impact.shifts(book, Change.to(wording, number))}
+          changes_note={@changes_note}
+          is_open
+        />
       } else {
         <p class="muted">"Choose a lot to see which answers would change."</p>
       }
