@@ -22,27 +22,108 @@ pub data PlanPhrase { usual: ReplacementPhrase, own: List<OwnPhrase> }
 pub data ReplacementPhrase { lot: Label?, note: Text }
 pub data OwnPhrase { vehicle: Label, replacement: ReplacementPhrase }
 
-pub fn Plan.for_vehicle(self, vehicle: Int) -> Replacement { @own.get(vehicle) else @usual }
+pub fn Plan.for_vehicle(self, vehicle: Int) -> Replacement {
+  claim result == replacement_for(self, vehicle)
+  claim if result.lot is some(lot) { sends_to(self, lot) }
+
+  @own.get(vehicle) else @usual
+}
 
 pub fn Plan.names(self, choice_id: Int) -> Bool {
+  claim result == (@own.has(choice_id) or sends_to(self, choice_id))
+
   @usual.lot == choice_id
     or @own.any((vehicle, own) => vehicle == choice_id or own.lot == choice_id)
 }
 
-pub fn still_on(marks: Marks, now: Moment) -> Marks { marks.filter((_, mark) => now < mark.until) }
+pub fn still_on(marks: Marks, now: Moment) -> Marks {
+  claim every lot: Int {
+    result.has(lot) == (marks.has(lot) and now < marks[lot].until)
+  }
+
+  claim every lot, kept in result { kept == marks[lot] }
+  claim if leads_onward(marks) { leads_onward(result) }
+
+  marks.filter((_, mark) => now < mark.until)
+}
 
 // `full` has the lots that a driver passes, in order. `last` is the last one's replacement.
 pub data Detour { full: List<Int>, last: Replacement }
 
 // None means that the rules' verdict stands.
 pub fn detour(marks: Marks, verdict: Verdict, vehicle: Int) -> Detour? {
+  // Marks change just the answers whose rules give a full lot.
+  claim (result is not none) == (verdict is :go(lot) and marks.has(lot))
+
+  // Nobody is sent to a full lot.
+  claim if result?.last.lot is some(lot) { not marks.has(lot) }
+
+  claim if result is some(found) {
+    verdict is :go(lot) and is_followed(found, marks, lot, vehicle)
+  }
+
   :go(first) = verdict else return none
   var found = Detour { full: [first], last: (try marks.get(first)).plan.for_vehicle(vehicle) }
   while found.last.lot is some(next) and marks.get(next) is some(mark) {
-    if found.full.has(next) { panic("the server never saves marks that lead in a circle") }
+    invariant is_followed(found, marks, first, vehicle)
+    invariant if leads_onward(marks) {
+      every passed in found.full {
+        marks[passed].turn <= marks[found.full[found.full.size - 1]].turn
+      }
+    }
+
+    if found.full.has(next) {
+      prove not leads_onward(marks)
+      panic("the server never saves marks that lead in a circle")
+    }
+
     found.full.push(next)
     found.last = mark.plan.for_vehicle(vehicle)
   }
 
   found
+}
+
+// ## The ticket's words
+
+spec fn replacement_for(plan: Plan, vehicle: Int) -> Replacement {
+  if plan.own.has(vehicle) { plan.own[vehicle] } else { plan.usual }
+}
+
+pub spec fn sends_to(plan: Plan, lot: Int) -> Bool {
+  plan.usual.lot == lot or any _, own in plan.own { own.lot == lot }
+}
+
+// It starts at `first`, and each full lot's own mark gives the next lot for this vehicle.
+spec fn is_followed(found: Detour, marks: Marks, first: Int, vehicle: Int) -> Bool {
+  found.full.first() == first and every at in 0..found.full.size {
+    marks.get(found.full[at]) is some(mark)
+      and if at + 1 < found.full.size {
+        replacement_for(mark.plan, vehicle).lot == found.full[at + 1]
+      } else {
+        replacement_for(mark.plan, vehicle) == found.last
+      }
+  }
+}
+
+// A replacement that's full filled later than the lot that it replaces.
+pub spec fn leads_onward(marks: Marks) -> Bool {
+  every _, earlier in marks {
+    every lot, later in marks {
+      if sends_to(earlier.plan, lot) { earlier.turn < later.turn }
+    }
+  }
+}
+
+// ## The harm that mustn't happen
+
+// No run of replacements comes back to where it began, even by changing vehicles on the way.
+pub proof fn no_way_leads_back(marks: Marks, way: [Int]) {
+  require leads_onward(marks) and way.size >= 2
+  require every lot in way { marks.has(lot) }
+  require every at in 1..way.size { sends_to(marks[way[at - 1]].plan, way[at]) }
+  claim marks[way[0]].turn < marks[way[way.size - 1]].turn
+  claim way[0] != way[way.size - 1]
+
+  if way.size > 2 { no_way_leads_back(marks, way[1..]) }
 }

@@ -7,6 +7,13 @@ import ./state { State, longest_mark }
 
 // The page follows these by itself, so it goes on sending drivers on where there's no signal.
 export query current(_: User, db: State, now: Now) -> Marks {
+  claim succeeds and every lot: Int {
+    result.get(lot)
+      == (if db.marks.row(lot) is some(it) and now < it.until { some(it) } else { none })
+  }
+
+  claim if succeeds and db.has_no_circles() { mark.leads_onward(result) }
+
   mark.still_on(db.marks.all().to_map(), now)
 }
 
@@ -34,28 +41,36 @@ export mutation save(
   plan: Plan,
   until: Moment,
 ) {
+  claim if succeeds { is_unchanged(seen.value, old db, tx.now) }
+
+  // The mark says what was asked, and ends when it was asked to, unless that's over 25 hours on.
+  claim if succeeds {
+    db.marks.row(seen.value.lot) is some(saved)
+      and saved.plan == plan
+      and saved.until == min(until, tx.now + 25h)
+  }
+
+  claim if succeeds { is_allowed(plan, seen.value.lot, old db, tx.now) }
+  claim if succeeds { changes_only(seen.value.lot, old db, db, tx.now) }
+
   (lot, was) = (seen.value.lot, as_seen(db, seen, tx.now))
   if until <= tx.now {
     fail calls.invalid("That mark would have ended already. Try again.")
   }
 
-  db.drop_ended_marks(tx.now)
-  check_replacement(db, lot, plan.usual.lot, kept: was?.plan.usual.lot)
-  for vehicle, own in plan.own {
-    if db.choices.get(vehicle)?.kind != :vehicle {
-      fail calls.invalid("One of those vehicles is no longer on the list.")
-    }
-
-    check_replacement(db, lot, own.lot, kept: was?.plan.for_vehicle(vehicle).lot)
-  }
-
-  turn = was?.turn else ((db.marks.all().values().map(it => it.turn).max() else 0) + 1)
+  check_plan(db, lot, plan, tx.now)
   db.record_marking(tx, lot, plan)
+  db.drop_ended_marks(tx.now)
+  turn = was?.turn else ((db.marks.all().values().map(it => it.turn).max() else 0) + 1)
   db.marks.put(lot, Mark { plan, until: min(until, tx.now + longest_mark), turn })
 }
 
 // allow(mass-assignment): the mark that was seen is only compared.
 export mutation reopen(_: Staff, edit db: State, edit tx: Tx, seen: Seen<Standing>) {
+  claim if succeeds { is_unchanged(seen.value, old db, tx.now) }
+  claim if succeeds { db.marks.row(seen.value.lot) is none }
+  claim if succeeds { changes_only(seen.value.lot, old db, db, tx.now) }
+
   _ = as_seen(db, seen, tx.now)
   db.record_marking(tx, seen.value.lot, none)
   db.marks.remove(seen.value.lot)
@@ -76,15 +91,57 @@ fn as_seen(db: State, seen: Seen<Standing>, now: Moment) -> Mark? {
   db.mark_on(lot, now)
 }
 
+fn check_plan(db: State, lot: Int, plan: Plan, now: Moment) {
+  claim succeeds == is_allowed(plan, lot, db, now)
+
+  was = db.mark_on(lot, now)?.plan
+  check_replacement(db, lot, plan.usual.lot, was?.usual.lot, now)
+  for vehicle, own in plan.own {
+    if db.choices.get(vehicle)?.kind != :vehicle {
+      fail calls.invalid("One of those vehicles is no longer on the list.")
+    }
+
+    check_replacement(db, lot, own.lot, was?.for_vehicle(vehicle).lot, now)
+  }
+}
+
 // `kept` is the replacement that the same drivers have now.
-fn check_replacement(db: State, lot: Int, replacement: Int?, kept: Int? = none) {
+fn check_replacement(db: State, lot: Int, replacement: Int?, kept: Int?, now: Moment) {
   id = replacement else return
   if id == lot { fail calls.invalid("A lot can't be its own replacement.") }
   if db.choices.get(id)?.kind != :lot {
     fail calls.invalid("One of those lots is no longer on the list. Pick again.")
   }
 
-  if id != kept and db.marks.has(id) {
+  if id != kept and db.mark_on(id, now) is not none {
     fail calls.invalid("“{db.label_of(id).name}” is full. Pick a lot that's open.")
   }
+}
+
+// ## What the claims mean
+
+spec fn is_unchanged(seen: Standing, db: State, now: Moment) -> Bool {
+  seen.mark == db.mark_on(seen.lot, now)
+}
+
+spec fn is_allowed(plan: Plan, lot: Int, db: State, now: Moment) -> Bool {
+  was = db.mark_on(lot, now)?.plan
+  may_replace(plan.usual.lot, lot, was?.usual.lot, db, now) and every vehicle, own in plan.own {
+    db.choices.row(vehicle)?.kind == :vehicle
+      and may_replace(own.lot, lot, was?.for_vehicle(vehicle).lot, db, now)
+  }
+}
+
+// It's no lot, the one that these drivers had, or another that's open.
+spec fn may_replace(replacement: Int?, lot: Int, had: Int?, db: State, now: Moment) -> Bool {
+  id = replacement else return true
+  db.choices.row(id)?.kind == :lot and id != lot and (id == had or db.mark_on(id, now) is none)
+}
+
+spec fn changes_only(lot: Int, before: State, after: State, now: Moment) -> Bool {
+  identical(after.approved, before.approved)
+    and identical(after.choices, before.choices)
+    and every other: Int {
+      other == lot or after.mark_on(other, now) == before.mark_on(other, now)
+    }
 }

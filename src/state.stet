@@ -223,6 +223,9 @@ fn State.next_rename_id(self) -> Text { "rename {@history.size() + 1}" }
 // ## Full lots
 
 pub fn State.mark_on(self, lot: Int, now: Moment) -> Mark? {
+  // The rules and the mutations both call this, so only this claim would notice a slip in it.
+  claim result == (if @marks.row(lot) is some(it) and now < it.until { some(it) } else { none })
+
   saved = try @marks.get(lot)
   if now < saved.until { saved } else { none }
 }
@@ -230,12 +233,19 @@ pub fn State.mark_on(self, lot: Int, now: Moment) -> Mark? {
 // Call this before a change that an ended mark would get in the way of. Then no such mark can come
 // back if the server's clock is put back.
 pub fn State.drop_ended_marks(edit self, now: Moment) {
+  claim identical(self, State { ..old self, marks: @marks })
+  claim every lot: Int { @marks.row(lot) == (old self).mark_on(lot, now) }
+
   for lot in @marks.all().keys() {
     if @mark_on(lot, now) is none { @marks.remove(lot) }
   }
 }
 
 pub fn State.lot_whose_mark_names(self, choice_id: Int) -> Int? {
+  claim (result is none) == (every lot: Int {
+    if @marks.row(lot) is some(it) { lot != choice_id and not it.plan.names(choice_id) }
+  })
+
   @marks.all().to_list().first_where(((lot, it)) => lot == choice_id or it.plan.names(choice_id))?.0
 }
 
@@ -259,6 +269,13 @@ pub fn State.record_marking(edit self, tx: saved_state.Tx, lot: Int, plan: Plan?
 fn State.next_marking_id(self) -> Text { "marking {@history.size() + 1}" }
 
 fn State.plan_phrase(self, plan: Plan) -> PlanPhrase {
+  // The rules and the mutations both call this, so only these claims would notice a slip in it.
+  claim @reads_as(plan.usual, result.usual) and result.own.size == plan.own.size
+  claim every at in 0..plan.own.size {
+    @choices.row(plan.own.key_at(at))?.label == result.own[at].vehicle
+      and @reads_as(plan.own.value_at(at), result.own[at].replacement)
+  }
+
   PlanPhrase {
     usual: @replacement_phrase(plan.usual),
     own: plan.own.map((vehicle, own) => OwnPhrase {
@@ -268,11 +285,20 @@ fn State.plan_phrase(self, plan: Plan) -> PlanPhrase {
   }
 }
 
+spec fn State.reads_as(self, replacement: Replacement, phrase: ReplacementPhrase) -> Bool {
+  phrase.note == replacement.note and match replacement.lot {
+    some(id) => @choices.row(id) is some(saved) and phrase.lot == saved.label
+    none => phrase.lot is none
+  }
+}
+
 fn State.replacement_phrase(self, replacement: Replacement) -> ReplacementPhrase {
   ReplacementPhrase { lot: replacement.lot.map(id => @label_of(id)), note: replacement.note }
 }
 
 pub fn State.label_of(self, choice_id: Int) -> Label {
+  claim @choices.row(choice_id)?.label == result
+
   @choices.get(choice_id)?.label else panic("a mark only names listed choices")
 }
 
@@ -387,6 +413,10 @@ pub State is saved_state.Stored {
     kept_marked = tx.keeps_rule("a choice stays listed while a mark names it", keeps_marked_choices)
     proved require kept_marked
 
+    if not tx.skips_proof {
+      proved require if before.has_no_circles() { after.has_no_circles() }
+    }
+
     end_in_time =
       marks.all_new_values(before.marks, it => it.until, until => until <= tx.now + longest_mark)
     kept_ends = tx.keeps_rule("a mark ends within 25 hours", end_in_time)
@@ -494,7 +524,21 @@ pub spec fn State.is_valid(self) -> Bool {
   }
 }
 
-pub proof fn new_state_is_valid() { claim State {}.is_valid() }
+// A replacement that's full filled later than the lot that it replaces.
+pub spec fn State.has_no_circles(self) -> Bool {
+  every first: Int {
+    every next: Int {
+      if @marks.row(first) is some(earlier) and @marks.row(next) is some(later) {
+        if mark.sends_to(earlier.plan, next) { earlier.turn < later.turn }
+      }
+    }
+  }
+}
+
+pub proof fn new_state_is_valid() {
+  claim State {}.is_valid()
+  claim State {}.has_no_circles()
+}
 
 // Only `State.rules` may call this, by the claim in main.stet.
 fn opened(stored: Private<SavedDraft>) -> SavedDraft {

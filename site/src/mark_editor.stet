@@ -15,6 +15,8 @@ data VehicleRow { key vehicle: Int, own: Replacement? }
 
 pub view MarkEditor(book: Book, marks: Marks, standing: Standing, on.close) {
   live saved = marks.get(standing.lot)?.plan else Plan {}
+
+  // allow(unchecked-edit): the save is a decision on the lot's whole standing, which is checked.
   var draft = Draft.of(entries_for(@saved, book))
   live decision = calls.deciding_on(standing)
   live name = book.label(standing.lot).name
