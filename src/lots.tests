@@ -72,7 +72,7 @@ test "the list shows where each vehicle ends up, even if that's nowhere" {
 
     phone.click("Reopen Garage")
     expect phone.texts(css(".outcomes li"))[0] == "Car → Garage “Level 2”"
-    expect rows(phone)[2] == "Garage Open Mark full"
+    expect rows(phone)[2] == "Garage Open Mark full" and phone.is_visible("Garage is open.")
   })
 }
 
@@ -119,6 +119,11 @@ test "Sue doesn't replace a mark that she hasn't seen, whether or not her page h
     expect phone.has_text(css("dialog"), "changed")
     expect crew.ada.send(Server.marks.current())[lot_c].plan == to(overflow)
     expect entry_count(crew) == 5
+
+    // Now that she's been told, she can.
+    wait(1s)
+    phone.click("Save")
+    expect crew.ada.send(Server.marks.current())[lot_c].plan == to(garage)
   })
 }
 

@@ -1,7 +1,7 @@
 #!/usr/bin/env node
 // Fills the built server's lists to their limits, approves 500 rules, leaves 30 drafts waiting,
-// renames everything, and checks that all of it is there after the server has been killed. Then it
-// checks that drawing a screen of such a book doesn't keep attendants waiting.
+// renames everything, marks every lot full, and checks that all of it is there after the server has
+// been killed. Then it checks that drawing a screen of such a book doesn't keep attendants waiting.
 import assert from "node:assert/strict";
 import { spawn } from "node:child_process";
 import { once } from "node:events";
@@ -91,20 +91,33 @@ try {
   newNames.unshift("W".repeat(100));
   await call("people/rename", { id: sam.id, name: { was: sam.name, now: newNames[0] } });
 
+  // Each lot sends every vehicle on to the next, with the longest note, and the last has no replacement.
+  const plans = lots.map((_, at) => {
+    const onward = { ...(lots[at + 1] && { lot: lots[at + 1] }), note: "W".repeat(200) };
+    return { usual: onward, own: vehicles.map(vehicle => [vehicle, onward]) };
+  });
+  const until = new Date(Date.now() + 3_600_000).toISOString();
+  for (const [at, seen] of (await call("marks/standings")).entries()) {
+    await call("marks/save", { seen, plan: plans[at], until });
+  }
+
   server.kill("SIGKILL");
   await once(server, "exit");
   await start();
   assert.deepEqual((await call("answers/approved")).rules.map(rule => rule.wording), wordings);
   assert.equal((await call("drafts/list")).length, 30);
+  assert.deepEqual((await call("marks/current")).map(([, mark]) => mark.plan), plans);
   assert.deepEqual(
-    (await wholeHistory()).map(({ deed }) => deed.rename?.new_name ?? `${deed.approval.number} by ${deed.approval.approver}`),
-    [...newNames, ...wordings.map((_, at) => `${wordings.length - at} by Supervisor`)],
+    (await wholeHistory()).map(({ deed }) =>
+      deed.marking?.lot.name ?? deed.rename?.new_name ?? `${deed.approval.number} by ${deed.approval.approver}`),
+    [...newNames.filter(name => name.startsWith("lot ")), ...newNames, ...wordings.map((_, at) => `${wordings.length - at} by Supervisor`)],
   );
 
   for (let at = 0; at < 100; at++) await call("drafts/add", { writing: { wording: { lot: lots[at % 40] } } });
   const { id } = (await call("drafts/list"))[0].proposal;
   for (const screen of [
     "/", "/rules", "/rules/new", "/rules/1/change", "/grid", "/grid?preview=true", "/history", "/lists",
+    "/lots", `/?pass=${passes[0]}&vehicle=${vehicles[0]}&occasion=${events[0]}&picked_at=${Date.now()}`,
     "/people", "/account", `/drafts/${id}`, "/drafts",
   ]) await checkIsDrawnQuickly(screen);
 } finally {
