@@ -57,7 +57,7 @@ None.
 - What a draft would do is worked out against the approved rules, without the other drafts. The grid can preview all the waiting drafts together. It then lists rules by number, and new ones after them.
 - A list holds up to 20 passes, vehicles or events, or 40 lots. A name has up to 30 characters, and a note or a reason up to 200.
 - A draft that changes a rule's note, and no answer, says that attendants will see a different note.
-- A choice can't be removed while a rule, a draft or a mark that's still on names it. A mark names its own lot too.
+- A choice can't be removed while a rule, a draft or a mark that's still on names it. A mark names its own lot, its replacements, and each vehicle that has its own.
 - A supervisor marks a lot full from Lots, with no draft. A mark names a replacement lot or none, and any vehicle can have its own. Each of those can have a note. Lots shows where each vehicle ends up from each full lot.
 - A newly chosen replacement must be another lot that's open. A changed mark may keep one that has since filled, but only for the drivers that it was already for.
 - A driver whose lot is full goes to its replacement for their vehicle, and on from there if that's full too. The sign names the full lots, and has only the last replacement's note. If that's no lot, it says to ask the supervisor. The deciding rule shows below with its own lot and note.
