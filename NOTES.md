@@ -1,7 +1,7 @@
 # Notes
 
 ## Open questions
-None.
+- **Is it right to refuse "Full again" when it would make a circle?** The ticket lets a last mark keep a replacement that has since filled, but that lot may now send its drivers back. "Marks never lead in a circle" outranks it, so that tap is refused. As before, that counts a circle across vehicles, such as Lot A's cars to Garage and Garage's buses to Lot A. No driver would go round that one, but a later change to either mark could close it.
 
 ## Rules that always hold
 
@@ -22,11 +22,13 @@ None.
 - The grid shows every combination that has no answer or has a conflict.
 
 ### Full lots
-- Look up never sends a driver to a lot that the page has heard is still full, and marks never lead in a circle.
+- Look up never sends a driver to a lot that the page has heard is still full, and marks never lead in a circle, even across vehicles.
 - A mark changes no answer but those whose rules give a full lot. A less specific rule never takes over.
 - Only a supervisor marks, changes or reopens a lot, and each time is in the history.
 - Marking, changing or reopening is refused if that lot's mark has changed since the supervisor's page last heard.
 - A mark ends at one moment for everyone, with or without a signal, and never more than 25 hours after it was saved.
+- "Full again" saves no replacements or notes but those that the supervisor was shown.
+- A last mark changes no answer until a supervisor puts it back.
 - The grid's cells and counts, its printout, a draft's effects and the approval's warning go by the rules alone. A mark never makes an approval fail.
 
 ### Drafts
@@ -60,6 +62,10 @@ None.
 - A choice can't be removed while a rule, a draft or a mark that's still on names it. A mark names its own lot, its replacements, and each vehicle that has its own.
 - A supervisor marks a lot full from Lots, with no draft. A mark names a replacement lot or none, and any vehicle can have its own. Each of those can have a note. Lots shows where each vehicle ends up from each full lot.
 - A newly chosen replacement must be another lot that's open. A changed mark may keep one that has since filled, but only for the drivers that it was already for.
+- On Lots, an open lot shows its last mark, in today's names. That's the one that it had when it was last reopened, or when its mark ended by itself, however long ago. One that ended before last marks were kept may be missing.
+- "Full again" puts the last mark back in one tap, even if a replacement has since filled. It's then a mark like any other, with one "Lot marked full" entry under whoever tapped. "Mark full" opens an empty form.
+- "Full again" is refused if the lot is full, or if its last mark has changed since the page last heard, though a rename doesn't count. It's also refused if a replacement is full and leads back to this lot, and then names that replacement.
+- A last mark doesn't keep a choice on its list. Removing a vehicle takes just its own replacement out of each last mark. Removing a lot forgets, for good, each last mark that still names it.
 - A driver whose lot is full goes to its replacement for their vehicle, and on from there if that's full too. The sign names the full lots, and has only the last replacement's note. If that's no lot, it says to ask the supervisor. The deciding rule shows below with its own lot and note.
 - Rules tags a full lot as "Full". On screen, the grid has a line that names the full lots, and the dialog for a cell goes by the rules alone.
 - A mark ends at the next 4 a.m. by the clock of the supervisor who last saved it, even if they changed nothing. Today's event has no effect on it. A page allows for its own clock being wrong, to the nearest minute.
