@@ -36,6 +36,31 @@ pub data NightCrew { sam: TestClient, sue: TestClient, lee: TestClient, ada: Tes
 
 // It ends at 6 p.m., and Football has been today's event since 3.
 pub fn set_up_night() -> NightCrew {
+  crew = set_up_two_rules()
+  for wording in [
+    Wording { pass: season, event: concert, lot: overflow },
+    Wording { vehicle: bus, event: concert, lot: oversize },
+  ] {
+    _ = propose(crew.lee, wording)
+    approve_newest(crew.sam)
+  }
+
+  wait_until(15, 0)
+  make_today(crew.sam, football)
+  wait_until(18, 0)
+  crew
+}
+
+// This smaller book has rules 1 and 2, and no Day or Concert. It ends at 6 p.m. with `fill_lot_a`.
+pub fn set_up_full_lot() -> NightCrew {
+  crew = set_up_two_rules()
+  for unused in [day, concert] { remove_choice(crew.sam, unused) }
+  wait_until(18, 0)
+  fill_lot_a(crew.sam)
+  crew
+}
+
+fn set_up_two_rules() -> NightCrew {
   (sam, lee) = (invited("Sam", :supervisor).0, invited("Lee", :leader).0)
   crew = NightCrew { sam, sue: invited("Sue", :supervisor).0, lee, ada: invited("Ada").0 }
   add_choices(sam, :pass, ["Suite", "Season", "Day"])
@@ -45,16 +70,11 @@ pub fn set_up_night() -> NightCrew {
   for wording in [
     Wording { pass: suite, lot: lot_a, note: "Gate 1" },
     Wording { pass: season, lot: lot_c },
-    Wording { pass: season, event: concert, lot: overflow },
-    Wording { vehicle: bus, event: concert, lot: oversize },
   ] {
     _ = propose(lee, wording)
     approve_newest(sam)
   }
 
-  wait_until(15, 0)
-  make_today(sam, football)
-  wait_until(18, 0)
   crew
 }
 
