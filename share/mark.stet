@@ -1,4 +1,5 @@
 // A supervisor's mark that a lot is full, and where that sends its drivers.
+import bytes { Bytes }
 import json { Json }
 import ./choice { Label }
 import ./matching { Verdict }
@@ -10,10 +11,11 @@ pub data Replacement { lot: Int? = none, note: Note = "" }
 // All that a mark says. `own` has the vehicles that don't get the usual replacement, by their ids.
 pub data Plan { usual: Replacement = Replacement {}, own: Map<Int, Replacement> = Map() }
 
-// `turn` counts up in the order that the lots filled, and stays the same when a mark is changed.
-pub data Mark { plan: Plan, until: Moment, turn: Int }
+pub data Mark { plan: Plan, until: Moment }
 
-pub Mark is Json  // It's saved as it is, and the whole crew may read all of it.
+// It's saved as it is, and the whole crew may read all of it.
+pub Mark is Json
+pub Mark is Bytes { removed = ["turn"] }
 
 pub type Marks = Map<Int, Mark>  // by lot
 
@@ -34,6 +36,12 @@ pub fn Plan.names(self, choice_id: Int) -> Bool {
 
   @usual.lot == choice_id
     or @own.any((vehicle, own) => vehicle == choice_id or own.lot == choice_id)
+}
+
+pub fn Plan.has_replacement(self, lot: Int) -> Bool {
+  claim result == sends_to(self, lot)
+
+  @usual.lot == lot or @own.any((_, own) => own.lot == lot)
 }
 
 pub fn still_on(marks: Marks, now: Moment) -> Marks {
@@ -66,11 +74,6 @@ pub fn detour(marks: Marks, verdict: Verdict, vehicle: Int) -> Detour? {
   var found = Detour { full: [first], last: (try marks.get(first)).plan.for_vehicle(vehicle) }
   while found.last.lot is some(next) and marks.get(next) is some(mark) {
     invariant is_followed(found, marks, first, vehicle)
-    invariant if leads_onward(marks) {
-      every passed in found.full {
-        marks[passed].turn <= marks[found.full[found.full.size - 1]].turn
-      }
-    }
 
     if found.full.has(next) {
       prove not leads_onward(marks)
@@ -82,6 +85,19 @@ pub fn detour(marks: Marks, verdict: Verdict, vehicle: Int) -> Detour? {
   }
 
   found
+}
+
+// Returns the full lots whose replacements lead into a circle, even across vehicles.
+pub fn circling_lots(marks: Marks) -> List<Int> {
+  claim result.is_empty() == leads_onward(marks)
+
+  // A lot that sends nobody to one that's left can't be on the way to a circle.
+  var left = marks.keys()
+  loop {
+    at = left.find_where(lot => not left.any(next => marks[lot].plan.has_replacement(next)))
+      else return left
+    _ = left.remove(at)
+  }
 }
 
 // ## The ticket's words
@@ -106,12 +122,14 @@ spec fn is_followed(found: Detour, marks: Marks, first: Int, vehicle: Int) -> Bo
   }
 }
 
-// A replacement that's full filled later than the lot that it replaces.
 pub spec fn leads_onward(marks: Marks) -> Bool {
-  every _, earlier in marks {
-    every lot, later in marks {
-      if sends_to(earlier.plan, lot) { earlier.turn < later.turn }
-    }
+  every lots: List<Int> { not go_round(marks, lots) }
+}
+
+// Each of these lots is full, and sends some vehicle to one of them.
+pub spec fn go_round(marks: Marks, lots: [Int]) -> Bool {
+  not lots.is_empty() and every lot in lots {
+    marks.has(lot) and any next in lots { sends_to(marks[lot].plan, next) }
   }
 }
 
@@ -122,8 +140,5 @@ pub proof fn no_way_leads_back(marks: Marks, way: [Int]) {
   require leads_onward(marks) and way.size >= 2
   require every lot in way { marks.has(lot) }
   require every at in 1..way.size { sends_to(marks[way[at - 1]].plan, way[at]) }
-  claim marks[way[0]].turn < marks[way[way.size - 1]].turn
   claim way[0] != way[way.size - 1]
-
-  if way.size > 2 { no_way_leads_back(marks, way[1..]) }
 }

@@ -5,7 +5,7 @@ const garage = 4
 const overflow = 5
 const oversize = 6
 
-fn marked(plan: Plan, until: Moment = Moment.epoch()) -> Mark { Mark { plan, until, turn: 0 } }
+fn marked(plan: Plan, until: Moment = Moment.epoch()) -> Mark { Mark { plan, until } }
 
 const to_garage = Replacement { lot: garage, note: "Level 2" }
 const to_oversize = Replacement { lot: oversize }
@@ -44,4 +44,19 @@ test "each mark ends at its own time" {
   expect still_on(marks, early - 1ms) == marks
   expect still_on(marks, early).keys() == [lot_a]
   expect still_on(marks, late).is_empty()
+}
+
+test "a circle is found whatever its length, and across vehicles" {
+  var marks = lot_a_full()
+  marks[garage] = marked(Plan { usual: Replacement { lot: overflow } })
+  marks[overflow] = marked(Plan { usual: to_oversize })
+  expect circling_lots(marks) == [] and circling_lots(Map()) == []
+
+  marks[overflow].plan.own[bus] = Replacement { lot: lot_a }
+  marks[oversize] = marked(Plan {})
+  expect circling_lots(marks).sorted() == [lot_a, garage, overflow]
+
+  marks[garage] = marked(Plan { usual: Replacement { lot: lot_a } })
+  _ = marks.swap_remove(overflow)
+  expect circling_lots(marks).sorted() == [lot_a, garage]
 }

@@ -53,7 +53,8 @@ export mutation save(
   claim if succeeds { is_allowed(plan, seen.value.lot, old db, tx.now) }
   claim if succeeds { changes_only(seen.value.lot, old db, db, tx.now) }
 
-  (lot, was) = (seen.value.lot, as_seen(db, seen, tx.now))
+  lot = seen.value.lot
+  check_standing(db, seen, tx.now)
   if until <= tx.now {
     fail calls.invalid("That mark would have ended already. Try again.")
   }
@@ -61,8 +62,7 @@ export mutation save(
   check_plan(db, lot, plan, tx.now)
   db.record_marking(tx, lot, plan)
   db.drop_ended_marks(tx.now)
-  turn = was?.turn else ((db.marks.all().values().map(it => it.turn).max() else 0) + 1)
-  db.marks.put(lot, Mark { plan, until: min(until, tx.now + longest_mark), turn })
+  db.marks.put(lot, Mark { plan, until: min(until, tx.now + longest_mark) })
 }
 
 // allow(mass-assignment): the mark that was seen is only compared.
@@ -71,13 +71,13 @@ export mutation reopen(_: Staff, edit db: State, edit tx: Tx, seen: Seen<Standin
   claim if succeeds { db.marks.row(seen.value.lot) is none }
   claim if succeeds { changes_only(seen.value.lot, old db, db, tx.now) }
 
-  _ = as_seen(db, seen, tx.now)
+  check_standing(db, seen, tx.now)
   db.record_marking(tx, seen.value.lot, none)
   db.marks.remove(seen.value.lot)
 }
 
-// Returns the lot's mark, if the lot still stands as the supervisor saw it.
-fn as_seen(db: State, seen: Seen<Standing>, now: Moment) -> Mark? {
+// Fails unless the lot still stands as the supervisor saw it.
+fn check_standing(db: State, seen: Seen<Standing>, now: Moment) {
   lot = seen.value.lot
   if db.choices.get(lot)?.kind != :lot {
     fail calls.not_found("That lot is no longer on the list.")
@@ -87,8 +87,6 @@ fn as_seen(db: State, seen: Seen<Standing>, now: Moment) -> Mark? {
     standing(db, lot, now),
     message: "This lot's mark has changed since you saw it. Check it, and try again.",
   )
-
-  db.mark_on(lot, now)
 }
 
 fn check_plan(db: State, lot: Int, plan: Plan, now: Moment) {

@@ -524,14 +524,14 @@ pub spec fn State.is_valid(self) -> Bool {
   }
 }
 
-// A replacement that's full filled later than the lot that it replaces.
 pub spec fn State.has_no_circles(self) -> Bool {
-  every first: Int {
-    every next: Int {
-      if @marks.row(first) is some(earlier) and @marks.row(next) is some(later) {
-        if mark.sends_to(earlier.plan, next) { earlier.turn < later.turn }
-      }
-    }
+  every lots: List<Int> { not @go_round(lots) }
+}
+
+// Each of these lots has a mark that sends some vehicle to one of them.
+pub spec fn State.go_round(self, lots: [Int]) -> Bool {
+  not lots.is_empty() and every lot in lots {
+    @marks.row(lot) is some(it) and any next in lots { mark.sends_to(it.plan, next) }
   }
 }
 

@@ -320,7 +320,6 @@ test "a rename's entry is the only one for it, and has the names, the renamer an
 const north_full = Mark {
   plan: Plan { usual: Replacement { lot: 3, note: "Gate 2" } },
   until: Moment.epoch() + 25h,
-  turn: 1,
 }
 
 fn force_mark(edit db: State, user_id: Str, lot: Int, mark: Mark) {
