@@ -11,6 +11,8 @@ pub data Replacement { lot: Int? = none, note: Note = "" }
 // All that a mark says. `own` has the vehicles that don't get the usual replacement, by their ids.
 pub data Plan { usual: Replacement = Replacement {}, own: Map<Int, Replacement> = Map() }
 
+pub Plan is Json  // A last mark is saved as this, and a supervisor may read and set all of it.
+
 pub data Mark { plan: Plan, until: Moment }
 
 // It's saved as it is, and the whole crew may read all of it.

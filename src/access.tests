@@ -106,7 +106,7 @@ fn set_up_users(name: Str) -> Customer {
     staff_only: [
       "/_calls/people/*", "/_calls/lists/*", "/_calls/review/*", "/_calls/today/announce",
       "/_calls/account/rename", "/_calls/marks/standings", "/_calls/marks/save",
-      "/_calls/marks/reopen",
+      "/_calls/marks/reopen", "/_calls/marks/last_plans",
     ],
     refused: [(signed_out, "/_calls/account/me"), (attendant, not_for_attendants)],
     leavers: [(leaver, supervisor.new_call(Server.people.set_disabled(leaver_id, true)))],

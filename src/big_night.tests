@@ -104,6 +104,10 @@ pub fn reopen_lot(supervisor: TestClient, lot: Int) {
   supervisor.send(Server.marks.reopen(standing_of(lot, supervisor)))
 }
 
+pub fn last_plan_of(lot: Int, supervisor: TestClient) -> Plan? {
+  supervisor.send(Server.marks.last_plans()).get(lot)
+}
+
 pub fn entry_count(crew: NightCrew) -> Int { crew.lee.send(Server.history.list(none)).entries.size }
 
 pub fn remove_choice(supervisor: TestClient, id: Int) {

@@ -4,7 +4,7 @@ import unicode
 import server/backend { Staff, Tx, User }
 import ../share/choice { Choice, Kind, Label }
 import ./access
-import ./state { SavedChoice, State }
+import ./state { SavedChoice, State, is_what_remains }
 
 export query all(_: Staff, db: State) -> List<Choice> { access.approved_book(db).choices }
 
@@ -46,6 +46,12 @@ export mutation move(_: Staff, edit db: State, id: Int, before: Int?) {
 }
 
 export mutation remove(staff: Staff, edit db: State, edit tx: Tx, seen: Seen<Choice>) {
+  claim if succeeds and (old db).choices.has(seen.value.id) {
+    every lot: Int {
+      is_what_remains(db.last_plan(lot), (old db).last_plan(lot), lot, seen.value.id)
+    }
+  }
+
   id = seen.value.id
   saved = db.choices.get(id) else return
   seen.check_unchanged(Choice { id, kind: saved.kind, label: saved.label })
@@ -73,6 +79,7 @@ export mutation remove(staff: Staff, edit db: State, edit tx: Tx, seen: Seen<Cho
     )
   }
 
+  db.trim_last_plans(id)
   if db.today?.event == id { db.today = none }
   db.choices.remove(id)
 }

@@ -31,8 +31,17 @@ fn standing(db: State, lot: Int, now: Moment) -> Standing {
   Standing { lot, mark: db.mark_on(lot, now), revision: db.history.count_by(it => it.lot, lot) }
 }
 
+// These are by lot. Full lots are included, since a page may see a mark end before it's told.
+export query last_plans(_: Staff, db: State) -> Map<Int, Plan> {
+  claim succeeds and every lot: Int { result.get(lot) == db.last_plan(lot) }
+
+  var plans = db.last_plans.all().to_map()
+  for lot, saved in db.marks.all().to_map() { plans[lot] = saved.plan }
+  plans
+}
+
 // `until` is the next 4 a.m. by the supervisor's clock, which only their page knows.
-// allow(mass-assignment): the mark that was seen is only compared.
+// allow(mass-assignment): the mark that was seen is only compared, and the plan is checked.
 export mutation save(
   _: Staff,
   edit db: State,
@@ -73,7 +82,7 @@ export mutation reopen(_: Staff, edit db: State, edit tx: Tx, seen: Seen<Standin
 
   check_standing(db, seen, tx.now)
   db.record_marking(tx, seen.value.lot, none)
-  db.marks.remove(seen.value.lot)
+  db.take_mark_off(seen.value.lot)
 }
 
 // Fails unless the lot still stands as the supervisor saw it.

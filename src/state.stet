@@ -152,6 +152,9 @@ pub type State {
   // These are by lot. One that has ended stays until `drop_ended_marks`.
   pub marks: store.Table<Int, Mark> = store.Table(),
 
+  // What each lot's mark said when it was last taken off. It only counts by way of `last_plan`.
+  pub last_plans: store.Table<Int, Plan> = store.Table(),
+
   // A draft's owner is its author.
   pub drafts: store.Table<Text, Private<SavedDraft>, store.InMemory, DraftIndexes> = store.Table(),
 
@@ -230,14 +233,57 @@ pub fn State.mark_on(self, lot: Int, now: Moment) -> Mark? {
   if now < saved.until { saved } else { none }
 }
 
+// What the lot's newest mark says, whether it's still on or not. For an open lot, that's its last
+// mark, so nothing has to be saved at the moment that a mark ends.
+pub fn State.last_plan(self, lot: Int) -> Plan? {
+  // The rules and the mutations both call this, so only this claim would notice a slip in it.
+  claim result == (if @marks.row(lot) is some(it) { some(it.plan) } else { @last_plans.row(lot) })
+
+  if @marks.get(lot) is some(saved) { saved.plan } else { @last_plans.get(lot) }
+}
+
+pub fn State.take_mark_off(edit self, lot: Int) {
+  saved = @marks.get(lot) else return
+  @marks.remove(lot)
+  @last_plans.put(lot, saved.plan)
+}
+
 // Call this before a change that an ended mark would get in the way of. Then no such mark can come
 // back if the server's clock is put back.
 pub fn State.drop_ended_marks(edit self, now: Moment) {
-  claim identical(self, State { ..old self, marks: @marks })
+  claim identical(self, State { ..old self, marks: @marks, last_plans: @last_plans })
   claim every lot: Int { @marks.row(lot) == (old self).mark_on(lot, now) }
+  claim every lot: Int { @last_plan(lot) == (old self).last_plan(lot) }
 
   for lot in @marks.all().keys() {
-    if @mark_on(lot, now) is none { @marks.remove(lot) }
+    if @mark_on(lot, now) is none { @take_mark_off(lot) }
+  }
+}
+
+// Call this when a choice is removed, after `drop_ended_marks`.
+pub fn State.trim_last_plans(edit self, choice_id: Int) {
+  claim identical(self, State { ..old self, last_plans: @last_plans })
+  claim every lot: Int {
+    is_what_remains(@last_plans.row(lot), (old self).last_plans.row(lot), lot, choice_id)
+  }
+
+  for lot in @last_plans.all().keys() {
+    plan = @last_plans.get(lot) else never
+    if lot == choice_id or plan.has_replacement(choice_id) {
+      @last_plans.remove(lot)
+    } else if plan.own.has(choice_id) {
+      @last_plans.put(lot, Plan { ..plan, own: plan.own.filter((it, _) => it != choice_id) })
+    }
+  }
+}
+
+// A last mark is forgotten if it names the lot that's removed. Otherwise it loses only the removed
+// vehicle's own replacement.
+pub spec fn is_what_remains(left: Plan?, before: Plan?, lot: Int, removed: Int) -> Bool {
+  was = before else return left is none
+  if lot == removed or mark.sends_to(was, removed) { return left is none }
+  left is some(now) and now.usual == was.usual and every vehicle: Int {
+    now.own.get(vehicle) == (if vehicle == removed { none } else { was.own.get(vehicle) })
   }
 }
 
@@ -323,7 +369,18 @@ pub State is saved_state.Stored {
   // This runs after every change, and nothing is saved if a rule is broken. Each `proved require`
   // shows that no mutation can break its rule.
   fn rules(before: State, after: State, edit tx: saved_state.Tx) {
-    State { names, choices, last_choice_id: _, approved, today, marks, drafts, history } = after
+    State {
+      names,
+      choices,
+      last_choice_id: _,
+      approved,
+      today,
+      marks,
+      last_plans,
+      drafts,
+      history,
+    } = after
+
     is_supervisor = tx.role >= Role.supervisor.rank
 
     only_own_name = names.all_changes(before.names, (member_id, _, _) => member_id == tx.user_id)
@@ -412,6 +469,21 @@ pub State is saved_state.Stored {
 
     kept_marked = tx.keeps_rule("a choice stays listed while a mark names it", keeps_marked_choices)
     proved require kept_marked
+
+    is_choice_removed = not choices.all_changes(before.choices, (_, _, now) => now is not none)
+    are_last_marks_kept = marks.all_changes(
+      before.marks,
+      (lot, _, _) => keeps_last_mark(before, after, lot),
+    )
+      and last_plans.all_changes(
+        before.last_plans,
+        (lot, _, _) => keeps_last_mark(before, after, lot),
+      )
+    kept_last_marks = tx.keeps_rule(
+      "only a new mark or a removal from a list changes a last mark",
+      are_last_marks_kept or is_choice_removed,
+    )
+    proved require kept_last_marks
 
     if not tx.skips_proof {
       proved require if before.has_no_circles() { after.has_no_circles() }
@@ -557,6 +629,10 @@ fn logs_marking(before: State, after: State, lot: Int) -> Bool {
   not before.history.has(id)
     and after.history.get(id)?.deed is some(:marking(it))
     and it.lot_id == lot
+}
+
+fn keeps_last_mark(before: State, after: State, lot: Int) -> Bool {
+  after.marks.has(lot) or after.last_plan(lot) == before.last_plan(lot)
 }
 
 fn State.current_name(self, what: Renamed) -> Text? {

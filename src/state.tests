@@ -383,3 +383,15 @@ test "a choice stays listed while a mark names it" {
   expect broken_by("sam", db => db.choices.remove(3), before: marked)
     == "a choice stays listed while a mark names it"
 }
+
+test "only a new mark or a removal from a list changes a last mark" {
+  rule = "only a new mark or a removal from a list changes a last mark"
+  var ended = sample_state()
+  ended.marks.put(2, Mark { ..north_full, until: Moment.epoch() })
+  expect broken_by("sam", db => db.take_mark_off(2), before: ended) is none
+  expect broken_by("sam", db => db.marks.remove(2), before: ended) == rule
+
+  ended.take_mark_off(2)
+  expect broken_by("sam", db => db.last_plans.remove(2), before: ended) == rule
+  expect broken_by("sam", db => db.last_plans.put(each(2, 3), Plan {}), before: ended) == rule
+}
