@@ -5,7 +5,7 @@ import server/two_worlds
 import ../share/rule { Rule, Wording }
 import ./account { joined, signed_in }
 import ./answers
-import ./big_night { mark_full, reopen_lot, to }
+import ./big_night { mark_full, put_back, reopen_lot, to }
 import ./drafts { Writing }
 import ./main { play }
 import ./people { invited }
@@ -100,13 +100,15 @@ fn set_up_users(name: Str) -> Customer {
   use_every_draft_route(name, leader, supervisor)
   mark_full(supervisor, north, to(south, note: name), until: Clock.now() + 1h)
   reopen_lot(supervisor, north)
+  put_back(supervisor, north, until: Clock.now() + 1h)
+  reopen_lot(supervisor, north)
   Customer {
     people: [leader, attendant],
     staff: [copy supervisor],
     staff_only: [
       "/_calls/people/*", "/_calls/lists/*", "/_calls/review/*", "/_calls/today/announce",
       "/_calls/account/rename", "/_calls/marks/standings", "/_calls/marks/save",
-      "/_calls/marks/reopen", "/_calls/marks/last_plans",
+      "/_calls/marks/reopen", "/_calls/marks/last_plans", "/_calls/marks/put_back",
     ],
     refused: [(signed_out, "/_calls/account/me"), (attendant, not_for_attendants)],
     leavers: [(leaver, supervisor.new_call(Server.people.set_disabled(leaver_id, true)))],

@@ -13,7 +13,7 @@ import ../share/rule { Wording }
 import ./arena { wait_until }
 import ./history
 import ./lists
-import ./marks { Standing }
+import ./marks { LastMark, Standing }
 import ./people { invited }
 import ./stadium { add_choices, approve_newest, make_today, propose }
 
@@ -106,6 +106,15 @@ pub fn reopen_lot(supervisor: TestClient, lot: Int) {
 
 pub fn last_plan_of(lot: Int, supervisor: TestClient) -> Plan? {
   supervisor.send(Server.marks.last_plans()).get(lot)
+}
+
+pub fn last_mark_of(lot: Int, supervisor: TestClient) -> Seen<LastMark> {
+  plan = last_plan_of(lot, supervisor) else panic("that lot has no last mark")
+  Seen.of(LastMark { lot, plan, revision: standing_of(lot, supervisor).value.revision })
+}
+
+pub fn put_back(supervisor: TestClient, lot: Int, until: Moment = closing_time) {
+  supervisor.send(Server.marks.put_back(last_mark_of(lot, supervisor), until))
 }
 
 pub fn entry_count(crew: NightCrew) -> Int { crew.lee.send(Server.history.list(none)).entries.size }

@@ -1,4 +1,4 @@
-// A supervisor marks a lot full, changes its mark or reopens it.
+// A supervisor marks a lot full, changes its mark, reopens it or puts its last mark back.
 import calls { Seen }
 import server/backend { Now, Staff, Tx, User }
 import ../share/mark { Mark, Marks, Plan }
@@ -28,8 +28,10 @@ export query standings(_: Staff, db: State, now: Now) -> List<Standing> {
 }
 
 fn standing(db: State, lot: Int, now: Moment) -> Standing {
-  Standing { lot, mark: db.mark_on(lot, now), revision: db.history.count_by(it => it.lot, lot) }
+  Standing { lot, mark: db.mark_on(lot, now), revision: revision_of(db, lot) }
 }
+
+fn revision_of(db: State, lot: Int) -> Int { db.history.count_by(it => it.lot, lot) }
 
 // These are by lot. Full lots are included, since a page may see a mark end before it's told.
 export query last_plans(_: Staff, db: State) -> Map<Int, Plan> {
@@ -64,11 +66,60 @@ export mutation save(
 
   lot = seen.value.lot
   check_standing(db, seen, tx.now)
+  check_plan(db, lot, plan, tx.now)
+  put_on(edit db, tx, lot, plan, until)
+}
+
+// `revision` is that of the lot's Standing. None of this changes at the moment that a mark ends.
+pub data LastMark { lot: Int, plan: Plan, revision: Int }
+
+// This is "Full again". `until` is as for `save`.
+// allow(mass-assignment): the last mark that was seen is only compared.
+export mutation put_back(
+  _: Staff,
+  edit db: State,
+  edit tx: Tx,
+  seen: Seen<LastMark>,
+  until: Moment,
+) {
+  // It's refused for these reasons alone, so a replacement may have filled.
+  claim succeeds
+    == (is_current(seen.value, old db, tx.now)
+      and until > tx.now
+      and not would_circle(seen.value, old db, tx.now))
+
+  // It saves just what the supervisor was shown.
+  claim if succeeds {
+    db.marks.row(seen.value.lot) is some(saved)
+      and saved.plan == seen.value.plan
+      and saved.until == min(until, tx.now + 25h)
+  }
+
+  claim if succeeds { changes_only(seen.value.lot, old db, db, tx.now) }
+
+  lot = seen.value.lot
+  plan = db.last_plan(lot) else fail calls.not_found("That lot no longer has a last mark.")
+  seen.check_unchanged(LastMark { lot, plan, revision: revision_of(db, lot) }, message: has_changed)
+  name = db.label_of(lot).name
+  if db.mark_on(lot, tx.now) is not none { fail calls.invalid("“{name}” is full already.") }
+  put_on(edit db, tx, lot, plan, until)
+
+  // While this lot was open, one of its replacements may have filled and sent its drivers here.
+  circling = mark.circling_lots(db.marks.all().to_map())
+  if not circling.is_empty() {
+    other = circling.first_where(it => plan.has_replacement(it))
+      else panic("any circle goes through this lot")
+    fail calls.invalid(
+      "“{db.label_of(other).name}” is full, and leads back to “{name}”. Use “Mark full” to pick another lot."
+    )
+  }
+}
+
+fn put_on(edit db: State, tx: Tx, lot: Int, plan: Plan, until: Moment) {
   if until <= tx.now {
     fail calls.invalid("That mark would have ended already. Try again.")
   }
 
-  check_plan(db, lot, plan, tx.now)
   db.record_marking(tx, lot, plan)
   db.drop_ended_marks(tx.now)
   db.marks.put(lot, Mark { plan, until: min(until, tx.now + longest_mark) })
@@ -85,6 +136,8 @@ export mutation reopen(_: Staff, edit db: State, edit tx: Tx, seen: Seen<Standin
   db.take_mark_off(seen.value.lot)
 }
 
+const has_changed = "This lot's mark has changed since you saw it. Check it, and try again."
+
 // Fails unless the lot still stands as the supervisor saw it.
 fn check_standing(db: State, seen: Seen<Standing>, now: Moment) {
   lot = seen.value.lot
@@ -92,10 +145,7 @@ fn check_standing(db: State, seen: Seen<Standing>, now: Moment) {
     fail calls.not_found("That lot is no longer on the list.")
   }
 
-  seen.check_unchanged(
-    standing(db, lot, now),
-    message: "This lot's mark has changed since you saw it. Check it, and try again.",
-  )
+  seen.check_unchanged(standing(db, lot, now), message: has_changed)
 }
 
 fn check_plan(db: State, lot: Int, plan: Plan, now: Moment) {
@@ -129,6 +179,22 @@ fn check_replacement(db: State, lot: Int, replacement: Int?, kept: Int?, now: Mo
 
 spec fn is_unchanged(seen: Standing, db: State, now: Moment) -> Bool {
   seen.mark == db.mark_on(seen.lot, now)
+}
+
+// The lot is open, and has the last mark that was seen, with no entry in the history since.
+spec fn is_current(seen: LastMark, db: State, now: Moment) -> Bool {
+  db.mark_on(seen.lot, now) is none
+    and db.last_plan(seen.lot) == seen.plan
+    and db.history.count_by(it => it.lot, seen.lot) == seen.revision
+}
+
+spec fn would_circle(last: LastMark, db: State, now: Moment) -> Bool {
+  any lots: List<Int> {
+    not lots.is_empty() and every lot in lots {
+      (if lot == last.lot { some(last.plan) } else { db.mark_on(lot, now)?.plan }) is some(plan)
+        and any next in lots { mark.sends_to(plan, next) }
+    }
+  }
 }
 
 spec fn is_allowed(plan: Plan, lot: Int, db: State, now: Moment) -> Bool {
