@@ -1,24 +1,234 @@
-// A lot's last mark, and the button that puts it back. Times are by Sam's clock.
-import test_tabs
-import server/scenarios { wait }
+// A lot's last mark on Lots, and the button that puts it back. Times are by Sam's clock.
+import calls { Edit }
+import test_tabs { BrowserTab, css }
+import server/scenarios { TestClient, becomes_true, kill, start, wait }
+import ../share/choice { Label }
 import ./account { signed_in }
-import ./arena { adas_phone }
-import ./big_night { sign_for }
+import ./arena { adas_phone, wait_until }
+import ./big_night {
+  bus, closing_time, entry_count, garage, last_mark_of, lot_a, lot_c, mark_full, overflow, oversize,
+  remove_choice, reopen_lot, set_up_full_lot, sign_for, to, with_buses_to,
+}
 import ./history
-import ./main { play_on }
+import ./lists
+import ./lots { lots_on, rows }
+import ./main { play, play_on }
+import ./marks
 
 with scenarios, test_tabs
 
+const full_again = "Mark Lot A full again"
+const to_lot_a = "Send them to Lot A Gate 1"
 const to_garage = "Lot A is full. Send them to Garage Level 2"
+const both_replacements = "Bus → Oversize Any other vehicle → Garage “Level 2”"
+
+fn open_lot_a(last_mark: Str) -> Text { "Lot A Open Mark full Last mark {last_mark} Full again" }
+
+fn newest_entry(member: TestClient) -> Text { member.open_tab("/history").texts(css(".what"))[0] }
+
+fn comes_to_say(booth: BrowserTab, text: Str) -> Bool {
+  becomes_true(5s, () => sign_for(booth, []) == text)
+}
+
+test "Sam reopens a lot and marks it full again in one tap, and Ada's sign follows" {
+  play(() => {
+    crew = set_up_full_lot()
+    (booth, phone) = (adas_phone(), lots_on("sam"))
+    phone.click("Reopen Lot A")
+    expect rows(phone)[..2] == [open_lot_a(both_replacements), "Lot C Open Mark full"]
+    wait(1s)
+    expect sign_for(booth, ["Football", "Suite", "Car"]) == to_lot_a
+
+    phone.click(full_again)
+    expect comes_to_say(booth, to_garage)
+    expect rows(phone)[0]
+      == "Lot A Reopen Change Full until 4:00 AM Car → Garage “Level 2” Bus → Oversize"
+    wait(1s)
+    expect sign_for(booth, ["Bus"]) == "Lot A is full. Send them to Oversize"
+    expect entry_count(crew) == 5
+    expect newest_entry(crew.lee) == "Sam marked Lot A full. {both_replacements}"
+  })
+}
+
+test "a mark that ended by itself is put back days later, until the next 4 a.m." {
+  play(() => {
+    crew = set_up_full_lot()
+    mark_full(crew.sam, lot_a, with_buses_to(oversize, to(garage, note: "Level 3")))
+    wait_until(4, 1)
+    kill()
+    start([])
+    wait(72h + 8h, jumps: 1)
+    mark_full(crew.sam, lot_c, to(overflow), until: closing_time + 96h)
+    booth = adas_phone()
+    expect sign_for(booth, ["Football", "Suite", "Car"]) == to_lot_a
+
+    booth.hide()  // A page that shows is slow to simulate for hours.
+    wait_until(18, 0)
+    booth.show()
+    phone = lots_on("sue")
+    phone.click(full_again)
+    phone.close()
+    expect comes_to_say(booth, "Lot A is full. Send them to Garage Level 3")
+    expect crew.ada.send(Server.marks.current())[lot_a].until == closing_time + 96h
+
+    booth.hide()
+    wait_until(4, 1)
+    booth.show()
+    wait(1s)
+    expect sign_for(booth, ["Football", "Suite", "Car"]) == to_lot_a
+    expect entry_count(crew) == 6
+    expect newest_entry(crew.lee)
+      == "Sue marked Lot A full. Bus → Oversize Any other vehicle → Garage “Level 3”"
+  })
+}
+
+test "Full again keeps a replacement that has filled, which the empty form doesn't accept" {
+  play(() => {
+    crew = set_up_full_lot()
+    mark_full(crew.sam, garage, to(overflow, note: "Follow the cones"))
+    phone = lots_on("sam")
+    phone.click("Reopen Lot A")
+    wait(1s)
+    phone.click("Mark Lot A full")
+    expect (phone.value("Replacement"), phone.value("Note")) == ("", "")
+    expect not phone.is_checked("Different for Bus")
+    expect phone.texts(css("option:disabled")) == ["Garage (full)"]
+    expect mark_full(crew.sam, lot_a, with_buses_to(oversize, to(garage, note: "Level 2"))) fails e
+      and e.message == "“Garage” is full. Pick a lot that's open."
+    phone.click("Cancel")
+
+    phone.click(full_again)
+    booth = adas_phone()
+    expect sign_for(booth, ["Football", "Suite", "Car"])
+      == "Lot A and Garage are full. Send them to Overflow Follow the cones"
+    expect sign_for(booth, ["Bus"]) == "Lot A is full. Send them to Oversize"
+    expect entry_count(crew) == 6
+  })
+}
+
+test "a last mark is in today's names, and follows what's removed from the lists" {
+  play(() => {
+    sam = set_up_full_lot().sam
+    reopen_lot(sam, lot_a)
+    _ = sam.send(
+      Server.lists.relabel(garage, Edit.of(Label { name: "Garage" }, Label { name: "Deck" }))
+    )
+    for id in [bus, oversize] { remove_choice(sam, id) }
+    phone = lots_on("sam")
+    expect rows(phone)[0] == open_lot_a("Any vehicle → Deck “Level 2”")
+    phone.click(full_again)
+    expect sign_for(adas_phone(), ["Football", "Suite", "Car"])
+      == "Lot A is full. Send them to Deck Level 2"
+
+    phone.click("Reopen Lot A")
+    remove_choice(sam, garage)
+    expect becomes_true(5s, () => rows(phone)[0] == "Lot A Open Mark full")
+  })
+}
+
+test "only a supervisor whose page has heard of the last mark puts it back" {
+  play(() => {
+    crew = set_up_full_lot()
+    phone = lots_on("sam")
+    phone.click("Reopen Lot A")
+    putting_back = Server.marks.put_back(last_mark_of(lot_a, crew.sam), closing_time)
+    for other in [crew.lee, crew.ada] { expect other.post_call(putting_back).status() == 403 }
+
+    phone.set_network(:offline)
+    mark_full(crew.sue, lot_a, to(overflow))
+    reopen_lot(crew.sue, lot_a)
+    wait(2s)
+    expect rows(phone)[0] == open_lot_a(both_replacements)
+    phone.click(full_again)
+    phone.set_network(:ok)
+    expect becomes_true(30s, () => phone.screen().contains("has changed since you saw it"))
+    expect becomes_true(30s, () => rows(phone)[0] == open_lot_a("Any vehicle → Overflow"))
+    expect crew.ada.send(Server.marks.current()).is_empty() and entry_count(crew) == 6
+
+    // Now that he's been shown it, he can.
+    wait(1s)
+    phone.click(full_again)
+    expect crew.ada.send(Server.marks.current())[lot_a].plan == to(overflow)
+  })
+}
+
+test "a tap on a last mark that has just changed on the screen is stopped once" {
+  play(() => {
+    crew = set_up_full_lot()
+    reopen_lot(crew.sam, lot_a)
+    phone = lots_on("sam")
+    remove_choice(crew.sue, bus)
+    wait(2s)
+    expect rows(phone)[0] == open_lot_a("Any vehicle → Garage “Level 2”")
+    phone.click(full_again)
+    expect phone.screen().contains("changed") and entry_count(crew) == 4
+    wait(1s)
+    phone.click(full_again)
+    expect crew.ada.send(Server.marks.current())[lot_a].plan == to(garage, note: "Level 2")
+  })
+}
 
 // The release before last marks were kept saved these, at the end of `set_up_full_lot`.
 const old_head: [u8] = embed "../test/book_before_last_marks/state.0"
 const old_rows: [u8] = embed "../test/book_before_last_marks/state.1"
 
-test "a book from before last marks opens with its mark on" {
+test "a book from before last marks opens with its mark on, which can be reopened and put back" {
   play_on([("data/state.0", old_head), ("data/state.1", old_rows)], () => {
     wait(15h)
     expect signed_in("lee").send(Server.history.list(none)).entries.size == 3
-    expect sign_for(adas_phone(), ["Football", "Suite", "Car"]) == to_garage
+    (booth, phone) = (adas_phone(), lots_on("sam"))
+    expect sign_for(booth, ["Football", "Suite", "Car"]) == to_garage
+    phone.click("Reopen Lot A")
+    expect comes_to_say(booth, to_lot_a)
+    wait(1s)
+    phone.click(full_again)
+    expect comes_to_say(booth, to_garage)
+  })
+}
+
+test "a list that's open at 4 a.m. shows the last mark, even with no signal, and one tap is enough" {
+  has_signal = each(false, true)
+  play(() => {
+    crew = set_up_full_lot()
+    wait_until(3, 59)
+    phone = lots_on("sam")
+    if not has_signal { phone.set_network(:offline) }
+    wait_until(4, 1)
+    expect rows(phone)[0] == open_lot_a(both_replacements)
+    phone.set_network(:ok)
+    wait(1m)
+    phone.click(full_again)
+    expect crew.ada.send(Server.marks.current())[lot_a].until == closing_time + 24h
+  })
+}
+
+test "a lost reply adds one entry, and a mark that's back can be changed" {
+  play(() => {
+    crew = set_up_full_lot()
+    reopen_lot(crew.sam, lot_a)
+    phone = lots_on("sam")
+    phone.set_network(:lost_reply(1), only: "/_calls/marks/put_back")
+    phone.click(full_again)
+    expect becomes_true(30s, () => phone.is_visible("Lot A is full again."))
+    expect entry_count(crew) == 5
+
+    wait(1s)
+    phone.click("Change the mark on Lot A")
+    phone.type("Note", "Level 3")
+    phone.click("Save")
+    expect crew.ada.send(Server.marks.current())[lot_a].plan
+      == with_buses_to(oversize, to(garage, note: "Level 3"))
+  })
+}
+
+test "Sam is told which replacement would make a circle" {
+  play(() => {
+    crew = set_up_full_lot()
+    reopen_lot(crew.sam, lot_a)
+    mark_full(crew.sue, garage, to(lot_a))
+    phone = lots_on("sam")
+    phone.click(full_again)
+    expect phone.screen().contains("“Garage” is full, and leads back to “Lot A”.")
+    expect rows(phone)[0] == open_lot_a(both_replacements) and entry_count(crew) == 5
   })
 }

@@ -13,13 +13,13 @@ import ./marks
 
 with scenarios, test_tabs
 
-fn lots_on(handle: Str, zone: Str = "America/New_York") -> BrowserTab {
+pub fn lots_on(handle: Str, zone: Str = "America/New_York") -> BrowserTab {
   phone = phone_of(handle, zone)
   phone.click("Lots")
   phone
 }
 
-fn rows(tab: BrowserTab) -> List<Text> {
+pub fn rows(tab: BrowserTab) -> List<Text> {
   tab.texts(css(".lots > li")).map(it => it.replace("\u{202f}", " "))
 }
 
@@ -72,7 +72,9 @@ test "the list shows where each vehicle ends up, even if that's nowhere" {
 
     phone.click("Reopen Garage")
     expect phone.texts(css(".outcomes li"))[0] == "Car → Garage “Level 2”"
-    expect rows(phone)[2] == "Garage Open Mark full" and phone.is_visible("Garage is open.")
+    expect rows(phone)[2]
+      == "Garage Open Mark full Last mark Any vehicle → Overflow “Follow the cones” Full again"
+    expect phone.is_visible("Garage is open.")
   })
 }
 
@@ -141,7 +143,8 @@ test "a mark ends by the clock of the supervisor who last saved it, and the list
     expect rows(phone)[0].starts_with("Lot A Reopen Change Full until 4:00 AM")
     if not has_signal { phone.set_network(:offline) }
     wait_until(5, 1)
-    expect rows(phone).all(it => it.ends_with("Open Mark full")) and entry_count(crew) == 5
+    expect rows(phone)[0].starts_with("Lot A Open Mark full Last mark")
+    expect rows(phone)[1..].all(it => it.ends_with("Open Mark full")) and entry_count(crew) == 5
   })
 }
 

@@ -6,9 +6,9 @@ import ../share/choice { Label }
 import ../share/mark { Plan, Replacement }
 import ../share/rule { Wording }
 import ./account
-import ./big_night { mark_full, to }
+import ./big_night { mark_full, reopen_lot, to }
 import ./lists
-import ./stadium { car, game, north, propose, publish, set_up_book, south }
+import ./stadium { car, depot, game, north, propose, publish, set_up_book, south }
 
 // Starts the server and runs a scene.
 pub fn play(scene: fn()) { play_on([], scene) }
@@ -40,6 +40,8 @@ test "every screen fits a phone and a tablet, even with the longest names"
     wordy = Replacement { lot, note: "W".repeat(200) }
     mark_full(sam, north, Plan { usual: wordy, own: Map.of_pairs([(van, wordy)]) })
     mark_full(sam, lot, to(south, note: wordy.note))
+    mark_full(sam, depot, Plan { own: Map.of_pairs([(van, Replacement { ..wordy, lot: south })]) })
+    reopen_lot(sam, depot)
     _ = sam.send(Server.account.rename(Edit.of("Supervisor", "W".repeat(100))))
 
     tab = sam.open_tab("/")

@@ -1,9 +1,8 @@
 // Every approval, rename and mark, newest first.
 import icons { Icon }
 import locale
-import ../../share/mark { PlanPhrase, ReplacementPhrase }
 import ../../src/history { Entry, ShownApproval, ShownMarking, ShownRename }
-import ./labels { BeforeAndAfter, LabelText }
+import ./labels { BeforeAndAfter, PlanText }
 import ./layout { Shell }
 
 view HistoryScreen(cursor: Text? = none) at "/history" in Shell {
@@ -96,26 +95,4 @@ view MarkingText(marking: ShownMarking) {
     <p>"{marking.marker} marked " <strong>{marking.lot.name}</strong> " full."</p>
     <PlanText plan={now}/>
   }
-}
-
-view PlanText(plan: PlanPhrase) {
-  <div class="phrase">
-    for at, own in plan.own key at {
-      <ReplacementText drivers={own.vehicle.name} replacement={own.replacement}/>
-    }
-    <ReplacementText
-      drivers={if plan.own.is_empty() { "Any vehicle" } else { "Any other vehicle" }}
-      replacement={plan.usual}
-    />
-  </div>
-}
-
-view ReplacementText(drivers: Str, replacement: ReplacementPhrase) {
-  <div>
-    "{drivers} → "
-    <strong>
-      if replacement.lot is some(lot) { <LabelText label={lot}/> } else { "No replacement" }
-    </strong>
-    if not replacement.note.is_blank() { <span class="muted">" “{replacement.note}”"</span> }
-  </div>
 }

@@ -1,7 +1,8 @@
-// How choices and rules are shown, wherever they're named.
+// How choices, rules and marks are shown, wherever they're named.
 import icons { Icon }
 import ../../share/book { Book, Phrase }
 import ../../share/choice { Color, Kind, Label }
+import ../../share/mark { PlanPhrase, ReplacementPhrase }
 import ../../share/rule { Rule }
 
 pub view LabelText(label: Label) {
@@ -75,4 +76,27 @@ pub view BeforeAndAfter(before: Phrase?, after: Phrase?) {
   } else if after is some(now) {
     <PhraseText phrase={now}/>
   }
+}
+
+// All that a mark says.
+pub view PlanText(plan: PlanPhrase) {
+  <div class="phrase">
+    for at, own in plan.own key at {
+      <ReplacementText drivers={own.vehicle.name} replacement={own.replacement}/>
+    }
+    <ReplacementText
+      drivers={if plan.own.is_empty() { "Any vehicle" } else { "Any other vehicle" }}
+      replacement={plan.usual}
+    />
+  </div>
+}
+
+view ReplacementText(drivers: Str, replacement: ReplacementPhrase) {
+  <div>
+    "{drivers} → "
+    <strong>
+      if replacement.lot is some(lot) { <LabelText label={lot}/> } else { "No replacement" }
+    </strong>
+    if not replacement.note.is_blank() { <span class="muted">" “{replacement.note}”"</span> }
+  </div>
 }

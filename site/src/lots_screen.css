@@ -9,3 +9,8 @@
 .outcomes { display: grid; gap: .35rem; padding: 0; list-style: none; overflow-wrap: anywhere }
 .outcomes li { margin: 0 }
 .nowhere { padding: .1rem .5rem; border: 1px solid var(--edge); border-radius: .4rem; background: var(--fill); color: var(--ink) }
+
+/* It's quiet, so that the lot doesn't look full. Its button is clear of where Reopen was. */
+.last-mark { display: flex; flex-basis: 100%; align-items: start; gap: .5rem; min-width: 0; margin-top: .25rem }
+.last-mark > div { flex: 1 1 0; min-width: 0; color: var(--muted-foreground); font-size: .9rem }
+.last-mark :global(strong) { font-weight: 500; color: inherit }

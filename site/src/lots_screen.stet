@@ -5,15 +5,16 @@ import widgets/toasts
 import ../../share/book { Book }
 import ../../share/mark { Detour, Marks }
 import ../../src/answers
-import ../../src/marks { Standing }
-import ./full_lots { by_device_clock, full_text, marks_now }
-import ./labels { LabelText }
+import ../../src/marks { LastMark, Standing }
+import ./full_lots { by_device_clock, end_of_new_mark, full_text, marks_now }
+import ./labels { LabelText, PlanText }
 import ./layout { ListsNeeded, Shell }
 import ./mark_editor { MarkEditor }
 
 view LotsScreen() at "/lots" in Shell {
   live book = await Server.answers.approved()
   live standings = await Server.marks.standings()
+  live last_plans = await Server.marks.last_plans()
   live full = marks_now(Map.of_pairs(@standings.filter_map(it => it.mark.map(on => (it.lot, on)))))
   var edited_lot: Int? = none
 
@@ -48,6 +49,12 @@ view LotsScreen() at "/lots" in Shell {
             <button aria-label="Mark {label.name} full" on.click={@edited_lot = standing.lot}>
               "Mark full"
             </button>
+            if @last_plans.get(standing.lot) is some(plan) {
+              <LastMarkOffer
+                book={@book}
+                last={LastMark { lot: standing.lot, plan, revision: standing.revision }}
+              />
+            }
           }
         </li>
       }
@@ -75,6 +82,28 @@ view ReopenButton(name: Str, standing: Standing) {
   >
     "Reopen"
   </button>
+}
+
+// The button sends the same `last` that's drawn beside it.
+view LastMarkOffer(book: Book, last: LastMark) {
+  live decision = calls.deciding_on(last)
+  live name = book.label(last.lot).name
+
+  <div class="last-mark">
+    <div>
+      <small>"Last mark"</small>
+      <PlanText plan={book.plan_phrase(last.plan)}/>
+    </div>
+    <button
+      aria-label="Mark {@name} full again"
+      on.click={
+        await Server.marks.put_back(@decision.seen, end_of_new_mark())
+        toasts.show("{@name} is full again.", kind: :success)
+      }
+    >
+      "Full again"
+    </button>
+  </div>
 }
 
 // Where each vehicle ends up from a full lot.

@@ -6,8 +6,7 @@ import ../../share/book { Book }
 import ../../share/mark { Marks, Plan, Replacement }
 import ../../share/rule { Note }
 import ../../src/marks { Standing }
-import ./full_lots { by_server_clock }
-import ./work_day { WorkDay }
+import ./full_lots { end_of_new_mark }
 
 // A plan, with a row for every vehicle.
 data Entries { usual: Replacement, rows: List<VehicleRow> }
@@ -23,10 +22,9 @@ pub view MarkEditor(book: Book, marks: Marks, standing: Standing, on.close) {
   live title = if marks.has(standing.lot) { "{@name} is full" } else { "Mark {@name} full" }
 
   fn save(entries: Entries) {
-    day = WorkDay.around(Clock.now()) else fail calls.invalid("Set this device's time zone first.")
     own = entries.rows.filter_map(row => row.own.map(it => (row.vehicle, it)))
     plan = Plan { usual: entries.usual, own: Map.of_pairs(own) }
-    await Server.marks.save(@decision.seen, plan, by_server_clock(day.until))
+    await Server.marks.save(@decision.seen, plan, end_of_new_mark())
   }
 
   <dialog.Dialog aria-label={@title} on.close={on.close()}>
