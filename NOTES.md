@@ -61,7 +61,7 @@
 - A draft that changes a rule's note, and no answer, says that attendants will see a different note.
 - A choice can't be removed while a rule, a draft or a mark that's still on names it. A mark names its own lot, its replacements, and each vehicle that has its own.
 - A supervisor marks a lot full from Lots, with no draft. A mark names a replacement lot or none, and any vehicle can have its own. Each of those can have a note. Lots shows where each vehicle ends up from each full lot.
-- A newly chosen replacement must be another lot that's open. A changed mark may keep one that has since filled, but only for the drivers that it was already for.
+- A newly chosen replacement must be another lot that's open. A changed mark may keep one that has since filled, but only for the drivers that it was already for. A vehicle that loses its own replacement goes with the others, even to one that's full.
 - On Lots, an open lot shows its last mark, in today's names. That's the one that it had when it was last reopened, or when its mark ended by itself, however long ago. One that ended before last marks were kept may be missing.
 - "Full again" puts the last mark back in one tap, even if a replacement has since filled. It's then a mark like any other, with one "Lot marked full" entry under whoever tapped. "Mark full" opens an empty form.
 - "Full again" is refused if the lot is full, or if its last mark has changed since the page last heard, though a rename doesn't count. It's also refused if a replacement is full and leads back to this lot, and then names that replacement.

@@ -48,6 +48,7 @@ fn Model.drawn_for(self, lot: Lot) -> Drawn? { @full.first_where(it => it.lot ==
 
 fn Model.allows(self, lot: Lot, drawn: Drawn) -> Bool {
   [car, bus].all(vehicle => {
+    if vehicle == bus and drawn.for_bus is none { return true }  // Buses then go with the cars.
     next = drawn.way(vehicle).to else return true
     is_kept = @drawn_for(lot)?.way(vehicle).to == next
     next != lot and (is_kept or @drawn_for(next) is none)
@@ -93,6 +94,19 @@ fn take_step(edit model: Model, sam: TestClient, step: Step) {
 
 test "the server agrees with a plain model of marks" (steps: Steps) {
   set_time_limit(3m)
+  check_against_model(steps)
+}
+
+test "buses that lose their own replacement may join the others at one that has filled" {
+  (to_deck, to_field) = (Way { to: :deck, has_note: false }, Way { to: :field, has_note: false })
+  check_against_model([
+    :mark(:a, Drawn { usual: to_deck, for_bus: to_field }, 1),
+    :mark(:deck, Drawn { usual: to_field, for_bus: none }, 1),
+    :mark(:a, Drawn { usual: to_deck, for_bus: none }, 1),
+  ])
+}
+
+fn check_against_model(steps: [Step]) {
   play(() => {
     crew = set_up_night()
     var model = Model {}
