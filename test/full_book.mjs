@@ -1,7 +1,8 @@
 #!/usr/bin/env node
 // Fills the built server's lists to their limits, approves 500 rules, leaves 30 drafts waiting,
-// renames everything, marks every lot full, and checks that all of it is there after the server has
-// been killed. Then it checks that drawing a screen of such a book doesn't keep attendants waiting.
+// renames everything, marks every lot full and full again, and checks that all of it is there after
+// the server has been killed. Then it checks that drawing a screen of such a book doesn't keep
+// attendants waiting.
 import assert from "node:assert/strict";
 import { spawn } from "node:child_process";
 import { once } from "node:events";
@@ -101,16 +102,27 @@ try {
     await call("marks/save", { seen, plan: plans[at], until });
   }
 
+  // Every lot is reopened, and the chain is put back from its far end, so each keeps a full replacement.
+  for (const seen of await call("marks/standings")) await call("marks/reopen", { seen });
+  const lastPlans = new Map(await call("marks/last_plans"));
+  for (const { lot, revision } of (await call("marks/standings")).reverse()) {
+    await call("marks/put_back", { seen: { lot, plan: lastPlans.get(lot), revision }, until });
+  }
+
   server.kill("SIGKILL");
   await once(server, "exit");
   await start();
   assert.deepEqual((await call("answers/approved")).rules.map(rule => rule.wording), wordings);
   assert.equal((await call("drafts/list")).length, 30);
   assert.deepEqual((await call("marks/current")).map(([, mark]) => mark.plan), plans);
+  const lotsNewestFirst = newNames.filter(name => name.startsWith("lot "));
   assert.deepEqual(
     (await wholeHistory()).map(({ deed }) =>
       deed.marking?.lot.name ?? deed.rename?.new_name ?? `${deed.approval.number} by ${deed.approval.approver}`),
-    [...newNames.filter(name => name.startsWith("lot ")), ...newNames, ...wordings.map((_, at) => `${wordings.length - at} by Supervisor`)],
+    [
+      ...lotsNewestFirst.toReversed(), ...lotsNewestFirst, ...lotsNewestFirst, ...newNames,
+      ...wordings.map((_, at) => `${wordings.length - at} by Supervisor`),
+    ],
   );
 
   for (let at = 0; at < 100; at++) await call("drafts/add", { writing: { wording: { lot: lots[at % 40] } } });
