@@ -92,10 +92,17 @@ pub fn detour(marks: Marks, verdict: Verdict, vehicle: Int) -> Detour? {
 // Returns the full lots whose replacements lead into a circle, even across vehicles.
 pub fn circling_lots(marks: Marks) -> List<Int> {
   claim result.is_empty() == leads_onward(marks)
+  claim result.is_empty() or go_round(marks, result)
 
   // A lot that sends nobody to one that's left can't be on the way to a circle.
   var left = marks.keys()
   loop {
+    invariant every lots: List<Int> {
+      if go_round(marks, lots) {
+        every lot in lots { left.has(lot) }
+      }
+    }
+
     at = left.find_where(lot => not left.any(next => marks[lot].plan.has_replacement(next)))
       else return left
     _ = left.remove(at)

@@ -105,7 +105,10 @@ export mutation put_back(
   put_on(edit db, tx, lot, plan, until)
 
   // While this lot was open, one of its replacements may have filled and sent its drivers here.
-  circling = mark.circling_lots(db.marks.all().to_map())
+  marks = db.marks.all().to_map()
+  circling = mark.circling_lots(marks)
+  proof same_circles(marks, seen.value, old db, tx.now)
+
   if not circling.is_empty() {
     other = circling.first_where(it => plan.has_replacement(it))
       else panic("any circle goes through this lot")
@@ -189,11 +192,18 @@ spec fn is_current(seen: LastMark, db: State, now: Moment) -> Bool {
 }
 
 spec fn would_circle(last: LastMark, db: State, now: Moment) -> Bool {
-  any lots: List<Int> {
-    not lots.is_empty() and every lot in lots {
-      (if lot == last.lot { some(last.plan) } else { db.mark_on(lot, now)?.plan }) is some(plan)
-        and any next in lots { mark.sends_to(plan, next) }
-    }
+  any lots: List<Int> { would_go_round(lots, last, db, now) }
+}
+
+spec fn plan_once_back(lot: Int, last: LastMark, db: State, now: Moment) -> Plan? {
+  if lot == last.lot { last.plan } else { db.mark_on(lot, now)?.plan }
+}
+
+// With the last mark back, each of these lots would be full, and send some vehicle to one of them.
+spec fn would_go_round(lots: [Int], last: LastMark, db: State, now: Moment) -> Bool {
+  not lots.is_empty() and every lot in lots {
+    plan_once_back(lot, last, db, now) is some(plan)
+      and any next in lots { mark.sends_to(plan, next) }
   }
 }
 
@@ -217,4 +227,13 @@ spec fn changes_only(lot: Int, before: State, after: State, now: Moment) -> Bool
     and every other: Int {
       other == lot or after.mark_on(other, now) == before.mark_on(other, now)
     }
+}
+
+proof fn same_circles(marks: Marks, last: LastMark, db: State, now: Moment) {
+  require every lot: Int { marks.get(lot)?.plan == plan_once_back(lot, last, db, now) }
+  claim would_circle(last, db, now) == not mark.leads_onward(marks)
+
+  prove every lots: List<Int> {
+    would_go_round(lots, last, db, now) == mark.go_round(marks, lots)
+  }
 }

@@ -267,7 +267,17 @@ pub fn State.trim_last_plans(edit self, choice_id: Int) {
     is_what_remains(@last_plans.row(lot), (old self).last_plans.row(lot), lot, choice_id)
   }
 
-  for lot in @last_plans.all().keys() {
+  lots = @last_plans.all().keys()
+  for at, lot in lots {
+    invariant every other: Int {
+      (left, was) = (@last_plans.row(other), (old self).last_plans.row(other))
+      if lots[..at].has(other) {
+        is_what_remains(left, was, other, choice_id)
+      } else {
+        identical(left, was)
+      }
+    }
+
     plan = @last_plans.get(lot) else never
     if lot == choice_id or plan.has_replacement(choice_id) {
       @last_plans.remove(lot)
@@ -471,17 +481,15 @@ pub State is saved_state.Stored {
     proved require kept_marked
 
     is_choice_removed = not choices.all_changes(before.choices, (_, _, now) => now is not none)
-    are_last_marks_kept = marks.all_changes(
-      before.marks,
-      (lot, _, _) => keeps_last_mark(before, after, lot),
-    )
-      and last_plans.all_changes(
-        before.last_plans,
-        (lot, _, _) => keeps_last_mark(before, after, lot),
-      )
+    are_old_marks_kept =
+      marks.all_changes(before.marks, (lot, _, _) => keeps_last_mark(before, after, lot, tx.now))
+    are_last_plans_kept = last_plans.all_changes(before.last_plans, (lot, _, _) => {
+      keeps_last_mark(before, after, lot, tx.now)
+    })
+
     kept_last_marks = tx.keeps_rule(
       "only a new mark or a removal from a list changes a last mark",
-      are_last_marks_kept or is_choice_removed,
+      (are_old_marks_kept and are_last_plans_kept) or is_choice_removed,
     )
     proved require kept_last_marks
 
@@ -631,8 +639,8 @@ fn logs_marking(before: State, after: State, lot: Int) -> Bool {
     and it.lot_id == lot
 }
 
-fn keeps_last_mark(before: State, after: State, lot: Int) -> Bool {
-  after.marks.has(lot) or after.last_plan(lot) == before.last_plan(lot)
+fn keeps_last_mark(before: State, after: State, lot: Int, now: Moment) -> Bool {
+  after.mark_on(lot, now) is not none or after.last_plan(lot) == before.last_plan(lot)
 }
 
 fn State.current_name(self, what: Renamed) -> Text? {

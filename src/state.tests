@@ -390,6 +390,8 @@ test "only a new mark or a removal from a list changes a last mark" {
   ended.marks.put(2, Mark { ..north_full, until: Moment.epoch() })
   expect broken_by("sam", db => db.take_mark_off(2), before: ended) is none
   expect broken_by("sam", db => db.marks.remove(2), before: ended) == rule
+  reworded = Mark { plan: Plan {}, until: Moment.epoch() }
+  expect broken_by("sam", db => db.marks.put(2, reworded), before: ended) == rule
 
   ended.take_mark_off(2)
   expect broken_by("sam", db => db.last_plans.remove(2), before: ended) == rule
