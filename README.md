@@ -24,7 +24,7 @@ About full lots (share/mark.stet and src/marks.stet):
 
 About last marks (src/marks.stet, src/lists.stet and src/state.stet):
 - Full again saves just the replacements and notes that the supervisor's page sent as seen, for 25 hours at most, and changes no rule, list or other mark that's still on. That the page sends what it drew, and that the mark ends at 4 a.m., are only tested.
-- It's refused exactly when the lot is full, its last mark isn't the one that was seen, it has been marked or reopened since, the mark would have ended already, or it would make a circle.
+- It's refused exactly when the lot is full, its last mark or its count of entries in the history isn't the one that was seen, the mark would have ended already, or it would make a circle. That the count catches the same mark coming and going is only tested.
 - A mark that's reopened or ends is the lot's last mark, and Lots is sent it as it's saved. Only a new mark on that lot or a removal from a list changes it. That it lasts through a restart is only tested.
 - Removing a choice forgets just the last marks that name that lot, and takes just that vehicle's own replacement out of the others. That a last mark never stops a removal is only tested.
 - The marks that attendants are sent don't depend on any last mark.
