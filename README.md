@@ -10,62 +10,64 @@ Those two settings add the first supervisor. Sign in, fill in **Lists**, and inv
 A page that's open goes on answering with no signal, and says how old its rules are. **Opening or reloading it needs a signal.** If the connection hangs and doesn't fail, moving to another screen can take half a minute.
 
 ## What's proved
+These hold for everything below:
+- The proofs cover the server and the functions that work out answers, and not the screens. A page sends the server what it showed, and "seen" below means what it sent. That this matches the screen is only tested.
+- They show that a mark lasts 25 hours at most. That it ends at 4 a.m. is only tested.
+- They trust Stet's store and sign-in. That only a supervisor invites people, disables them or gives out roles is only tested.
+- They say nothing of a call that panics, and those about changes don't cover data that another release saved.
+
 About answers, for any rules and before any marks (share/matching.stet and share/coverage.stet):
-- The rules that decide are just the matching ones that name the most conditions. It's a conflict exactly when two of them name different lots, and there's no answer exactly when no rule matches. The rules' numbers and order make no difference to the verdict.
+- The matching rules that name the most conditions decide, and no others. It's a conflict exactly when two of them name different lots, and there's no answer exactly when no rule matches. The rules' numbers and order make no difference to that, or to the lot.
 - A driver whom one rule sends to a lot is only sent to another if a more specific rule says so.
-- The search behind the grid's counts and its list of things to fix goes through each listed combination once, and no others. It reports each gap and conflict once, and nothing that has an answer.
+- The search behind the grid's counts and its list of things to fix tries each combination on the lists once. It reports each gap and conflict once, and nothing else.
 
 About full lots (share/mark.stet and src/marks.stet):
-- Marks change just the answers whose rules give a marked lot, and never give a marked lot. A driver follows each full lot's replacement for their vehicle in turn, and gets the last one's note. That Look up passes in the right marks and draws the result is only tested.
-- A mark counts exactly until its end, and attendants are sent just those that count, as they're saved. That the page goes by the right time is only tested.
-- A mark from the form is saved as it was asked for, but for 25 hours at most, and changes no rule, list or other mark that's still on. Each replacement is no lot, another lot that's open, or the one that those drivers had. That it ends at 4 a.m. is only tested.
-- Marking, changing or reopening is refused unless the lot has just the mark that the supervisor's page sent as seen, or none if it saw none. That it's also refused after a mark has come and gone is only tested.
-- No mutation makes marks lead in a circle, even across vehicles. For Full again, the server checks that on every tap, and what's proved is that the check finds just the circles.
+- Marks change just the answers whose rules give a full lot, and never send anyone to a full lot. A driver follows each full lot's replacement for their vehicle in turn, and gets the last one's note.
+- A mark is on until its end and no longer, and attendants are sent just the marks that are on, as they're saved. That Look up uses those marks, and the right time, is only tested.
+- A mark from the form is saved as it was asked for, and changes no rule, list or other mark that's still on. Each replacement is no lot, another lot that's open, or the one that those drivers already had.
+- Marking, changing or reopening is refused unless the lot has just the mark that the supervisor saw, or none if they saw none. That it's also refused after a mark has come and gone is only tested.
+- Marks never lead in a circle, even across vehicles. For Full again, the server checks that on every tap. What's proved is that the check finds every circle, and nothing else.
 
 About last marks (src/marks.stet, src/lists.stet and src/state.stet):
-- Full again saves just the replacements and notes that the supervisor's page sent as seen, for 25 hours at most, and changes no rule, list or other mark that's still on. That the page sends what it drew, and that the mark ends at 4 a.m., are only tested.
-- It's refused exactly when the lot is full, its last mark or its count of entries in the history isn't the one that was seen, the mark would have ended already, or it would make a circle. That the count catches the same mark coming and going is only tested.
-- A mark that's reopened or ends is the lot's last mark, and Lots is sent it as it's saved. Only a new mark on that lot or a removal from a list changes it. That it lasts through a restart is only tested.
-- Removing a choice forgets just the last marks that name that lot, and takes just that vehicle's own replacement out of the others. That a last mark never stops a removal is only tested.
+- Full again saves just the replacements and notes that the supervisor saw, and changes no rule, list or other mark that's still on. If one of those lots has been renamed meanwhile, it's saved all the same.
+- The server refuses a supervisor's Full again exactly when the lot is full, the page is behind, the mark would have ended already, or it would make a circle. A page is behind if the lot's last mark, or its number of entries in the history, isn't the one that was seen. That this catches the same mark coming and going is only tested. The page can also stop a tap by itself, which these proofs don't cover (see REVIEWS.md).
+- A mark that's reopened or ends becomes the lot's last mark, and Lots is sent it as it's saved. Only a new mark on that lot or a removal from a list changes it. That it lasts through a restart is only tested.
+- Removing a lot forgets just its own last mark and those that name it. Removing a vehicle takes just its own replacement out of each last mark. That a last mark never stops a removal is only tested.
 - The marks that attendants are sent don't depend on any last mark.
 
 About the book (src/access.stet and src/answers.stet):
-- Attendants are sent each rule that's in force and each choice, once and as it's saved, and nothing else. The grid and the editor are sent the same. Their order is only tested.
+- The book that attendants are sent has each rule in force and each choice, once and as it's saved, and nothing else. The grid and the editor are sent the same book. Its order is only tested.
 
 About what a draft would do (share/impact.stet and src/review_spec.stet):
-- Its effects are just the listed combinations whose verdict would change, each once. One counts as harmful exactly when it ends in a conflict or a gap.
-- Approving it gives the verdicts that its preview gave, if the book hasn't changed in between. This assumes that rules are numbered from 1, which is checked on every change.
+- Its effects are just the combinations whose lot, conflict or gap would change, each once. A different note alone isn't an effect. An effect counts as harmful exactly when it ends in a conflict or a gap.
+- Approving it gives the lots, conflicts and gaps that its preview gave, if the book hasn't changed in between. This assumes that rules are numbered from 1, which is checked on every change.
 - The preview of several drafts has the rules that making each change in turn would leave, by number and with new ones last. That the grid keeps that order, and that approving them all gives the same answers, are only tested.
 
 About an approval (src/review.stet):
-- It's refused unless the draft is still waiting, with the revision, the wording and the choices' names that the supervisor's page sent as seen. That includes the old wording, which is shown as "Before". The history keeps both in those words.
-- It leaves attendants with no new conflict or gap but those that the page sent as warned of, whatever has changed meanwhile. The server checks that on every approval, and refuses it otherwise. What's proved is that the check misses none.
+- It's refused unless the draft is still waiting and is just as the supervisor saw it, down to the names of its choices. The same goes for the old wording, which is shown as "Before". The history keeps both in those words.
+- It causes no conflict or gap that the supervisor's page didn't warn of, whatever has changed meanwhile. The server checks that on every approval, and refuses it otherwise. What's proved is that the check misses none.
 - It saves just that wording, and changes no other rule, draft or list.
 
 About today's event (src/today.stet):
-- Setting or ending it is refused if one is still on that the supervisor's page didn't send as seen. Removing that event from its list ends it without that check.
+- Setting or ending it is refused if an event is still on that the supervisor hasn't seen. Removing that event from its list ends it without that check.
 
-About saved data, for every mutation (src/state.stet and src/main.stet):
-- Only a supervisor changes the approved rules, the lists, the marks or today's event.
+About every change to saved data (src/state.stet and src/main.stet):
+- Only a supervisor changes the approved rules, the lists, the marks or today's event, or changes or removes a person's name.
 - A rule is added, changed or retired only as a waiting draft says. Outside state.stet the only way to do that is `State.publish`, which only an approval can call.
-- Only its author words a draft, and only while they're a leader or a supervisor. All that a supervisor can do to someone else's is approve it, send it back with feedback, or discard it once it's sent back. So they can't take it over, change its reason or make it wait again.
-- A draft's revision goes up whenever it changes.
-- Every rule in force names only choices that are on the right lists, so none is removed while a rule names it.
-- No choice is removed while a mark names it.
-- Only a supervisor changes or removes a person's name.
-- Each change to a rule has an entry in the history, with its number, reason and time, and its author and approver by the names that they had then.
-- Each change to the name of a person or a choice has just one entry, with what was renamed, both names, the time, and who did it by the name that they had before.
-- Each marking, change and reopening has just one entry, with the lot, the replacements and notes before and after, the time and who did it, by the names that they had then.
-- No other entry is added, and none is ever changed or removed.
+- Only its author words a draft, and only while they're a leader or a supervisor. All that a supervisor can do to someone else's is approve it, send it back with feedback, or discard it once it's sent back.
+- A draft's revision number goes up whenever it changes, so an approval notices even a change that was changed back.
+- Every rule in force names only choices that are on the right lists. No choice is removed while such a rule, or a mark that's on, names it.
 
-About what an entry says (src/history.stet):
-- It depends only on the saved entry and on the earliest names on record for its people, which stand in where an earlier release saved none. No mutation changes either. One removes a name, as it withdraws an invitation, and Stet's sign-in only allows that for someone who never joined. That the upgrade records the right names is only tested.
+About the history (src/state.stet and src/history.stet):
+- Each change to a rule has an entry, with its number, reason, author and approver.
+- Each rename of a person or a choice has just one entry, with what was renamed, both names and who did it.
+- Each marking, change and reopening has just one entry, with the lot, the replacements and notes before and after, and who did it.
+- Each entry has its time, and the names that were in use just before it. No other entry is added, and none is ever changed or removed.
+- A later rename doesn't change what an entry says. An old entry that saved no names for its people shows their earliest names on record, which never change. That the upgrade recorded the right ones is only tested. Withdrawing an invitation removes a name, but Stet's sign-in only allows that for someone who never joined.
 
 About what attendants can learn (src/privacy.stet and src/access.stet):
-- No reply or refusal that a query gives them depends on the drafts or the history. Each mutation about drafts refuses them in the same way, whatever drafts there are. This covers the calls that privacy.stet lists. Those that take `Staff`, and the mutations for accounts, are only tested, and timing isn't checked.
-- The one function that opens a draft for a query or a mutation refuses attendants.
-
-The proofs trust Stet's store and sign-in, and say nothing of a call that panics. Those about changes don't cover rows that another release saved.
+- Nothing that a query tells them, even a refusal, depends on the drafts or the history. Each call that changes a draft refuses them in the same way, whatever drafts there are. This covers the calls that privacy.stet lists. The other calls for supervisors, and those that change accounts, are only tested, and timing isn't checked.
+- The one function that opens a draft for a call refuses attendants.
 
 ## What's checked on every change
 These aren't proved, but a change that breaks one saves nothing: the names on a list differ by more than case and outer spaces, rules are numbered from 1, a rule has one draft at a time, a retired rule stays retired, and only a supervisor names someone else who has no name yet.
