@@ -36,18 +36,20 @@ pub data NightCrew { sam: TestClient, sue: TestClient, lee: TestClient, ada: Tes
 
 // It ends at 6 p.m., and Football has been today's event since 3.
 pub fn set_up_night() -> NightCrew {
-  crew = set_up_two_rules()
-  for wording in [
-    Wording { pass: season, event: concert, lot: overflow },
-    Wording { vehicle: bus, event: concert, lot: oversize },
-  ] {
-    _ = propose(crew.lee, wording)
-    approve_newest(crew.sam)
-  }
-
+  crew = set_up_three_rules()
+  _ = propose(crew.lee, Wording { vehicle: bus, event: concert, lot: oversize })
+  approve_newest(crew.sam)
   wait_until(15, 0)
   make_today(crew.sam, football)
   wait_until(18, 0)
+  crew
+}
+
+// This has no rule 4. It ends just after 4 a.m., with no event for today.
+pub fn set_up_three_rules() -> NightCrew {
+  crew = set_up_two_rules()
+  _ = propose(crew.lee, Wording { pass: season, event: concert, lot: overflow })
+  approve_newest(crew.sam)
   crew
 }
 
