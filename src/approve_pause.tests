@@ -1,15 +1,20 @@
 // Approve does nothing for two seconds after the list of drafts changes on the screen.
+import calls { Edit, Seen }
 import test_tabs { BrowserTab, css }
 import server/scenarios { becomes_true, wait }
+import ../share/choice { Label }
 import ../share/rule { Wording }
 import ./answers
 import ./arena { adas_phone, phone_of }
 import ./big_night {
-  NightCrew, bus, car, entry_count, football, overflow, oversize, season, set_up_three_rules,
-  sign_for, suite,
+  NightCrew, bus, car, concert, day, entry_count, football, garage, lot_a, mark_full, overflow,
+  oversize, season, set_up_three_rules, sign_for, suite, to,
 }
+import ./drafts { Writing }
+import ./lists
 import ./main { play }
-import ./stadium { propose }
+import ./review
+import ./stadium { add_choices, harms_of, propose }
 
 with scenarios, test_tabs
 
@@ -75,4 +80,108 @@ test "Sue approves as soon as she opens Drafts, and Sam's tap a second later doe
     tap_top_approve(phone)
     expect new_rules(crew) == [(4, first), (5, second)]
   })
+}
+
+type Deed =
+  | draft
+  | reword
+  | withdraw
+  | send_back
+  | approve
+  | rename_lot
+  | add_vehicle
+  | add_lot
+  | mark
+
+// Each deed is done to the first card, and `serial` makes its names new.
+fn carry_out(deed: Deed, crew: NightCrew, serial: Int) {
+  listed = crew.sue.send(Server.drafts.list())[0]
+  seen = Seen.of(listed.proposal)
+  was = Writing { wording: listed.proposal.change.wording() else never }
+  match deed {
+    :draft => _ = propose(crew.lee, Wording { pass: day, event: concert, lot: garage })
+    :reword => {
+      now = Writing { wording: Wording { ..was.wording, note: "Gate {serial}" } }
+      _ = crew.lee.send(Server.drafts.revise(seen.value.id, Edit.of(was, now)))
+    }
+    :withdraw => crew.lee.send(Server.drafts.withdraw(seen))
+    :send_back if listed.is_waiting => crew.sue.send(Server.review.send_back(seen, "Why?"))
+    :approve if listed.is_waiting => {
+      _ = crew.sue.send(Server.review.approve(seen, harms_of(seen, crew.sue)))
+    }
+    :rename_lot => {
+      label = crew.sue.send(Server.answers.approved()).label(was.wording.lot)
+      renaming = Edit.of(label, Label { name: "Lot {serial}" })
+      _ = crew.sue.send(Server.lists.relabel(was.wording.lot, renaming))
+    }
+    :add_vehicle => add_choices(crew.sue, :vehicle, ["Van {serial}"])
+    :add_lot => add_choices(crew.sue, :lot, ["Field {serial}"])
+    :mark => mark_full(crew.sue, lot_a, to(garage, note: "Level {serial}"))
+    else => {}
+  }
+}
+
+// Where Sam is when it's done. While he's on another screen, his page doesn't hear of it.
+type Whereabouts = watching | pocket | away_and_back | away_and_link | away_and_reload
+data Step { deed: Deed, sam: Whereabouts, is_quick: Bool }
+type Steps = List<Step> where it.size <= 3
+
+const glance = 250ms
+
+fn cards(tab: BrowserTab) -> List<Text> {
+  tab.texts(css("article :is(h2, .badge, .phrase, .remark, summary)"))
+}
+
+// This goes only by what the screen shows, whatever has caused it.
+fn check_pauses(steps: Steps) {
+  play(() => {
+    crew = set_up_two_drafts()
+    for lot in [garage, overflow] {
+      _ = propose(crew.lee, Wording { pass: day, event: football, lot })
+    }
+
+    tab = crew.sam.open_tab("/drafts")
+    var shown = cards(tab), steady_for = 1m
+    for serial, step in steps {
+      is_away = step.sam is not :watching | :pocket
+      if step.sam is :pocket { tab.hide() }
+      if is_away {
+        tab.click("Grid")
+        if step.sam is not :away_and_reload { tab.set_network(:offline) }
+      }
+
+      carry_out(step.deed, crew, serial)
+      match step.sam {
+        :watching => {}
+        :pocket => tab.show()
+        :away_and_back => tab.back()
+        :away_and_link => tab.click(css("nav [href='/drafts']"))
+        :away_and_reload => tab.visit("/drafts")
+      }
+
+      if is_away {
+        expect becomes_true(10s, () => not cards(tab).is_empty())
+        (shown, steady_for) = (cards(tab), 1m)
+        tab.set_network(:ok)
+      }
+
+      for _ in 0..(if step.is_quick { 5 } else { 14 }) {
+        if cards(tab) != shown { (shown, steady_for) = (cards(tab), 0s) }
+        if steady_for < 2s - glance { expect tab.count(css("article .primary:enabled")) == 0 }
+        if steady_for > 2s { expect tab.count(css("article button:disabled")) == 0 }
+        wait(glance)
+        steady_for += glance
+      }
+    }
+  })
+}
+
+test "Approve is off for just the two seconds after any change to the cards, wherever Sam was" {
+  set_time_limit(3m)
+  check_pauses([Step { deed: each(Deed.all), sam: each(Whereabouts.all), is_quick: false }])
+}
+
+test "those two seconds begin again with each change" (steps: Steps) {
+  set_time_limit(3m)
+  check_pauses([Step { deed: :draft, sam: :watching, is_quick: true }] + steps)
 }
