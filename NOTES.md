@@ -34,6 +34,7 @@
 ### Drafts
 - Only a supervisor changes what attendants see.
 - A rule is added, changed or retired only by approving a waiting draft that says exactly that. An approval publishes that one draft, and no other.
+- No tap on Approve publishes a draft within two seconds of the list changing under it.
 - An approval is refused if the draft, or the name of anything in it, has changed since the supervisor saw it.
 - An approval is refused if it would cause a conflict or a gap that the supervisor wasn't warned of.
 - Only its author can change a draft's wording or its reason, or send it again. Its author never changes.
@@ -52,6 +53,7 @@
 - A rule gets its number when it's first approved, and keeps it through changes. A retired rule's number is never used again.
 - A draft is refused if another approved rule has the same conditions and the same lot, or if it changes nothing.
 - A supervisor may write drafts and approve their own. They may approve one that causes a conflict or a gap, after its warning.
+- Every Approve is dimmed and does nothing for two seconds after the list of drafts changes on that screen, by anyone's doing. That's when a draft comes, goes or changes, or its effects do. Opening Drafts isn't a change. "Approve anyway" isn't paused, since its draft was chosen before the warning opened.
 - Open drafts have no limit.
 - Sending a draft back takes a reason. It can't be approved until its author sends it again, and the reason stays on it.
 - Its author can withdraw a draft at any time. A supervisor can discard someone else's only after it has been sent back.

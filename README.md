@@ -7,6 +7,8 @@ A parking crew's answer book. Lot leaders write rules that send a driver to a lo
 
 Those two settings add the first supervisor. Sign in, fill in **Lists**, and invite the others from **Crew**. Until mail is set up, `stet run` prints each invitation's link in the log, and a built server can't invite anyone.
 
+**Approve does nothing for two seconds after the list of drafts changes,** so that a second tap can't publish the draft that has moved under it. A tap that comes later than that approves whichever draft is then under the finger.
+
 A page that's open goes on answering with no signal, and says how old its rules are. **Opening or reloading it needs a signal.** If the connection hangs and doesn't fail, moving to another screen can take half a minute.
 
 ## What's proved
@@ -73,7 +75,7 @@ About what attendants can learn (src/privacy.stet and src/access.stet):
 These aren't proved, but a change that breaks one saves nothing: the names on a list differ by more than case and outer spaces, rules are numbered from 1, a rule has one draft at a time, a retired rule stays retired, and only a supervisor names someone else who has no name yet.
 
 ## What's only tested
-- Everything that the screens draw and do. That includes the grid's cells, each rule's counts, the warning before a harmful approval, that Approve sends the draft and the warning that were on the screen, even if they change while that warning is open, printing, that an attendant's own pick ends at 4 a.m., answering with no signal, and the line that then says how old the rules are. It also includes the list of lots with their last marks, and that the grid and drafts ignore marks. That a name which wraps stays beside its color, and that a mark ends on time on a slow clock with no signal, were only tried by hand.
+- Everything that the screens draw and do. That includes the grid's cells, each rule's counts, the two seconds for which Approve is off, the warning before a harmful approval, that Approve sends the draft and the warning that were on the screen, even if they change while that warning is open, printing, that an attendant's own pick ends at 4 a.m., answering with no signal, and the line that then says how old the rules are. It also includes the list of lots with their last marks, and that the grid and drafts ignore marks. That a name which wraps stays beside its color, and that a mark ends on time on a slow clock with no signal, were only tried by hand.
 - The order of the history, and that stores from before renames were recorded, from before marks and from before last marks still open (test/old_book, test/book_before_marks and test/book_before_last_marks).
 - That allowed mutations succeed. src/model.tests compares drafts and approvals with a plain model, on generated steps, and src/marks_model.tests does the same for marks and last marks.
 - The four list limits, that a choice stays while a draft names it, that a draft which repeats a rule or changes nothing is refused, that a name which differs only by spaces or invisible characters is refused, that feedback stays on a draft that's sent again, and how long today's event lasts.

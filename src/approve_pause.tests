@@ -20,7 +20,6 @@ with scenarios, test_tabs
 
 const first = Wording { pass: season, vehicle: bus, event: football, lot: oversize }
 const second = Wording { pass: suite, vehicle: car, event: football, lot: overflow }
-const top_approve = css("article:nth-child(1) button", text: "Approve")
 
 fn set_up_two_drafts() -> NightCrew {
   crew = set_up_three_rules()
@@ -34,9 +33,9 @@ fn drafts_on(handle: Str) -> BrowserTab {
   phone
 }
 
-// Unlike `click`, this doesn't wait for the button to be enabled.
+// A test can't aim at a button that's off, so this aims at its place in the row.
 fn tap_top_approve(phone: BrowserTab) {
-  phone.finger_down(top_approve, 20.0, 10.0)
+  phone.finger_down(css("article:nth-child(1) > .row"), 20.0, 10.0)
   phone.finger_up()
 }
 
@@ -184,4 +183,19 @@ test "Approve is off for just the two seconds after any change to the cards, whe
 test "those two seconds begin again with each change" (steps: Steps) {
   set_time_limit(3m)
   check_pauses([Step { deed: :draft, sam: :watching, is_quick: true }] + steps)
+}
+
+test "Approve is off when the list that Back has shown at once turns out to be out of date" {
+  play(() => {
+    crew = set_up_two_drafts()
+    tab = crew.sam.open_tab("/drafts")
+    tab.click("Rules")
+    tab.set_network(:late_request(1s), only: "/_calls/drafts/workbook")
+    tab.back()
+    expect card_count(tab) == 2 and tab.count(css("article button:disabled")) == 0
+    carry_out(:approve, crew, 1)
+    expect becomes_true(5s, () => card_count(tab) == 1)
+    wait(1500ms)
+    expect tab.is_disabled("Approve")
+  })
 }

@@ -12,7 +12,8 @@ import ./impact_report { ImpactReport, headline, is_new_note }
 import ./labels { BeforeAndAfter }
 import ./layout { Field }
 
-pub view DraftCard(book: Book, draft: ListedDraft) {
+// `is_paused` turns Approve off.
+pub view DraftCard(book: Book, draft: ListedDraft, is_paused: Bool) {
   var is_sending_back = false
   live asked = draft.proposal.change
   live shifts = impact.shifts(book, @asked)
@@ -65,7 +66,7 @@ pub view DraftCard(book: Book, draft: ListedDraft) {
     } else if draft.may_review or draft.may_withdraw {
       <div class="row">
         if draft.may_review {
-          <button class="primary" on.click={await approve()}>"Approve"</button>
+          <button class="primary" disabled={is_paused} on.click={await approve()}>"Approve"</button>
           <button on.click={@is_sending_back = true}>"Send back"</button>
         }
         if draft.is_mine and @asked is not :retire(_) {
