@@ -8,7 +8,7 @@ import ./stadium { make_today }
 
 with scenarios, test_tabs
 
-fn picked_event(tab: BrowserTab) -> Text {
+pub fn picked_event(tab: BrowserTab) -> Text {
   tab.texts(css(".event-picker [aria-pressed=true]")).join("")
 }
 

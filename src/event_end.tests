@@ -1,0 +1,79 @@
+// When today's event ends. Times are by Sam's clock.
+import test_tabs { BrowserTab, css }
+import server/scenarios { wait }
+import ./arena { adas_phone, phone_of, wait_until }
+import ./big_night { set_up_three_rules, sign_for }
+import ./main { play, play_on }
+import ./own_pick { picked_event }
+
+with scenarios, test_tabs
+
+// Returns what Look up then says of it.
+fn announce_on(phone: BrowserTab, event: Str) -> Text {
+  phone.click(event)
+  phone.click("Make this today's event")
+  said = phone.texts(css(".today small")).join("").replace("\u{202f}", " ")
+  phone.close()
+  said
+}
+
+// A page that shows is slow to simulate for hours.
+fn pocket_until(phone: BrowserTab, hour: Int, minute: Int) {
+  phone.hide()
+  wait_until(hour, minute)
+  phone.show()
+}
+
+test "last night's event ends at 4 a.m. with no touch, and isn't picked in the morning" {
+  set_time_limit(3m)
+  has_signal = each(true, false)
+  play(() => {
+    _ = set_up_three_rules()
+    wait_until(19, 0)
+    said = announce_on(phone_of("sam"), "Concert")
+    booth = adas_phone()
+    _ = sign_for(booth, ["Season", "Car"])
+    if not has_signal { booth.set_network(:offline) }
+    pocket_until(booth, 3, 55)
+    expect sign_for(booth, []) == "Send them to Overflow"
+    wait_until(4, 1)
+    expect (picked_event(booth), sign_for(booth, [])) == ("", "")
+    expect said == "Today: Concert, until Mar 2, 2027, 4:00 AM"
+
+    pocket_until(booth, 10, 30)
+    booth.set_network(:ok)
+    booth.visit("/")
+    expect picked_event(booth) == ""
+    expect sign_for(booth, ["Football", "Season", "Car"]) == "Send them to Lot C"
+  })
+}
+
+test "an event that's set in the morning lasts until Sam's 4 a.m., which is 3 in Chicago" {
+  set_time_limit(3m)
+  play(() => {
+    _ = set_up_three_rules()
+    wait_until(6, 0)
+    _ = announce_on(phone_of("sam"), "Football")
+    booth = adas_phone("America/Chicago")
+    pocket_until(booth, 3, 55)
+    expect picked_event(booth) == "Football"
+    wait_until(4, 1)
+    expect picked_event(booth) == ""
+  })
+}
+
+// A release whose events lasted 16 hours saved these, once Concert had been set at 7 p.m.
+const old_head: [u8] = embed "../test/book_with_16_hour_event/state.0"
+const old_rows: [u8] = embed "../test/book_with_16_hour_event/state.1"
+
+test "an event that an earlier release set keeps the end that it has" {
+  play_on([("data/state.0", old_head), ("data/state.1", old_rows)], () => {
+    wait_until(20, 0)
+    booth = adas_phone()
+    expect picked_event(booth) == "Concert"
+    pocket_until(booth, 10, 59)
+    expect sign_for(booth, ["Season", "Car"]) == "Send them to Overflow"
+    wait_until(11, 1)
+    expect picked_event(booth) == ""
+  })
+}
