@@ -56,6 +56,13 @@ pub fn phone_of(handle: Str, zone: Str = "America/New_York", browser: Str? = non
   phone
 }
 
+// A page's clock is wrong by this much for the steps in `scene`, and right again after them.
+pub fn with_clock_ahead(handle: Str, ahead: Duration, scene: fn()) {
+  device = scenarios.host(handle)
+  device.move_clock(ahead)
+  device.run_function(scene)
+}
+
 // Waits until her clock next shows this time.
 pub fn wait_until(hour: Int, minute: Int) {
   utc = (hour + 5) * 60 + minute

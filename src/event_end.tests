@@ -1,10 +1,13 @@
 // When today's event ends. Times are by Sam's clock.
 import test_tabs { BrowserTab, css }
+import tzdata
 import server/scenarios { wait }
-import ./arena { adas_phone, phone_of, wait_until }
+import ./arena { adas_phone, phone_of, wait_until, with_clock_ahead }
+import ./account { signed_in }
 import ./big_night { set_up_three_rules, sign_for }
 import ./main { play, play_on }
-import ./own_pick { picked_event }
+import ./own_pick { Place, QuarterHours, picked_event }
+import ./today
 
 with scenarios, test_tabs
 
@@ -76,4 +79,53 @@ test "an event that an earlier release set keeps the end that it has" {
     wait_until(11, 1)
     expect picked_event(booth) == ""
   })
+}
+
+// How far ahead a phone's clock is.
+type ClockError = Int where -16 <= it <= 16  // in quarter hours
+
+fn check_ends_at_4(place: Place, set_after: QuarterHours, sams: ClockError, adas: ClockError) {
+  clock = tzdata.load(place.zone) else never
+  has_signal = each(true, false)
+  play(() => {
+    _ = set_up_three_rules()
+    wait(24h * place.days_in + 15m * set_after, jumps: 1)
+    quarter = Moment.checked_from_ms(Clock.now().ms() / 15m.ms() * 15m.ms()) else never
+    ends_at = List
+        .filled_by(101, at => quarter + 15m * (at + 1))
+        .first_where(it => clock.format("%H:%M", it + 15m * sams) == "04:00")
+      else never
+    with_clock_ahead(
+      "sam",
+      15m * sams,
+      () => _ = announce_on(phone_of("sam", place.zone), "Concert"),
+    )
+
+    wait(ends_at - 20s - Clock.now(), jumps: 1)
+    expect signed_in("ada").send(Server.today.current())?.until == ends_at
+    with_clock_ahead("ada", 15m * adas, () => {
+      booth = adas_phone(place.zone)
+      if not has_signal { booth.set_network(:offline) }
+      wait(ends_at + 15m * adas - 1s - Clock.now())
+      expect picked_event(booth) == "Concert"
+      expect booth.has_text(css(".today"), clock.format("%-I:%M", ends_at + 15m * adas))
+      wait(2s)
+      expect picked_event(booth) == ""
+    })
+  })
+}
+
+test "today's event ends for everyone when the clock that set it next shows 4 a.m." (
+  place: Place,
+  set_after: QuarterHours,
+  sams: ClockError,
+  adas: ClockError,
+) {
+  set_time_limit(3m)
+  check_ends_at_4(place, set_after, sams, adas)
+}
+
+test "it does so whichever way their clocks are wrong, and on a night when the clocks change" {
+  set_time_limit(3m)
+  check_ends_at_4(each(:new_york, :auckland), 60, each(-5, 5), each(-12, 12))
 }

@@ -3,7 +3,7 @@ import calls { Seen }
 import server/backend { Now, Staff, Tx, User }
 import ../share/mark { Mark, Marks, Plan }
 import ./access
-import ./state { State, longest_mark }
+import ./state { State, longest_work_day }
 
 // The page follows these by itself, so it goes on sending drivers on where there's no signal.
 export query current(_: User, db: State, now: Now) -> Marks {
@@ -125,7 +125,7 @@ fn put_on(edit db: State, tx: Tx, lot: Int, plan: Plan, until: Moment) {
 
   db.record_marking(tx, lot, plan)
   db.drop_ended_marks(tx.now)
-  db.marks.put(lot, Mark { plan, until: min(until, tx.now + longest_mark) })
+  db.marks.put(lot, Mark { plan, until: min(until, tx.now + longest_work_day) })
 }
 
 // allow(mass-assignment): the mark that was seen is only compared.

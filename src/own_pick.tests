@@ -76,14 +76,14 @@ test "an address that doesn't say when its event was picked gives no lot" {
 }
 
 // The clocks change on the night after each scene begins, in those zones that change them.
-table Place | zone: Str          | days_in: Int {
+pub table Place | zone: Str          | days_in: Int {
   new_york  | "America/New_York" | 12
   helsinki  | "Europe/Helsinki"  | 26
   kathmandu | "Asia/Kathmandu"   | 0
   auckland  | "Pacific/Auckland" | 33
 }
 
-type QuarterHours = Int where 1 <= it <= 100
+pub type QuarterHours = Int where 1 <= it <= 100
 type Absence = lasting(QuarterHours) | until_3_45 | until_4
 type Step = pick | reload | bookmark | open_bookmark | put_away(Absence)
 type Steps = List<Step> where it.size <= 6

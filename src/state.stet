@@ -140,7 +140,7 @@ pub EntryIndexes is store.Indexes<Text, SavedEntry> {
 pub data Announcement { event: Int, until: Moment }
 
 // This is as long as the crew's day can be, on the night that the clocks go back.
-pub const longest_mark = 25h
+pub const longest_work_day = 25h
 
 pub type State {
   pub names: store.Table<Text, SavedName> = store.Table(),  // by user id
@@ -497,10 +497,18 @@ pub State is saved_state.Stored {
       proved require if before.has_no_circles() { after.has_no_circles() }
     }
 
-    end_in_time =
-      marks.all_new_values(before.marks, it => it.until, until => until <= tx.now + longest_mark)
+    end_in_time = marks.all_new_values(
+      before.marks,
+      it => it.until,
+      until => until <= tx.now + longest_work_day,
+    )
     kept_ends = tx.keeps_rule("a mark ends within 25 hours", end_in_time)
     proved require kept_ends
+
+    is_event_in_time =
+      today == before.today or (today?.until else tx.now) <= tx.now + longest_work_day
+    kept_event_end = tx.keeps_rule("today's event ends within 25 hours", is_event_in_time)
+    proved require kept_event_end
 
     is_history_fixed = history.all_old_rows(before.history, _ => false)
     kept_history = tx.keeps_rule("the history never changes", is_history_fixed)

@@ -122,6 +122,13 @@ test "only a supervisor says what today's event is" {
     == "only a supervisor changes what attendants see"
 }
 
+test "today's event lasts 25 hours at most" {
+  longest = Announcement { event: 1, until: Moment.epoch() + 25h }
+  too_long = Announcement { ..longest, until: longest.until + 1ms }
+  expect broken_by("sam", db => { db.today = longest }) is none
+  expect broken_by("sam", db => { db.today = too_long }) == "today's event ends within 25 hours"
+}
+
 test "only a supervisor approves" {
   expect broken_by("sam", db => force_approval(edit db, "add", 3, to_south)) is none
   expect broken_by("sam", db => force_approval(edit db, "reword", 1, to_south)) is none
