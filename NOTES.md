@@ -20,6 +20,7 @@
 - If no rule matches, the app says so, and never guesses.
 - No attendant is given a lot by an event that they picked before the last 4 a.m. by their phone's clock, unless it's today's event.
 - The grid shows every combination that has no answer or has a conflict.
+- Today's event ends at one moment for everyone, with or without a signal, and never more than 25 hours after it was set.
 
 ### Full lots
 - Look up never sends a driver to a lot that the page has heard is still full, and marks never lead in a circle, even across vehicles.
@@ -72,7 +73,8 @@
 - Rules tags a full lot as "Full". On screen, the grid has a line that names the full lots, and the dialog for a cell goes by the rules alone.
 - A mark ends at the next 4 a.m. by the clock of the supervisor who last saved it, even if they changed nothing. Today's event has no effect on it. A page allows for its own clock being wrong, to the nearest minute.
 - Each marking, change and reopening adds one entry, with the lot, its replacements and notes before and after, who did it and when. A refused or unchanged mark adds none, nor does one that ends by itself.
-- Today's event is picked for attendants for 16 hours from when it's set, so that it doesn't carry over to tomorrow's shift. A phone also ends it by its own clock, in case it has no signal. They can pick another, and are then told that it isn't today's. If their pick becomes today's event, it changes and ends with that.
+- Today's event ends as a mark does, at the next 4 a.m. by the clock of the supervisor who set it. One that an earlier release set keeps its 16 hours. Look up gives the end by the phone's own clock.
+- Today's event is picked for attendants. They can pick another, and are then told that it isn't today's. If their pick becomes today's event, it changes and ends with that.
 - Anyone's own pick of an event ends at the next 4 a.m. by their phone's clock, with or without a signal, and a reload neither ends nor extends it. Look up then follows today's event, or gives no lot until one is picked. A bookmark or a link keeps the event only until then too.
 - Setting or ending today's event is refused if it has changed since the supervisor's page last heard.
 - A page that's open keeps answering with no signal, from the rules and marks that it last had, and Look up opens from any of its screens.

@@ -14,7 +14,7 @@ A page that's open goes on answering with no signal, and says how old its rules 
 ## What's proved
 These hold for everything below:
 - The proofs cover the server and the functions that work out answers, and not the screens. A page sends the server what it showed, and "seen" below means what it sent. That this matches the screen is only tested.
-- They show that a mark lasts 25 hours at most. That it ends at 4 a.m. is only tested.
+- They show that a mark or today's event lasts 25 hours at most. That each ends at 4 a.m. is only tested.
 - They trust Stet's store and sign-in. That only a supervisor invites people, disables them or gives out roles is only tested.
 - They say nothing of a call that panics, and those about changes don't cover data that another release saved.
 
@@ -51,6 +51,7 @@ About an approval (src/review.stet):
 - It saves just that wording, and changes no other rule, draft or list.
 
 About today's event (src/today.stet):
+- It's saved with the end that the supervisor's page asked for, cut to 25 hours, and everyone is sent it until then and no longer. That a page then ends it on time is only tested.
 - Setting or ending it is refused if an event is still on that the supervisor hasn't seen. Removing that event from its list ends it without that check.
 
 About every change to saved data (src/state.stet and src/main.stet):
@@ -76,9 +77,9 @@ These aren't proved, but a change that breaks one saves nothing: the names on a 
 
 ## What's only tested
 - Everything that the screens draw and do. That includes the grid's cells, each rule's counts, the two seconds for which Approve is off, the warning before a harmful approval, that Approve sends the draft and the warning that were on the screen, even if they change while that warning is open, printing, that an attendant's own pick ends at 4 a.m., answering with no signal, and the line that then says how old the rules are. It also includes the list of lots with their last marks, and that the grid and drafts ignore marks. That a name which wraps stays beside its color, and that a mark ends on time on a slow clock with no signal, were only tried by hand.
-- The order of the history, and that stores from before renames were recorded, from before marks and from before last marks still open (test/old_book, test/book_before_marks and test/book_before_last_marks).
+- The order of the history, and that stores from before renames were recorded, from before marks, from before last marks and from when events lasted 16 hours still open (the folders in test/).
 - That allowed mutations succeed. src/model.tests compares drafts and approvals with a plain model, on generated steps, and src/marks_model.tests does the same for marks and last marks.
-- The four list limits, that a choice stays while a draft names it, that a draft which repeats a rule or changes nothing is refused, that a name which differs only by spaces or invisible characters is refused, that feedback stays on a draft that's sent again, and how long today's event lasts.
+- The four list limits, that a choice stays while a draft names it, that a draft which repeats a rule or changes nothing is refused, that a name which differs only by spaces or invisible characters is refused, and that feedback stays on a draft that's sent again.
 
 The tests include races, lost replies, crashes, and a full book of 500 rules and 40 full lots on the built server.
 

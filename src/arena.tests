@@ -56,11 +56,18 @@ pub fn phone_of(handle: Str, zone: Str = "America/New_York", browser: Str? = non
   phone
 }
 
-// A page's clock is wrong by this much for the steps in `scene`, and right again after them.
+// A page's clock is wrong by this much for the steps in `scene`. It's right again after them, and
+// while a `wait` runs, so let time pass with `pocket_for`.
 pub fn with_clock_ahead(handle: Str, ahead: Duration, scene: fn()) {
   device = scenarios.host(handle)
   device.move_clock(ahead)
   device.run_function(scene)
+}
+
+pub fn pocket_for(phone: BrowserTab, time: Duration) {
+  phone.hide()
+  wait(time, jumps: 1)
+  phone.show()
 }
 
 // Waits until her clock next shows this time.

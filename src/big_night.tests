@@ -6,7 +6,6 @@
 //     Rule 4   Bus at a Concert     → Oversize
 import calls { Seen }
 import test_tabs { BrowserTab, css }
-import time
 import server/scenarios { TestClient }
 import ../share/mark { Plan, Replacement }
 import ../share/rule { Wording }
@@ -90,8 +89,7 @@ pub fn standing_of(lot: Int, supervisor: TestClient) -> Seen<Standing> {
   Seen.of(supervisor.send(Server.marks.standings()).first_where(it => it.lot == lot) else never)
 }
 
-// This is 4 a.m. on the night that a scene begins.
-pub const closing_time = time.parse("2027-03-02T09:00:00Z") else never
+pub const closing_time = stadium.closing_time
 
 pub fn mark_full(supervisor: TestClient, lot: Int, plan: Plan, until: Moment = closing_time) {
   supervisor.send(Server.marks.save(standing_of(lot, supervisor), plan, until))

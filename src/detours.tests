@@ -6,8 +6,8 @@ import server/scenarios { becomes_true, kill, start, wait }
 import ../share/choice { Label }
 import ./arena { adas_phone, wait_until }
 import ./big_night {
-  entry_count, fill_lot_a, garage, lot_a, mark_full, overflow, oversize, remove_choice, reopen_lot,
-  set_up_night, sign_for, to, with_buses_to,
+  closing_time, entry_count, fill_lot_a, football, garage, lot_a, mark_full, overflow, oversize,
+  remove_choice, reopen_lot, set_up_night, sign_for, to, with_buses_to,
 }
 import ./lists
 import ./main { play }
@@ -83,6 +83,7 @@ test "a mark lasts through a restart and with no signal, and ends at Sam's 4 a.m
   zone = each("America/New_York", "America/Chicago", "America/Halifax")
   play(() => {
     crew = set_up_night()
+    make_today(crew.sam, football, until: closing_time + 3h)  // so that it outlasts the mark
     fill_lot_a(crew.sam)
     wait_until(20, 0)
     kill()

@@ -2,7 +2,7 @@
 import test_tabs { BrowserTab, css }
 import tzdata
 import server/scenarios { wait }
-import ./arena { adas_phone, phone_of, wait_until, with_clock_ahead }
+import ./arena { adas_phone, phone_of, pocket_for, wait_until, with_clock_ahead }
 import ./account { signed_in }
 import ./big_night { set_up_three_rules, sign_for }
 import ./main { play, play_on }
@@ -106,10 +106,10 @@ fn check_ends_at_4(place: Place, set_after: QuarterHours, sams: ClockError, adas
     with_clock_ahead("ada", 15m * adas, () => {
       booth = adas_phone(place.zone)
       if not has_signal { booth.set_network(:offline) }
-      wait(ends_at + 15m * adas - 1s - Clock.now())
+      pocket_for(booth, ends_at + 15m * adas - 1s - Clock.now())
       expect picked_event(booth) == "Concert"
       expect booth.has_text(css(".today"), clock.format("%-I:%M", ends_at + 15m * adas))
-      wait(2s)
+      pocket_for(booth, 2s)
       expect picked_event(booth) == ""
     })
   })

@@ -4,7 +4,7 @@ import tzdata
 import server/scenarios { wait }
 import ./arena { adas_phone, concert, football, look_up, set_up_arena, sign, wait_until }
 import ./main { play }
-import ./stadium { make_today }
+import ./stadium { closing_time, make_today }
 
 with scenarios, test_tabs
 
@@ -48,7 +48,7 @@ test "with no signal a pick gives way to today's event at 4 a.m., and the next l
   play(() => {
     crew = set_up_arena()
     wait_until(20, 0)
-    make_today(crew.sam, football)
+    make_today(crew.sam, football, until: closing_time + 3h)  // as if from Los Angeles
     wait_until(21, 0)
     phone = adas_phone()
     expect look_up(phone, ["Football", "Concert", "Season", "Car"]) == "Overflow"
@@ -77,10 +77,10 @@ test "an address that doesn't say when its event was picked gives no lot" {
 
 // The clocks change on the night after each scene begins, in those zones that change them.
 pub table Place | zone: Str          | days_in: Int {
-  new_york  | "America/New_York" | 12
-  helsinki  | "Europe/Helsinki"  | 26
-  kathmandu | "Asia/Kathmandu"   | 0
-  auckland  | "Pacific/Auckland" | 33
+  new_york      | "America/New_York" | 12
+  helsinki      | "Europe/Helsinki"  | 26
+  kathmandu     | "Asia/Kathmandu"   | 0
+  auckland      | "Pacific/Auckland" | 33
 }
 
 pub type QuarterHours = Int where 1 <= it <= 100

@@ -1,5 +1,6 @@
 // The small stadium that the scenes share.
 import calls { Seen }
+import time
 import server/scenarios { TestClient }
 import ../share/choice { Kind, Label }
 import ../share/coverage { Problem }
@@ -10,7 +11,7 @@ import ./drafts { ListedDraft, Proposal, Writing }
 import ./lists
 import ./people { invited }
 import ./review
-import ./today
+import ./today { Today }
 
 // These are the ids that `set_up_lists` gives out.
 pub const gold = 1
@@ -84,7 +85,10 @@ pub fn publish(supervisor: TestClient, wording: Wording) {
   approve_newest(supervisor)
 }
 
-pub fn make_today(supervisor: TestClient, event: Int?) {
+// This is 4 a.m. in New York, on the night that a scene begins.
+pub const closing_time = time.parse("2027-03-02T09:00:00Z") else never
+
+pub fn make_today(supervisor: TestClient, event: Int?, until: Moment = closing_time) {
   seen = Seen.of(supervisor.send(Server.today.current()))
-  supervisor.send(Server.today.announce(seen, event))
+  supervisor.send(Server.today.announce(seen, event.map(id => Today { event: id, until })))
 }

@@ -1,14 +1,21 @@
 // Today's event, which is picked for attendants so that they only have to pick the other two.
 import calls { Seen }
 import server/backend { Now, Staff, Tx, User }
-import ./state { Announcement, State }
-
-// This covers an event day from the first shift to the last, and ends before the next begins.
-const lasts = 16h
+import ./state { Announcement, State, longest_work_day }
 
 pub data Today { event: Int, until: Moment }
 
-export query current(_: User, db: State, now: Now) -> Today? { still_on(db, now) }
+export query current(_: User, db: State, now: Now) -> Today? {
+  claim succeeds
+    and result
+      == (if db.today is some(it) and now < it.until {
+        some(Today { event: it.event, until: it.until })
+      } else {
+        none
+      })
+
+  still_on(db, now)
+}
 
 fn still_on(db: State, now: Moment) -> Today? {
   announced = try db.today
@@ -16,19 +23,32 @@ fn still_on(db: State, now: Moment) -> Today? {
   Today { event: announced.event, until: announced.until }
 }
 
-// Passing none takes the announcement down.
-export mutation announce(_: Staff, edit db: State, edit tx: Tx, seen: Seen<Today?>, event: Int?) {
+// Passing none takes the announcement down. Otherwise its `until` is the next 4 a.m. by the
+// supervisor's clock, which only their page knows.
+export mutation announce(_: Staff, edit db: State, edit tx: Tx, seen: Seen<Today?>, asked: Today?) {
   // An event that's still on is only ended or replaced by someone who has seen it.
   claim if succeeds and old db.today is some(was) and tx.now < was.until {
     seen.value == Today { event: was.event, until: was.until }
   }
 
-  claim if succeeds { db.today?.event == event }
+  claim if succeeds { db.today?.event == asked?.event }
+
+  // It ends when it was asked to, unless that's over 25 hours on.
+  claim if succeeds and asked is some(it) { db.today?.until == min(it.until, tx.now + 25h) }
 
   seen.check_unchanged(still_on(db, tx.now), message: "Today's event has changed since you saw it.")
-  if event is some(id) and db.choices.get(id)?.kind != :event {
+  Today { event, until } = asked else {
+    db.today = none
+    return
+  }
+
+  if db.choices.get(event)?.kind != :event {
     fail calls.invalid("That event is no longer on the list.")
   }
 
-  db.today = event.map(id => Announcement { event: id, until: tx.now + lasts })
+  if until <= tx.now {
+    fail calls.invalid("That event would have ended already. Try again.")
+  }
+
+  db.today = Announcement { event, until: min(until, tx.now + longest_work_day) }
 }

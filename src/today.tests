@@ -37,9 +37,21 @@ test "today's event lasts through a restart, but not into tomorrow" {
     make_today(sam, game)
     kill()
     start([])
-    wait(15h + 58m)
+    wait(23h + 58m)
     expect sam.send(Server.today.current())?.event == game
     wait(3m)
+    expect sam.send(Server.today.current()) is none
+  })
+}
+
+test "today's event is cut to 25 hours, and refused if it would have ended already" {
+  play(() => {
+    sam = set_up_lists()
+    make_today(sam, game, until: Clock.now() + 24h * 365)
+    expect make_today(sam, concert, until: Clock.now()) fails e and e.kind is :invalid
+    wait(24h + 59m)
+    expect sam.send(Server.today.current())?.event == game
+    wait(2m)
     expect sam.send(Server.today.current()) is none
   })
 }
@@ -91,7 +103,7 @@ test "Look up goes by today's event, unless the attendant has picked a different
     (sam, ada) = (set_up_lists(), attendant("ada"))
 
     // A page is slow to simulate for hours, so it opens in the last minute of today's event.
-    var announced: Event? = :game, own: Event? = none, age = 15h + 59m
+    var announced: Event? = :game, own: Event? = none, age = 23h + 59m
     make_today(sam, game)
     wait(age, jumps: 1)
     booth = ada.open_tab("/")
@@ -99,7 +111,11 @@ test "Look up goes by today's event, unless the attendant has picked a different
       match step {
         :announce(event) => {
           booth.set_network(:ok)
-          make_today(sam, event.map(it => if it is :game { game } else { concert }))
+          make_today(
+            sam,
+            event.map(it => if it is :game { game } else { concert }),
+            until: Clock.now() + 24h,
+          )
           wait(5s)
           (announced, age) = (event, 0h)
         }
@@ -116,7 +132,7 @@ test "Look up goes by today's event, unless the attendant has picked a different
         }
       }
 
-      if age >= 16h { announced = none }
+      if age >= 24h { announced = none }
       if own == announced { own = none }
       shown = booth.texts(css(".event-picker [aria-pressed=true]")).join("").lower_ascii()
       expect shown == ((own else announced)?.name else "")

@@ -11,7 +11,7 @@ import ../../src/answers
 import ../../src/drafts
 import ../../src/marks
 import ../../src/today
-import ./full_lots { compare_clocks }
+import ./server_clock { compare_clocks }
 import ./sign_in { SignInAgain }
 import ./signal_line { SignalLine, SignalNotices }
 

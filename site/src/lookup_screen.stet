@@ -13,6 +13,7 @@ import ./answer_sign { ExplainedAnswer }
 import ./full_lots { marks_now }
 import ./labels { KindIcon, LabelText }
 import ./layout { ListsNeeded, Shell }
+import ./server_clock { by_device_clock }
 import ./today_line { TodayLine }
 import ./work_day { WorkDay }
 
@@ -29,7 +30,8 @@ view LookupScreen(
 
   // With no signal the page isn't told that today's event is over, so it watches the clock too.
   var now = Clock.now()
-  live announced = if @last_heard is some(heard) and @now < heard.until { heard } else { none }
+  live event_end = @last_heard.map(heard => by_device_clock(heard.until))
+  live announced = if @event_end is some(end) and @now < end { @last_heard } else { none }
 
   // allow(unchecked-edit): it ends by itself each night, which shouldn't stop the morning's press.
   live seen = Seen.of(@last_heard)
@@ -50,10 +52,12 @@ view LookupScreen(
   task watch_clock {
     run while tab.visible
     restart on @pass, @vehicle  // Timers stand still while a device sleeps.
+    restart on @event_end
 
     loop {
       @now = Clock.now()
-      await sleep(if @day is some(day) { min(10s, day.until - @now) } else { 10s })
+      ends = [@day?.until, @event_end].filter_map(it => it).filter(end => end > @now)
+      await sleep((ends.map(end => end - @now) + [10s]).min() else never)
     }
   }
 

@@ -6,10 +6,11 @@ import ../../share/book { Book }
 import ../../share/mark { Detour, Marks }
 import ../../src/answers
 import ../../src/marks { LastMark, Standing }
-import ./full_lots { by_device_clock, end_of_new_mark, full_text, marks_now }
+import ./full_lots { full_text, marks_now }
 import ./labels { LabelText, PlanText }
 import ./layout { ListsNeeded, Shell }
 import ./mark_editor { MarkEditor }
+import ./server_clock { by_device_clock, end_of_work_day }
 
 view LotsScreen() at "/lots" in Shell {
   live book = await Server.answers.approved()
@@ -97,7 +98,7 @@ view LastMarkOffer(book: Book, last: LastMark) {
     <button
       aria-label="Mark {@name} full again"
       on.click={
-        await Server.marks.put_back(@decision.seen, end_of_new_mark())
+        await Server.marks.put_back(@decision.seen, end_of_work_day())
         toasts.show("{@name} is full again.", kind: :success)
       }
     >

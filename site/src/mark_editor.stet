@@ -6,7 +6,7 @@ import ../../share/book { Book }
 import ../../share/mark { Marks, Plan, Replacement }
 import ../../share/rule { Note }
 import ../../src/marks { Standing }
-import ./full_lots { end_of_new_mark }
+import ./server_clock { end_of_work_day }
 
 // A plan, with a row for every vehicle.
 data Entries { usual: Replacement, rows: List<VehicleRow> }
@@ -24,7 +24,7 @@ pub view MarkEditor(book: Book, marks: Marks, standing: Standing, on.close) {
   fn save(entries: Entries) {
     own = entries.rows.filter_map(row => row.own.map(it => (row.vehicle, it)))
     plan = Plan { usual: entries.usual, own: Map.of_pairs(own) }
-    await Server.marks.save(@decision.seen, plan, end_of_new_mark())
+    await Server.marks.save(@decision.seen, plan, end_of_work_day())
   }
 
   <dialog.Dialog aria-label={@title} on.close={on.close()}>

@@ -4,6 +4,7 @@ import locale
 import ../../share/book { Book }
 import ../../src/account
 import ../../src/today { Today }
+import ./server_clock { by_device_clock, end_of_work_day }
 
 // `on.follow` asks the screen to drop its own pick, and go by today's event.
 pub view TodayLine(book: Book, announced: Today?, seen: Seen<Today?>, picked: Int?, on.follow) {
@@ -14,7 +15,9 @@ pub view TodayLine(book: Book, announced: Today?, seen: Seen<Today?>, picked: In
     if announced is some(current) {
       name = book.label(current.event).name
       if picked == current.event {
-        <small class="muted">"Today: {name}, until {locale.date_time(current.until)}"</small>
+        <small class="muted">
+          "Today: {name}, until {locale.date_time(by_device_clock(current.until))}"
+        </small>
         if @may_announce {
           <button class="small" on.click={await Server.today.announce(seen, none)}>
             "End it now"
@@ -29,7 +32,7 @@ pub view TodayLine(book: Book, announced: Today?, seen: Seen<Today?>, picked: In
       <button
         class="small"
         on.click={
-          await Server.today.announce(seen, id)
+          await Server.today.announce(seen, Today { event: id, until: end_of_work_day() })
           on.follow()
         }
       >
