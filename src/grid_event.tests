@@ -54,3 +54,31 @@ test "the last of 20 events is named after a reload on a wide screen" {
     expect is_named(tab, "Event 20")
   })
 }
+
+test "the picked event is named in view, at any width and however the grid was reached" {
+  set_time_limit(5m)
+  width = each(320, 780, 1200)
+  play(() => {
+    sam = set_up_three_rules().sam
+    for number in 4..=20 { add_choices(sam, :pass, ["Pass {number}"]) }
+    events = List.filled_by(18, at => {
+      name = "Event {at.zero_pad(2)}".pad_end(if at % 2 == 0 { 0 } else { 30 }, fill: 'W')
+      (sam.send(Server.lists.add(:event, Label { name })), name)
+    })
+
+    tab = sam.open_tab("/")
+    tab.resize(width, 760)
+    for (id, name) in [events[0], events[9], events[17]] {
+      tab.visit("/grid?occasion={id}")
+      expect is_named(tab, name)
+
+      // A reload and Back both return to where the screen was scrolled to.
+      tab.scroll_by(css(".stats"), 0.0, 700.0)
+      tab.reload()
+      expect is_named(tab, name)
+      tab.click("Rules")
+      tab.back()
+      expect is_named(tab, name) and not tab.overflows_horizontally(css("html"))
+    }
+  })
+}
