@@ -83,4 +83,5 @@
 - People's names needn't be unique.
 - A rename needs no draft, and shows everywhere at once. Each rename of a pass, vehicle, event, lot or person adds one entry, in time order among the approvals, with what was renamed, both names, who did it and when. Someone who renames themselves is given by their old name.
 - A new color, a reordering, a refused rename and a name that's unchanged but for its outer spaces add no entry. Inviting someone again under another name is a rename.
+- The grid names the picked event above its answers, and keeps that name in view as they're scrolled.
 - Printing the grid gives one event's answers, with each pass's listed under its name.

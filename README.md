@@ -76,7 +76,7 @@ About what attendants can learn (src/privacy.stet and src/access.stet):
 These aren't proved, but a change that breaks one saves nothing: the names on a list differ by more than case and outer spaces, rules are numbered from 1, a rule has one draft at a time, a retired rule stays retired, and only a supervisor names someone else who has no name yet.
 
 ## What's only tested
-- Everything that the screens draw and do. That includes the grid's cells, each rule's counts, the two seconds for which Approve is off, the warning before a harmful approval, that Approve sends the draft and the warning that were on the screen, even if they change while that warning is open, printing, that an attendant's own pick ends at 4 a.m., answering with no signal, and the line that then says how old the rules are. It also includes the list of lots with their last marks, and that the grid and drafts ignore marks. That a name which wraps stays beside its color, and that a mark ends on time on a slow clock with no signal, were only tried by hand.
+- Everything that the screens draw and do. That includes the grid's cells, that it names their event, each rule's counts, the two seconds for which Approve is off, the warning before a harmful approval, that Approve sends the draft and the warning that were on the screen, even if they change while that warning is open, printing, that an attendant's own pick ends at 4 a.m., answering with no signal, and the line that then says how old the rules are. It also includes the list of lots with their last marks, and that the grid and drafts ignore marks. That a name which wraps stays beside its color, and that a mark ends on time on a slow clock with no signal, were only tried by hand.
 - The order of the history, and that stores from before renames were recorded, from before marks, from before last marks and from when events lasted 16 hours still open (the folders in test/).
 - That allowed mutations succeed. src/model.tests compares drafts and approvals with a plain model, on generated steps, and src/marks_model.tests does the same for marks and last marks.
 - The four list limits, that a choice stays while a draft names it, that a draft which repeats a rule or changes nothing is refused, that a name which differs only by spaces or invisible characters is refused, and that feedback stays on a draft that's sent again.

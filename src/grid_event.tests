@@ -1,6 +1,6 @@
 // The grid says which event its answers are for.
 import test_tabs { BrowserTab, css }
-import server/scenarios
+import server/scenarios { becomes_true }
 import ../share/choice { Label }
 import ../share/rule { Wording }
 import ./big_night { bus, car, garage, oversize, set_up_three_rules, suite }
@@ -80,5 +80,9 @@ test "the picked event is named in view, at any width and however the grid was r
       tab.back()
       expect is_named(tab, name) and not tab.overflows_horizontally(css("html"))
     }
+
+    tab.set_network(:offline)
+    expect becomes_true(1m, () => tab.is_visible(css(".no-signal")))
+    expect is_named(tab, events[17].1)
   })
 }

@@ -71,6 +71,7 @@ view GridScreen(edit occasion: Int? = none, edit preview: Bool = false) at "/gri
       }
     </tabs.Tabs>
     <tabs.Panel id="events">
+      <h2 class="event-name screen-only">{@book.label(shown_event).name}</h2>
       <EventGrid book={@book} event_id={shown_event} on.open={@opened = value}/>
     </tabs.Panel>
     <section class="screen-only">
