@@ -3,8 +3,8 @@ import test_tabs { BrowserTab, css }
 import server/scenarios { becomes_true, wait }
 import ./arena { adas_phone, wait_until }
 import ./big_night {
-  NightCrew, bus, closing_time, entry_count, fill_lot_a, garage, lot_a, mark_full, overflow,
-  put_back, remove_choice, reopen_lot, set_up_three_rules, sign_for, to,
+  NightCrew, bus, closing_time, entry_count, fill_lot_a, garage, last_plan_of, lot_a, mark_full,
+  overflow, put_back, remove_choice, reopen_lot, set_up_three_rules, sign_for, to,
 }
 import ./lots { lots_on, rows }
 import ./main { play }
@@ -67,4 +67,70 @@ test "one tap is enough three seconds after a row is redrawn, but not from a pag
     expect becomes_true(30s, () => phone.screen().contains("has changed since you saw it"))
     expect crew.ada.send(Server.marks.current()).is_empty()
   })
+}
+
+type Deed = toggle | come_and_go | mark_with_new_note | save_unchanged | remove_bus | run_out
+
+fn is_full(crew: NightCrew) -> Bool { crew.ada.send(Server.marks.current()).has(lot_a) }
+
+fn toggle(crew: NightCrew) {
+  if is_full(crew) { reopen_lot(crew.sue, lot_a) } else { put_back(crew.sue, lot_a) }
+}
+
+fn carry_out(deed: Deed, crew: NightCrew, serial: Int) {
+  plan = last_plan_of(lot_a, crew.sue) else never
+  match deed {
+    :toggle => toggle(crew)
+    :come_and_go => for _ in 0..2 { toggle(crew) }
+    :mark_with_new_note => mark_full(crew.sue, lot_a, to(garage, note: "Bay {serial}"))
+    :save_unchanged => mark_full(crew.sue, lot_a, plan, until: closing_time + 1h)
+    :remove_bus if plan.own.has(bus) and not is_full(crew) => remove_choice(crew.sue, bus)
+    :remove_bus => {}
+    :run_out => {
+      mark_full(crew.sue, lot_a, plan, until: Clock.now() + 3s)
+      wait(6s)
+    }
+  }
+}
+
+// Where Sam's phone is while Sue acts.
+type Whereabouts = watching | pocket | no_signal
+data Step { deed: Deed, sam: Whereabouts, then_taps: Bool }
+type Steps = List<Step> where it.size <= 4
+
+fn check_first_taps(starts_full: Bool, steps: [Step]) {
+  play(() => {
+    crew = set_up_reopened_lot()
+    if starts_full { toggle(crew) }
+    phone = crew.sam.open_tab("/lots")
+    for serial, step in steps {
+      if step.sam is :pocket { phone.hide() }
+      if step.sam is :no_signal { phone.set_network(:offline) }
+      carry_out(step.deed, crew, serial)
+      if step.sam is :pocket { phone.show() }
+      phone.set_network(:ok)
+
+      fresh = crew.sue.open_tab("/lots")
+      as_it_is = rows(fresh)[0]
+      fresh.close()
+      expect comes_to_show(phone, as_it_is)
+      if not step.then_taps { continue }
+
+      wait(2s)
+      (was_full, plan) = (is_full(crew), last_plan_of(lot_a, crew.sue))
+      phone.click(if was_full { "Reopen Lot A" } else { full_again })
+      expect is_full(crew) != was_full and last_plan_of(lot_a, crew.sue) == plan
+    }
+  })
+}
+
+test "whatever was done to a lot, the first tap works once its row has been right for two seconds" {
+  set_time_limit(3m)
+  step = Step { deed: each(Deed.all), sam: each(Whereabouts.all), then_taps: true }
+  check_first_taps(each(false, true), [step])
+}
+
+test "that holds after any run of changes and taps" (starts_full: Bool, steps: Steps) {
+  set_time_limit(3m)
+  check_first_taps(starts_full, steps)
 }
