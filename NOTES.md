@@ -28,6 +28,7 @@
 - Only a supervisor marks, changes or reopens a lot, and each time is in the history.
 - Marking, changing or reopening is refused if that lot's mark has changed since the supervisor's page last heard.
 - A mark ends at one moment for everyone, with or without a signal, and never more than 25 hours after it was saved.
+- Once Lots has shown a lot as it now is for two seconds, the first tap on "Full again" or Reopen isn't refused as out of date.
 - "Full again" saves no replacements or notes but those that the supervisor was shown.
 - A last mark changes no answer until a supervisor puts it back.
 - The grid's cells and counts, its printout, a draft's effects and the approval's warning go by the rules alone. A mark never makes an approval fail.
@@ -68,6 +69,7 @@
 - On Lots, an open lot shows its last mark, in today's names. That's the one that it had when it was last reopened, or when its mark ended by itself, however long ago. One that ended before last marks were kept may be missing.
 - "Full again" puts the last mark back in one tap, even if a replacement has since filled. It's then a mark like any other, with one "Lot marked full" entry under whoever tapped. "Mark full" opens an empty form.
 - "Full again" is refused if the lot is full, or if its last mark has changed since the page last heard, though a rename doesn't count. It's also refused if a replacement is full and leads back to this lot, and then names that replacement.
+- A tap on "Full again" or Reopen may be stopped once in the two seconds after someone else has changed what its row shows. A mark's form is stopped once however long ago the change came, since it hides the row.
 - A last mark doesn't keep a choice on its list. Removing a vehicle takes just its own replacement out of each last mark. Removing a lot forgets, for good, each last mark that still names it.
 - A driver whose lot is full goes to its replacement for their vehicle, and on from there if that's full too. The sign names the full lots, and has only the last replacement's note. If that's no lot, it says to ask the supervisor. The deciding rule shows below with its own lot and note.
 - Rules tags a full lot as "Full". On screen, the grid has a line that names the full lots, and the dialog for a cell goes by the rules alone.

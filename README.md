@@ -32,7 +32,7 @@ About full lots (share/mark.stet and src/marks.stet):
 
 About last marks (src/marks.stet, src/lists.stet and src/state.stet):
 - Full again saves just the replacements and notes that the supervisor saw, and changes no rule, list or other mark that's still on. If one of those lots has been renamed meanwhile, it's saved all the same.
-- The server refuses a supervisor's Full again exactly when the lot is full, the page is behind, the mark would have ended already, or it would make a circle. A page is behind if the lot's last mark, or its number of entries in the history, isn't the one that was seen. That this catches the same mark coming and going is only tested. The page can also stop a tap by itself, which these proofs don't cover (see REVIEWS.md).
+- The server refuses a supervisor's Full again exactly when the lot is full, the page is behind, the mark would have ended already, or it would make a circle. A page is behind if the lot's last mark, or its number of entries in the history, isn't the one that was seen. That this catches the same mark coming and going is only tested. The page can also stop a tap by itself. That it only does so within two seconds of a change to that row is only tested.
 - A mark that's reopened or ends becomes the lot's last mark, and Lots is sent it as it's saved. Only a new mark on that lot or a removal from a list changes it. That it lasts through a restart is only tested.
 - Removing a lot forgets just its own last mark and those that name it. Removing a vehicle takes just its own replacement out of each last mark. That a last mark never stops a removal is only tested.
 - The marks that attendants are sent don't depend on any last mark.

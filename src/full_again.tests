@@ -158,8 +158,8 @@ test "a tap on a last mark that has just changed on the screen is stopped once" 
     reopen_lot(crew.sam, lot_a)
     phone = lots_on("sam")
     remove_choice(crew.sue, bus)
-    wait(2s)
-    expect rows(phone)[0] == open_lot_a("Any vehicle → Garage “Level 2”")
+    expect becomes_true(2s, () => rows(phone)[0] == open_lot_a("Any vehicle → Garage “Level 2”"))
+    wait(1s)
     phone.click(full_again)
     expect phone.screen().contains("changed") and entry_count(crew) == 4
     wait(1s)

@@ -1,5 +1,5 @@
 // Where a supervisor marks a lot full, and sees where its drivers end up.
-import calls
+import calls { Seen }
 import locale
 import widgets/toasts
 import ../../share/book { Book }
@@ -71,13 +71,42 @@ view LotsScreen() at "/lots" in Shell {
   }
 }
 
+const time_to_read = 2s
+
+// `calls.deciding_on` stops the first tap after someone else's change, however late it comes. A row
+// is read at a glance, so this only does that while the part of `value` that's `drawn` is new. The
+// server still refuses a page that's behind.
+helper deciding_on_row<T: Owned + Copy + Equal, Drawn: Owned + Copy + Equal>(value: T, drawn: Drawn) {
+  live decision = calls.deciding_on(value)
+  var first = value, has_changed = false, drawn_at = Clock.monotonic()
+
+  task note_change {
+    run while value != @first
+
+    @has_changed = true
+  }
+
+  task note_redraw {
+    restart on drawn
+
+    @drawn_at = Clock.monotonic()
+  }
+
+  pub fn seen() -> Seen<T> {
+    is_old_news = @has_changed and Clock.monotonic() - @drawn_at >= time_to_read
+
+    // allow(unchecked-edit): the row has shown the change for long enough to be read.
+    if is_old_news { Seen.of(value) } else { @decision.seen }
+  }
+}
+
 view ReopenButton(name: Str, standing: Standing) {
-  live decision = calls.deciding_on(standing)
+  live decision = deciding_on_row(standing, standing.mark)
 
   <button
     aria-label="Reopen {name}"
     on.click={
-      await Server.marks.reopen(@decision.seen)
+      await Server.marks.reopen(@decision.seen())
       toasts.show("{name} is open.", kind: :success)
     }
   >
@@ -87,7 +116,7 @@ view ReopenButton(name: Str, standing: Standing) {
 
 // The button sends the same `last` that's drawn beside it.
 view LastMarkOffer(book: Book, last: LastMark) {
-  live decision = calls.deciding_on(last)
+  live decision = deciding_on_row(last, last.plan)
   live name = book.label(last.lot).name
 
   <div class="last-mark">
@@ -98,7 +127,7 @@ view LastMarkOffer(book: Book, last: LastMark) {
     <button
       aria-label="Mark {@name} full again"
       on.click={
-        await Server.marks.put_back(@decision.seen, end_of_work_day())
+        await Server.marks.put_back(@decision.seen(), end_of_work_day())
         toasts.show("{@name} is full again.", kind: :success)
       }
     >
