@@ -1,8 +1,5 @@
 # Notes
 
-## Open questions
-- **Is it right to refuse "Full again" when it would make a circle?** The ticket lets a last mark keep a replacement that has since filled, but that lot may now send its drivers back. "Marks never lead in a circle" outranks it, so that tap is refused. As before, that counts a circle across vehicles, such as Lot A's cars to Garage and Garage's buses to Lot A. No driver would go round that one, but a later change to either mark could close it.
-
 ## Rules that always hold
 
 ### Who may see and do what
@@ -30,6 +27,7 @@
 - A mark ends at one moment for everyone, with or without a signal, and never more than 25 hours after it was saved.
 - Once Lots has shown a lot as it now is for two seconds, the first tap on "Full again" or Reopen isn't refused as out of date.
 - "Full again" saves no replacements or notes but those that the supervisor was shown.
+- "Full again" is refused if it would make a circle, even across vehicles, such as Lot A's cars to Garage and Garage's buses to Lot A.
 - A last mark changes no answer until a supervisor puts it back.
 - The grid's cells and counts, its printout, a draft's effects and the approval's warning go by the rules alone. A mark never makes an approval fail.
 
@@ -68,7 +66,7 @@
 - A newly chosen replacement must be another lot that's open. A changed mark may keep one that has since filled, but only for the drivers that it was already for. A vehicle that loses its own replacement goes with the others, even to one that's full.
 - On Lots, an open lot shows its last mark, in today's names. That's the one that it had when it was last reopened, or when its mark ended by itself, however long ago. One that ended before last marks were kept may be missing.
 - "Full again" puts the last mark back in one tap, even if a replacement has since filled. It's then a mark like any other, with one "Lot marked full" entry under whoever tapped. "Mark full" opens an empty form.
-- "Full again" is refused if the lot is full, or if its last mark has changed since the page last heard, though a rename doesn't count. It's also refused if a replacement is full and leads back to this lot, and then names that replacement.
+- "Full again" is refused if the lot is full, or if its last mark has changed since the page last heard, though a rename doesn't count. A refusal for a circle names the replacement that leads back to this lot.
 - A tap on "Full again" or Reopen may be stopped once in the two seconds after someone else has changed what its row shows. A mark's form is stopped once however long ago the change came, since it hides the row.
 - A last mark doesn't keep a choice on its list. Removing a vehicle takes just its own replacement out of each last mark. Removing a lot forgets, for good, each last mark that still names it.
 - A driver whose lot is full goes to its replacement for their vehicle, and on from there if that's full too. The sign names the full lots, and has only the last replacement's note. If that's no lot, it says to ask the supervisor. The deciding rule shows below with its own lot and note.
