@@ -20,7 +20,7 @@
 - Today's event ends at one moment for everyone, with or without a signal, and never more than 25 hours after it was set.
 
 ### Full lots
-- Look up never sends a driver to a lot that the page has heard is still full, and marks never lead in a circle, even across vehicles.
+- Look up never shows a lot that the page has heard is still full, even for a moment, and marks never lead in a circle, even across vehicles.
 - A mark changes no answer but those whose rules give a full lot. A less specific rule never takes over.
 - Only a supervisor marks, changes or reopens a lot, and each time is in the history.
 - Marking, changing or reopening is refused if that lot's mark has changed since the supervisor's page last heard.
@@ -71,7 +71,9 @@
 - A last mark doesn't keep a choice on its list. Removing a vehicle takes just its own replacement out of each last mark. Removing a lot forgets, for good, each last mark that still names it.
 - A driver whose lot is full goes to its replacement for their vehicle, and on from there if that's full too. The sign names the full lots, and has only the last replacement's note. If that's no lot, it says to ask the supervisor. The deciding rule shows below with its own lot and note.
 - Rules tags a full lot as "Full". On screen, the grid has a line that names the full lots, and the dialog for a cell goes by the rules alone.
-- A mark ends at the next 4 a.m. by the clock of the supervisor who last saved it, even if they changed nothing. Today's event has no effect on it. A page allows for its own clock being wrong, to the nearest minute.
+- A mark ends at the next 4 a.m. by the clock of the supervisor who last saved it, even if they changed nothing. Today's event has no effect on it.
+- A page ends marks and today's event by the server's clock, from its first moment on. It can be late by as long as a reply takes, or by about a minute if the signal goes just as it opens. The times that it shows and sets allow for its own clock being wrong, to the nearest minute.
+- A page that wakes, or whose clock is put forward, asks the server the time before it ends a mark. If it's offline, or has no answer in three seconds, it takes it that the time has really passed.
 - Each marking, change and reopening adds one entry, with the lot, its replacements and notes before and after, who did it and when. A refused or unchanged mark adds none, nor does one that ends by itself.
 - Today's event ends as a mark does, at the next 4 a.m. by the clock of the supervisor who set it. One that an earlier release set keeps its 16 hours. Look up gives the end by the phone's own clock.
 - Today's event is picked for attendants. They can pick another, and are then told that it isn't today's. If their pick becomes today's event, it changes and ends with that.

@@ -1,6 +1,6 @@
 # Which Lot Today
 
-A parking crew's answer book. Lot leaders write rules that send a driver to a lot by their pass, their vehicle and the kind of event, and see what each would change as they write it. A supervisor approves them, keeps the lists, and gets a grid of every combination that the rules forget or contradict. Attendants tap what's in front of them, and get the lot with its rule. When a lot fills, a supervisor marks it from **Lots**, and its drivers are sent on until 4 a.m. The next time, **Full again** puts that mark back in one tap. NOTES.md has the rules.
+A parking crew's answer book. Lot leaders write rules that send a driver to a lot by their pass, their vehicle and the kind of event, and see what each would change as they write it. A supervisor approves them, keeps the lists, and gets a grid of every combination that the rules forget or contradict. Attendants tap what's in front of them, and get the lot with its rule. Today's event is picked for them until 4 a.m. When a lot fills, a supervisor marks it from **Lots**, and its drivers are sent on until 4 a.m. The next time, **Full again** puts that mark back in one tap. NOTES.md has the rules.
 
     ADMIN_EMAIL=you@example.com ADMIN_PASSWORD=… stet run --watch    # then open http://127.0.0.1:8081
     stet prove --thorough && stet test --thorough --scripts          # needs Node 22.15 and Chromium
@@ -9,7 +9,7 @@ Those two settings add the first supervisor. Sign in, fill in **Lists**, and inv
 
 **Approve does nothing for two seconds after the list of drafts changes,** so that a second tap can't publish the draft that has moved under it. A tap that comes later than that approves whichever draft is then under the finger.
 
-A page that's open goes on answering with no signal, and says how old its rules are. **Opening or reloading it needs a signal.** If the connection hangs and doesn't fail, moving to another screen can take half a minute.
+A page that's open goes on answering with no signal, and says how old its rules are. **Opening or reloading it needs a signal.** It allows for a phone's clock being wrong, but one that's put forward while there's no signal ends marks and today's event early. If the connection hangs and doesn't fail, moving to another screen can take half a minute.
 
 ## What's proved
 These hold for everything below:
@@ -76,7 +76,7 @@ About what attendants can learn (src/privacy.stet and src/access.stet):
 These aren't proved, but a change that breaks one saves nothing: the names on a list differ by more than case and outer spaces, rules are numbered from 1, a rule has one draft at a time, a retired rule stays retired, and only a supervisor names someone else who has no name yet.
 
 ## What's only tested
-- Everything that the screens draw and do. That includes the grid's cells, that it names their event, each rule's counts, the two seconds for which Approve is off, the warning before a harmful approval, that Approve sends the draft and the warning that were on the screen, even if they change while that warning is open, printing, that an attendant's own pick ends at 4 a.m., answering with no signal, and the line that then says how old the rules are. It also includes the list of lots with their last marks, and that the grid and drafts ignore marks. That a name which wraps stays beside its color, and that a mark ends on time on a slow clock with no signal, were only tried by hand.
+- Everything that the screens draw and do. That includes the grid's cells, that it names their event, each rule's counts, the two seconds for which Approve is off, the warning before a harmful approval, that Approve sends the draft and the warning that were on the screen, even if they change while that warning is open, printing, that an attendant's own pick ends at 4 a.m., allowing for a wrong clock, answering with no signal, and the line that then says how old the rules are. It also includes the list of lots with their last marks, and that the grid and drafts ignore marks. That a name which wraps stays beside its color was only tried by hand. So was a wrong clock on a screen that the server drew, or on a page that stays in view until a mark ends.
 - The order of the history, and that stores from before renames were recorded, from before marks, from before last marks and from when events lasted 16 hours still open (the folders in test/).
 - That allowed mutations succeed. src/model.tests compares drafts and approvals with a plain model, on generated steps, and src/marks_model.tests does the same for marks and last marks.
 - The four list limits, that a choice stays while a draft names it, that a draft which repeats a rule or changes nothing is refused, that a name which differs only by spaces or invisible characters is refused, and that feedback stays on a draft that's sent again.
@@ -94,6 +94,6 @@ Stet's pages are experimental.
 For a hosting service, run `stet release --verify --target x86_64-linux-gnu` and then `stet deploy docker`, which adds a Dockerfile and out/backup. Ship everything in out/, and give it these settings. `stet doc DEPLOY BACKUPS` has the rest.
 - HOST=0.0.0.0 serves other machines, and PORT is 8080 by default. HOSTS lists the names that people call it by, separated by commas, such as notes.example.com or a router's nas.lan or nas.fritz.box. The server refuses any other, apart from an address or a local name such as localhost.
 - STET_BEHIND_PROXY=https says that a proxy in front of it handles TLS. With no proxy, as on a local network, set it to `none`. Passwords and cookies then travel unencrypted.
-- DATA is the folder that it saves in, which has to be on a disk that lasts. After the first start, set DATA_THERE=1, so that it won't start empty if that disk is missing. Back it up with `out/backup --from FOLDER --to NEW_FOLDER`, and never with cp. Do that before replacing a release that has no Full again, since it can't read this one's data. Have the crew reload too, since a page from that release can't follow this one's marks.
+- DATA is the folder that it saves in, which has to be on a disk that lasts. After the first start, set DATA_THERE=1, so that it won't start empty if that disk is missing. Back it up with `out/backup --from FOLDER --to NEW_FOLDER`, and never with cp. Do that before replacing a release that has no Full again, since it can't read this one's data. Have the crew reload too, since a page from that release can't follow this one's marks. A page from any release whose events lasted 16 hours has to be reloaded before it can set one.
 - ADMIN_EMAIL and ADMIN_PASSWORD add a supervisor. Use an address that's yours, since its mail can reset the password. If no supervisor can sign in, a new address adds another. Supervisors can demote or disable each other.
 - SMTP is the mail relay's HOST:PORT, and SMTP_LOGIN is user:password@HOST if it needs a login. MAIL_FROM is the sender's address, and SITE_URL is where a mail's links lead.

@@ -23,7 +23,8 @@ test "each route keeps users apart" with scenarios {
     :shared("/_calls/account/join"),
     :shared("/_calls/reset/*"),
     :shared("/_calls/answers/* /_calls/drafts/workbook /_calls/drafts/list"),
-    :shared("/_calls/history/list /_calls/today/current /_calls/marks/current /_calls/marks/clock"),
+    :shared("/_calls/history/list /_calls/today/current /_calls/marks/current"),
+    :shared("/_calls/marks/clock /_calls/marks/minute"),
     :shared("/_calls/drafts/reword /_calls/drafts/retire"),
     :shared_input("/_calls/drafts/*", "pass"),
     :shared_input("/_calls/drafts/*", "vehicle"),
@@ -77,6 +78,7 @@ test "nothing that an attendant is sent depends on a draft" with scenarios {
 const not_for_attendants = """
   /_calls/* except /_calls/answers/* /_calls/account/* /_calls/reset/* /_calls/session
   /_calls/sign_out /_calls/today/current /_calls/marks/current /_calls/marks/clock
+  /_calls/marks/minute
   """
 
 fn play_with_lists(scene: fn()) {

@@ -162,7 +162,6 @@ test "a replacement's new name is on the sign, but not in the mark's entry" {
   })
 }
 
-// A `wait` would put the simulated phone's clock right, so this can't go on until the mark ends.
 test "a phone whose clock is fast doesn't end a mark early, with or without a signal" {
   play(() => {
     fill_lot_a(set_up_night().sam)

@@ -90,7 +90,7 @@ fn check_ends_at_4(place: Place, set_after: QuarterHours, sams: ClockError, adas
   play(() => {
     _ = set_up_three_rules()
     wait(24h * place.days_in + 15m * set_after, jumps: 1)
-    quarter = Moment.checked_from_ms(Clock.now().ms() / 15m.ms() * 15m.ms()) else never
+    quarter = Clock.now().round_down(15m)
     ends_at = List
         .filled_by(101, at => quarter + 15m * (at + 1))
         .first_where(it => clock.format("%H:%M", it + 15m * sams) == "04:00")

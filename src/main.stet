@@ -55,7 +55,7 @@ fn main() {
           // take seconds, and they'd have to wait for it.
           router.public_page("GET /*", page, drawn_queries: [
             "/_calls/account/me", "/_calls/answers/approved", "/_calls/today/current",
-            "/_calls/marks/current",
+            "/_calls/marks/current", "/_calls/marks/minute",
           ])
           router.health("/healthz", () => true)
         },

@@ -20,6 +20,9 @@ export query current(_: User, db: State, now: Now) -> Marks {
 // A mark ends by this clock, since a phone's may be wrong.
 export query clock(_: User, now: Now) -> Moment { now }
 
+// The same, rounded down, so that a page which follows it hears of it only once a minute.
+export query minute(_: User, now: Now) -> Moment { now.round_down(1m) }
+
 // `revision` tells a lot that's been marked and reopened from one that's been left alone.
 pub data Standing { key lot: Int, mark: Mark?, revision: Int }
 

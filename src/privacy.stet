@@ -25,6 +25,7 @@ pub type Query =
   | todays_event
   | full_lots
   | clock
+  | minute
   | workbook
   | open_drafts
   | entries(cursor: Text?)
@@ -47,6 +48,7 @@ pub fn no_query_tells(
     :todays_event => agree(db, swapped, it => today.current(user, it, now))
     :full_lots => agree(db, swapped, it => marks.current(user, it, now))
     :clock => agree(db, swapped, _ => marks.clock(user, now))
+    :minute => agree(db, swapped, _ => marks.minute(user, now))
     :workbook => agree(db, swapped, it => drafts.workbook(user, it))
     :open_drafts => agree(db, swapped, it => drafts.list(user, it))
     :entries(cursor) => agree(db, swapped, it => history.list(user, it, cursor))

@@ -3,24 +3,22 @@ import locale
 import tab
 import ../../share/book { Book }
 import ../../share/mark { Marks }
-import ./server_clock { by_device_clock, by_server_clock }
+import ./server_clock { server_time }
 
 // With no signal the page isn't told that a mark has ended, so this watches the clock too.
 pub helper marks_now(heard: Marks) {
-  var now = Clock.now()
-  pub live still_on = mark.still_on(heard, by_server_clock(@now))
+  var now = server_time()
+  pub live still_on = mark.still_on(heard, @now)
 
   task watch_clock {
     run while tab.visible and not heard.is_empty()
-    restart on heard, server_clock.server_lead
+    restart on heard, server_clock.reading
 
     loop {
-      @now = Clock.now()
+      @now = server_time()
 
       // Timers stand still while a device sleeps, so this never waits for long.
-      await sleep(
-        (@still_on.map((_, it) => by_device_clock(it.until) - @now) + [10s]).min() else never
-      )
+      await sleep((@still_on.map((_, it) => it.until - @now) + [10s]).min() else never)
     }
   }
 }

@@ -2,7 +2,6 @@
 import avatar { Avatar }
 import icons { Icon }
 import router
-import tab
 import widgets/dialog
 import widgets/menus
 import widgets/toasts
@@ -11,7 +10,7 @@ import ../../src/answers
 import ../../src/drafts
 import ../../src/marks
 import ../../src/today
-import ./server_clock { compare_clocks }
+import ./server_clock { keep_time }
 import ./sign_in { SignInAgain }
 import ./signal_line { SignalLine, SignalNotices }
 
@@ -39,16 +38,10 @@ pub view Shell(children: view()) in Layout {
   live _today = await Server.today.current()
   live heard_marks = await Server.marks.current()
 
+  live minute = await Server.marks.minute()
+  live _clock = keep_time(@minute)
+
   task live { await Server.follow_changes() }
-
-  task check_clock {
-    run while tab.visible and not Server.session_ended
-
-    loop {
-      await compare_clocks()
-      await sleep(1m)
-    }
-  }
 
   <div class="shell">
     <header class="dark">

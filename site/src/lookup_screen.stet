@@ -13,7 +13,7 @@ import ./answer_sign { ExplainedAnswer }
 import ./full_lots { marks_now }
 import ./labels { KindIcon, LabelText }
 import ./layout { ListsNeeded, Shell }
-import ./server_clock { by_device_clock }
+import ./server_clock { due_at }
 import ./today_line { TodayLine }
 import ./work_day { WorkDay }
 
@@ -30,7 +30,7 @@ view LookupScreen(
 
   // With no signal the page isn't told that today's event is over, so it watches the clock too.
   var now = Clock.now()
-  live event_end = @last_heard.map(heard => by_device_clock(heard.until))
+  live event_end = @last_heard.map(heard => due_at(heard.until))
   live announced = if @event_end is some(end) and @now < end { @last_heard } else { none }
 
   // allow(unchecked-edit): it ends by itself each night, which shouldn't stop the morning's press.
@@ -52,7 +52,7 @@ view LookupScreen(
   task watch_clock {
     run while tab.visible
     restart on @pass, @vehicle  // Timers stand still while a device sleeps.
-    restart on @event_end
+    restart on @last_heard, server_clock.reading
 
     loop {
       @now = Clock.now()

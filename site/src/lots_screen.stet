@@ -76,7 +76,10 @@ const time_to_read = 2s
 // `calls.deciding_on` stops the first tap after someone else's change, however late it comes. A row
 // is read at a glance, so this only does that while the part of `value` that's `drawn` is new. The
 // server still refuses a page that's behind.
-helper deciding_on_row<T: Owned + Copy + Equal, Drawn: Owned + Copy + Equal>(value: T, drawn: Drawn) {
+helper deciding_on_row<T: Owned + Copy + Equal, Drawn: Owned + Copy + Equal>(
+  value: T,
+  drawn: Drawn,
+) {
   live decision = calls.deciding_on(value)
   var first = value, has_changed = false, drawn_at = Clock.monotonic()
 
