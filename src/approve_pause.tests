@@ -132,7 +132,7 @@ fn cards(tab: BrowserTab) -> List<Text> {
 }
 
 // This goes only by what the screen shows, whatever has caused it.
-fn check_pauses(steps: Steps) {
+fn check_pauses(steps: [Step]) {
   play(() => {
     crew = set_up_two_drafts()
     for lot in [garage, overflow] {
