@@ -83,6 +83,7 @@ helper deciding_on_row<T: Owned + Copy + Equal, Drawn: Owned + Copy + Equal>(
   live decision = calls.deciding_on(value)
   var first = value, has_changed = false, drawn_at = Clock.monotonic()
 
+  // Until there's a change, taps go through `decision`, so that it knows what their answers bring.
   task note_change {
     run while value != @first
 

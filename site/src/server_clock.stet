@@ -37,6 +37,12 @@ fn lead_of(on_server: Moment) -> Duration {
   1m * (on_server - Clock.now() + 30s).ms().floor_div(1m.ms())
 }
 
+fn compare_clocks() {
+  // With no signal the last reading stands.
+  on_server = (await Server.marks.clock()) catch _ { return }
+  (@reading, @server_lead) = (Reading(on_server), lead_of(on_server))
+}
+
 // How much further the device's clock has gone than the steady one. That's how long it has slept,
 // or else how far its clock has been changed.
 fn jump() -> Duration {
@@ -55,15 +61,11 @@ pub helper keep_time(minute: Moment) {
     if not (-2m <= lead_of(minute) - @server_lead <= 2m) { @server_lead = lead_of(minute) }
   }
 
-  task compare_clocks {
+  task check_clock {
     run while tab.visible and not Server.session_ended
 
     loop {
-      // With no signal the last reading stands.
-      if (some(await Server.marks.clock()) catch _ { none }) is some(on_server) {
-        (@reading, @server_lead) = (Reading(on_server), lead_of(on_server))
-      }
-
+      await compare_clocks()
       await sleep(1m)
     }
   }
@@ -75,7 +77,7 @@ pub helper keep_time(minute: Moment) {
     loop {
       if not (-1s < jump() < 1s) {
         if tab.online {
-          compare_clocks.restart()
+          check_clock.restart()
           await sleep(3s)
         }
 
