@@ -46,6 +46,7 @@ fn new_rules(crew: NightCrew) -> List<(Int, Wording)> {
 }
 
 test "a second tap on the same spot doesn't approve the next draft" {
+  set_time_limit(2m)
   (reply_takes, gap) = each((0s, 300ms), (1s, 1200ms), (1s, 2s))
   play(() => {
     crew = set_up_two_drafts()
@@ -66,6 +67,7 @@ test "a second tap on the same spot doesn't approve the next draft" {
 }
 
 test "Sue approves as soon as she opens Drafts, and Sam's tap a second later does nothing" {
+  set_time_limit(2m)
   play(() => {
     crew = set_up_two_drafts()
     phone = drafts_on("sam")

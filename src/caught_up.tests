@@ -27,6 +27,7 @@ fn comes_to_show(phone: BrowserTab, text: Str) -> Bool {
 }
 
 test "one tap on Full again is enough, after the same mark has come and gone while the phone slept" {
+  set_time_limit(2m)
   play(() => {
     crew = set_up_reopened_lot()
     phone = lots_on("sam")

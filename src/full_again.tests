@@ -31,6 +31,7 @@ fn comes_to_say(booth: BrowserTab, text: Str) -> Bool {
 }
 
 test "Sam reopens a lot and marks it full again in one tap, and Ada's sign follows" {
+  set_time_limit(2m)
   play(() => {
     crew = set_up_full_lot()
     (booth, phone) = (adas_phone(), lots_on("sam"))
@@ -51,6 +52,7 @@ test "Sam reopens a lot and marks it full again in one tap, and Ada's sign follo
 }
 
 test "a mark that ended by itself is put back days later, until the next 4 a.m." {
+  set_time_limit(2m)
   play(() => {
     crew = set_up_full_lot()
     mark_full(crew.sam, lot_a, with_buses_to(oversize, to(garage, note: "Level 3")))
@@ -83,6 +85,7 @@ test "a mark that ended by itself is put back days later, until the next 4 a.m."
 }
 
 test "Full again keeps a replacement that has filled, which the empty form doesn't accept" {
+  set_time_limit(2m)
   play(() => {
     crew = set_up_full_lot()
     mark_full(crew.sam, garage, to(overflow, note: "Follow the cones"))

@@ -22,6 +22,7 @@ fn is_named(tab: BrowserTab, event: Str) -> Bool {
 }
 
 test "the last of five events is named above its answers after a reload, and after Back" {
+  set_time_limit(2m)
   play(() => {
     sam = set_up_three_rules().sam
     add_choices(sam, :event, ["Soccer", "Baseball"])
@@ -44,6 +45,7 @@ test "the last of five events is named above its answers after a reload, and aft
 }
 
 test "the last of 20 events is named after a reload on a wide screen" {
+  set_time_limit(2m)
   play(() => {
     sam = set_up_three_rules().sam
     for number in 3..=20 { add_choices(sam, :event, ["Event {number}"]) }

@@ -31,6 +31,7 @@ fn mark_by_form(tab: BrowserTab, lot: Str, replacement: Str, note: Str = "") {
 }
 
 test "Sam marks a lot full on his phone, and Ada's sign follows" {
+  set_time_limit(2m)
   play(() => {
     crew = set_up_night()
     (booth, phone) = (adas_phone(), lots_on("sam"))

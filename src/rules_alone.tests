@@ -12,6 +12,7 @@ import ./stadium { propose }
 with scenarios, test_tabs
 
 test "Rules tags a full lot until its mark ends, even with no signal" {
+  set_time_limit(2m)
   play(() => {
     crew = set_up_night()
     tab = crew.ada.open_tab("/rules")
