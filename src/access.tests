@@ -2,18 +2,18 @@ import calls { Edit, Seen }
 import server/access_test { Customer }
 import server/scenarios { TestClient, anonymous }
 import server/two_worlds
-import ../share/rule { Rule, Wording }
-import ./account { joined, signed_in }
+import ../share/rule { Wording }
 import ./answers
-import ./big_night { mark_full, put_back, reopen_lot, to }
 import ./drafts { Writing }
 import ./main { play }
-import ./people { invited }
+import ./people
 import ./review
-import ./stadium {
-  add_choices, approve_newest, car, game, harms_of, make_today, north, propose, publish, seen_by,
-  set_up_lists, south,
+import ./scenes/requests {
+  add_choices, approve_newest, harms_of, make_today, mark_full, propose, publish, put_back,
+  reopen_lot, seen_by, to,
 }
+import ./scenes/users { invited, signed_in }
+import ./stadium { car, game, north, set_up_lists, south }
 
 // This finds each export by itself, and fails if a role can use one that isn't meant for it. The
 // whole crew works on one book, so its rules and its lists are shared.
@@ -95,7 +95,8 @@ fn play_with_lists(scene: fn()) {
 
 // This is called for each of two users, on one server.
 fn set_up_users(name: Str) -> Customer {
-  (attendant, signed_out, supervisor) = (joined(name), joined("old-{name}"), signed_in("admin"))
+  ((attendant, _), (signed_out, _)) = (invited(name), invited("old-{name}"))
+  supervisor = signed_in("admin")
   expect signed_out.post("/_calls/sign_out", "").status() == 204
   (leader, _) = invited("leader-{name}", :leader)
   (leaver, leaver_id) = invited("left-{name}", :supervisor)

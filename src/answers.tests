@@ -1,27 +1,19 @@
 // The attendant's screens.
 import calls { Edit }
-import test_tabs { BrowserTab, css }
+import test_tabs { css }
 import server/scenarios { anonymous, becomes_true, wait }
 import ../share/choice { Kind, Label }
 import ../share/coverage
 import ../share/matching
 import ../share/rule { Wording }
-import ./account { signed_in }
 import ./lists
 import ./main { play }
-import ./stadium {
-  add_choices, approve_newest, attendant, bus, car, concert, depot, game, gold, leader, make_today,
-  media, north, propose, publish, set_up_book, south,
-}
+import ./scenes/requests { add_choices, approve_newest, make_today, propose, publish }
+import ./scenes/screens { look_up, sign }
+import ./scenes/users { attendant, leader, signed_in }
+import ./stadium { bus, car, concert, depot, game, gold, media, north, set_up_book, south }
 
 with scenarios, test_tabs
-
-fn sign(tab: BrowserTab) -> Text { tab.texts(css(".sign h2")).join("") }
-
-fn look_up(tab: BrowserTab, picks: [Str]) -> Text {
-  for pick in picks { tab.click(css(".picker button", text: pick)) }
-  sign(tab)
-}
 
 test "a new server's book is empty, and only the crew may read it" {
   play(() => {

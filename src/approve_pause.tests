@@ -5,16 +5,17 @@ import server/scenarios { becomes_true, wait }
 import ../share/choice { Label }
 import ../share/rule { Wording }
 import ./answers
-import ./arena { adas_phone, phone_of }
 import ./big_night {
-  NightCrew, bus, car, concert, day, entry_count, football, garage, lot_a, mark_full, overflow,
-  oversize, season, set_up_three_rules, sign_for, suite, to,
+  NightCrew, bus, car, concert, day, entry_count, football, garage, lot_a, overflow, oversize,
+  season, set_up_three_rules, suite,
 }
 import ./drafts { Writing }
 import ./lists
 import ./main { play }
 import ./review
-import ./stadium { add_choices, harms_of, propose }
+import ./scenes/phones { adas_phone, phone_of }
+import ./scenes/requests { add_choices, harms_of, mark_full, propose, to }
+import ./scenes/screens { sign_for }
 
 with scenarios, test_tabs
 

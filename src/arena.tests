@@ -3,12 +3,10 @@
 //     Rule 1   Season               → Lot C
 //     Rule 2   Season at a Concert  → Overflow
 //     Rule 3   Bus                  → Oversize
-import test_tabs { BrowserTab, css, open_blank_tab }
-import server/scenarios { TestClient, wait }
+import server/scenarios { TestClient }
 import ../share/rule { Wording }
-import ./account { sign_in_by_form }
-import ./people { invited }
-import ./stadium { add_choices, approve_newest, propose }
+import ./scenes/requests { add_choices, approve_newest, propose }
+import ./scenes/users { invited }
 
 // These are the ids that `set_up_arena` gives out.
 pub const season = 2
@@ -39,46 +37,4 @@ pub fn set_up_arena() -> Crew {
   }
 
   Crew { sam, lee, ada: invited("Ada").0 }
-}
-
-// It's five hours behind UTC when a scene begins, which is on Monday March 1 at 4 a.m. by its
-// clock.
-pub fn adas_phone(zone: Str = "America/New_York") -> BrowserTab {
-  phone_of("ada", zone, browser: "phone")
-}
-
-pub fn phone_of(handle: Str, zone: Str = "America/New_York", browser: Str? = none) -> BrowserTab {
-  phone = open_blank_tab(browser: browser else handle)
-  phone.set_time_zone(zone)
-  phone.resize(390, 760)
-  phone.visit("/")
-  sign_in_by_form(phone, handle, "a-password")
-  phone
-}
-
-// A page's clock is wrong by this much for the steps in `scene`. It's right again after them, and
-// while a `wait` runs, so let time pass with `pocket_for`.
-pub fn with_clock_ahead(handle: Str, ahead: Duration, scene: fn()) {
-  device = scenarios.host(handle)
-  device.move_clock(ahead)
-  device.run_function(scene)
-}
-
-pub fn pocket_for(phone: BrowserTab, time: Duration) {
-  phone.hide()
-  wait(time, jumps: 1)
-  phone.show()
-}
-
-// Waits until her clock next shows this time.
-pub fn wait_until(hour: Int, minute: Int) {
-  utc = (hour + 5) * 60 + minute
-  wait(Duration.from_ms((utc * 60_000 - Clock.now().ms()).floor_mod(24h.ms())), jumps: 1)
-}
-
-pub fn sign(tab: BrowserTab) -> Text { tab.texts(css(".sign h2")).join("") }
-
-pub fn look_up(tab: BrowserTab, picks: [Str]) -> Text {
-  for pick in picks { tab.click(css(".picker button", text: pick)) }
-  sign(tab)
 }

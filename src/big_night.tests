@@ -4,17 +4,15 @@
 //     Rule 2   Season               → Lot C
 //     Rule 3   Season at a Concert  → Overflow
 //     Rule 4   Bus at a Concert     → Oversize
-import calls { Seen }
-import test_tabs { BrowserTab, css }
 import server/scenarios { TestClient }
 import ../share/mark { Plan, Replacement }
 import ../share/rule { Wording }
-import ./arena { wait_until }
 import ./history
-import ./lists
-import ./marks { LastMark, Standing }
-import ./people { invited }
-import ./stadium { add_choices, approve_newest, make_today, propose }
+import ./scenes/phones { wait_until }
+import ./scenes/requests {
+  add_choices, approve_newest, make_today, mark_full, propose, remove_choice, to,
+}
+import ./scenes/users { invited }
 
 // These are the ids that `set_up_night` gives out.
 pub const suite = 1
@@ -79,20 +77,8 @@ fn set_up_two_rules() -> NightCrew {
   crew
 }
 
-pub fn to(lot: Int?, note: Str = "") -> Plan { Plan { usual: Replacement { lot, note } } }
-
 pub fn with_buses_to(lot: Int?, plan: Plan) -> Plan {
   Plan { ..plan, own: Map.of_pairs([(bus, Replacement { lot })]) }
-}
-
-pub fn standing_of(lot: Int, supervisor: TestClient) -> Seen<Standing> {
-  Seen.of(supervisor.send(Server.marks.standings()).first_where(it => it.lot == lot) else never)
-}
-
-pub const closing_time = stadium.closing_time
-
-pub fn mark_full(supervisor: TestClient, lot: Int, plan: Plan, until: Moment = closing_time) {
-  supervisor.send(Server.marks.save(standing_of(lot, supervisor), plan, until))
 }
 
 // This is the mark that most scenes start from.
@@ -100,44 +86,4 @@ pub fn fill_lot_a(supervisor: TestClient) {
   mark_full(supervisor, lot_a, with_buses_to(oversize, to(garage, note: "Level 2")))
 }
 
-pub fn reopen_lot(supervisor: TestClient, lot: Int) {
-  supervisor.send(Server.marks.reopen(standing_of(lot, supervisor)))
-}
-
-pub fn last_plan_of(lot: Int, supervisor: TestClient) -> Plan? {
-  supervisor.send(Server.marks.last_plans()).get(lot)
-}
-
-pub fn last_mark_of(lot: Int, supervisor: TestClient) -> Seen<LastMark> {
-  plan = last_plan_of(lot, supervisor) else panic("that lot has no last mark")
-  Seen.of(LastMark { lot, plan, revision: standing_of(lot, supervisor).value.revision })
-}
-
-pub fn put_back(supervisor: TestClient, lot: Int, until: Moment = closing_time) {
-  supervisor.send(Server.marks.put_back(last_mark_of(lot, supervisor), until))
-}
-
 pub fn entry_count(crew: NightCrew) -> Int { crew.lee.send(Server.history.list(none)).entries.size }
-
-pub fn remove_choice(supervisor: TestClient, id: Int) {
-  listed = supervisor.send(Server.lists.all()).first_where(it => it.id == id) else never
-  supervisor.send(Server.lists.remove(Seen.of(listed)))
-}
-
-// Picks these on Look up, unless they're picked already, and returns all that the sign then says.
-pub fn sign_for(tab: BrowserTab, picks: [Str]) -> Text {
-  for pick in picks {
-    if tab.texts(css(".picker [aria-pressed=true]")).has(pick) { continue }
-
-    // On a phone a list is folded down to its pick, which unfolds it.
-    for folded in tab.texts(css(".folded [aria-pressed=true]")) {
-      if not tab.is_visible(css(".picker button", text: pick)) {
-        tab.click(css(".picker button", text: folded))
-      }
-    }
-
-    tab.click(css(".picker button", text: pick))
-  }
-
-  tab.texts(css(".sign")).join("")
-}

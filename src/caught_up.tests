@@ -1,14 +1,16 @@
 // A tap on Lots works once the page has shown the lot as it now is for two seconds.
-import test_tabs { BrowserTab, css }
+import test_tabs { BrowserTab }
 import server/scenarios { becomes_true, wait }
-import ./arena { adas_phone, wait_until }
 import ./big_night {
-  NightCrew, bus, closing_time, entry_count, fill_lot_a, garage, last_plan_of, lot_a, mark_full,
-  overflow, put_back, remove_choice, reopen_lot, set_up_three_rules, sign_for, to,
+  NightCrew, bus, entry_count, fill_lot_a, garage, lot_a, overflow, set_up_three_rules,
 }
-import ./lots { lots_on, rows }
 import ./main { play }
 import ./marks
+import ./scenes/phones { adas_phone, lots_on, wait_until }
+import ./scenes/requests {
+  closing_time, last_plan_of, mark_full, put_back, remove_choice, reopen_lot, to,
+}
+import ./scenes/screens { lot_rows, sign_for }
 
 with scenarios, test_tabs
 
@@ -23,7 +25,7 @@ fn set_up_reopened_lot() -> NightCrew {
 }
 
 fn comes_to_show(phone: BrowserTab, text: Str) -> Bool {
-  becomes_true(5s, () => rows(phone)[0].contains(text))
+  becomes_true(5s, () => lot_rows(phone)[0].contains(text))
 }
 
 test "one tap on Full again is enough, after the same mark has come and gone while the phone slept" {
@@ -112,7 +114,7 @@ fn check_first_taps(starts_full: Bool, steps: [Step]) {
       phone.set_network(:ok)
 
       fresh = crew.sue.open_tab("/lots")
-      as_it_is = rows(fresh)[0]
+      as_it_is = lot_rows(fresh)[0]
       fresh.close()
       expect comes_to_show(phone, as_it_is)
       if not step.then_taps { continue }

@@ -1,27 +1,23 @@
 // What attendants are told when a lot is full. Times are by Sam's clock.
 import calls { Edit }
 import test_server
-import test_tabs { BrowserTab, css }
+import test_tabs { css }
 import server/scenarios { becomes_true, kill, start, wait }
 import ../share/choice { Label }
-import ./arena { adas_phone, wait_until }
 import ./big_night {
-  closing_time, entry_count, fill_lot_a, football, garage, lot_a, mark_full, overflow, oversize,
-  remove_choice, reopen_lot, set_up_night, sign_for, to, with_buses_to,
+  entry_count, fill_lot_a, football, garage, lot_a, overflow, oversize, set_up_night, with_buses_to,
 }
 import ./lists
 import ./main { play }
 import ./marks
-import ./stadium { make_today }
+import ./scenes/phones { adas_phone, wait_until, with_clock_ahead }
+import ./scenes/requests { closing_time, make_today, mark_full, remove_choice, reopen_lot, to }
+import ./scenes/screens { comes_to_say, sign_for, signal_line }
 
 with scenarios, test_tabs
 
 const to_lot_a = "Send them to Lot A Gate 1"
 const to_garage = "Lot A is full. Send them to Garage Level 2"
-
-fn comes_to_say(tab: BrowserTab, text: Str) -> Bool {
-  becomes_true(5s, () => sign_for(tab, []) == text)
-}
 
 test "a mark changes the sign with no touch, and the rule below it stays as it is" {
   play(() => {
@@ -133,8 +129,7 @@ test "a page that can't hear of marks says how old its rules are" {
     phone.set_network(:lost_reply(test_server.every_time), only: "/_calls/")
     phone.show()
     wait(3s)
-    expect phone.texts(css(".no-signal")).join("").replace("\u{202f}", " ")
-      == "No signal. Rules as of 6:00 PM"
+    expect signal_line(phone) == "No signal. Rules as of 6:00 PM"
     phone.set_network(:ok)
     expect becomes_true(1m, () => phone.count(css(".no-signal")) == 0)
     expect sign_for(phone, []) == to_garage
@@ -165,9 +160,7 @@ test "a replacement's new name is on the sign, but not in the mark's entry" {
 test "a phone whose clock is fast doesn't end a mark early, with or without a signal" {
   play(() => {
     fill_lot_a(set_up_night().sam)
-    device = scenarios.host("phone")
-    device.move_clock(11h)
-    device.run_function(() => {
+    with_clock_ahead("ada", 11h, () => {
       phone = adas_phone()
       expect sign_for(phone, ["Suite", "Car"]) == to_garage
       phone.set_network(:offline)

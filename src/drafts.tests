@@ -6,10 +6,9 @@ import ./answers
 import ./lists
 import ./main { play }
 import ./review
-import ./stadium {
-  add_choices, attendant, bus, concert, depot, game, gold, leader, media, north, propose,
-  set_up_book, seen_by, south,
-}
+import ./scenes/requests { add_choices, propose, seen_by }
+import ./scenes/users { attendant, leader }
+import ./stadium { bus, concert, depot, game, gold, media, north, set_up_book, south }
 
 with scenarios, test_tabs
 

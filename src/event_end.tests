@@ -2,11 +2,13 @@
 import test_tabs { BrowserTab, css }
 import tzdata
 import server/scenarios { wait }
-import ./arena { adas_phone, phone_of, pocket_for, wait_until, with_clock_ahead }
-import ./account { signed_in }
-import ./big_night { set_up_three_rules, sign_for }
+import ./big_night { set_up_three_rules }
 import ./main { play, play_on }
-import ./own_pick { Place, QuarterHours, picked_event }
+import ./scenes/phones {
+  Place, QuarterHours, adas_phone, phone_of, pocket_for, pocket_until, wait_until, with_clock_ahead,
+}
+import ./scenes/screens { picked_event, sign_for, texts_with_times }
+import ./scenes/users { signed_in }
 import ./today
 
 with scenarios, test_tabs
@@ -15,16 +17,9 @@ with scenarios, test_tabs
 fn announce_on(phone: BrowserTab, event: Str) -> Text {
   phone.click(event)
   phone.click("Make this today's event")
-  said = phone.texts(css(".today small")).join("").replace("\u{202f}", " ")
+  said = texts_with_times(phone, ".today small").join("")
   phone.close()
   said
-}
-
-// A page that shows is slow to simulate for hours.
-fn pocket_until(phone: BrowserTab, hour: Int, minute: Int) {
-  phone.hide()
-  wait_until(hour, minute)
-  phone.show()
 }
 
 test "last night's event ends at 4 a.m. with no touch, and isn't picked in the morning" {

@@ -1,19 +1,19 @@
 // A lot's last mark on Lots, and the button that puts it back. Times are by Sam's clock.
 import calls { Edit }
-import test_tabs { BrowserTab, css }
+import test_tabs { css }
 import server/scenarios { TestClient, becomes_true, kill, start, wait }
 import ../share/choice { Label }
-import ./account { signed_in }
-import ./arena { adas_phone, wait_until }
 import ./big_night {
-  bus, closing_time, entry_count, garage, last_mark_of, lot_a, lot_c, mark_full, overflow, oversize,
-  remove_choice, reopen_lot, set_up_full_lot, sign_for, to, with_buses_to,
+  bus, entry_count, garage, lot_a, lot_c, overflow, oversize, set_up_full_lot, with_buses_to,
 }
 import ./history
 import ./lists
-import ./lots { lots_on, rows }
 import ./main { play, play_on }
 import ./marks
+import ./scenes/phones { adas_phone, lots_on, wait_until }
+import ./scenes/requests { closing_time, last_mark_of, mark_full, remove_choice, reopen_lot, to }
+import ./scenes/screens { comes_to_say, lot_rows, sign_for }
+import ./scenes/users { signed_in }
 
 with scenarios, test_tabs
 
@@ -26,23 +26,19 @@ fn open_lot_a(last_mark: Str) -> Text { "Lot A Open Mark full Last mark {last_ma
 
 fn newest_entry(member: TestClient) -> Text { member.open_tab("/history").texts(css(".what"))[0] }
 
-fn comes_to_say(booth: BrowserTab, text: Str) -> Bool {
-  becomes_true(5s, () => sign_for(booth, []) == text)
-}
-
 test "Sam reopens a lot and marks it full again in one tap, and Ada's sign follows" {
   set_time_limit(2m)
   play(() => {
     crew = set_up_full_lot()
     (booth, phone) = (adas_phone(), lots_on("sam"))
     phone.click("Reopen Lot A")
-    expect rows(phone)[..2] == [open_lot_a(both_replacements), "Lot C Open Mark full"]
+    expect lot_rows(phone)[..2] == [open_lot_a(both_replacements), "Lot C Open Mark full"]
     wait(1s)
     expect sign_for(booth, ["Football", "Suite", "Car"]) == to_lot_a
 
     phone.click(full_again)
     expect comes_to_say(booth, to_garage)
-    expect rows(phone)[0]
+    expect lot_rows(phone)[0]
       == "Lot A Reopen Change Full until 4:00 AM Car → Garage “Level 2” Bus → Oversize"
     wait(1s)
     expect sign_for(booth, ["Bus"]) == "Lot A is full. Send them to Oversize"
@@ -118,14 +114,14 @@ test "a last mark is in today's names, and follows what's removed from the lists
     )
     for id in [bus, oversize] { remove_choice(sam, id) }
     phone = lots_on("sam")
-    expect rows(phone)[0] == open_lot_a("Any vehicle → Deck “Level 2”")
+    expect lot_rows(phone)[0] == open_lot_a("Any vehicle → Deck “Level 2”")
     phone.click(full_again)
     expect sign_for(adas_phone(), ["Football", "Suite", "Car"])
       == "Lot A is full. Send them to Deck Level 2"
 
     phone.click("Reopen Lot A")
     remove_choice(sam, garage)
-    expect becomes_true(5s, () => rows(phone)[0] == "Lot A Open Mark full")
+    expect becomes_true(5s, () => lot_rows(phone)[0] == "Lot A Open Mark full")
   })
 }
 
@@ -141,11 +137,11 @@ test "only a supervisor whose page has heard of the last mark puts it back" {
     mark_full(crew.sue, lot_a, to(overflow))
     reopen_lot(crew.sue, lot_a)
     wait(2s)
-    expect rows(phone)[0] == open_lot_a(both_replacements)
+    expect lot_rows(phone)[0] == open_lot_a(both_replacements)
     phone.click(full_again)
     phone.set_network(:ok)
     expect becomes_true(30s, () => phone.screen().contains("has changed since you saw it"))
-    expect becomes_true(30s, () => rows(phone)[0] == open_lot_a("Any vehicle → Overflow"))
+    expect becomes_true(30s, () => lot_rows(phone)[0] == open_lot_a("Any vehicle → Overflow"))
     expect crew.ada.send(Server.marks.current()).is_empty() and entry_count(crew) == 6
 
     // Now that he's been shown it, he can.
@@ -161,7 +157,10 @@ test "a tap on a last mark that has just changed on the screen is stopped once" 
     reopen_lot(crew.sam, lot_a)
     phone = lots_on("sam")
     remove_choice(crew.sue, bus)
-    expect becomes_true(2s, () => rows(phone)[0] == open_lot_a("Any vehicle → Garage “Level 2”"))
+    expect becomes_true(
+      2s,
+      () => lot_rows(phone)[0] == open_lot_a("Any vehicle → Garage “Level 2”"),
+    )
     wait(1s)
     phone.click(full_again)
     expect phone.screen().contains("changed") and entry_count(crew) == 4
@@ -197,7 +196,7 @@ test "a list that's open at 4 a.m. shows the last mark, even with no signal, and
     phone = lots_on("sam")
     if not has_signal { phone.set_network(:offline) }
     wait_until(4, 1)
-    expect rows(phone)[0] == open_lot_a(both_replacements)
+    expect lot_rows(phone)[0] == open_lot_a(both_replacements)
     phone.set_network(:ok)
     wait(1m)
     phone.click(full_again)
@@ -232,6 +231,6 @@ test "Sam is told which replacement would make a circle" {
     phone = lots_on("sam")
     phone.click(full_again)
     expect phone.screen().contains("“Garage” is full, and leads back to “Lot A”.")
-    expect rows(phone)[0] == open_lot_a(both_replacements) and entry_count(crew) == 5
+    expect lot_rows(phone)[0] == open_lot_a(both_replacements) and entry_count(crew) == 5
   })
 }

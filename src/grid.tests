@@ -9,10 +9,9 @@ import ./drafts { Writing }
 import ./lists
 import ./main { play }
 import ./review
-import ./stadium {
-  add_choices, approve_newest, attendant, bus, car, depot, game, general, gold, leader, media,
-  north, propose, publish, seen_by, set_up_book, south,
-}
+import ./scenes/requests { add_choices, approve_newest, propose, publish, seen_by }
+import ./scenes/users { attendant, leader }
+import ./stadium { bus, car, depot, game, general, gold, media, north, set_up_book, south }
 
 with scenarios, test_tabs
 

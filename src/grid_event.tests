@@ -6,7 +6,7 @@ import ../share/rule { Wording }
 import ./big_night { bus, car, garage, oversize, set_up_three_rules, suite }
 import ./lists
 import ./main { play }
-import ./stadium { add_choices, publish }
+import ./scenes/requests { add_choices, publish }
 
 with scenarios, test_tabs
 

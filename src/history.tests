@@ -2,7 +2,7 @@ import calls { Edit, Seen }
 import tasks
 import test_tabs { css }
 import server/scenarios { TestClient }
-import ../share/choice { Color, Label }
+import ../share/choice { Color }
 import ../share/rule { Rule, Wording }
 import ./account
 import ./arena { Crew, oversize, set_up_arena }
@@ -11,9 +11,9 @@ import ./lists
 import ./main { play }
 import ./people
 import ./review
-import ./stadium {
-  approve_newest, attendant, leader, north, propose, publish, seen_by, set_up_lists, south,
-}
+import ./scenes/requests { approve_newest, propose, publish, seen_by }
+import ./scenes/users { attendant, leader }
+import ./stadium { north, set_up_lists, south }
 
 with scenarios, test_tabs
 

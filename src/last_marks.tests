@@ -2,14 +2,17 @@
 import calls { Seen }
 import server/scenarios { TestClient, kill, start, wait }
 import ../share/mark { Plan }
-import ./arena { wait_until }
 import ./big_night {
-  bus, car, closing_time, entry_count, fill_lot_a, garage, last_mark_of, last_plan_of, put_back,
-  standing_of, lot_a, lot_c, mark_full, overflow, oversize, remove_choice, reopen_lot,
-  set_up_full_lot, to, with_buses_to,
+  bus, car, entry_count, fill_lot_a, garage, lot_a, lot_c, overflow, oversize, set_up_full_lot,
+  with_buses_to,
 }
 import ./main { play }
 import ./marks { LastMark }
+import ./scenes/phones { wait_until }
+import ./scenes/requests {
+  closing_time, last_mark_of, last_plan_of, mark_full, put_back, remove_choice, reopen_lot,
+  standing_of, to,
+}
 
 with scenarios
 

@@ -1,10 +1,10 @@
 import test_tabs { css }
 import server/scenarios { TestClient }
-import ./account { signed_in }
 import ./answers
 import ./main { play }
-import ./people { invited }
-import ./stadium { add_choices, general, gold, media, set_up_lists }
+import ./scenes/requests { add_choices }
+import ./scenes/users { invited, signed_in }
+import ./stadium { general, gold, media, set_up_lists }
 
 with scenarios
 

@@ -2,26 +2,17 @@
 import test_tabs { BrowserTab, css }
 import time
 import server/scenarios { becomes_true, wait }
-import ./account { signed_in }
-import ./arena { adas_phone, phone_of, wait_until }
 import ./big_night {
-  closing_time, entry_count, fill_lot_a, garage, lot_a, lot_c, mark_full, overflow, oversize,
-  set_up_night, sign_for, to, with_buses_to,
+  entry_count, fill_lot_a, garage, lot_a, lot_c, overflow, oversize, set_up_night, with_buses_to,
 }
 import ./main { play }
 import ./marks
+import ./scenes/phones { adas_phone, lots_on, wait_until, with_clock_ahead }
+import ./scenes/requests { closing_time, mark_full, to }
+import ./scenes/screens { lot_rows, sign_for }
+import ./scenes/users { signed_in }
 
 with scenarios, test_tabs
-
-pub fn lots_on(handle: Str, zone: Str = "America/New_York") -> BrowserTab {
-  phone = phone_of(handle, zone)
-  phone.click("Lots")
-  phone
-}
-
-pub fn rows(tab: BrowserTab) -> List<Text> {
-  tab.texts(css(".lots > li")).map(it => it.replace("\u{202f}", " "))
-}
 
 fn mark_by_form(tab: BrowserTab, lot: Str, replacement: Str, note: Str = "") {
   tab.click("Mark {lot} full")
@@ -46,7 +37,7 @@ test "Sam marks a lot full on his phone, and Ada's sign follows" {
       5s,
       () => sign_for(booth, []) == "Lot A is full. Send them to Garage Level 2",
     )
-    expect rows(phone)[..2] == [
+    expect lot_rows(phone)[..2] == [
       "Lot A Reopen Change Full until 4:00 AM Car → Garage “Level 2” Bus → Oversize",
       "Lot C Open Mark full",
     ]
@@ -73,7 +64,7 @@ test "the list shows where each vehicle ends up, even if that's nowhere" {
 
     phone.click("Reopen Garage")
     expect phone.texts(css(".outcomes li"))[0] == "Car → Garage “Level 2”"
-    expect rows(phone)[2]
+    expect lot_rows(phone)[2]
       == "Garage Open Mark full Last mark Any vehicle → Overflow “Follow the cones” Full again"
     expect phone.is_visible("Garage is open.")
   })
@@ -141,11 +132,11 @@ test "a mark ends by the clock of the supervisor who last saved it, and the list
     phone.hide()
     wait_until(4, 59)
     phone.show()
-    expect rows(phone)[0].starts_with("Lot A Reopen Change Full until 4:00 AM")
+    expect lot_rows(phone)[0].starts_with("Lot A Reopen Change Full until 4:00 AM")
     if not has_signal { phone.set_network(:offline) }
     wait_until(5, 1)
-    expect rows(phone)[0].starts_with("Lot A Open Mark full Last mark")
-    expect rows(phone)[1..].all(it => it.ends_with("Open Mark full")) and entry_count(crew) == 5
+    expect lot_rows(phone)[0].starts_with("Lot A Open Mark full Last mark")
+    expect lot_rows(phone)[1..].all(it => it.ends_with("Open Mark full")) and entry_count(crew) == 5
   })
 }
 
@@ -177,12 +168,10 @@ test "a supervisor whose clock is wrong gets a mark that ends when it shows 4 a.
   server_lead = each(-20m, 20m)
   play(() => {
     crew = set_up_night()
-    device = scenarios.host("phone")
-    device.move_clock(-server_lead)
-    device.run_function(() => {
+    with_clock_ahead("sam", -server_lead, () => {
       phone = lots_on("sam")
       mark_by_form(phone, "Lot A", "Garage")
-      expect rows(phone)[0].starts_with("Lot A Reopen Change Full until 4:00 AM")
+      expect lot_rows(phone)[0].starts_with("Lot A Reopen Change Full until 4:00 AM")
     })
 
     expect crew.ada.send(Server.marks.current())[lot_a].until == closing_time + server_lead

@@ -6,9 +6,9 @@ import ../share/choice { Label }
 import ../share/mark { Plan, Replacement }
 import ../share/rule { Wording }
 import ./account
-import ./big_night { mark_full, reopen_lot, to }
 import ./lists
-import ./stadium { car, depot, game, north, propose, publish, set_up_book, south }
+import ./scenes/requests { mark_full, propose, publish, reopen_lot, to }
+import ./stadium { car, depot, game, north, set_up_book, south }
 
 // Starts the server and runs a scene.
 pub fn play(scene: fn()) { play_on([], scene) }

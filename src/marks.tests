@@ -2,13 +2,15 @@
 import test_tabs { css }
 import server/scenarios { TestClient, wait }
 import ../share/choice { Label }
-import ./arena { wait_until }
 import ./big_night {
-  bus, car, closing_time, entry_count, fill_lot_a, garage, lot_a, lot_c, mark_full, overflow,
-  oversize, remove_choice, reopen_lot, set_up_night, standing_of, suite, to, with_buses_to,
+  car, entry_count, fill_lot_a, garage, lot_a, lot_c, overflow, oversize, set_up_night, suite,
+  with_buses_to,
 }
 import ./lists
 import ./main { play }
+import ./scenes/phones { wait_until }
+import ./scenes/requests { closing_time, mark_full, remove_choice, reopen_lot, standing_of, to }
+import ./scenes/screens { texts_with_times }
 
 with scenarios, test_tabs
 
@@ -138,13 +140,11 @@ test "each marking, change and reopening has an entry" {
       "Sue changed the mark on Lot A. Before {first} After {second}",
       "Sam marked Lot A full. {first}",
     ]
-    expect tab.texts(css(".history li > div:first-child"))[..3]
-        .map(it => it.replace("\u{202f}", " "))
-      == [
-        "Lot reopened Mar 2, 2027, 12:00 AM",
-        "Mark changed Mar 2, 2027, 12:00 AM",
-        "Lot marked full Mar 1, 2027, 11:00 PM",
-      ]
+    expect texts_with_times(tab, ".history li > div:first-child")[..3] == [
+      "Lot reopened Mar 2, 2027, 12:00 AM",
+      "Mark changed Mar 2, 2027, 12:00 AM",
+      "Lot marked full Mar 1, 2027, 11:00 PM",
+    ]
     expect entry_count(crew) == 7
   })
 }

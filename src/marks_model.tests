@@ -1,15 +1,14 @@
 // Marks on the server against a plain model of the ticket's words, and with several supervisors at
 // once.
-import calls { Seen }
 import tasks
 import server/scenarios { TestClient, wait }
 import ../share/mark { Plan, Replacement }
 import ./big_night {
-  bus, car, closing_time, entry_count, garage, last_mark_of, last_plan_of, reopen_lot,
-  set_up_full_lot, lot_a, lot_c, overflow, set_up_night, standing_of, to,
+  bus, car, entry_count, garage, lot_a, lot_c, overflow, set_up_full_lot, set_up_night,
 }
 import ./main { play }
-import ./marks { Standing }
+import ./marks
+import ./scenes/requests { closing_time, last_mark_of, last_plan_of, reopen_lot, standing_of, to }
 
 with scenarios
 

@@ -9,9 +9,9 @@ import ./drafts { ListedDraft, Writing }
 import ./history
 import ./main { play }
 import ./review
-import ./stadium {
-  attendant, bus, gold, harms_of, leader, north, propose, publish, set_up_lists, south,
-}
+import ./scenes/requests { harms_of, propose, publish }
+import ./scenes/users { attendant, leader }
+import ./stadium { bus, gold, north, set_up_lists, south }
 
 with scenarios
 

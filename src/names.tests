@@ -4,13 +4,15 @@ import test_tabs { BrowserTab, css }
 import server/scenarios { wait }
 import ../share/choice { Label }
 import ../share/rule { Wording }
-import ./account { signed_in }
-import ./arena { football, look_up, lot_c, set_up_arena }
+import ./account
+import ./arena { football, lot_c, set_up_arena }
 import ./history
 import ./lists
 import ./main { play, play_on }
 import ./people
-import ./stadium { approve_newest, propose }
+import ./scenes/requests { approve_newest, propose }
+import ./scenes/screens { look_up, texts_with_times }
+import ./scenes/users { signed_in }
 
 with scenarios, test_tabs
 
@@ -95,7 +97,7 @@ test "renaming a lot adds an entry, and a color, a move or a refusal adds none" 
     said = entries(office)
     expect said.size == 4 and said[0] == "Sam renamed the lot Lot C to Lot Z."
     expect said[3] == "Season Any vehicle Any event → Lot C Written by Lee, approved by Sam."
-    expect office.texts(css(".history li > div:first-child"))[0].replace("\u{202f}", " ")
+    expect texts_with_times(office, ".history li > div:first-child")[0]
       == "Lot renamed Mar 1, 2027, 10:00 AM"
 
     _ = crew.sam.send(Server.lists.relabel(lot_c, Edit.of(plain, red)))

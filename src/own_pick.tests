@@ -1,16 +1,14 @@
 // How long an attendant's own pick of an event lasts. Times are by Ada's clock.
-import test_tabs { BrowserTab, css, open_tab }
+import test_tabs { open_tab }
 import tzdata
 import server/scenarios { wait }
-import ./arena { adas_phone, concert, football, look_up, set_up_arena, sign, wait_until }
+import ./arena { concert, football, set_up_arena }
 import ./main { play }
-import ./stadium { closing_time, make_today }
+import ./scenes/phones { Place, QuarterHours, adas_phone, wait_until }
+import ./scenes/requests { closing_time, make_today }
+import ./scenes/screens { look_up, picked_event, sign }
 
 with scenarios, test_tabs
-
-pub fn picked_event(tab: BrowserTab) -> Text {
-  tab.texts(css(".event-picker [aria-pressed=true]")).join("")
-}
 
 test "last night's pick lasts through a reload, and ends at 4 a.m. with no touch" {
   play(() => {
@@ -75,15 +73,6 @@ test "an address that doesn't say when its event was picked gives no lot" {
   })
 }
 
-// The clocks change on the night after each scene begins, in those zones that change them.
-pub table Place | zone: Str          | days_in: Int {
-  new_york      | "America/New_York" | 12
-  helsinki      | "Europe/Helsinki"  | 26
-  kathmandu     | "Asia/Kathmandu"   | 0
-  auckland      | "Pacific/Auckland" | 33
-}
-
-pub type QuarterHours = Int where 1 <= it <= 100
 type Absence = lasting(QuarterHours) | until_3_45 | until_4
 type Step = pick | reload | bookmark | open_bookmark | put_away(Absence)
 type Steps = List<Step> where it.size <= 6

@@ -8,11 +8,10 @@ import ./answers
 import ./drafts { Writing }
 import ./lists
 import ./main { play }
-import ./people { invited }
-import ./stadium {
-  approve_newest, attendant, car, game, gold, leader, newest_draft, north, propose, publish,
-  seen_by, set_up_lists, south,
-}
+import ./people
+import ./scenes/requests { approve_newest, newest_draft, propose, publish, seen_by }
+import ./scenes/users { attendant, invited, leader }
+import ./stadium { car, game, gold, north, set_up_lists, south }
 
 with scenarios
 

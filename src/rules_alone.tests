@@ -2,12 +2,11 @@
 import test_tabs { css }
 import server/scenarios { becomes_true, wait }
 import ../share/rule { Wording }
-import ./arena { wait_until }
-import ./big_night {
-  day, fill_lot_a, lot_a, mark_full, overflow, oversize, set_up_night, sign_for, to,
-}
+import ./big_night { day, fill_lot_a, lot_a, overflow, oversize, set_up_night }
 import ./main { play }
-import ./stadium { propose }
+import ./scenes/phones { wait_until }
+import ./scenes/requests { mark_full, propose, to }
+import ./scenes/screens { sign_for }
 
 with scenarios, test_tabs
 

@@ -5,19 +5,14 @@ import test_tabs { BrowserTab, css }
 import tzdata
 import server/scenarios { becomes_true, consistently, kill, start, wait }
 import ../share/rule { Wording }
-import ./arena {
-  Crew, adas_phone, look_up, lot_c, overflow, season, set_up_arena, sign, wait_until,
-}
+import ./arena { Crew, lot_c, overflow, season, set_up_arena }
 import ./drafts { Writing }
 import ./main { play }
-import ./stadium { add_choices, approve_newest }
+import ./scenes/phones { adas_phone, wait_until }
+import ./scenes/requests { add_choices, approve_newest }
+import ./scenes/screens { look_up, sign, signal_line }
 
 with scenarios, test_tabs
-
-// Some browsers put a narrow space before "PM".
-fn line(tab: BrowserTab) -> Text {
-  tab.texts(css(".no-signal")).join("|").replace("\u{202f}", " ")
-}
 
 fn move_rule_1(crew: Crew, from: Int, to: Int) {
   (was, now) = (Wording { pass: season, lot: from }, Wording { pass: season, lot: to })
@@ -35,24 +30,24 @@ test "with no signal both screens say how old the rules are, until the page has 
     expect look_up(phone, ["Football", "Season", "Car"]) == "Lot C"
     wait_until(14, 5)
     wait_until(14, 10)
-    expect line(phone) == ""
+    expect signal_line(phone) == ""
     phone.set_network(:offline)
     wait_until(14, 11)
-    said = line(phone)
+    said = signal_line(phone)
     expect said is "No signal. Rules as of 2:09 PM" | "No signal. Rules as of 2:10 PM"
 
     wait_until(14, 20)
     move_rule_1(crew, lot_c, overflow)
     wait_until(14, 30)
     phone.click("Rules")
-    expect becomes_true(10s, () => phone.address() == "/rules") and line(phone) == said
+    expect becomes_true(10s, () => phone.address() == "/rules") and signal_line(phone) == said
     phone.click("Look up")
     expect becomes_true(10s, () => phone.address() == "/")
     expect look_up(phone, ["Football", "Season", "Car"]) == "Lot C"
-    expect line(phone) == said and not phone.is_visible("Dismiss")
+    expect signal_line(phone) == said and not phone.is_visible("Dismiss")
 
     phone.set_network(:ok)
-    expect becomes_true(10s, () => line(phone) == "")
+    expect becomes_true(10s, () => signal_line(phone) == "")
     expect sign(phone) == "Overflow"
   })
 }
@@ -70,7 +65,7 @@ test "on a phone the line is in view with the lot, and no notice covers a tab or
       expect 0.0 <= box.y and box.y + box.height <= phone.bounding_box(css("header nav")).y
     }
 
-    expect (line(phone).is_empty(), sign(phone)) == (false, "Lot C")
+    expect (signal_line(phone).is_empty(), sign(phone)) == (false, "Lot C")
   })
 }
 
@@ -85,7 +80,10 @@ test "the line stays in view down a long screen, and moves no button when it com
     phone.set_network(:offline)
     wait(24h, jumps: 1)
     phone.show()
-    expect becomes_true(5s, () => line(phone) == "No signal. Rules as of Mar 1, 2027, 4:00 AM")
+    expect becomes_true(
+      5s,
+      () => signal_line(phone) == "No signal. Rules as of Mar 1, 2027, 4:00 AM",
+    )
     expect phone.bounding_boxes(css("main button")) == before
     phone.scroll_by(css("main"), 0.0, 2000.0)
     expect phone.bounding_boxes(css("main button")) != before
@@ -118,7 +116,7 @@ test "a phone that wakes with a signal never says that it has none" {
     wait(1h, jumps: 1)
     if is_changed { move_rule_1(crew, lot_c, overflow) }
     phone.show()
-    expect consistently(1m, () => line(phone) == "")
+    expect consistently(1m, () => signal_line(phone) == "")
     expect sign(phone) == (if is_changed { "Overflow" } else { "Lot C" })
   })
 }
@@ -134,7 +132,7 @@ test "a phone that wakes with a signal too weak for any reply soon says how old 
     phone.set_network(:lost_reply(test_server.every_time), only: "/_calls/")
     phone.show()
     wait(3s)
-    expect consistently(1m, () => line(phone) == "No signal. Rules as of 4:00 AM")
+    expect consistently(1m, () => signal_line(phone) == "No signal. Rules as of 4:00 AM")
     expect sign(phone) == "Lot C"
   })
 }
@@ -190,9 +188,9 @@ test "the line shows just while the page is out of touch, and says when it was l
       if not is_showing { continue }
       if has_signal and is_up {
         (known_lot, in_touch_at) = (lot, Clock.now())
-        expect line(phone) == ""
+        expect signal_line(phone) == ""
       } else {
-        expect [line_for(in_touch_at - 1m), line_for(in_touch_at)].has(line(phone))
+        expect [line_for(in_touch_at - 1m), line_for(in_touch_at)].has(signal_line(phone))
       }
 
       expect not phone.is_visible("Dismiss")

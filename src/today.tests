@@ -1,15 +1,13 @@
-import calls { Seen }
-import test_tabs { BrowserTab, css }
+import test_tabs { css }
 import server/scenarios { becomes_true, kill, start, wait }
 import ./lists
 import ./main { play }
-import ./stadium {
-  attendant, car, concert, game, gold, leader, make_today, north, set_up_book, set_up_lists,
-}
+import ./scenes/requests { make_today }
+import ./scenes/screens { picked_event, sign }
+import ./scenes/users { attendant, leader }
+import ./stadium { car, concert, game, gold, north, set_up_book, set_up_lists }
 
 with scenarios, test_tabs
-
-fn sign(tab: BrowserTab) -> Text { tab.texts(css(".sign h2")).join("") }
 
 test "today's event is picked for attendants, who are told if they leave it" {
   play(() => {
@@ -134,7 +132,7 @@ test "Look up goes by today's event, unless the attendant has picked a different
 
       if age >= 24h { announced = none }
       if own == announced { own = none }
-      shown = booth.texts(css(".event-picker [aria-pressed=true]")).join("").lower_ascii()
+      shown = picked_event(booth).lower_ascii()
       expect shown == ((own else announced)?.name else "")
     }
   })

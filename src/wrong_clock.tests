@@ -2,13 +2,11 @@
 import test_server
 import test_tabs { BrowserTab }
 import server/scenarios { wait }
-import ./arena { adas_phone, pocket_for, wait_until, with_clock_ahead }
-import ./big_night {
-  NightCrew, closing_time, football, garage, lot_a, mark_full, set_up_three_rules, sign_for, to,
-}
+import ./big_night { NightCrew, football, garage, lot_a, set_up_three_rules }
 import ./main { play }
-import ./own_pick { picked_event }
-import ./stadium { make_today }
+import ./scenes/phones { adas_phone, pocket_for, wait_until, with_clock_ahead }
+import ./scenes/requests { closing_time, make_today, mark_full, to }
+import ./scenes/screens { picked_event, sign_for }
 
 with scenarios, test_tabs
 

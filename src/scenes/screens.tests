@@ -1,0 +1,48 @@
+// What a page shows.
+import test_tabs { BrowserTab, css }
+import server/scenarios { becomes_true }
+
+// The same as `texts`, but for the narrow space that some browsers put before "PM".
+pub fn texts_with_times(tab: BrowserTab, selector: Str) -> List<Text> {
+  tab.texts(css(selector)).map(it => it.replace("\u{202f}", " "))
+}
+
+// What the header says when the page has lost the server.
+pub fn signal_line(tab: BrowserTab) -> Text { texts_with_times(tab, ".no-signal").join("|") }
+
+pub fn lot_rows(tab: BrowserTab) -> List<Text> { texts_with_times(tab, ".lots > li") }
+
+// ## Look up
+
+pub fn picked_event(tab: BrowserTab) -> Text {
+  tab.texts(css(".event-picker [aria-pressed=true]")).join("")
+}
+
+pub fn sign(tab: BrowserTab) -> Text { tab.texts(css(".sign h2")).join("") }
+
+pub fn look_up(tab: BrowserTab, picks: [Str]) -> Text {
+  for pick in picks { tab.click(css(".picker button", text: pick)) }
+  sign(tab)
+}
+
+// Picks these on Look up, unless they're picked already, and returns all that the sign then says.
+pub fn sign_for(tab: BrowserTab, picks: [Str]) -> Text {
+  for pick in picks {
+    if tab.texts(css(".picker [aria-pressed=true]")).has(pick) { continue }
+
+    // On a phone a list is folded down to its pick, which unfolds it.
+    for folded in tab.texts(css(".folded [aria-pressed=true]")) {
+      if not tab.is_visible(css(".picker button", text: pick)) {
+        tab.click(css(".picker button", text: folded))
+      }
+    }
+
+    tab.click(css(".picker button", text: pick))
+  }
+
+  tab.texts(css(".sign")).join("")
+}
+
+pub fn comes_to_say(tab: BrowserTab, text: Str) -> Bool {
+  becomes_true(5s, () => sign_for(tab, []) == text)
+}
