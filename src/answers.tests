@@ -9,7 +9,7 @@ import ../share/rule { Wording }
 import ./lists
 import ./main { play }
 import ./scenes/requests { add_choices, approve_newest, make_today, propose, publish }
-import ./scenes/screens { look_up, sign }
+import ./scenes/screens { sign, sign_for }
 import ./scenes/users { attendant, leader, signed_in }
 import ./stadium { bus, car, concert, depot, game, gold, media, north, set_up_book, south }
 
@@ -28,8 +28,8 @@ test "an attendant gets the lot with its rule, and goes on to the next vehicle" 
   play(() => {
     _ = set_up_book()
     tab = attendant("ada").open_tab("/")
-    expect look_up(tab, ["Concert", "Gold"]) == ""
-    expect look_up(tab, ["Bus"]) == "South"
+    expect sign_for(tab, ["Concert", "Gold"]) == ""
+    expect sign_for(tab, ["Bus"]) == "Send them to South Use Gate 4"
     expect tab.texts(css("#deciding li"))
       == ["Rule 3 Gold Any vehicle Concert → South “Use Gate 4”"]
     tab.click("2 less specific rules also match")
@@ -38,7 +38,7 @@ test "an attendant gets the lot with its rule, and goes on to the next vehicle" 
     tab.click("Next vehicle")
     expect sign(tab) == ""
     tab.reload()
-    expect look_up(tab, ["Media", "Bus"]) == "Depot"
+    expect sign_for(tab, ["Media", "Bus"]) == "Send them to Depot"
   })
 }
 
@@ -46,22 +46,25 @@ test "an attendant is told of a conflict or a gap, and is given no lot" {
   play(() => {
     _ = set_up_book()
     tab = attendant("ada").open_tab("/")
-    expect look_up(tab, ["Game", "Gold", "Bus"]) == "Conflict"
+    expect sign_for(tab, ["Game", "Gold", "Bus"])
+      == "Conflict These rules are equally specific, and disagree. Ask your supervisor."
+    expect tab.texts(css(".sign h2")) == ["Conflict"]
     expect tab.texts(css("#deciding li"))
       == ["Rule 1 Gold Any vehicle Any event → North", "Rule 2 Any pass Bus Any event → Depot"]
-    expect look_up(tab, ["Media", "Car"]) == "No answer"
+    expect sign_for(tab, ["Media", "Car"]) == "No answer No rule covers this. Ask your supervisor."
+    expect tab.texts(css(".sign h2")) == ["No answer"]
   })
 }
 
 test "an open screen changes when a draft is approved, and not before" {
   play(() => {
     (sam, tab) = (set_up_book(), attendant("ada").open_tab("/"))
-    expect look_up(tab, ["Game", "Gold", "Car"]) == "North"
+    expect sign_for(tab, ["Game", "Gold", "Car"]) == "Send them to North"
     _ = propose(leader("lee"), Wording { pass: gold, vehicle: car, lot: depot })
     wait(1m)
-    expect sign(tab) == "North"
+    expect sign(tab) == "Send them to North"
     approve_newest(sam)
-    expect becomes_true(2s, () => sign(tab) == "Depot")
+    expect becomes_true(2s, () => sign(tab) == "Send them to Depot")
   })
 }
 
@@ -71,7 +74,7 @@ test "with no signal the screen still answers, and says that it's behind" {
     tab = attendant("ada").open_tab("/")
     tab.set_network(:offline)
     wait(1m)
-    expect look_up(tab, ["Game", "Gold", "Car"]) == "North"
+    expect sign_for(tab, ["Game", "Gold", "Car"]) == "Send them to North"
     expect tab.is_visible("No signal. Rules as of 9:00 AM")
   })
 }
@@ -80,7 +83,7 @@ test "an address with a choice that isn't on its list gets no answer" {
   play(() => {
     picked: Text = "vehicle={bus}&occasion={game}&picked_at={Clock.now().ms()}"
     tab = set_up_book().open_tab("/?pass={media}&{picked}")
-    expect sign(tab) == "Depot"
+    expect sign(tab) == "Send them to Depot"
     tab.visit("/?pass={each(99, north)}&{picked}")
     expect sign(tab) == ""
   })
@@ -151,7 +154,8 @@ test "the sign has the lot's color and the rule's note" {
     colored = Edit.of(Label { name: "South" }, Label { name: "South", color: :green })
     _ = sam.send(Server.lists.relabel(south, colored))
     tab = sam.open_tab("/")
-    _ = look_up(tab, ["Concert", "Gold", "Car"])
+    _ = sign_for(tab, ["Concert", "Gold", "Car"])
+    expect tab.texts(css(".sign h2")) == ["South"]
     expect tab.texts(css(".sign.paint-green")) == ["Send them to South Use Gate 4"]
   })
 }
@@ -161,8 +165,7 @@ test "tied rules with the same lot are one answer, with every note" {
     sam = set_up_book()
     publish(sam, Wording { vehicle: bus, event: concert, lot: south, note: "Use Gate 9" })
     tab = sam.open_tab("/")
-    _ = look_up(tab, ["Concert", "Gold", "Bus"])
-    expect tab.texts(css(".sign")) == ["Send them to South Use Gate 4 Use Gate 9"]
+    expect sign_for(tab, ["Concert", "Gold", "Bus"]) == "Send them to South Use Gate 4 Use Gate 9"
   })
 }
 
@@ -170,9 +173,11 @@ test "on a phone a list folds down to its pick, which unfolds it again" {
   play(() => {
     tab = set_up_book().open_tab("/")
     tab.resize(390, 800)
-    expect look_up(tab, ["Game", "Gold", "Car"]) == "North"
+    expect sign_for(tab, ["Game", "Gold", "Car"]) == "Send them to North"
     expect not tab.is_visible("General")
-    expect look_up(tab, ["Gold", "General"]) == "South"
+    tab.click("Gold")
+    tab.click("General")
+    expect sign(tab) == "Send them to South"
   })
 }
 
@@ -181,7 +186,7 @@ test "an attendant gets back from the rules by Look up" {
     _ = set_up_book()
     tab = attendant("ada").open_tab("/rules")
     tab.click("Look up")
-    expect look_up(tab, ["Game", "Gold", "Car"]) == "North"
+    expect sign_for(tab, ["Game", "Gold", "Car"]) == "Send them to North"
     expect tab.texts(css("nav [aria-current=page]")) == ["Look up"]
   })
 }
@@ -195,7 +200,7 @@ test "with no signal an attendant gets back from the rules, and still gets an an
     wait(1m)
     tab.click("Look up")
     wait(1m)
-    expect look_up(tab, ["Game", "Gold", "Car"]) == "North"
+    expect sign_for(tab, ["Game", "Gold", "Car"]) == "Send them to North"
   })
 }
 
@@ -210,6 +215,6 @@ test "wherever the signal goes, and wherever an attendant goes next, Look up sti
     wait(1m)
     tab.click("Look up")
     wait(1s)
-    expect look_up(tab, ["Gold", "Car"]) == "North"
+    expect sign_for(tab, ["Gold", "Car"]) == "Send them to North"
   })
 }

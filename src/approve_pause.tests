@@ -5,17 +5,14 @@ import server/scenarios { becomes_true, wait }
 import ../share/choice { Label }
 import ../share/rule { Wording }
 import ./answers
-import ./big_night {
-  NightCrew, bus, car, concert, day, entry_count, football, garage, lot_a, overflow, oversize,
-  season, set_up_three_rules, suite,
-}
+import ./big_night { NightCrew, bus, car, concert, day, entry_count, football, garage, lot_a, overflow, oversize, season, set_up_three_rules, suite }
 import ./drafts { Writing }
 import ./lists
 import ./main { play }
 import ./review
 import ./scenes/phones { adas_phone, phone_of }
 import ./scenes/requests { add_choices, harms_of, mark_full, propose, to }
-import ./scenes/screens { sign_for }
+import ./scenes/screens { comes_to_say, sign_for }
 
 with scenarios, test_tabs
 
@@ -63,7 +60,7 @@ test "a second tap on the same spot doesn't approve the next draft" {
 
     tap_top_approve(phone)
     expect new_rules(crew) == [(4, first), (5, second)]
-    expect becomes_true(5s, () => sign_for(booth, []) == "Send them to Overflow")
+    expect comes_to_say(booth, "Send them to Overflow")
   })
 }
 

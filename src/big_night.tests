@@ -9,9 +9,7 @@ import ../share/mark { Plan, Replacement }
 import ../share/rule { Wording }
 import ./history
 import ./scenes/phones { wait_until }
-import ./scenes/requests {
-  add_choices, approve_newest, make_today, mark_full, propose, remove_choice, to,
-}
+import ./scenes/requests { add_choices, approve_newest, make_today, mark_full, propose, remove_choice, to }
 import ./scenes/users { invited }
 
 // These are the ids that `set_up_night` gives out.

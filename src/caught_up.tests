@@ -1,15 +1,11 @@
 // A tap on Lots works once the page has shown the lot as it now is for two seconds.
 import test_tabs { BrowserTab }
 import server/scenarios { becomes_true, wait }
-import ./big_night {
-  NightCrew, bus, entry_count, fill_lot_a, garage, lot_a, overflow, set_up_three_rules,
-}
+import ./big_night { NightCrew, bus, entry_count, fill_lot_a, garage, lot_a, overflow, set_up_three_rules }
 import ./main { play }
 import ./marks
 import ./scenes/phones { adas_phone, lots_on, wait_until }
-import ./scenes/requests {
-  closing_time, last_plan_of, mark_full, put_back, remove_choice, reopen_lot, to,
-}
+import ./scenes/requests { closing_time, last_plan_of, mark_full, put_back, remove_choice, reopen_lot, to }
 import ./scenes/screens { lot_rows, sign_for }
 
 with scenarios, test_tabs

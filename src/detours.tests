@@ -12,7 +12,7 @@ import ./main { play }
 import ./marks
 import ./scenes/phones { adas_phone, wait_until, with_clock_ahead }
 import ./scenes/requests { closing_time, make_today, mark_full, remove_choice, reopen_lot, to }
-import ./scenes/screens { comes_to_say, sign_for, signal_line }
+import ./scenes/screens { comes_to_say, sign, sign_for, signal_line }
 
 with scenarios, test_tabs
 
@@ -92,9 +92,9 @@ test "a mark lasts through a restart and with no signal, and ends at Sam's 4 a.m
     wait_until(3, 55)
     phone.show()
     wait(4m + 58s)
-    expect sign_for(phone, []) == to_garage
+    expect sign(phone) == to_garage
     wait(3s)
-    expect sign_for(phone, []) == to_lot_a
+    expect sign(phone) == to_lot_a
 
     wait_until(4, 1)
     expect crew.sam.send(Server.marks.standings()).all(it => it.mark is none)
@@ -132,7 +132,7 @@ test "a page that can't hear of marks says how old its rules are" {
     expect signal_line(phone) == "No signal. Rules as of 6:00 PM"
     phone.set_network(:ok)
     expect becomes_true(1m, () => phone.count(css(".no-signal")) == 0)
-    expect sign_for(phone, []) == to_garage
+    expect sign(phone) == to_garage
   })
 }
 

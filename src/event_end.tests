@@ -4,10 +4,8 @@ import tzdata
 import server/scenarios { wait }
 import ./big_night { set_up_three_rules }
 import ./main { play, play_on }
-import ./scenes/phones {
-  Place, QuarterHours, adas_phone, phone_of, pocket_for, pocket_until, wait_until, with_clock_ahead,
-}
-import ./scenes/screens { picked_event, sign_for, texts_with_times }
+import ./scenes/phones { Place, QuarterHours, adas_phone, phone_of, pocket_for, pocket_until, wait_until, with_clock_ahead }
+import ./scenes/screens { picked_event, sign, sign_for, texts_with_times }
 import ./scenes/users { signed_in }
 import ./today
 
@@ -33,9 +31,9 @@ test "last night's event ends at 4 a.m. with no touch, and isn't picked in the m
     _ = sign_for(booth, ["Season", "Car"])
     if not has_signal { booth.set_network(:offline) }
     pocket_until(booth, 3, 55)
-    expect sign_for(booth, []) == "Send them to Overflow"
+    expect sign(booth) == "Send them to Overflow"
     wait_until(4, 1)
-    expect (picked_event(booth), sign_for(booth, [])) == ("", "")
+    expect (picked_event(booth), sign(booth)) == ("", "")
     expect said == "Today: Concert, until Mar 2, 2027, 4:00 AM"
 
     pocket_until(booth, 10, 30)

@@ -1,7 +1,7 @@
 // The supervisor's list of lots. Times are by Sam's clock.
 import test_tabs { BrowserTab, css }
 import time
-import server/scenarios { becomes_true, wait }
+import server/scenarios { wait }
 import ./big_night {
   entry_count, fill_lot_a, garage, lot_a, lot_c, overflow, oversize, set_up_night, with_buses_to,
 }
@@ -9,7 +9,7 @@ import ./main { play }
 import ./marks
 import ./scenes/phones { adas_phone, lots_on, wait_until, with_clock_ahead }
 import ./scenes/requests { closing_time, mark_full, to }
-import ./scenes/screens { lot_rows, sign_for }
+import ./scenes/screens { comes_to_say, lot_rows, sign_for }
 import ./scenes/users { signed_in }
 
 with scenarios, test_tabs
@@ -33,10 +33,7 @@ test "Sam marks a lot full on his phone, and Ada's sign follows" {
     phone.click("Different for Bus")
     phone.type("Replacement for Bus", "Oversize")
     phone.click(css("dialog .primary"))
-    expect becomes_true(
-      5s,
-      () => sign_for(booth, []) == "Lot A is full. Send them to Garage Level 2",
-    )
+    expect comes_to_say(booth, "Lot A is full. Send them to Garage Level 2")
     expect lot_rows(phone)[..2] == [
       "Lot A Reopen Change Full until 4:00 AM Car → Garage “Level 2” Bus → Oversize",
       "Lot C Open Mark full",

@@ -2,10 +2,7 @@
 import test_tabs { css }
 import server/scenarios { TestClient, wait }
 import ../share/choice { Label }
-import ./big_night {
-  car, entry_count, fill_lot_a, garage, lot_a, lot_c, overflow, oversize, set_up_night, suite,
-  with_buses_to,
-}
+import ./big_night { car, entry_count, fill_lot_a, garage, lot_a, lot_c, overflow, oversize, set_up_night, suite, with_buses_to }
 import ./lists
 import ./main { play }
 import ./scenes/phones { wait_until }

@@ -11,7 +11,7 @@ import ./lists
 import ./main { play, play_on }
 import ./people
 import ./scenes/requests { approve_newest, propose }
-import ./scenes/screens { look_up, texts_with_times }
+import ./scenes/screens { sign_for, texts_with_times }
 import ./scenes/users { signed_in }
 
 with scenarios, test_tabs
@@ -91,7 +91,7 @@ test "renaming a lot adds an entry, and a color, a move or a refusal adds none" 
     wait(1h)
     (plain, red) = (Label { name: "Lot Z" }, Label { name: "Lot Z", color: :red })
     _ = crew.sam.send(Server.lists.relabel(lot_c, Edit.of(Label { name: "Lot C" }, plain)))
-    expect look_up(crew.ada.open_tab("/"), ["Season", "Car", "Football"]) == "Lot Z"
+    expect sign_for(crew.ada.open_tab("/"), ["Season", "Car", "Football"]) == "Send them to Lot Z"
 
     office = crew.sam.open_tab("/")
     said = entries(office)

@@ -6,7 +6,7 @@ import ./arena { concert, football, set_up_arena }
 import ./main { play }
 import ./scenes/phones { Place, QuarterHours, adas_phone, wait_until }
 import ./scenes/requests { closing_time, make_today }
-import ./scenes/screens { look_up, picked_event, sign }
+import ./scenes/screens { picked_event, sign, sign_for }
 
 with scenarios, test_tabs
 
@@ -15,13 +15,13 @@ test "last night's pick lasts through a reload, and ends at 4 a.m. with no touch
     _ = set_up_arena()
     wait_until(19, 0)
     phone = adas_phone()
-    expect look_up(phone, ["Concert", "Season", "Car"]) == "Overflow"
+    expect sign_for(phone, ["Concert", "Season", "Car"]) == "Send them to Overflow"
     wait_until(3, 55)
     phone.reload()
-    expect sign(phone) == "Overflow"
+    expect sign(phone) == "Send them to Overflow"
     wait_until(4, 1)
     expect (picked_event(phone), sign(phone)) == ("", "")
-    expect look_up(phone, ["Football"]) == "Lot C"
+    expect sign_for(phone, ["Football"]) == "Send them to Lot C"
   })
 }
 
@@ -31,13 +31,13 @@ test "last night's pick is gone from a tab that was hidden, or closed and restor
     _ = set_up_arena()
     wait_until(19, 0)
     var phone = adas_phone()
-    expect look_up(phone, ["Concert", "Season", "Car"]) == "Overflow"
+    expect sign_for(phone, ["Concert", "Season", "Car"]) == "Send them to Overflow"
     address = phone.address()
     if is_closed { phone.close() } else { phone.hide() }
     wait_until(8, 0)
     if is_closed { phone = open_tab(address, browser: "phone") } else { phone.show() }
     expect (picked_event(phone), sign(phone)) == ("", "")
-    expect look_up(phone, ["Football"]) == "Lot C"
+    expect sign_for(phone, ["Football"]) == "Send them to Lot C"
   })
 }
 
@@ -49,18 +49,18 @@ test "with no signal a pick gives way to today's event at 4 a.m., and the next l
     make_today(crew.sam, football, until: closing_time + 3h)  // as if from Los Angeles
     wait_until(21, 0)
     phone = adas_phone()
-    expect look_up(phone, ["Football", "Concert", "Season", "Car"]) == "Overflow"
+    expect sign_for(phone, ["Concert", "Season", "Car"]) == "Send them to Overflow"
     expect phone.is_visible("Today's event is Football.")
     phone.set_network(:offline)
     wait_until(4, 1)
-    expect (picked_event(phone), sign(phone)) == ("Football", "Lot C")
+    expect (picked_event(phone), sign(phone)) == ("Football", "Send them to Lot C")
 
     wait_until(4, 5)
-    expect look_up(phone, ["Football", "Concert"]) == "Overflow"
+    expect sign_for(phone, ["Concert"]) == "Send them to Overflow"
     phone.hide()  // A page that shows is slow to simulate for hours.
     wait_until(3, 59)
     phone.show()
-    expect sign(phone) == "Overflow"
+    expect sign(phone) == "Send them to Overflow"
     wait_until(4, 0)
     expect (picked_event(phone), sign(phone)) == ("", "")
   })
@@ -69,7 +69,7 @@ test "with no signal a pick gives way to today's event at 4 a.m., and the next l
 test "an address that doesn't say when its event was picked gives no lot" {
   play(() => {
     phone = set_up_arena().ada.open_tab("/?occasion={concert}")
-    expect look_up(phone, ["Season", "Car"]) == ""
+    expect sign_for(phone, ["Season", "Car"]) == ""
   })
 }
 
@@ -87,7 +87,7 @@ test "a pick counts just until the phone's clock next shows 4 a.m., wherever it 
     _ = set_up_arena()
     wait(24h * place.days_in, jumps: 1)
     phone = adas_phone(place.zone)
-    _ = look_up(phone, ["Concert", "Season", "Car"])
+    _ = sign_for(phone, ["Concert", "Season", "Car"])
     var is_picked = true, bookmark = phone.address(), is_bookmark_picked = true
     for step in steps {
       match step {
@@ -116,7 +116,7 @@ test "a pick counts just until the phone's clock next shows 4 a.m., wherever it 
         }
       }
 
-      expect sign(phone) == (if is_picked { "Overflow" } else { "" })
+      expect sign(phone) == (if is_picked { "Send them to Overflow" } else { "" })
     }
   })
 }

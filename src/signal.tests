@@ -10,7 +10,7 @@ import ./drafts { Writing }
 import ./main { play }
 import ./scenes/phones { adas_phone, wait_until }
 import ./scenes/requests { add_choices, approve_newest }
-import ./scenes/screens { look_up, sign, signal_line }
+import ./scenes/screens { sign, sign_for, signal_line }
 
 with scenarios, test_tabs
 
@@ -27,7 +27,7 @@ test "with no signal both screens say how old the rules are, until the page has 
     crew = set_up_arena()
     wait_until(13, 0)
     phone = adas_phone()
-    expect look_up(phone, ["Football", "Season", "Car"]) == "Lot C"
+    expect sign_for(phone, ["Football", "Season", "Car"]) == "Send them to Lot C"
     wait_until(14, 5)
     wait_until(14, 10)
     expect signal_line(phone) == ""
@@ -43,12 +43,12 @@ test "with no signal both screens say how old the rules are, until the page has 
     expect becomes_true(10s, () => phone.address() == "/rules") and signal_line(phone) == said
     phone.click("Look up")
     expect becomes_true(10s, () => phone.address() == "/")
-    expect look_up(phone, ["Football", "Season", "Car"]) == "Lot C"
+    expect sign_for(phone, ["Football", "Season", "Car"]) == "Send them to Lot C"
     expect signal_line(phone) == said and not phone.is_visible("Dismiss")
 
     phone.set_network(:ok)
     expect becomes_true(10s, () => signal_line(phone) == "")
-    expect sign(phone) == "Overflow"
+    expect sign(phone) == "Send them to Overflow"
   })
 }
 
@@ -57,7 +57,7 @@ test "on a phone the line is in view with the lot, and no notice covers a tab or
   play(() => {
     _ = set_up_arena()
     phone = adas_phone()
-    _ = look_up(phone, ["Football", "Season", "Car"])
+    _ = sign_for(phone, ["Football", "Season", "Car"])
     phone.set_network(:offline)
     wait(1m)
     expect covered_controls(phone) == 0
@@ -65,7 +65,7 @@ test "on a phone the line is in view with the lot, and no notice covers a tab or
       expect 0.0 <= box.y and box.y + box.height <= phone.bounding_box(css("header nav")).y
     }
 
-    expect (signal_line(phone).is_empty(), sign(phone)) == (false, "Lot C")
+    expect (signal_line(phone).is_empty(), sign(phone)) == (false, "Send them to Lot C")
   })
 }
 
@@ -96,7 +96,7 @@ test "what a supervisor is told of a press with no signal covers nothing either"
   play(() => {
     phone = set_up_arena().sam.open_tab("/")
     phone.resize(390, 760)
-    _ = look_up(phone, ["Football", "Season", "Car"])
+    _ = sign_for(phone, ["Football", "Season", "Car"])
     phone.set_network(:offline)
     phone.click("Make this today's event")
     for told in ["Waiting for the server.", "The server can't be reached."] {
@@ -111,13 +111,13 @@ test "a phone that wakes with a signal never says that it has none" {
   play(() => {
     crew = set_up_arena()
     phone = adas_phone()
-    _ = look_up(phone, ["Football", "Season", "Car"])
+    _ = sign_for(phone, ["Football", "Season", "Car"])
     phone.hide()
     wait(1h, jumps: 1)
     if is_changed { move_rule_1(crew, lot_c, overflow) }
     phone.show()
     expect consistently(1m, () => signal_line(phone) == "")
-    expect sign(phone) == (if is_changed { "Overflow" } else { "Lot C" })
+    expect sign(phone) == (if is_changed { "Send them to Overflow" } else { "Send them to Lot C" })
   })
 }
 
@@ -125,7 +125,7 @@ test "a phone that wakes with a signal too weak for any reply soon says how old 
   play(() => {
     crew = set_up_arena()
     phone = adas_phone()
-    _ = look_up(phone, ["Football", "Season", "Car"])
+    _ = sign_for(phone, ["Football", "Season", "Car"])
     phone.hide()
     wait(1h, jumps: 1)
     move_rule_1(crew, lot_c, overflow)
@@ -133,7 +133,7 @@ test "a phone that wakes with a signal too weak for any reply soon says how old 
     phone.show()
     wait(3s)
     expect consistently(1m, () => signal_line(phone) == "No signal. Rules as of 4:00 AM")
-    expect sign(phone) == "Lot C"
+    expect sign(phone) == "Send them to Lot C"
   })
 }
 

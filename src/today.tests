@@ -3,7 +3,7 @@ import server/scenarios { becomes_true, kill, start, wait }
 import ./lists
 import ./main { play }
 import ./scenes/requests { make_today }
-import ./scenes/screens { picked_event, sign }
+import ./scenes/screens { comes_to_say, picked_event, sign }
 import ./scenes/users { attendant, leader }
 import ./stadium { car, concert, game, gold, north, set_up_book, set_up_lists }
 
@@ -15,17 +15,17 @@ test "today's event is picked for attendants, who are told if they leave it" {
     booth = attendant("ada").open_tab("/?pass={gold}&vehicle={car}")
     office.click("Concert")
     office.click("Make this today's event")
-    expect becomes_true(5s, () => sign(booth) == "South")
+    expect comes_to_say(booth, "Send them to South Use Gate 4")
 
     wait(1s)
     booth.click("Game")
-    expect sign(booth) == "North" and booth.is_visible("Today's event is Concert.")
+    expect sign(booth) == "Send them to North" and booth.is_visible("Today's event is Concert.")
     expect booth.texts(css(".today button")) == ["Switch back"]
     booth.click(each("Switch back", "Concert"))
-    expect sign(booth) == "South"
+    expect sign(booth) == "Send them to South Use Gate 4"
 
     office.click("End it now")
-    expect becomes_true(5s, () => sign(booth) == "")
+    expect comes_to_say(booth, "")
   })
 }
 
@@ -85,7 +85,7 @@ test "an attendant who picked the event before it was announced follows a correc
     make_today(sam, game)
     expect becomes_true(5s, () => booth.has_text(css("main"), "Today: Game"))
     make_today(sam, concert)
-    expect becomes_true(5s, () => sign(booth) == "South")
+    expect comes_to_say(booth, "Send them to South Use Gate 4")
   })
 }
 

@@ -6,7 +6,7 @@ import ./big_night { NightCrew, football, garage, lot_a, set_up_three_rules }
 import ./main { play }
 import ./scenes/phones { adas_phone, pocket_for, wait_until, with_clock_ahead }
 import ./scenes/requests { closing_time, make_today, mark_full, to }
-import ./scenes/screens { picked_event, sign_for }
+import ./scenes/screens { picked_event, sign, sign_for }
 
 with scenarios, test_tabs
 
@@ -32,9 +32,9 @@ test "a phone that's three hours fast gives Garage from the moment that it reloa
       _ = sign_for(phone, ["Suite", "Car"])
       phone.set_network(:late_reply(500ms), only: clock_query)
       phone.reload()
-      expect sign_for(phone, []) == to_garage
+      expect sign(phone) == to_garage
       pocket_for(phone, 1h + 55m)
-      expect sign_for(phone, []) == to_garage
+      expect sign(phone) == to_garage
       pocket_for(phone, 6m)
       expect picked_event(phone) == ""
       expect sign_for(phone, ["Football"]) == to_lot_a
@@ -50,7 +50,7 @@ test "nor does it give Lot A for an event that the attendant has picked herself"
       _ = sign_for(phone, ["Football", "Suite", "Car"])
       phone.set_network(:late_reply(500ms), only: clock_query)
       phone.reload()
-      expect sign_for(phone, []) == to_garage
+      expect sign(phone) == to_garage
       pocket_for(phone, 1s)
     })
   })

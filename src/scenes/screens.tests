@@ -18,14 +18,10 @@ pub fn picked_event(tab: BrowserTab) -> Text {
   tab.texts(css(".event-picker [aria-pressed=true]")).join("")
 }
 
-pub fn sign(tab: BrowserTab) -> Text { tab.texts(css(".sign h2")).join("") }
+// All that the sign says, which is nothing until all three are picked.
+pub fn sign(tab: BrowserTab) -> Text { tab.texts(css(".sign")).join("") }
 
-pub fn look_up(tab: BrowserTab, picks: [Str]) -> Text {
-  for pick in picks { tab.click(css(".picker button", text: pick)) }
-  sign(tab)
-}
-
-// Picks these on Look up, unless they're picked already, and returns all that the sign then says.
+// Picks these, unless they're picked already, and returns the sign.
 pub fn sign_for(tab: BrowserTab, picks: [Str]) -> Text {
   for pick in picks {
     if tab.texts(css(".picker [aria-pressed=true]")).has(pick) { continue }
@@ -40,9 +36,9 @@ pub fn sign_for(tab: BrowserTab, picks: [Str]) -> Text {
     tab.click(css(".picker button", text: pick))
   }
 
-  tab.texts(css(".sign")).join("")
+  sign(tab)
 }
 
 pub fn comes_to_say(tab: BrowserTab, text: Str) -> Bool {
-  becomes_true(5s, () => sign_for(tab, []) == text)
+  becomes_true(5s, () => sign(tab) == text)
 }
