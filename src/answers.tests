@@ -10,8 +10,8 @@ import ./lists
 import ./main { play }
 import ./scenes/requests { add_choices, approve_newest, make_today, propose, publish }
 import ./scenes/screens { sign, sign_for }
+import ./scenes/stadium { bus, car, concert, depot, game, gold, media, north, set_up_book, south }
 import ./scenes/users { attendant, leader, signed_in }
-import ./stadium { bus, car, concert, depot, game, gold, media, north, set_up_book, south }
 
 with scenarios, test_tabs
 

@@ -5,11 +5,14 @@ import server/scenarios { becomes_true, wait }
 import ../share/choice { Label }
 import ../share/rule { Wording }
 import ./answers
-import ./big_night { NightCrew, bus, car, concert, day, entry_count, football, garage, lot_a, overflow, oversize, season, set_up_three_rules, suite }
 import ./drafts { Writing }
 import ./lists
 import ./main { play }
 import ./review
+import ./scenes/arena {
+  Crew, bus, car, concert, day, entry_count, football, garage, lot_a, overflow, oversize, season,
+  set_up_arena, suite, to_lot_a,
+}
 import ./scenes/phones { adas_phone, phone_of }
 import ./scenes/requests { add_choices, harms_of, mark_full, propose, to }
 import ./scenes/screens { comes_to_say, sign_for }
@@ -19,8 +22,8 @@ with scenarios, test_tabs
 const first = Wording { pass: season, vehicle: bus, event: football, lot: oversize }
 const second = Wording { pass: suite, vehicle: car, event: football, lot: overflow }
 
-fn set_up_two_drafts() -> NightCrew {
-  crew = set_up_three_rules()
+fn set_up_two_drafts() -> Crew {
+  crew = set_up_arena()
   for wording in [first, second] { _ = propose(crew.lee, wording) }
   crew
 }
@@ -39,7 +42,7 @@ fn tap_top_approve(phone: BrowserTab) {
 
 fn card_count(phone: BrowserTab) -> Int { phone.count(css("article")) }
 
-fn new_rules(crew: NightCrew) -> List<(Int, Wording)> {
+fn new_rules(crew: Crew) -> List<(Int, Wording)> {
   crew.ada.send(Server.answers.approved()).rules[3..].map(it => (it.number, it.wording))
 }
 
@@ -56,7 +59,7 @@ test "a second tap on the same spot doesn't approve the next draft" {
     tap_top_approve(phone)
     wait(reply_takes + 3s - gap)
     expect new_rules(crew) == [(4, first)] and entry_count(crew) == 4
-    expect sign_for(booth, ["Football", "Suite", "Car"]) == "Send them to Lot A Gate 1"
+    expect sign_for(booth, ["Football", "Suite", "Car"]) == to_lot_a
 
     tap_top_approve(phone)
     expect new_rules(crew) == [(4, first), (5, second)]
@@ -93,7 +96,7 @@ type Deed =
   | mark
 
 // Each deed is done to the first card, and `serial` makes its names new.
-fn carry_out(deed: Deed, crew: NightCrew, serial: Int) {
+fn carry_out(deed: Deed, crew: Crew, serial: Int) {
   listed = crew.sue.send(Server.drafts.list())[0]
   seen = Seen.of(listed.proposal)
   was = Writing { wording: listed.proposal.change.wording() else never }

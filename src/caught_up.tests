@@ -1,19 +1,23 @@
 // A tap on Lots works once the page has shown the lot as it now is for two seconds.
 import test_tabs { BrowserTab }
 import server/scenarios { becomes_true, wait }
-import ./big_night { NightCrew, bus, entry_count, fill_lot_a, garage, lot_a, overflow, set_up_three_rules }
 import ./main { play }
 import ./marks
+import ./scenes/arena {
+  Crew, bus, entry_count, fill_lot_a, garage, lot_a, overflow, set_up_arena, to_garage,
+}
 import ./scenes/phones { adas_phone, lots_on, wait_until }
-import ./scenes/requests { closing_time, last_plan_of, mark_full, put_back, remove_choice, reopen_lot, to }
+import ./scenes/requests {
+  closing_time, last_plan_of, mark_full, put_back, remove_choice, reopen_lot, to,
+}
 import ./scenes/screens { lot_rows, sign_for }
 
 with scenarios, test_tabs
 
 const full_again = "Mark Lot A full again"
 
-fn set_up_reopened_lot() -> NightCrew {
-  crew = set_up_three_rules()
+fn set_up_reopened_lot() -> Crew {
+  crew = set_up_arena()
   wait_until(18, 0)
   fill_lot_a(crew.sam)
   reopen_lot(crew.sam, lot_a)
@@ -35,8 +39,7 @@ test "one tap on Full again is enough, after the same mark has come and gone whi
     phone.show()
     wait(3s)
     phone.click(full_again)
-    expect sign_for(adas_phone(), ["Football", "Suite", "Car"])
-      == "Lot A is full. Send them to Garage Level 2"
+    expect sign_for(adas_phone(), ["Football", "Suite", "Car"]) == to_garage
     expect entry_count(crew) == 7
   })
 }
@@ -70,13 +73,13 @@ test "one tap is enough three seconds after a row is redrawn, but not from a pag
 
 type Deed = toggle | come_and_go | mark_with_new_note | save_unchanged | remove_bus | run_out
 
-fn is_full(crew: NightCrew) -> Bool { crew.ada.send(Server.marks.current()).has(lot_a) }
+fn is_full(crew: Crew) -> Bool { crew.ada.send(Server.marks.current()).has(lot_a) }
 
-fn toggle(crew: NightCrew) {
+fn toggle(crew: Crew) {
   if is_full(crew) { reopen_lot(crew.sue, lot_a) } else { put_back(crew.sue, lot_a) }
 }
 
-fn carry_out(deed: Deed, crew: NightCrew, serial: Int) {
+fn carry_out(deed: Deed, crew: Crew, serial: Int) {
   plan = last_plan_of(lot_a, crew.sue) else never
   match deed {
     :toggle => toggle(crew)

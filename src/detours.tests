@@ -4,20 +4,18 @@ import test_server
 import test_tabs { css }
 import server/scenarios { becomes_true, kill, start, wait }
 import ../share/choice { Label }
-import ./big_night {
-  entry_count, fill_lot_a, football, garage, lot_a, overflow, oversize, set_up_night, with_buses_to,
-}
 import ./lists
 import ./main { play }
 import ./marks
+import ./scenes/arena {
+  entry_count, fill_lot_a, football, garage, lot_a, overflow, oversize, set_up_night, to_garage,
+  to_lot_a, with_buses_to,
+}
 import ./scenes/phones { adas_phone, wait_until, with_clock_ahead }
 import ./scenes/requests { closing_time, make_today, mark_full, remove_choice, reopen_lot, to }
 import ./scenes/screens { comes_to_say, sign, sign_for, signal_line }
 
 with scenarios, test_tabs
-
-const to_lot_a = "Send them to Lot A Gate 1"
-const to_garage = "Lot A is full. Send them to Garage Level 2"
 
 test "a mark changes the sign with no touch, and the rule below it stays as it is" {
   play(() => {

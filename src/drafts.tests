@@ -7,8 +7,8 @@ import ./lists
 import ./main { play }
 import ./review
 import ./scenes/requests { add_choices, propose, seen_by }
+import ./scenes/stadium { bus, concert, depot, game, gold, media, north, set_up_book, south }
 import ./scenes/users { attendant, leader }
-import ./stadium { bus, concert, depot, game, gold, media, north, set_up_book, south }
 
 with scenarios, test_tabs
 

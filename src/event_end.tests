@@ -2,9 +2,11 @@
 import test_tabs { BrowserTab, css }
 import tzdata
 import server/scenarios { wait }
-import ./big_night { set_up_three_rules }
 import ./main { play, play_on }
-import ./scenes/phones { Place, QuarterHours, adas_phone, phone_of, pocket_for, pocket_until, wait_until, with_clock_ahead }
+import ./scenes/arena { set_up_arena }
+import ./scenes/phones {
+  Place, QuarterHours, adas_phone, phone_of, pocket_for, pocket_until, wait_until, with_clock_ahead,
+}
 import ./scenes/screens { picked_event, sign, sign_for, texts_with_times }
 import ./scenes/users { signed_in }
 import ./today
@@ -24,7 +26,7 @@ test "last night's event ends at 4 a.m. with no touch, and isn't picked in the m
   set_time_limit(3m)
   has_signal = each(true, false)
   play(() => {
-    _ = set_up_three_rules()
+    _ = set_up_arena()
     wait_until(19, 0)
     said = announce_on(phone_of("sam"), "Concert")
     booth = adas_phone()
@@ -47,7 +49,7 @@ test "last night's event ends at 4 a.m. with no touch, and isn't picked in the m
 test "an event that's set in the morning lasts until Sam's 4 a.m., which is 3 in Chicago" {
   set_time_limit(3m)
   play(() => {
-    _ = set_up_three_rules()
+    _ = set_up_arena()
     wait_until(6, 0)
     _ = announce_on(phone_of("sam"), "Football")
     booth = adas_phone("America/Chicago")
@@ -81,7 +83,7 @@ fn check_ends_at_4(place: Place, set_after: QuarterHours, sams: ClockError, adas
   clock = tzdata.load(place.zone) else never
   has_signal = each(true, false)
   play(() => {
-    _ = set_up_three_rules()
+    _ = set_up_arena()
     wait(24h * place.days_in + 15m * set_after, jumps: 1)
     quarter = Clock.now().round_down(15m)
     ends_at = List

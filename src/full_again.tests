@@ -3,13 +3,14 @@ import calls { Edit }
 import test_tabs { css }
 import server/scenarios { TestClient, becomes_true, kill, start, wait }
 import ../share/choice { Label }
-import ./big_night {
-  bus, entry_count, garage, lot_a, lot_c, overflow, oversize, set_up_full_lot, with_buses_to,
-}
 import ./history
 import ./lists
 import ./main { play, play_on }
 import ./marks
+import ./scenes/arena {
+  bus, entry_count, garage, lot_a, lot_c, overflow, oversize, set_up_full_lot, to_garage, to_lot_a,
+  with_buses_to,
+}
 import ./scenes/phones { adas_phone, lots_on, wait_until }
 import ./scenes/requests { closing_time, last_mark_of, mark_full, remove_choice, reopen_lot, to }
 import ./scenes/screens { comes_to_say, lot_rows, sign_for }
@@ -18,8 +19,6 @@ import ./scenes/users { signed_in }
 with scenarios, test_tabs
 
 const full_again = "Mark Lot A full again"
-const to_lot_a = "Send them to Lot A Gate 1"
-const to_garage = "Lot A is full. Send them to Garage Level 2"
 const both_replacements = "Bus → Oversize Any other vehicle → Garage “Level 2”"
 
 fn open_lot_a(last_mark: Str) -> Text { "Lot A Open Mark full Last mark {last_mark} Full again" }

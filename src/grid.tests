@@ -4,14 +4,14 @@ import test_tabs { BrowserTab, css }
 import server/scenarios { TestClient, becomes_true }
 import ../share/choice { Label }
 import ../share/rule { Wording }
-import ./arena { lot_c, season, set_up_arena }
 import ./drafts { Writing }
 import ./lists
 import ./main { play }
 import ./review
+import ./scenes/arena { lot_c, oversize, season, set_up_arena }
 import ./scenes/requests { add_choices, approve_newest, propose, publish, seen_by }
+import ./scenes/stadium { bus, car, depot, game, general, gold, media, north, set_up_book, south }
 import ./scenes/users { attendant, leader }
-import ./stadium { bus, car, depot, game, general, gold, media, north, set_up_book, south }
 
 with scenarios, test_tabs
 
@@ -129,18 +129,19 @@ test "a preview of several drafts has the answers that approving them all gives"
 
 test "a preview lists a changed rule in its place" {
   play(() => {
-    lee = set_up_arena().lee
+    crew = set_up_arena()
+    publish(crew.sam, Wording { vehicle: bus, lot: oversize })
     was = Wording { pass: season, lot: lot_c }
     noted = Writing { wording: Wording { ..was, note: "Gate 2" } }
-    _ = lee.send(Server.drafts.reword(1, Edit.of(Writing { wording: was }, noted)))
+    _ = crew.lee.send(Server.drafts.reword(2, Edit.of(Writing { wording: was }, noted)))
 
-    tab = lee.open_tab("/grid")
+    tab = crew.lee.open_tab("/grid")
     tab.click("Preview 1 waiting draft")
-    expect grid(tab)[2] == "Season Lot C Rule 1 Conflict Rule 1, Rule 3"
-    expect tab.texts(css(".problems tbody tr"))[0]
-      == "Conflict Season Bus Football Rule 1 says Lot C, Rule 3 says Oversize Fix"
+    expect grid(tab)[2] == "Season Lot C Rule 2 Conflict Rule 2, Rule 4"
+    expect tab.texts(css(".problems tbody tr"))[1]
+      == "Conflict Season Bus Football Rule 2 says Lot C, Rule 4 says Oversize Fix"
     tab.click("Season · Bus · Football: Conflict")
-    expect tab.texts(css("#deciding .rule-number")) == ["Rule 1", "Rule 3"]
+    expect tab.texts(css("#deciding .rule-number")) == ["Rule 2", "Rule 4"]
   })
 }
 

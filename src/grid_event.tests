@@ -3,9 +3,9 @@ import test_tabs { BrowserTab, css }
 import server/scenarios { becomes_true }
 import ../share/choice { Label }
 import ../share/rule { Wording }
-import ./big_night { bus, car, garage, oversize, set_up_three_rules, suite }
 import ./lists
 import ./main { play }
+import ./scenes/arena { bus, car, garage, oversize, set_up_arena, suite }
 import ./scenes/requests { add_choices, publish }
 
 with scenarios, test_tabs
@@ -24,7 +24,7 @@ fn is_named(tab: BrowserTab, event: Str) -> Bool {
 test "the last of five events is named above its answers after a reload, and after Back" {
   set_time_limit(2m)
   play(() => {
-    sam = set_up_three_rules().sam
+    sam = set_up_arena().sam
     add_choices(sam, :event, ["Soccer", "Baseball"])
     trucks = sam.send(Server.lists.add(:event, Label { name: "Monster trucks" }))
     publish(sam, Wording { vehicle: bus, lot: oversize })
@@ -47,7 +47,7 @@ test "the last of five events is named above its answers after a reload, and aft
 test "the last of 20 events is named after a reload on a wide screen" {
   set_time_limit(2m)
   play(() => {
-    sam = set_up_three_rules().sam
+    sam = set_up_arena().sam
     for number in 3..=20 { add_choices(sam, :event, ["Event {number}"]) }
     tab = sam.open_tab("/grid")
     tab.resize(1200, 760)
@@ -61,7 +61,7 @@ test "the picked event is named in view, at any width and however the grid was r
   set_time_limit(5m)
   width = each(320, 780, 1200)
   play(() => {
-    sam = set_up_three_rules().sam
+    sam = set_up_arena().sam
     for number in 4..=20 { add_choices(sam, :pass, ["Pass {number}"]) }
     events = List.filled_by(18, at => {
       name = "Event {at.zero_pad(2)}".pad_end(if at % 2 == 0 { 0 } else { 30 }, fill: 'W')

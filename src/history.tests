@@ -5,15 +5,15 @@ import server/scenarios { TestClient }
 import ../share/choice { Color }
 import ../share/rule { Rule, Wording }
 import ./account
-import ./arena { Crew, oversize, set_up_arena }
 import ./drafts { Writing }
 import ./lists
 import ./main { play }
 import ./people
 import ./review
+import ./scenes/arena { Crew, oversize, set_up_arena }
 import ./scenes/requests { approve_newest, propose, publish, seen_by }
+import ./scenes/stadium { north, set_up_lists, south }
 import ./scenes/users { attendant, leader }
-import ./stadium { north, set_up_lists, south }
 
 with scenarios, test_tabs
 

@@ -3,8 +3,8 @@ import server/scenarios { TestClient }
 import ./answers
 import ./main { play }
 import ./scenes/requests { add_choices }
+import ./scenes/stadium { general, gold, media, set_up_lists }
 import ./scenes/users { invited, signed_in }
-import ./stadium { general, gold, media, set_up_lists }
 
 with scenarios
 

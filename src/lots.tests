@@ -2,11 +2,12 @@
 import test_tabs { BrowserTab, css }
 import time
 import server/scenarios { wait }
-import ./big_night {
-  entry_count, fill_lot_a, garage, lot_a, lot_c, overflow, oversize, set_up_night, with_buses_to,
-}
 import ./main { play }
 import ./marks
+import ./scenes/arena {
+  entry_count, fill_lot_a, garage, lot_a, lot_c, overflow, oversize, set_up_night, to_garage,
+  with_buses_to,
+}
 import ./scenes/phones { adas_phone, lots_on, wait_until, with_clock_ahead }
 import ./scenes/requests { closing_time, mark_full, to }
 import ./scenes/screens { comes_to_say, lot_rows, sign_for }
@@ -33,7 +34,7 @@ test "Sam marks a lot full on his phone, and Ada's sign follows" {
     phone.click("Different for Bus")
     phone.type("Replacement for Bus", "Oversize")
     phone.click(css("dialog .primary"))
-    expect comes_to_say(booth, "Lot A is full. Send them to Garage Level 2")
+    expect comes_to_say(booth, to_garage)
     expect lot_rows(phone)[..2] == [
       "Lot A Reopen Change Full until 4:00 AM Car → Garage “Level 2” Bus → Oversize",
       "Lot C Open Mark full",

@@ -8,7 +8,7 @@ import ../share/rule { Wording }
 import ./account
 import ./lists
 import ./scenes/requests { mark_full, propose, publish, reopen_lot, to }
-import ./stadium { car, depot, game, north, set_up_book, south }
+import ./scenes/stadium { car, depot, game, north, set_up_book, south }
 
 // Starts the server and runs a scene.
 pub fn play(scene: fn()) { play_on([], scene) }

@@ -10,8 +10,8 @@ import ./history
 import ./main { play }
 import ./review
 import ./scenes/requests { harms_of, propose, publish }
+import ./scenes/stadium { bus, gold, north, set_up_lists, south }
 import ./scenes/users { attendant, leader }
-import ./stadium { bus, gold, north, set_up_lists, south }
 
 with scenarios
 

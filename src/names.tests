@@ -5,11 +5,11 @@ import server/scenarios { wait }
 import ../share/choice { Label }
 import ../share/rule { Wording }
 import ./account
-import ./arena { football, lot_c, set_up_arena }
 import ./history
 import ./lists
 import ./main { play, play_on }
 import ./people
+import ./scenes/arena { football, lot_c, set_up_arena }
 import ./scenes/requests { approve_newest, propose }
 import ./scenes/screens { sign_for, texts_with_times }
 import ./scenes/users { signed_in }
@@ -96,7 +96,7 @@ test "renaming a lot adds an entry, and a color, a move or a refusal adds none" 
     office = crew.sam.open_tab("/")
     said = entries(office)
     expect said.size == 4 and said[0] == "Sam renamed the lot Lot C to Lot Z."
-    expect said[3] == "Season Any vehicle Any event → Lot C Written by Lee, approved by Sam."
+    expect said[2] == "Season Any vehicle Any event → Lot C Written by Lee, approved by Sam."
     expect texts_with_times(office, ".history li > div:first-child")[0]
       == "Lot renamed Mar 1, 2027, 10:00 AM"
 
@@ -125,7 +125,8 @@ test "inviting someone again under another name is a rename" {
   })
 }
 
-// The release before entries kept their names saved these, two days after `set_up_arena`.
+// The release before entries kept their names saved these, two days after Sam had approved three of
+// Lee's rules.
 const old_head: [u8] = embed "../test/old_book/state.0"
 const old_rows: [u8] = embed "../test/old_book/state.1"
 

@@ -1,10 +1,10 @@
 // What's said of a draft that changes a note.
 import test_tabs { BrowserTab, css }
 import server/scenarios { wait }
-import ./big_night { set_up_night }
 import ./history
 import ./main { play, play_on }
 import ./marks
+import ./scenes/arena { set_up_night }
 import ./scenes/users { signed_in }
 
 with scenarios, test_tabs

@@ -2,8 +2,8 @@
 import test_tabs { open_tab }
 import tzdata
 import server/scenarios { wait }
-import ./arena { concert, football, set_up_arena }
 import ./main { play }
+import ./scenes/arena { concert, football, set_up_arena }
 import ./scenes/phones { Place, QuarterHours, adas_phone, wait_until }
 import ./scenes/requests { closing_time, make_today }
 import ./scenes/screens { picked_event, sign, sign_for }

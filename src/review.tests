@@ -10,8 +10,8 @@ import ./lists
 import ./main { play }
 import ./people
 import ./scenes/requests { approve_newest, newest_draft, propose, publish, seen_by }
+import ./scenes/stadium { car, game, gold, north, set_up_lists, south }
 import ./scenes/users { attendant, invited, leader }
-import ./stadium { car, game, gold, north, set_up_lists, south }
 
 with scenarios
 

@@ -2,8 +2,8 @@
 import test_tabs { css }
 import server/scenarios { becomes_true, wait }
 import ../share/rule { Wording }
-import ./big_night { day, fill_lot_a, lot_a, overflow, oversize, set_up_night }
 import ./main { play }
+import ./scenes/arena { day, fill_lot_a, lot_a, overflow, oversize, set_up_night, to_garage }
 import ./scenes/phones { wait_until }
 import ./scenes/requests { mark_full, propose, to }
 import ./scenes/screens { sign, sign_for }
@@ -66,7 +66,7 @@ test "a mark changes nothing about a draft or its approval, and then applies to 
     office.click("Approve")
     expect office.is_visible("Rule 5 is in force.")
     wait(3s)
-    expect sign(booth) == "Lot A is full. Send them to Garage Level 2"
+    expect sign(booth) == to_garage
     expect sign_for(booth, ["Bus"]) == "Lot A is full. Send them to Oversize"
   })
 }

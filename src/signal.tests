@@ -5,19 +5,19 @@ import test_tabs { BrowserTab, css }
 import tzdata
 import server/scenarios { becomes_true, consistently, kill, start, wait }
 import ../share/rule { Wording }
-import ./arena { Crew, lot_c, overflow, season, set_up_arena }
 import ./drafts { Writing }
 import ./main { play }
+import ./scenes/arena { Crew, lot_c, overflow, season, set_up_arena }
 import ./scenes/phones { adas_phone, wait_until }
 import ./scenes/requests { add_choices, approve_newest }
 import ./scenes/screens { sign, sign_for, signal_line }
 
 with scenarios, test_tabs
 
-fn move_rule_1(crew: Crew, from: Int, to: Int) {
+fn move_rule_2(crew: Crew, from: Int, to: Int) {
   (was, now) = (Wording { pass: season, lot: from }, Wording { pass: season, lot: to })
   moving = Edit.of(Writing { wording: was }, Writing { wording: now })
-  _ = crew.lee.send(Server.drafts.reword(1, moving))
+  _ = crew.lee.send(Server.drafts.reword(2, moving))
   approve_newest(crew.sam)
 }
 
@@ -37,7 +37,7 @@ test "with no signal both screens say how old the rules are, until the page has 
     expect said is "No signal. Rules as of 2:09 PM" | "No signal. Rules as of 2:10 PM"
 
     wait_until(14, 20)
-    move_rule_1(crew, lot_c, overflow)
+    move_rule_2(crew, lot_c, overflow)
     wait_until(14, 30)
     phone.click("Rules")
     expect becomes_true(10s, () => phone.address() == "/rules") and signal_line(phone) == said
@@ -73,7 +73,7 @@ test "the line stays in view down a long screen, and moves no button when it com
   set_time_limit(3m)
   play(() => {
     crew = set_up_arena()
-    for number in 1..=18 { add_choices(crew.sam, :pass, ["Pass {number}"]) }
+    for number in 4..=20 { add_choices(crew.sam, :pass, ["Pass {number}"]) }
     phone = adas_phone()
     before = phone.bounding_boxes(css("main button"))
     phone.hide()
@@ -114,7 +114,7 @@ test "a phone that wakes with a signal never says that it has none" {
     _ = sign_for(phone, ["Football", "Season", "Car"])
     phone.hide()
     wait(1h, jumps: 1)
-    if is_changed { move_rule_1(crew, lot_c, overflow) }
+    if is_changed { move_rule_2(crew, lot_c, overflow) }
     phone.show()
     expect consistently(1m, () => signal_line(phone) == "")
     expect sign(phone) == (if is_changed { "Send them to Overflow" } else { "Send them to Lot C" })
@@ -128,7 +128,7 @@ test "a phone that wakes with a signal too weak for any reply soon says how old 
     _ = sign_for(phone, ["Football", "Season", "Car"])
     phone.hide()
     wait(1h, jumps: 1)
-    move_rule_1(crew, lot_c, overflow)
+    move_rule_2(crew, lot_c, overflow)
     phone.set_network(:lost_reply(test_server.every_time), only: "/_calls/")
     phone.show()
     wait(3s)
@@ -178,7 +178,7 @@ test "the line shows just while the page is out of touch, and says when it was l
         }
         :move_rule if is_up => {
           moved_to = if lot == lot_c { overflow } else { lot_c }
-          move_rule_1(crew, lot, moved_to)
+          move_rule_2(crew, lot, moved_to)
           lot = moved_to
         }
         else => {}
@@ -195,7 +195,7 @@ test "the line shows just while the page is out of touch, and says when it was l
 
       expect not phone.is_visible("Dismiss")
       if is_on_rules {
-        expect phone.texts(css("tbody tr"))[0]
+        expect phone.texts(css("tbody tr"))[1]
           .contains(if known_lot == lot_c { "Lot C" } else { "Overflow" })
       }
     }

@@ -4,8 +4,8 @@ import ./lists
 import ./main { play }
 import ./scenes/requests { make_today }
 import ./scenes/screens { comes_to_say, picked_event, sign }
+import ./scenes/stadium { car, concert, game, gold, north, set_up_book, set_up_lists }
 import ./scenes/users { attendant, leader }
-import ./stadium { car, concert, game, gold, north, set_up_book, set_up_lists }
 
 with scenarios, test_tabs
 

@@ -2,24 +2,22 @@
 import test_server
 import test_tabs { BrowserTab }
 import server/scenarios { wait }
-import ./big_night { NightCrew, football, garage, lot_a, set_up_three_rules }
 import ./main { play }
+import ./scenes/arena { Crew, fill_lot_a, football, set_up_arena, to_garage, to_lot_a }
 import ./scenes/phones { adas_phone, pocket_for, wait_until, with_clock_ahead }
-import ./scenes/requests { closing_time, make_today, mark_full, to }
+import ./scenes/requests { closing_time, make_today }
 import ./scenes/screens { picked_event, sign, sign_for }
 
 with scenarios, test_tabs
 
-const to_lot_a = "Send them to Lot A Gate 1"
-const to_garage = "Lot A is full. Send them to Garage"
 const clock_query = "/_calls/marks/clock"
 
 // It ends at 2 a.m., when the event and the mark have two hours left.
-fn set_up_small_hours() -> NightCrew {
-  crew = set_up_three_rules()
+fn set_up_small_hours() -> Crew {
+  crew = set_up_arena()
   wait_until(18, 0)
   make_today(crew.sam, football)
-  mark_full(crew.sam, lot_a, to(garage))
+  fill_lot_a(crew.sam)
   wait_until(2, 0)
   crew
 }

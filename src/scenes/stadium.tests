@@ -1,8 +1,9 @@
-// The small stadium that the scenes share.
+// The book for scenes about rules, drafts and the grid, since it has a conflict and gaps. Its one
+// supervisor is "admin". Other scenes start from arena.tests.
 import server/scenarios { TestClient }
-import ../share/rule { Wording }
-import ./scenes/requests { add_choices, publish }
-import ./scenes/users { signed_in }
+import ../../share/rule { Wording }
+import ./requests { add_choices, publish }
+import ./users { signed_in }
 
 // These are the ids that `set_up_lists` gives out.
 pub const gold = 1

@@ -1,18 +1,18 @@
-// The book that the scenes about full lots share. Times are by Sam's clock, which is New York's.
+// The book to start a scene from, unless it needs a conflict or a mix of gaps (stadium.tests). It
+// has a named crew, and its times are New York's.
 //
 //     Rule 1   Suite                → Lot A, "Gate 1"
 //     Rule 2   Season               → Lot C
 //     Rule 3   Season at a Concert  → Overflow
-//     Rule 4   Bus at a Concert     → Oversize
 import server/scenarios { TestClient }
-import ../share/mark { Plan, Replacement }
-import ../share/rule { Wording }
-import ./history
-import ./scenes/phones { wait_until }
-import ./scenes/requests { add_choices, approve_newest, make_today, mark_full, propose, remove_choice, to }
-import ./scenes/users { invited }
+import ../../share/mark { Plan, Replacement }
+import ../../share/rule { Wording }
+import ../history
+import ./phones { wait_until }
+import ./requests { add_choices, approve_newest, make_today, mark_full, propose, remove_choice, to }
+import ./users { invited }
 
-// These are the ids that `set_up_night` gives out.
+// These are the ids that `set_up_arena` gives out.
 pub const suite = 1
 pub const season = 2
 pub const day = 3
@@ -27,11 +27,20 @@ pub const overflow = 11
 pub const oversize = 12
 
 // Sam and Sue are supervisors, Lee is a leader and Ada an attendant.
-pub data NightCrew { sam: TestClient, sue: TestClient, lee: TestClient, ada: TestClient }
+pub data Crew { sam: TestClient, sue: TestClient, lee: TestClient, ada: TestClient }
 
-// It ends at 6 p.m., and Football has been today's event since 3.
-pub fn set_up_night() -> NightCrew {
-  crew = set_up_three_rules()
+// Lee writes the rules, and Sam approves them. It ends just after 4 a.m., with no event for today.
+pub fn set_up_arena() -> Crew {
+  crew = set_up_two_rules()
+  _ = propose(crew.lee, Wording { pass: season, event: concert, lot: overflow })
+  approve_newest(crew.sam)
+  crew
+}
+
+// This adds rule 4, which sends a Bus at a Concert to Oversize. It ends at 6 p.m., and Football has
+// been today's event since 3.
+pub fn set_up_night() -> Crew {
+  crew = set_up_arena()
   _ = propose(crew.lee, Wording { vehicle: bus, event: concert, lot: oversize })
   approve_newest(crew.sam)
   wait_until(15, 0)
@@ -40,16 +49,8 @@ pub fn set_up_night() -> NightCrew {
   crew
 }
 
-// This has no rule 4. It ends just after 4 a.m., with no event for today.
-pub fn set_up_three_rules() -> NightCrew {
-  crew = set_up_two_rules()
-  _ = propose(crew.lee, Wording { pass: season, event: concert, lot: overflow })
-  approve_newest(crew.sam)
-  crew
-}
-
 // This smaller book has rules 1 and 2, and no Day or Concert. It ends at 6 p.m. with `fill_lot_a`.
-pub fn set_up_full_lot() -> NightCrew {
+pub fn set_up_full_lot() -> Crew {
   crew = set_up_two_rules()
   for unused in [day, concert] { remove_choice(crew.sam, unused) }
   wait_until(18, 0)
@@ -57,9 +58,9 @@ pub fn set_up_full_lot() -> NightCrew {
   crew
 }
 
-fn set_up_two_rules() -> NightCrew {
+fn set_up_two_rules() -> Crew {
   (sam, lee) = (invited("Sam", :supervisor).0, invited("Lee", :leader).0)
-  crew = NightCrew { sam, sue: invited("Sue", :supervisor).0, lee, ada: invited("Ada").0 }
+  crew = Crew { sam, sue: invited("Sue", :supervisor).0, lee, ada: invited("Ada").0 }
   add_choices(sam, :pass, ["Suite", "Season", "Day"])
   add_choices(sam, :vehicle, ["Car", "Bus"])
   add_choices(sam, :event, ["Football", "Concert"])
@@ -84,4 +85,8 @@ pub fn fill_lot_a(supervisor: TestClient) {
   mark_full(supervisor, lot_a, with_buses_to(oversize, to(garage, note: "Level 2")))
 }
 
-pub fn entry_count(crew: NightCrew) -> Int { crew.lee.send(Server.history.list(none)).entries.size }
+// The sign for Suite and Car, without that mark and with it.
+pub const to_lot_a = "Send them to Lot A Gate 1"
+pub const to_garage = "Lot A is full. Send them to Garage Level 2"
+
+pub fn entry_count(crew: Crew) -> Int { crew.lee.send(Server.history.list(none)).entries.size }
