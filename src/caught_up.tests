@@ -3,13 +3,9 @@ import test_tabs { BrowserTab }
 import server/scenarios { becomes_true, wait }
 import ./main { play }
 import ./marks
-import ./scenes/arena {
-  Crew, bus, entry_count, fill_lot_a, garage, lot_a, overflow, set_up_arena, to_garage,
-}
+import ./scenes/arena { Crew, bus, entry_count, fill_lot_a, garage, lot_a, overflow, set_up_arena, to_garage }
 import ./scenes/phones { adas_phone, lots_on, wait_until }
-import ./scenes/requests {
-  closing_time, last_plan_of, mark_full, put_back, remove_choice, reopen_lot, to,
-}
+import ./scenes/requests { closing_time, last_plan_of, mark_full, put_back, remove_choice, reopen_lot, to }
 import ./scenes/screens { lot_rows, sign_for }
 
 with scenarios, test_tabs

@@ -11,7 +11,7 @@ import ./scenes/arena {
   entry_count, fill_lot_a, football, garage, lot_a, overflow, oversize, set_up_night, to_garage,
   to_lot_a, with_buses_to,
 }
-import ./scenes/phones { adas_phone, wait_until, with_clock_ahead }
+import ./scenes/phones { adas_phone, wait_until }
 import ./scenes/requests { closing_time, make_today, mark_full, remove_choice, reopen_lot, to }
 import ./scenes/screens { comes_to_say, sign, sign_for, signal_line }
 
@@ -152,17 +152,5 @@ test "a replacement's new name is on the sign, but not in the mark's entry" {
     reopen_lot(crew.sam, lot_a)
     expect entry_count(crew) == 8
     remove_choice(crew.sam, garage)
-  })
-}
-
-test "a phone whose clock is fast doesn't end a mark early, with or without a signal" {
-  play(() => {
-    fill_lot_a(set_up_night().sam)
-    with_clock_ahead("ada", 11h, () => {
-      phone = adas_phone()
-      expect sign_for(phone, ["Suite", "Car"]) == to_garage
-      phone.set_network(:offline)
-      expect sign_for(phone, ["Bus"]) == "Lot A is full. Send them to Oversize"
-    })
   })
 }

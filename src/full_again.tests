@@ -7,10 +7,7 @@ import ./history
 import ./lists
 import ./main { play, play_on }
 import ./marks
-import ./scenes/arena {
-  bus, entry_count, garage, lot_a, lot_c, overflow, oversize, set_up_full_lot, to_garage, to_lot_a,
-  with_buses_to,
-}
+import ./scenes/arena { bus, entry_count, garage, lot_a, lot_c, overflow, oversize, set_up_full_lot, to_garage, to_lot_a, with_buses_to }
 import ./scenes/phones { adas_phone, lots_on, wait_until }
 import ./scenes/requests { closing_time, last_mark_of, mark_full, remove_choice, reopen_lot, to }
 import ./scenes/screens { comes_to_say, lot_rows, sign_for }

@@ -1,5 +1,5 @@
 // The supervisor's list of lots. Times are by Sam's clock.
-import test_tabs { BrowserTab, css }
+import test_tabs { css }
 import time
 import server/scenarios { wait }
 import ./main { play }
@@ -8,19 +8,12 @@ import ./scenes/arena {
   entry_count, fill_lot_a, garage, lot_a, lot_c, overflow, oversize, set_up_night, to_garage,
   with_buses_to,
 }
-import ./scenes/phones { adas_phone, lots_on, wait_until, with_clock_ahead }
+import ./scenes/phones { adas_phone, lots_on, wait_until }
 import ./scenes/requests { closing_time, mark_full, to }
-import ./scenes/screens { comes_to_say, lot_rows, sign_for }
+import ./scenes/screens { comes_to_say, lot_rows, mark_by_form, sign_for }
 import ./scenes/users { signed_in }
 
 with scenarios, test_tabs
-
-fn mark_by_form(tab: BrowserTab, lot: Str, replacement: Str, note: Str = "") {
-  tab.click("Mark {lot} full")
-  tab.type("Replacement", replacement)
-  tab.type("Note", note)
-  tab.click(css("dialog .primary"))
-}
 
 test "Sam marks a lot full on his phone, and Ada's sign follows" {
   set_time_limit(2m)
@@ -159,19 +152,5 @@ test "only a supervisor gets the list" {
     expect not tab.is_visible("Lots")
     tab.visit("/lots")
     expect tab.is_visible("Back to the answer book")
-  })
-}
-
-test "a supervisor whose clock is wrong gets a mark that ends when it shows 4 a.m." {
-  server_lead = each(-20m, 20m)
-  play(() => {
-    crew = set_up_night()
-    with_clock_ahead("sam", -server_lead, () => {
-      phone = lots_on("sam")
-      mark_by_form(phone, "Lot A", "Garage")
-      expect lot_rows(phone)[0].starts_with("Lot A Reopen Change Full until 4:00 AM")
-    })
-
-    expect crew.ada.send(Server.marks.current())[lot_a].until == closing_time + server_lead
   })
 }

@@ -1,9 +1,12 @@
+// Today's event. Times are by Sam's clock, and wrong_clock.tests has the clocks that are wrong.
 import test_tabs { css }
 import server/scenarios { becomes_true, kill, start, wait }
 import ./lists
-import ./main { play }
+import ./main { play, play_on }
+import ./scenes/arena { set_up_arena }
+import ./scenes/phones { adas_phone, phone_of, pocket_until, wait_until }
 import ./scenes/requests { make_today }
-import ./scenes/screens { comes_to_say, picked_event, sign }
+import ./scenes/screens { announce_on, comes_to_say, picked_event, sign, sign_for }
 import ./scenes/stadium { car, concert, game, gold, north, set_up_book, set_up_lists }
 import ./scenes/users { attendant, leader }
 
@@ -29,31 +32,6 @@ test "today's event is picked for attendants, who are told if they leave it" {
   })
 }
 
-test "today's event lasts through a restart, but not into tomorrow" {
-  play(() => {
-    sam = set_up_lists()
-    make_today(sam, game)
-    kill()
-    start([])
-    wait(23h + 58m)
-    expect sam.send(Server.today.current())?.event == game
-    wait(3m)
-    expect sam.send(Server.today.current()) is none
-  })
-}
-
-test "today's event is cut to 25 hours, and refused if it would have ended already" {
-  play(() => {
-    sam = set_up_lists()
-    make_today(sam, game, until: Clock.now() + 24h * 365)
-    expect make_today(sam, concert, until: Clock.now()) fails e and e.kind is :invalid
-    wait(24h + 59m)
-    expect sam.send(Server.today.current())?.event == game
-    wait(2m)
-    expect sam.send(Server.today.current()) is none
-  })
-}
-
 test "today's event is a listed event, and only a supervisor sets it" {
   play(() => {
     sam = set_up_lists()
@@ -63,18 +41,6 @@ test "today's event is a listed event, and only a supervisor sets it" {
     listed = sam.send(Server.lists.all()).first_where(it => it.id == game) else never
     sam.send(Server.lists.remove(Seen.of(listed)))
     expect sam.send(Server.today.current()) is none
-  })
-}
-
-test "a phone with no signal doesn't carry today's event into tomorrow" {
-  play(() => {
-    make_today(set_up_book(), concert)
-    booth = attendant("ada").open_tab("/?pass={gold}&vehicle={car}")
-    booth.hide()
-    booth.set_network(:offline)
-    wait(24h)
-    booth.show()
-    expect sign(booth) == "" and not booth.has_text(css("main"), "Today:")
   })
 }
 
@@ -153,5 +119,98 @@ test "a page that's behind doesn't end an event that it hasn't shown" {
 
     office.click("End it now")
     expect sam.send(Server.today.current()) is none
+  })
+}
+
+// ## When it ends
+
+test "today's event lasts through a restart, but not into tomorrow" {
+  play(() => {
+    sam = set_up_lists()
+    make_today(sam, game)
+    kill()
+    start([])
+    wait(23h + 58m)
+    expect sam.send(Server.today.current())?.event == game
+    wait(3m)
+    expect sam.send(Server.today.current()) is none
+  })
+}
+
+test "today's event is cut to 25 hours, and refused if it would have ended already" {
+  play(() => {
+    sam = set_up_lists()
+    make_today(sam, game, until: Clock.now() + 24h * 365)
+    expect make_today(sam, concert, until: Clock.now()) fails e and e.kind is :invalid
+    wait(24h + 59m)
+    expect sam.send(Server.today.current())?.event == game
+    wait(2m)
+    expect sam.send(Server.today.current()) is none
+  })
+}
+
+test "a phone with no signal doesn't carry today's event into tomorrow" {
+  play(() => {
+    make_today(set_up_book(), concert)
+    booth = attendant("ada").open_tab("/?pass={gold}&vehicle={car}")
+    booth.hide()
+    booth.set_network(:offline)
+    wait(24h)
+    booth.show()
+    expect sign(booth) == "" and not booth.has_text(css("main"), "Today:")
+  })
+}
+
+test "last night's event ends at 4 a.m. with no touch, and isn't picked in the morning" {
+  set_time_limit(3m)
+  has_signal = each(true, false)
+  play(() => {
+    _ = set_up_arena()
+    wait_until(19, 0)
+    said = announce_on(phone_of("sam"), "Concert")
+    booth = adas_phone()
+    _ = sign_for(booth, ["Season", "Car"])
+    if not has_signal { booth.set_network(:offline) }
+    pocket_until(booth, 3, 55)
+    expect sign(booth) == "Send them to Overflow"
+    wait_until(4, 1)
+    expect (picked_event(booth), sign(booth)) == ("", "")
+    expect said == "Today: Concert, until Mar 2, 2027, 4:00 AM"
+
+    pocket_until(booth, 10, 30)
+    booth.set_network(:ok)
+    booth.visit("/")
+    expect picked_event(booth) == ""
+    expect sign_for(booth, ["Football", "Season", "Car"]) == "Send them to Lot C"
+  })
+}
+
+test "an event that's set in the morning lasts until Sam's 4 a.m., which is 3 in Chicago" {
+  set_time_limit(3m)
+  play(() => {
+    _ = set_up_arena()
+    wait_until(6, 0)
+    _ = announce_on(phone_of("sam"), "Football")
+    booth = adas_phone("America/Chicago")
+    pocket_until(booth, 3, 55)
+    expect picked_event(booth) == "Football"
+    wait_until(4, 1)
+    expect picked_event(booth) == ""
+  })
+}
+
+// A release whose events lasted 16 hours saved these, once Concert had been set at 7 p.m.
+const old_head: [u8] = embed "../test/book_with_16_hour_event/state.0"
+const old_rows: [u8] = embed "../test/book_with_16_hour_event/state.1"
+
+test "an event that an earlier release set keeps the end that it has" {
+  play_on([("data/state.0", old_head), ("data/state.1", old_rows)], () => {
+    wait_until(20, 0)
+    booth = adas_phone()
+    expect picked_event(booth) == "Concert"
+    pocket_until(booth, 10, 59)
+    expect sign_for(booth, ["Season", "Car"]) == "Send them to Overflow"
+    wait_until(11, 1)
+    expect picked_event(booth) == ""
   })
 }

@@ -1,12 +1,21 @@
-// A phone whose clock is wrong never ends a mark early. Times are the true ones, in New York.
+// When marks and today's event end, if a phone's clock is wrong. Times are the true ones, in New
+// York.
 import test_server
-import test_tabs { BrowserTab }
+import test_tabs { BrowserTab, css }
+import tzdata
 import server/scenarios { wait }
 import ./main { play }
-import ./scenes/arena { Crew, fill_lot_a, football, set_up_arena, to_garage, to_lot_a }
-import ./scenes/phones { adas_phone, pocket_for, wait_until, with_clock_ahead }
+import ./marks
+import ./scenes/arena {
+  Crew, fill_lot_a, football, lot_a, set_up_arena, set_up_night, to_garage, to_lot_a,
+}
+import ./scenes/phones {
+  Place, QuarterHours, adas_phone, lots_on, phone_of, pocket_for, wait_until, with_clock_ahead,
+}
 import ./scenes/requests { closing_time, make_today }
-import ./scenes/screens { picked_event, sign, sign_for }
+import ./scenes/screens { announce_on, lot_rows, mark_by_form, picked_event, sign, sign_for }
+import ./scenes/users { signed_in }
+import ./today
 
 with scenarios, test_tabs
 
@@ -105,4 +114,81 @@ test "a clock that's put forward under an open page doesn't end a mark while the
       expect suite_sign(phone) == to_garage
     })
   })
+}
+
+test "a phone whose clock is fast doesn't end a mark early, with or without a signal" {
+  play(() => {
+    fill_lot_a(set_up_night().sam)
+    with_clock_ahead("ada", 11h, () => {
+      phone = adas_phone()
+      expect sign_for(phone, ["Suite", "Car"]) == to_garage
+      phone.set_network(:offline)
+      expect sign_for(phone, ["Bus"]) == "Lot A is full. Send them to Oversize"
+    })
+  })
+}
+
+// ## Setting an end
+
+test "a supervisor whose clock is wrong gets a mark that ends when it shows 4 a.m." {
+  server_lead = each(-20m, 20m)
+  play(() => {
+    crew = set_up_night()
+    with_clock_ahead("sam", -server_lead, () => {
+      phone = lots_on("sam")
+      mark_by_form(phone, "Lot A", "Garage")
+      expect lot_rows(phone)[0].starts_with("Lot A Reopen Change Full until 4:00 AM")
+    })
+
+    expect crew.ada.send(Server.marks.current())[lot_a].until == closing_time + server_lead
+  })
+}
+
+// How far ahead a phone's clock is.
+type ClockError = Int where -16 <= it <= 16  // in quarter hours
+
+fn check_ends_at_4(place: Place, set_after: QuarterHours, sams: ClockError, adas: ClockError) {
+  clock = tzdata.load(place.zone) else never
+  has_signal = each(true, false)
+  play(() => {
+    _ = set_up_arena()
+    wait(24h * place.days_in + 15m * set_after, jumps: 1)
+    quarter = Clock.now().round_down(15m)
+    ends_at = List
+        .filled_by(101, at => quarter + 15m * (at + 1))
+        .first_where(it => clock.format("%H:%M", it + 15m * sams) == "04:00")
+      else never
+    with_clock_ahead(
+      "sam",
+      15m * sams,
+      () => _ = announce_on(phone_of("sam", place.zone), "Concert"),
+    )
+
+    wait(ends_at - 20s - Clock.now(), jumps: 1)
+    expect signed_in("ada").send(Server.today.current())?.until == ends_at
+    with_clock_ahead("ada", 15m * adas, () => {
+      booth = adas_phone(place.zone)
+      if not has_signal { booth.set_network(:offline) }
+      pocket_for(booth, ends_at + 15m * adas - 1s - Clock.now())
+      expect picked_event(booth) == "Concert"
+      expect booth.has_text(css(".today"), clock.format("%-I:%M", ends_at + 15m * adas))
+      pocket_for(booth, 2s)
+      expect picked_event(booth) == ""
+    })
+  })
+}
+
+test "today's event ends for everyone when the clock that set it next shows 4 a.m." (
+  place: Place,
+  set_after: QuarterHours,
+  sams: ClockError,
+  adas: ClockError,
+) {
+  set_time_limit(3m)
+  check_ends_at_4(place, set_after, sams, adas)
+}
+
+test "it does so whichever way their clocks are wrong, and on a night when the clocks change" {
+  set_time_limit(3m)
+  check_ends_at_4(each(:new_york, :auckland), 60, each(-5, 5), each(-12, 12))
 }

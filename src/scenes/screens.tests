@@ -1,4 +1,4 @@
-// What a page shows.
+// What a page shows, and the taps that several scenes make on it.
 import test_tabs { BrowserTab, css }
 import server/scenarios { becomes_true }
 
@@ -9,8 +9,6 @@ pub fn texts_with_times(tab: BrowserTab, selector: Str) -> List<Text> {
 
 // What the header says when the page has lost the server.
 pub fn signal_line(tab: BrowserTab) -> Text { texts_with_times(tab, ".no-signal").join("|") }
-
-pub fn lot_rows(tab: BrowserTab) -> List<Text> { texts_with_times(tab, ".lots > li") }
 
 // ## Look up
 
@@ -41,4 +39,24 @@ pub fn sign_for(tab: BrowserTab, picks: [Str]) -> Text {
 
 pub fn comes_to_say(tab: BrowserTab, text: Str) -> Bool {
   becomes_true(5s, () => sign(tab) == text)
+}
+
+// Makes this today's event, and closes the page. Returns what it said of the event.
+pub fn announce_on(phone: BrowserTab, event: Str) -> Text {
+  phone.click(event)
+  phone.click("Make this today's event")
+  said = texts_with_times(phone, ".today small").join("")
+  phone.close()
+  said
+}
+
+// ## Lots
+
+pub fn lot_rows(tab: BrowserTab) -> List<Text> { texts_with_times(tab, ".lots > li") }
+
+pub fn mark_by_form(tab: BrowserTab, lot: Str, replacement: Str, note: Str = "") {
+  tab.click("Mark {lot} full")
+  tab.type("Replacement", replacement)
+  tab.type("Note", note)
+  tab.click(css("dialog .primary"))
 }
