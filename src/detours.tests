@@ -7,10 +7,7 @@ import ../share/choice { Label }
 import ./lists
 import ./main { play }
 import ./marks
-import ./scenes/arena {
-  entry_count, fill_lot_a, football, garage, lot_a, overflow, oversize, set_up_night, to_garage,
-  to_lot_a, with_buses_to,
-}
+import ./scenes/arena { entry_count, fill_lot_a, football, garage, lot_a, overflow, oversize, set_up_night, to_garage, to_lot_a, with_buses_to }
 import ./scenes/phones { adas_phone, wait_until }
 import ./scenes/requests { closing_time, make_today, mark_full, remove_choice, reopen_lot, to }
 import ./scenes/screens { comes_to_say, sign, sign_for, signal_line }

@@ -6,12 +6,8 @@ import tzdata
 import server/scenarios { wait }
 import ./main { play }
 import ./marks
-import ./scenes/arena {
-  Crew, fill_lot_a, football, lot_a, set_up_arena, set_up_night, to_garage, to_lot_a,
-}
-import ./scenes/phones {
-  Place, QuarterHours, adas_phone, lots_on, phone_of, pocket_for, wait_until, with_clock_ahead,
-}
+import ./scenes/arena { Crew, fill_lot_a, football, lot_a, set_up_arena, set_up_night, to_garage, to_lot_a }
+import ./scenes/phones { Place, QuarterHours, adas_phone, lots_on, phone_of, pocket_for, wait_until, with_clock_ahead }
 import ./scenes/requests { closing_time, make_today }
 import ./scenes/screens { announce_on, lot_rows, mark_by_form, picked_event, sign, sign_for }
 import ./scenes/users { signed_in }
