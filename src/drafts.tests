@@ -1,11 +1,12 @@
 // Drafts and approvals, through the page.
-import test_tabs { css }
+import test_tabs { BrowserTab, css }
 import server/scenarios { becomes_true, wait }
 import ../share/choice { Label }
 import ./answers
 import ./lists
 import ./main { play }
 import ./review
+import ./scenes/arena { set_up_night }
 import ./scenes/requests { add_choices, propose, seen_by }
 import ./scenes/stadium { bus, concert, depot, game, gold, media, north, set_up_book, south }
 import ./scenes/users { attendant, leader }
@@ -306,5 +307,32 @@ test "a long list of effects is cut short, and says how many more there are" {
     tab.type("Send them to", "South")
     expect tab.texts(css("summary")) == ["Answers 55 situations that had no answer"]
     expect tab.texts(css("details li"))[50..] == ["and 5 more"]
+  })
+}
+
+// ## A draft that changes no answer
+
+const no_driver = "No driver would be sent anywhere different."
+
+fn summary(tab: BrowserTab) -> Text { tab.texts(css(".impact")).join("") }
+
+test "a draft that changes only a note says so" {
+  play(() => {
+    tab = set_up_night().lee.open_tab("/rules/1/change")
+    expect summary(tab) == no_driver
+    tab.type("Note for attendants", "Gate 2")
+    expect summary(tab) == "{no_driver} Attendants will see a different note."
+    tab.click("Send for approval")
+    expect tab.address() == "/drafts"
+    expect summary(tab) == "{no_driver} Attendants will see a different note."
+  })
+}
+
+test "a draft that changes neither an answer nor a note doesn't speak of one" {
+  play(() => {
+    tab = set_up_night().lee.open_tab("/rules/2/change")
+    tab.type("Event", "Football")
+    tab.click("Send for approval")
+    expect (tab.address(), summary(tab)) == ("/drafts", no_driver)
   })
 }

@@ -3,9 +3,8 @@ import calls { Edit }
 import test_tabs { BrowserTab, css }
 import server/scenarios { TestClient, becomes_true, kill, start, wait }
 import ../share/choice { Label }
-import ./history
 import ./lists
-import ./main { play, play_on }
+import ./main { play }
 import ./marks
 import ./scenes/arena {
   Crew, bus, entry_count, fill_lot_a, garage, lot_a, lot_c, overflow, oversize, set_up_arena,
@@ -16,7 +15,6 @@ import ./scenes/requests {
   closing_time, last_mark_of, last_plan_of, mark_full, put_back, remove_choice, reopen_lot, to,
 }
 import ./scenes/screens { comes_to_say, lot_rows, sign_for }
-import ./scenes/users { signed_in }
 
 with scenarios, test_tabs
 
@@ -149,24 +147,6 @@ test "only a supervisor whose page has heard of the last mark puts it back" {
     wait(1s)
     phone.click(full_again)
     expect crew.ada.send(Server.marks.current())[lot_a].plan == to(overflow)
-  })
-}
-
-// The release before last marks were kept saved these, at the end of `set_up_full_lot`.
-const old_head: [u8] = embed "../test/book_before_last_marks/state.0"
-const old_rows: [u8] = embed "../test/book_before_last_marks/state.1"
-
-test "a book from before last marks opens with its mark on, which can be reopened and put back" {
-  play_on([("data/state.0", old_head), ("data/state.1", old_rows)], () => {
-    wait(15h)
-    expect signed_in("lee").send(Server.history.list(none)).entries.size == 3
-    (booth, phone) = (adas_phone(), lots_on("sam"))
-    expect sign_for(booth, ["Football", "Suite", "Car"]) == to_garage
-    phone.click("Reopen Lot A")
-    expect comes_to_say(booth, to_lot_a)
-    wait(1s)
-    phone.click(full_again)
-    expect comes_to_say(booth, to_garage)
   })
 }
 

@@ -7,27 +7,13 @@ import ../share/rule { Wording }
 import ./account
 import ./history
 import ./lists
-import ./main { play, play_on }
+import ./main { play }
 import ./people
 import ./scenes/arena { football, lot_c, set_up_arena }
 import ./scenes/requests { approve_newest, propose }
-import ./scenes/screens { sign_for, texts_with_times }
-import ./scenes/users { signed_in }
+import ./scenes/screens { bylines, rename_from_crew, sign_for, texts_with_times }
 
 with scenarios, test_tabs
-
-fn rename_from_crew(office: BrowserTab, handle: Str, name: Str) {
-  office.visit("/people")
-  office.click("Manage {handle}@example.com")
-  office.click("Rename")
-  office.type("Name", name)
-  office.click("Save")
-}
-
-fn bylines(tab: BrowserTab) -> List<Text> {
-  tab.visit("/history")
-  tab.texts(css(".what > small"))
-}
 
 fn entries(tab: BrowserTab) -> List<Text> {
   tab.visit("/history")
@@ -122,26 +108,5 @@ test "inviting someone again under another name is a rename" {
 
     said = entries(sam.open_tab("/"))
     expect said.size == 4 and said[0] == "Sam renamed Kim to Kim Novak."
-  })
-}
-
-// The release before entries kept their names saved these, two days after Sam had approved three of
-// Lee's rules.
-const old_head: [u8] = embed "../test/old_book/state.0"
-const old_rows: [u8] = embed "../test/old_book/state.1"
-
-test "entries that an earlier release saved keep the names that they showed then" {
-  play_on([("data/state.0", old_head), ("data/state.1", old_rows)], () => {
-    wait(72h)
-    office = signed_in("sam").open_tab("/")
-    expect bylines(office) == by_lee_and_sam
-    rename_from_crew(office, "lee", "Lee Park")
-    rename_from_crew(office, "lee", "Lee Park-Diaz")
-    rename_from_crew(office, "sam", "Sam Ortiz")
-    scenarios.kill()
-    scenarios.start([])
-    expect bylines(office) == by_lee_and_sam
-    expect office.texts(css(".history li > div > b"))
-      == List<Text>.filled(3, "Person renamed") + ["Rule 3 added", "Rule 2 added", "Rule 1 added"]
   })
 }

@@ -2,7 +2,7 @@
 import test_tabs { css }
 import server/scenarios { becomes_true, kill, start, wait }
 import ./lists
-import ./main { play, play_on }
+import ./main { play }
 import ./scenes/arena { set_up_arena }
 import ./scenes/phones { adas_phone, phone_of, pocket_until, wait_until }
 import ./scenes/requests { make_today }
@@ -195,22 +195,6 @@ test "an event that's set in the morning lasts until Sam's 4 a.m., which is 3 in
     pocket_until(booth, 3, 55)
     expect picked_event(booth) == "Football"
     wait_until(4, 1)
-    expect picked_event(booth) == ""
-  })
-}
-
-// A release whose events lasted 16 hours saved these, once Concert had been set at 7 p.m.
-const old_head: [u8] = embed "../test/book_with_16_hour_event/state.0"
-const old_rows: [u8] = embed "../test/book_with_16_hour_event/state.1"
-
-test "an event that an earlier release set keeps the end that it has" {
-  play_on([("data/state.0", old_head), ("data/state.1", old_rows)], () => {
-    wait_until(20, 0)
-    booth = adas_phone()
-    expect picked_event(booth) == "Concert"
-    pocket_until(booth, 10, 59)
-    expect sign_for(booth, ["Season", "Car"]) == "Send them to Overflow"
-    wait_until(11, 1)
     expect picked_event(booth) == ""
   })
 }

@@ -60,3 +60,18 @@ pub fn mark_by_form(tab: BrowserTab, lot: Str, replacement: Str, note: Str = "")
   tab.type("Note", note)
   tab.click(css("dialog .primary"))
 }
+
+// ## Crew and History
+
+pub fn rename_from_crew(office: BrowserTab, handle: Str, name: Str) {
+  office.visit("/people")
+  office.click("Manage {handle}@example.com")
+  office.click("Rename")
+  office.type("Name", name)
+  office.click("Save")
+}
+
+pub fn bylines(tab: BrowserTab) -> List<Text> {
+  tab.visit("/history")
+  tab.texts(css(".what > small"))
+}
