@@ -8,7 +8,7 @@ import ../share/matching
 import ../share/rule { Wording }
 import ./lists
 import ./main { play }
-import ./scenes/requests { add_choices, approve_newest, make_today, propose, publish }
+import ./scenes/requests { add_choices, approve_newest, propose, publish }
 import ./scenes/screens { sign, sign_for }
 import ./scenes/stadium { bus, car, concert, depot, game, gold, media, north, set_up_book, south }
 import ./scenes/users { attendant, leader, signed_in }
@@ -65,17 +65,6 @@ test "an open screen changes when a draft is approved, and not before" {
     expect sign(tab) == "Send them to North"
     approve_newest(sam)
     expect becomes_true(2s, () => sign(tab) == "Send them to Depot")
-  })
-}
-
-test "with no signal the screen still answers, and says that it's behind" {
-  play(() => {
-    _ = set_up_book()
-    tab = attendant("ada").open_tab("/")
-    tab.set_network(:offline)
-    wait(1m)
-    expect sign_for(tab, ["Game", "Gold", "Car"]) == "Send them to North"
-    expect tab.is_visible("No signal. Rules as of 9:00 AM")
   })
 }
 
@@ -188,33 +177,5 @@ test "an attendant gets back from the rules by Look up" {
     tab.click("Look up")
     expect sign_for(tab, ["Game", "Gold", "Car"]) == "Send them to North"
     expect tab.texts(css("nav [aria-current=page]")) == ["Look up"]
-  })
-}
-
-test "with no signal an attendant gets back from the rules, and still gets an answer" {
-  play(() => {
-    _ = set_up_book()
-    tab = attendant("ada").open_tab("/")
-    tab.set_network(:offline)
-    tab.click("Rules")
-    wait(1m)
-    tab.click("Look up")
-    wait(1m)
-    expect sign_for(tab, ["Game", "Gold", "Car"]) == "Send them to North"
-  })
-}
-
-test "wherever the signal goes, and wherever an attendant goes next, Look up still answers" {
-  (first, next) = (each("/", "/rules", "/account"), each("Look up", "Rules", "Your account"))
-  play(() => {
-    make_today(set_up_book(), game)
-    tab = attendant("ada").open_tab(first)
-    tab.set_network(:offline)
-    if next == "Your account" { tab.click("Account") }
-    tab.click(next)
-    wait(1m)
-    tab.click("Look up")
-    wait(1s)
-    expect sign_for(tab, ["Gold", "Car"]) == "Send them to North"
   })
 }

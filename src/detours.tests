@@ -1,16 +1,18 @@
 // What attendants are told when a lot is full. Times are by Sam's clock.
 import calls { Edit }
-import test_server
 import test_tabs { css }
-import server/scenarios { becomes_true, kill, start, wait }
+import server/scenarios { kill, start, wait }
 import ../share/choice { Label }
 import ./lists
 import ./main { play }
 import ./marks
-import ./scenes/arena { entry_count, fill_lot_a, football, garage, lot_a, overflow, oversize, set_up_night, to_garage, to_lot_a, with_buses_to }
+import ./scenes/arena {
+  entry_count, fill_lot_a, football, garage, lot_a, overflow, oversize, set_up_night, to_garage,
+  to_lot_a, with_buses_to,
+}
 import ./scenes/phones { adas_phone, wait_until }
 import ./scenes/requests { closing_time, make_today, mark_full, remove_choice, reopen_lot, to }
-import ./scenes/screens { comes_to_say, sign, sign_for, signal_line }
+import ./scenes/screens { comes_to_say, sign, sign_for }
 
 with scenarios, test_tabs
 
@@ -95,39 +97,6 @@ test "a mark lasts through a restart and with no signal, and ends at Sam's 4 a.m
     expect crew.sam.send(Server.marks.standings()).all(it => it.mark is none)
     expect entry_count(crew) == 5
     remove_choice(crew.sam, garage)
-  })
-}
-
-test "with no signal Look up opens from another screen with its marks, whatever today's event is" {
-  play(() => {
-    sam = set_up_night().sam
-    phone = adas_phone()
-    phone.visit("/account")
-    fill_lot_a(sam)
-    make_today(sam, none)
-    wait(5s)
-    phone.set_network(:offline)
-    phone.click("Look up")
-    wait(1m)
-    expect sign_for(phone, ["Football", "Suite", "Car"]) == to_garage
-  })
-}
-
-test "a page that can't hear of marks says how old its rules are" {
-  play(() => {
-    sam = set_up_night().sam
-    phone = adas_phone()
-    _ = sign_for(phone, ["Suite", "Car"])
-    phone.hide()
-    wait(1h, jumps: 1)
-    fill_lot_a(sam)
-    phone.set_network(:lost_reply(test_server.every_time), only: "/_calls/")
-    phone.show()
-    wait(3s)
-    expect signal_line(phone) == "No signal. Rules as of 6:00 PM"
-    phone.set_network(:ok)
-    expect becomes_true(1m, () => phone.count(css(".no-signal")) == 0)
-    expect sign(phone) == to_garage
   })
 }
 

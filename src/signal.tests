@@ -1,4 +1,4 @@
-// What a page says when it has lost the server. Times are by Ada's clock.
+// What a page does and says when it has lost the server. Times are by Ada's clock.
 import calls { Edit }
 import test_server
 import test_tabs { BrowserTab, css }
@@ -7,10 +7,14 @@ import server/scenarios { becomes_true, consistently, kill, start, wait }
 import ../share/rule { Wording }
 import ./drafts { Writing }
 import ./main { play }
-import ./scenes/arena { Crew, lot_c, overflow, season, set_up_arena }
+import ./scenes/arena {
+  Crew, fill_lot_a, lot_c, overflow, season, set_up_arena, set_up_night, to_garage,
+}
 import ./scenes/phones { adas_phone, wait_until }
-import ./scenes/requests { add_choices, approve_newest }
+import ./scenes/requests { add_choices, approve_newest, make_today }
 import ./scenes/screens { sign, sign_for, signal_line }
+import ./scenes/stadium { set_up_book }
+import ./scenes/users { attendant }
 
 with scenarios, test_tabs
 
@@ -137,6 +141,24 @@ test "a phone that wakes with a signal too weak for any reply soon says how old 
   })
 }
 
+test "a page that can't hear of marks says how old its rules are" {
+  play(() => {
+    sam = set_up_night().sam
+    phone = adas_phone()
+    _ = sign_for(phone, ["Suite", "Car"])
+    phone.hide()
+    wait(1h, jumps: 1)
+    fill_lot_a(sam)
+    phone.set_network(:lost_reply(test_server.every_time), only: "/_calls/")
+    phone.show()
+    wait(3s)
+    expect signal_line(phone) == "No signal. Rules as of 6:00 PM"
+    phone.set_network(:ok)
+    expect becomes_true(1m, () => phone.count(css(".no-signal")) == 0)
+    expect sign(phone) == to_garage
+  })
+}
+
 // Counts the links and buttons that lie under a notice, apart from a notice's own.
 fn covered_controls(tab: BrowserTab) -> Int {
   notice = ".no-signal, #notices, [role=alert], [role=status]"
@@ -208,4 +230,60 @@ fn line_for(at: Moment) -> Text {
   is_today = clock.format("%F", at) == clock.format("%F", Clock.now())
   pattern = if is_today { "%-I:%M %p" } else { "%b %-d, %Y, %-I:%M %p" }
   "No signal. Rules as of {clock.format(pattern, at)}"
+}
+
+// ## Look up goes on answering
+
+test "with no signal the screen still answers, and says that it's behind" {
+  play(() => {
+    _ = set_up_book()
+    tab = attendant("ada").open_tab("/")
+    tab.set_network(:offline)
+    wait(1m)
+    expect sign_for(tab, ["Game", "Gold", "Car"]) == "Send them to North"
+    expect tab.is_visible("No signal. Rules as of 9:00 AM")
+  })
+}
+
+test "with no signal an attendant gets back from the rules, and still gets an answer" {
+  play(() => {
+    _ = set_up_book()
+    tab = attendant("ada").open_tab("/")
+    tab.set_network(:offline)
+    tab.click("Rules")
+    wait(1m)
+    tab.click("Look up")
+    wait(1m)
+    expect sign_for(tab, ["Game", "Gold", "Car"]) == "Send them to North"
+  })
+}
+
+test "wherever the signal goes, and wherever an attendant goes next, Look up still answers" {
+  (first, next) = (each("/", "/rules", "/account"), each("Look up", "Rules", "Your account"))
+  play(() => {
+    make_today(set_up_book(), stadium.game)
+    tab = attendant("ada").open_tab(first)
+    tab.set_network(:offline)
+    if next == "Your account" { tab.click("Account") }
+    tab.click(next)
+    wait(1m)
+    tab.click("Look up")
+    wait(1s)
+    expect sign_for(tab, ["Gold", "Car"]) == "Send them to North"
+  })
+}
+
+test "with no signal Look up opens from another screen with its marks, whatever today's event is" {
+  play(() => {
+    sam = set_up_night().sam
+    phone = adas_phone()
+    phone.visit("/account")
+    fill_lot_a(sam)
+    make_today(sam, none)
+    wait(5s)
+    phone.set_network(:offline)
+    phone.click("Look up")
+    wait(1m)
+    expect sign_for(phone, ["Football", "Suite", "Car"]) == to_garage
+  })
 }
