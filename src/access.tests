@@ -8,7 +8,10 @@ import ./drafts { Writing }
 import ./main { play }
 import ./people
 import ./review
-import ./scenes/requests { add_choices, approve_newest, harms_of, make_today, mark_full, propose, publish, put_back, reopen_lot, seen_by, to }
+import ./scenes/requests {
+  add_choices, approve_newest, harms_of, make_today, mark_full, propose, publish, put_back,
+  reopen_lot, seen_by, to,
+}
 import ./scenes/stadium { car, game, north, set_up_lists, south }
 import ./scenes/users { invited, signed_in }
 

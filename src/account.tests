@@ -1,7 +1,9 @@
 // Signing in, and a user's own account.
-import test_tabs { open_tab }
-import server/scenarios { Reply, anonymous, checkpoint }
+import test_tabs { css, open_tab }
+import server/scenarios { Reply, anonymous, checkpoint, wait }
 import ./main { play }
+import ./people
+import ./scenes/arena { set_up_arena }
 import ./scenes/users { attendant, mailed_code, sign_in_by_form, signed_in }
 
 fn post_join(name: Str, code: Text?) -> Reply {
@@ -39,5 +41,21 @@ test "nobody joins without the code that was mailed to their address" with scena
     refusal = if anyone_may_join { "That code is wrong" } else { "You need an invitation" }
     expect post_join("bo", code).contains(refusal)
     expect anonymous().send(Server.account.sign_in("bo@example.com", "a-password")) fails _
+  })
+}
+
+test "a visitor is offered no account, and is refused one" with scenarios, test_tabs {
+  play(() => {
+    sam = set_up_arena().sam
+    (crew, tab, since) = (sam.send(Server.people.list()), open_tab("/"), checkpoint())
+    expect tab.is_visible("New to the crew? Ask your supervisor for an invitation.")
+    expect tab.texts(css("main :is(a, button)")) == ["Sign in", "Forgot your password?"]
+
+    joining = Server.account.join("Cy", "cy@example.com", "a-password", each(none, some("123456")))
+    expect anonymous().send(joining) fails e
+      and (e.kind, e.message) == (:forbidden, "You need an invitation to join.")
+    wait(1m)
+    expect since.outgoing_calls("MAIL").is_empty() and sam.send(Server.people.list()) == crew
+    expect anonymous().send(Server.account.sign_in("cy@example.com", "a-password")) fails _
   })
 }

@@ -9,7 +9,10 @@ import ./drafts { Writing }
 import ./lists
 import ./main { play }
 import ./review
-import ./scenes/arena { Crew, bus, car, concert, day, entry_count, football, garage, lot_a, overflow, oversize, season, set_up_arena, suite, to_lot_a }
+import ./scenes/arena {
+  Crew, bus, car, concert, day, entry_count, football, garage, lot_a, overflow, oversize, season,
+  set_up_arena, suite, to_lot_a,
+}
 import ./scenes/phones { adas_phone, phone_of }
 import ./scenes/requests { add_choices, harms_of, mark_full, propose, to }
 import ./scenes/screens { comes_to_say, sign_for }

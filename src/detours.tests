@@ -2,13 +2,13 @@
 import calls { Edit }
 import test_tabs { css }
 import server/scenarios { kill, start, wait }
-import ../share/choice { Label }
+import ../share/choice { Color, Label }
 import ./lists
 import ./main { play }
 import ./marks
 import ./scenes/arena {
-  entry_count, fill_lot_a, football, garage, lot_a, overflow, oversize, set_up_night, to_garage,
-  to_lot_a, with_buses_to,
+  entry_count, fill_lot_a, football, garage, lot_a, overflow, oversize, set_up_arena, set_up_night,
+  to_garage, to_lot_a, with_buses_to,
 }
 import ./scenes/phones { adas_phone, wait_until }
 import ./scenes/requests { closing_time, make_today, mark_full, remove_choice, reopen_lot, to }
@@ -50,6 +50,24 @@ test "each full lot passes a driver on, until one has no replacement" {
     _ = sign_for(phone, ["Car"])
     reopen_lot(sam, garage)
     expect comes_to_say(phone, to_garage)
+  })
+}
+
+test "the sign has the color of the lot that a driver ends up in, or else black" {
+  play(() => {
+    crew = set_up_arena()
+    for (lot, name, color) in [(lot_a, "Lot A", Color.red), (garage, "Garage", Color.blue)] {
+      _ = crew.sam.send(Server.lists.relabel(lot, Edit.of(Label { name }, Label { name, color })))
+    }
+
+    phone = adas_phone()
+    expect sign_for(phone, ["Football", "Suite", "Car"]) == to_lot_a
+    expect phone.is_visible(css(".sign.paint-red"))
+    mark_full(crew.sam, lot_a, to(garage, note: "Level 2"))
+    expect comes_to_say(phone, to_garage) and phone.is_visible(css(".sign.paint-blue"))
+    mark_full(crew.sam, garage, to(overflow))
+    expect comes_to_say(phone, "Lot A and Garage are full. Send them to Overflow")
+    expect phone.is_visible(css(".sign.paint-black")) and entry_count(crew) == 5
   })
 }
 

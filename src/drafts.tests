@@ -6,8 +6,9 @@ import ./answers
 import ./lists
 import ./main { play }
 import ./review
-import ./scenes/arena { set_up_night }
-import ./scenes/requests { add_choices, propose, seen_by }
+import ./scenes/arena { entry_count, set_up_arena, set_up_night }
+import ./scenes/requests { add_choices, approve_newest, newest_draft, propose, seen_by }
+import ./scenes/screens { sign_for }
 import ./scenes/stadium { bus, concert, depot, game, gold, media, north, set_up_book, south }
 import ./scenes/users { attendant, leader }
 
@@ -239,6 +240,25 @@ test "a leader drafts a change to one rule, and asks to retire another" {
 
     tab.visit("/rules/1/change")
     expect tab.has_text(css(".alert"), "an open draft by lee")
+  })
+}
+
+test "a draft that retires a rule can't be edited, and is the rule's one draft until it's approved" {
+  play(() => {
+    crew = set_up_arena()
+    third = crew.lee.send(Server.drafts.workbook()).rule(3) else never
+    crew.lee.send(Server.drafts.retire(Seen.of(third), ""))
+    own = crew.lee.open_tab("/drafts/{newest_draft(crew.lee).proposal.id}")
+    expect own.is_visible("This draft can't be edited")
+
+    office = crew.sam.open_tab("/rules")
+    office.click("Change rule 3")
+    expect office.texts(css("main .alert"))
+      == ["This rule has an open draft by Lee, and can only have one at a time."]
+    approve_newest(crew.sue)
+    expect becomes_true(5s, () => office.is_visible("Rule 3 isn't in the book"))
+    expect entry_count(crew) == 4
+    expect sign_for(crew.ada.open_tab("/"), ["Concert", "Season", "Car"]) == "Send them to Lot C"
   })
 }
 

@@ -6,9 +6,14 @@ import ../share/choice { Label }
 import ./lists
 import ./main { play }
 import ./marks
-import ./scenes/arena { Crew, bus, entry_count, fill_lot_a, garage, lot_a, lot_c, overflow, oversize, set_up_arena, set_up_full_lot, to_garage, to_lot_a, with_buses_to }
+import ./scenes/arena {
+  Crew, bus, entry_count, fill_lot_a, garage, lot_a, lot_c, overflow, oversize, set_up_arena,
+  set_up_full_lot, to_garage, to_lot_a, with_buses_to,
+}
 import ./scenes/phones { adas_phone, lots_on, wait_until }
-import ./scenes/requests { closing_time, last_mark_of, last_plan_of, mark_full, put_back, remove_choice, reopen_lot, to }
+import ./scenes/requests {
+  closing_time, last_mark_of, last_plan_of, mark_full, put_back, remove_choice, reopen_lot, to,
+}
 import ./scenes/screens { comes_to_say, lot_rows, sign_for }
 
 with scenarios, test_tabs

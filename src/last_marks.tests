@@ -4,9 +4,15 @@ import server/scenarios { TestClient, kill, start, wait }
 import ../share/mark { Plan }
 import ./main { play }
 import ./marks { LastMark }
-import ./scenes/arena { bus, car, entry_count, fill_lot_a, garage, lot_a, lot_c, overflow, oversize, set_up_full_lot, with_buses_to }
+import ./scenes/arena {
+  bus, car, entry_count, fill_lot_a, garage, lot_a, lot_c, overflow, oversize, set_up_full_lot,
+  with_buses_to,
+}
 import ./scenes/phones { wait_until }
-import ./scenes/requests { closing_time, last_mark_of, last_plan_of, mark_full, put_back, remove_choice, reopen_lot, standing_of, to }
+import ./scenes/requests {
+  closing_time, last_mark_of, last_plan_of, mark_full, put_back, remove_choice, reopen_lot,
+  standing_of, to,
+}
 
 with scenarios
 

@@ -4,7 +4,10 @@ import time
 import server/scenarios { wait }
 import ./main { play }
 import ./marks
-import ./scenes/arena { entry_count, fill_lot_a, garage, lot_a, lot_c, overflow, oversize, set_up_night, to_garage, with_buses_to }
+import ./scenes/arena {
+  entry_count, fill_lot_a, garage, lot_a, lot_c, overflow, oversize, set_up_night, to_garage,
+  with_buses_to,
+}
 import ./scenes/phones { adas_phone, lots_on, wait_until }
 import ./scenes/requests { closing_time, mark_full, to }
 import ./scenes/screens { comes_to_say, lot_rows, mark_by_form, sign_for }

@@ -4,7 +4,10 @@ import server/scenarios { TestClient, wait }
 import ../share/choice { Label }
 import ./lists
 import ./main { play }
-import ./scenes/arena { car, entry_count, fill_lot_a, garage, lot_a, lot_c, overflow, oversize, set_up_night, suite, with_buses_to }
+import ./scenes/arena {
+  car, entry_count, fill_lot_a, garage, lot_a, lot_c, overflow, oversize, set_up_night, suite,
+  with_buses_to,
+}
 import ./scenes/phones { wait_until }
 import ./scenes/requests { closing_time, mark_full, remove_choice, reopen_lot, standing_of, to }
 import ./scenes/screens { texts_with_times }

@@ -5,7 +5,9 @@ import server/scenarios { TestClient, wait }
 import ../share/mark { Plan, Replacement }
 import ./main { play }
 import ./marks
-import ./scenes/arena { bus, car, entry_count, garage, lot_a, lot_c, overflow, set_up_full_lot, set_up_night }
+import ./scenes/arena {
+  bus, car, entry_count, garage, lot_a, lot_c, overflow, set_up_full_lot, set_up_night,
+}
 import ./scenes/requests { closing_time, last_mark_of, last_plan_of, reopen_lot, standing_of, to }
 
 with scenarios

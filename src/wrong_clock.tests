@@ -1,15 +1,20 @@
-// When marks and today's event end, if a phone's clock is wrong. Times are the true ones, in New
-// York.
+// When things end, if a phone's clock is wrong. Times are the true ones, in New York.
 import test_server
 import test_tabs { BrowserTab, css }
 import tzdata
 import server/scenarios { wait }
 import ./main { play }
 import ./marks
-import ./scenes/arena { Crew, fill_lot_a, football, lot_a, set_up_arena, set_up_night, to_garage, to_lot_a }
-import ./scenes/phones { Place, QuarterHours, adas_phone, lots_on, phone_of, pocket_for, wait_until, with_clock_ahead }
-import ./scenes/requests { closing_time, make_today }
-import ./scenes/screens { announce_on, lot_rows, mark_by_form, picked_event, sign, sign_for }
+import ./scenes/arena {
+  Crew, fill_lot_a, football, garage, lot_a, set_up_arena, set_up_night, to_garage, to_lot_a,
+}
+import ./scenes/phones {
+  Place, QuarterHours, adas_phone, lots_on, phone_of, pocket_for, wait_until, with_clock_ahead,
+}
+import ./scenes/requests { closing_time, make_today, mark_full, to }
+import ./scenes/screens {
+  announce_on, lot_rows, mark_by_form, picked_event, sign, sign_for, texts_with_times,
+}
 import ./scenes/users { signed_in }
 import ./today
 
@@ -120,6 +125,69 @@ test "a phone whose clock is fast doesn't end a mark early, with or without a si
       expect sign_for(phone, ["Suite", "Car"]) == to_garage
       phone.set_network(:offline)
       expect sign_for(phone, ["Bus"]) == "Lot A is full. Send them to Oversize"
+    })
+  })
+}
+
+// A clock that's put forward looks to the page just as a sleep does.
+test "a page that may have slept past 4 a.m. gives no event until it has heard the time" {
+  is_hidden = each(false, true)
+  play(() => {
+    _ = set_up_small_hours()
+    phone = adas_phone()
+    expect sign_for(phone, ["Suite"]) == "" and picked_event(phone) == "Football"
+    if is_hidden {
+      phone.set_network(:late_reply(500ms), only: clock_query)
+      phone.hide()
+    }
+
+    with_clock_ahead("ada", 3h, () => {
+      if is_hidden { phone.show() } else { phone.click("Car") }
+      expect picked_event(phone) == ""
+      phone.set_network(:ok)
+      pocket_for(phone, 5s)
+      expect picked_event(phone) == "Football" and sign_for(phone, ["Car"]) == to_garage
+    })
+  })
+}
+
+test "on a slow phone with no signal, the event and a mark from Chicago each end on time" {
+  set_time_limit(2m)
+  play(() => {
+    _ = set_up_arena()
+    wait_until(18, 0)
+    _ = announce_on(phone_of("sam"), "Football")
+    sues = lots_on("sue", zone: "America/Chicago")
+    mark_by_form(sues, "Lot A", "Garage")
+    sues.close()
+    with_clock_ahead("ada", -3h, () => {
+      phone = adas_phone()
+      expect texts_with_times(phone, ".today") == ["Today: Football, until Mar 2, 2027, 1:00 AM"]
+      _ = sign_for(phone, ["Suite", "Car"])
+      phone.set_network(:offline)
+      pocket_for(phone, 9h + 55m)
+      expect sign(phone) == "Lot A is full. Send them to Garage"
+      pocket_for(phone, 6m)
+      expect (picked_event(phone), sign(phone)) == ("", "")
+      expect sign_for(phone, ["Football"]) == "Lot A is full. Send them to Garage"
+      pocket_for(phone, 1h)
+      expect sign(phone) == to_lot_a
+    })
+  })
+}
+
+test "on a fast phone an own pick ends at that phone's 4 a.m., and a mark doesn't" {
+  play(() => {
+    sam = set_up_arena().sam
+    wait_until(18, 0)
+    mark_full(sam, lot_a, to(garage))
+    wait_until(23, 0)
+    with_clock_ahead("ada", 3h, () => {
+      phone = adas_phone()
+      expect sign_for(phone, ["Concert", "Suite", "Car"]) == "Lot A is full. Send them to Garage"
+      pocket_for(phone, 2h + 1m)
+      expect (picked_event(phone), sign(phone)) == ("", "")
+      expect sign_for(phone, ["Concert"]) == "Lot A is full. Send them to Garage"
     })
   })
 }
