@@ -1,14 +1,10 @@
 // Signing in, and a user's own account.
 import test_tabs { css, open_tab }
-import server/scenarios { Reply, anonymous, checkpoint, wait }
+import server/scenarios { anonymous, checkpoint, wait }
 import ./main { play }
 import ./people
 import ./scenes/arena { set_up_arena }
-import ./scenes/users { attendant, mailed_code, sign_in_by_form, signed_in }
-
-fn post_join(name: Str, code: Text?) -> Reply {
-  anonymous().post_call(Server.account.join(name, "{name}@example.com", "a-password", code))
-}
+import ./scenes/users { attendant, sign_in_by_form, signed_in }
 
 test "signing in takes the right password, which its owner can change" with scenarios, test_tabs {
   play(() => {
@@ -33,17 +29,6 @@ test "the first supervisor gives their name" with scenarios, test_tabs {
   })
 }
 
-test "nobody joins without the code that was mailed to their address" with scenarios {
-  play(() => {
-    since = checkpoint()
-    _ = post_join("ann", none)
-    code = if anyone_may_join { mailed_code("ann", since) } else { "" }
-    refusal = if anyone_may_join { "That code is wrong" } else { "You need an invitation" }
-    expect post_join("bo", code).contains(refusal)
-    expect anonymous().send(Server.account.sign_in("bo@example.com", "a-password")) fails _
-  })
-}
-
 test "a visitor is offered no account, and is refused one" with scenarios, test_tabs {
   play(() => {
     sam = set_up_arena().sam
@@ -54,6 +39,8 @@ test "a visitor is offered no account, and is refused one" with scenarios, test_
     joining = Server.account.join("Cy", "cy@example.com", "a-password", each(none, some("123456")))
     expect anonymous().send(joining) fails e
       and (e.kind, e.message) == (:forbidden, "You need an invitation to join.")
+    by_hand = `{"name":"Cy","email":"cy@example.com","password":"a-password"}`
+    expect anonymous().post("/_calls/account/join", by_hand).contains("You need an invitation")
     wait(1m)
     expect since.outgoing_calls("MAIL").is_empty() and sam.send(Server.people.list()) == crew
     expect anonymous().send(Server.account.sign_in("cy@example.com", "a-password")) fails _
