@@ -1,4 +1,5 @@
-// What the server saves, and the rules that every change has to follow.
+// What the server saves, and the rules that every change has to follow. Each subject has a file in
+// state/.
 import unicode
 import server/members
 import server/private_rows { Private }
@@ -11,133 +12,7 @@ import ../share/mark { Mark, OwnPhrase, Plan, PlanPhrase, Replacement, Replaceme
 import ../share/rule { Note, Wording }
 import ./roles { Role }
 
-pub type UserName = Text
-  where not it.is_blank() and it.char_count() <= 100, "Enter a name of up to 100 characters."
-
-// `earliest` is the oldest name on record. It stands in for the names that an approval lacks.
-pub data SavedName { current: UserName, earliest: UserName }
-
-pub SavedName is store.Row {
-  version = 2
-  fn upgrade(take old: UserName) -> SavedName { SavedName(old) }
-}
-
-pub fn SavedName.new(name: UserName) -> SavedName { SavedName { current: name, earliest: name } }
-
-// A list is shown in the order of `position`.
-pub data SavedChoice { kind: Kind, label: Label, position: Int }
-
-pub data ChoiceIndexes { name: store.Index<(Text, Text)> }
-
-pub ChoiceIndexes is store.Indexes<Int, SavedChoice> {
-  fn add_keys(edit self, _id: Int, saved: SavedChoice) {
-    @name.add_unique((saved.kind.name, unicode.name_key(saved.label.name)))
-  }
-}
-
-// A retired rule has no wording. Its row stays, so that its number is never used again. `draft_id`
-// is the draft that was last approved for it.
-pub data SavedRule { wording: Wording?, draft_id: Text }
-
-pub data RuleIndexes { choice: store.Index<Int> }
-
-pub RuleIndexes is store.Indexes<Int, SavedRule> {
-  fn add_keys(edit self, _number: Int, saved: SavedRule) {
-    wording = saved.wording else return
-    if wording.pass is some(id) { @choice.add(id) }
-    if wording.vehicle is some(id) { @choice.add(id) }
-    if wording.event is some(id) { @choice.add(id) }
-    @choice.add(wording.lot)
-  }
-}
-
-pub type Feedback = Text
-  where not it.is_blank() and it.char_count() <= 200, "Say what's wrong, in up to 200 characters."
-
-// A draft that isn't waiting has been sent back. `revision` goes up whenever the draft changes.
-pub data SavedDraft {
-  change: Change,
-  reason: Note,
-  sent_at: Moment,
-  is_waiting: Bool = true,
-  feedback: Feedback? = none,
-  revision: Int = 1,
-}
-
-pub data DraftIndexes { rule: store.Index<Int> }
-
-pub DraftIndexes is store.Indexes<Text, Private<SavedDraft>> {
-  fn add_keys(edit self, _id: Text, stored: Private<SavedDraft>) {
-    if stored.read_for_index(@rule).change.number() is some(number) { @rule.add_unique(number) }
-  }
-}
-
-// It keeps the names of its choices and its people, since they may be changed later. One that an
-// earlier release saved has only its people's ids.
-pub data Approval {
-  number: Int,
-  before: Phrase?,
-  after: Phrase?,
-  reason: Text,
-  author_id: Text,
-  author_name: Text? = none,
-  approver_id: Text,
-  approver_name: Text? = none,
-  approved_at: Moment,
-}
-
-pub type Renamed = person(id: Text) | choice(id: Int, kind: Kind)
-
-// `renamer_name` is the one that they had just before.
-pub data Rename {
-  what: Renamed,
-  old_name: Text,
-  new_name: Text,
-  renamer_id: Text,
-  renamer_name: Text,
-  renamed_at: Moment,
-}
-
-// A lot that's marked has no `before`, and one that's reopened has no `after`.
-pub data Marking {
-  lot_id: Int,
-  lot: Label,
-  before: PlanPhrase?,
-  after: PlanPhrase?,
-  marker_id: Text,
-  marker_name: Text,
-  marked_at: Moment,
-}
-
-pub type Deed = approval(Approval) | rename(Rename) | marking(Marking)
-
-// `position` counts up, since two entries may have the same time. It's 0 in all those that an
-// earlier release saved, which go by their times.
-pub data SavedEntry { position: Int, deed: Deed }
-
-pub SavedEntry is store.Row {
-  version = 2
-  fn upgrade(take old: Approval) -> SavedEntry { SavedEntry { position: 0, deed: :approval(old) } }
-}
-
-pub fn SavedEntry.made_at(self) -> Moment {
-  match @deed {
-    :approval(approval) => approval.approved_at
-    :rename(rename) => rename.renamed_at
-    :marking(marking) => marking.marked_at
-  }
-}
-
-pub data EntryIndexes { order: store.Index<(Int, Moment)>, lot: store.Index<Int> }
-
-pub EntryIndexes is store.Indexes<Text, SavedEntry> {
-  fn add_keys(edit self, _id: Text, entry: SavedEntry) {
-    @order.add((entry.position, entry.made_at()))
-    if entry.deed is :marking(marking) { @lot.add(marking.lot_id) }
-  }
-}
-
-pub data Announcement { event: Int, until: Moment }
+part state/book, state/drafts, state/history, state/marks, state/names, state/today
 
 // This is as long as the crew's day can be, on the night that the clocks go back.
 pub const longest_work_day = 25h
@@ -164,199 +39,6 @@ pub type State {
 }
 
 pub State is store.Tables
-
-// This is the only way to change an approved rule, and a claim in main.stet says who may call it.
-// Returns the rule's number.
-pub fn State.publish(edit self, draft_id: Str, asked: Change) -> Int {
-  number = asked.number() else (@approved.size() + 1)
-  saved = SavedRule { wording: asked.wording(), draft_id }
-  if asked is :add(_) { @approved.insert(number, saved) } else { @approved.put(number, saved) }
-  number
-}
-
-pub fn State.name_of(self, user_id: Str) -> Text {
-  // The rules and the mutations both call this, so only this claim would notice a slip in it.
-  claim if @names.row(user_id) is some(saved) { result == saved.current }
-
-  @names.get(user_id)?.current else ""
-}
-
-// Gives someone their name, or a new one. Returns the name that they have now, which stays as it
-// was if `name` only differs by its outer spaces.
-pub fn State.set_name(edit self, tx: saved_state.Tx, user_id: Str, name: UserName) -> UserName {
-  saved = @names.get(user_id) else {
-    @names.insert(user_id, SavedName(name))
-    return name
-  }
-
-  if unicode.trim(name) == unicode.trim(saved.current) { return saved.current }
-  @record_rename(tx, :person(user_id), saved.current, name)
-  @names.put(user_id, SavedName { ..saved, current: name })
-  name
-}
-
-// Call this before the new name is saved.
-pub fn State.record_rename(
-  edit self,
-  tx: saved_state.Tx,
-  what: Renamed,
-  old_name: Str,
-  new_name: Str,
-) {
-  if old_name == new_name { return }
-  rename = Rename {
-    what,
-    old_name,
-    new_name,
-    renamer_id: tx.user_id,
-    renamer_name: @name_of(tx.user_id),
-    renamed_at: tx.now,
-  }
-
-  @record(@next_rename_id(), :rename(rename))
-}
-
-pub fn State.record(edit self, id: Str, deed: Deed) {
-  @history.insert(id, SavedEntry { position: @history.size() + 1, deed })
-}
-
-// The rules find a change's rename by this, so one change can rename only one thing.
-fn State.next_rename_id(self) -> Text { "rename {@history.size() + 1}" }
-
-// ## Full lots
-
-pub fn State.mark_on(self, lot: Int, now: Moment) -> Mark? {
-  // The rules and the mutations both call this, so only this claim would notice a slip in it.
-  claim result == (if @marks.row(lot) is some(it) and now < it.until { some(it) } else { none })
-
-  saved = try @marks.get(lot)
-  if now < saved.until { saved } else { none }
-}
-
-// What the lot's newest mark says, whether it's still on or not. For an open lot, that's its last
-// mark, so nothing has to be saved at the moment that a mark ends.
-pub fn State.last_plan(self, lot: Int) -> Plan? {
-  // The rules and the mutations both call this, so only this claim would notice a slip in it.
-  claim result == (if @marks.row(lot) is some(it) { some(it.plan) } else { @last_plans.row(lot) })
-
-  if @marks.get(lot) is some(saved) { saved.plan } else { @last_plans.get(lot) }
-}
-
-pub fn State.take_mark_off(edit self, lot: Int) {
-  saved = @marks.get(lot) else return
-  @marks.remove(lot)
-  @last_plans.put(lot, saved.plan)
-}
-
-// Call this before a change that an ended mark would get in the way of. Then no such mark can come
-// back if the server's clock is put back.
-pub fn State.drop_ended_marks(edit self, now: Moment) {
-  claim identical(self, State { ..old self, marks: @marks, last_plans: @last_plans })
-  claim every lot: Int { @marks.row(lot) == (old self).mark_on(lot, now) }
-  claim every lot: Int { @last_plan(lot) == (old self).last_plan(lot) }
-
-  for lot in @marks.all().keys() {
-    if @mark_on(lot, now) is none { @take_mark_off(lot) }
-  }
-}
-
-// Call this when a choice is removed, after `drop_ended_marks`.
-pub fn State.trim_last_plans(edit self, choice_id: Int) {
-  claim identical(self, State { ..old self, last_plans: @last_plans })
-  claim every lot: Int {
-    is_what_remains(@last_plans.row(lot), (old self).last_plans.row(lot), lot, choice_id)
-  }
-
-  lots = @last_plans.all().keys()
-  for at, lot in lots {
-    invariant every other: Int {
-      (left, was) = (@last_plans.row(other), (old self).last_plans.row(other))
-      if lots[..at].has(other) {
-        is_what_remains(left, was, other, choice_id)
-      } else {
-        identical(left, was)
-      }
-    }
-
-    plan = @last_plans.get(lot) else never
-    if lot == choice_id or plan.has_replacement(choice_id) {
-      @last_plans.remove(lot)
-    } else if plan.own.has(choice_id) {
-      @last_plans.put(lot, Plan { ..plan, own: plan.own.filter((it, _) => it != choice_id) })
-    }
-  }
-}
-
-// A last mark is forgotten if it names the lot that's removed. Otherwise it loses only the removed
-// vehicle's own replacement.
-pub spec fn is_what_remains(left: Plan?, before: Plan?, lot: Int, removed: Int) -> Bool {
-  was = before else return left is none
-  if lot == removed or mark.sends_to(was, removed) { return left is none }
-  left is some(now) and now.usual == was.usual and every vehicle: Int {
-    now.own.get(vehicle) == (if vehicle == removed { none } else { was.own.get(vehicle) })
-  }
-}
-
-pub fn State.lot_whose_mark_names(self, choice_id: Int) -> Int? {
-  claim (result is none) == (every lot: Int {
-    if @marks.row(lot) is some(it) { lot != choice_id and not it.plan.names(choice_id) }
-  })
-
-  @marks.all().to_list().first_where(((lot, it)) => lot == choice_id or it.plan.names(choice_id))?.0
-}
-
-// Call this before the lot's mark is saved, or with no plan before it's removed.
-pub fn State.record_marking(edit self, tx: saved_state.Tx, lot: Int, plan: Plan?) {
-  was = @mark_on(lot, tx.now)?.plan
-  if was == plan { return }
-  marking = Marking {
-    lot_id: lot,
-    lot: @label_of(lot),
-    before: was.map(it => @plan_phrase(it)),
-    after: plan.map(it => @plan_phrase(it)),
-    marker_id: tx.user_id,
-    marker_name: @name_of(tx.user_id),
-    marked_at: tx.now,
-  }
-
-  @record(@next_marking_id(), :marking(marking))
-}
-
-fn State.next_marking_id(self) -> Text { "marking {@history.size() + 1}" }
-
-fn State.plan_phrase(self, plan: Plan) -> PlanPhrase {
-  // The rules and the mutations both call this, so only these claims would notice a slip in it.
-  claim @reads_as(plan.usual, result.usual) and result.own.size == plan.own.size
-  claim every at in 0..plan.own.size {
-    @choices.row(plan.own.key_at(at))?.label == result.own[at].vehicle
-      and @reads_as(plan.own.value_at(at), result.own[at].replacement)
-  }
-
-  PlanPhrase {
-    usual: @replacement_phrase(plan.usual),
-    own: plan.own.map((vehicle, own) => OwnPhrase {
-      vehicle: @label_of(vehicle),
-      replacement: @replacement_phrase(own),
-    }),
-  }
-}
-
-spec fn State.reads_as(self, replacement: Replacement, phrase: ReplacementPhrase) -> Bool {
-  phrase.note == replacement.note and match replacement.lot {
-    some(id) => @choices.row(id) is some(saved) and phrase.lot == saved.label
-    none => phrase.lot is none
-  }
-}
-
-fn State.replacement_phrase(self, replacement: Replacement) -> ReplacementPhrase {
-  ReplacementPhrase { lot: replacement.lot.map(id => @label_of(id)), note: replacement.note }
-}
-
-pub fn State.label_of(self, choice_id: Int) -> Label {
-  claim @choices.row(choice_id)?.label == result
-
-  @choices.get(choice_id)?.label else panic("a mark only names listed choices")
-}
 
 // ## The store and its rules
 
@@ -606,85 +288,7 @@ pub State is saved_state.Stored {
   }
 }
 
-pub spec fn State.is_valid(self) -> Bool {
-  every number: Int {
-    if @approved.row(number)?.wording is some(wording) { @lists_all_of(wording) }
-  }
-}
-
-pub spec fn State.has_no_circles(self) -> Bool {
-  every lots: List<Int> { not @go_round(lots) }
-}
-
-// Each of these lots has a mark that sends some vehicle to one of them.
-pub spec fn State.go_round(self, lots: [Int]) -> Bool {
-  not lots.is_empty() and every lot in lots {
-    @marks.row(lot) is some(it) and any next in lots { mark.sends_to(it.plan, next) }
-  }
-}
-
 pub proof fn new_state_is_valid() {
   claim State {}.is_valid()
   claim State {}.has_no_circles()
-}
-
-// Only `State.rules` may call this, by the claim in main.stet.
-fn opened(stored: Private<SavedDraft>) -> SavedDraft {
-  stored.read(private_rows.read_as(stored.owner)) else never
-}
-
-fn logs_rename(before: State, after: State, what: Renamed) -> Bool {
-  id = before.next_rename_id()
-  not before.history.has(id)
-    and after.history.get(id)?.deed is some(:rename(it))
-    and it.what == what
-}
-
-fn logs_marking(before: State, after: State, lot: Int) -> Bool {
-  id = before.next_marking_id()
-  not before.history.has(id)
-    and after.history.get(id)?.deed is some(:marking(it))
-    and it.lot_id == lot
-}
-
-fn keeps_last_mark(before: State, after: State, lot: Int, now: Moment) -> Bool {
-  after.mark_on(lot, now) is not none or after.last_plan(lot) == before.last_plan(lot)
-}
-
-fn State.current_name(self, what: Renamed) -> Text? {
-  match what {
-    :person(id) => @names.get(id)?.current
-    :choice(id, kind) => if @choices.get(id) is some(saved) and saved.kind == kind {
-      saved.label.name
-    } else {
-      none
-    }
-  }
-}
-
-// It lists what may differ, so a field that's added later is the author's alone.
-fn is_only_sent_back(was: SavedDraft, now: SavedDraft) -> Bool {
-  was.is_waiting
-    and now.feedback is not none
-    and now
-      == SavedDraft { ..was, is_waiting: false, feedback: now.feedback, revision: now.revision }
-}
-
-pub fn State.lists_all_of(self, wording: Wording) -> Bool {
-  // The invariant and the mutations both call this, so only this claim would notice a slip in it.
-  claim result
-    == ((if wording.pass is some(id) { @choices.row(id)?.kind == :pass })
-      and (if wording.vehicle is some(id) { @choices.row(id)?.kind == :vehicle })
-      and (if wording.event is some(id) { @choices.row(id)?.kind == :event })
-      and @choices.row(wording.lot)?.kind == :lot)
-
-  @is_open_or_listed(wording.pass, :pass)
-    and @is_open_or_listed(wording.vehicle, :vehicle)
-    and @is_open_or_listed(wording.event, :event)
-    and @is_open_or_listed(wording.lot, :lot)
-}
-
-fn State.is_open_or_listed(self, choice_id: Int?, kind: Kind) -> Bool {
-  id = choice_id else return true
-  @choices.get(id)?.kind == kind
 }
