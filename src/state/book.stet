@@ -62,6 +62,56 @@ fn State.is_open_or_listed(self, choice_id: Int?, kind: Kind) -> Bool {
   @choices.get(id)?.kind == kind
 }
 
+// ## Rules
+
+fn check_approved_rules(before: State, after: State, edit tx: saved_state.Tx) {
+  State { approved, drafts, .. } = after
+
+  is_as_drafted = approved.all_changes(before.approved, (number, old_rule, new_rule) => {
+    saved = new_rule else return false
+    stored = before.drafts.get(saved.draft_id) else return false
+    draft = opened(stored)
+    says_that = match draft.change {
+      :add(wording) => old_rule is none and saved.wording == wording
+      :reword(rule) => rule.number == number and saved.wording == rule.wording
+      :retire(retired) => retired == number and saved.wording is none
+    }
+
+    says_that and draft.is_waiting and not drafts.has(saved.draft_id)
+  })
+
+  kept_wording = tx.keeps_rule("a rule changes only as a waiting draft says", is_as_drafted)
+  proved require kept_wording
+
+  stays_retired = approved.all_old_rows(before.approved, saved => saved.wording is not none)
+  tx.guard_rule("a retired rule's number is never used again", stays_retired)
+
+  // A preview gives new rules numbers below zero, and its proof needs those to be free.
+  is_numbered = approved.all_changes(before.approved, (number, _, _) => number >= 1)
+  tx.guard_rule("rules are numbered from 1", is_numbered)
+}
+
+fn check_listed_choices(before: State, after: State, edit checks: saved_state.Checks) {
+  State { choices, approved, .. } = after
+  names_listed_choices = approved.all_new_values(
+    before.approved,
+    saved => saved.wording,
+    said => { after.lists_all_of(said else return true) },
+  )
+  kept_names = checks.keeps_rule("a rule names choices from the right lists", names_listed_choices)
+  proved require kept_names
+
+  keeps_named_choices = choices.all_changes(before.choices, (id, old_choice, new_choice) => {
+    old_choice is none
+      or new_choice?.kind == old_choice?.kind
+      or approved.count_by(it => it.choice, id) == 0
+  })
+
+  kept_choices =
+    checks.keeps_rule("a choice stays listed while a rule names it", keeps_named_choices)
+  proved require kept_choices
+}
+
 pub spec fn State.is_valid(self) -> Bool {
   every number: Int {
     if @approved.row(number)?.wording is some(wording) { @lists_all_of(wording) }

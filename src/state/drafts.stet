@@ -22,6 +22,39 @@ pub DraftIndexes is store.Indexes<Text, Private<SavedDraft>> {
   }
 }
 
+// ## Rules
+
+fn check_drafts(before: State, after: State, edit tx: saved_state.Tx) {
+  State { drafts, history, .. } = after
+  is_supervisor = is_by_supervisor(tx)
+
+  is_by_author = drafts.all_changes(before.drafts, (id, old_draft, new_draft) => {
+    is_own = tx.role >= Role.leader.rank
+      and (old_draft is none or old_draft?.owner == tx.user_id)
+      and (new_draft is none or new_draft?.owner == tx.user_id)
+    if is_own { return true }
+    if not is_supervisor { return false }
+    was = old_draft else return false
+
+    // Someone else's draft is closed by approving it, or once it has been sent back.
+    is_approved = history.get(id)?.deed is some(:approval(_)) and not before.history.has(id)
+    kept = new_draft else return is_approved or not opened(was).is_waiting
+    kept.owner == was.owner and is_only_sent_back(opened(was), opened(kept))
+  })
+
+  kept_authors = tx.keeps_rule("only its author words a draft", is_by_author)
+  proved require kept_authors
+
+  // An approval goes by the revision to notice a new reason, or a change that was changed back.
+  is_counted = drafts.all_changes(before.drafts, (_, old_draft, new_draft) => {
+    (some(was), some(now)) = (old_draft, new_draft) else return true
+    opened(now).revision > opened(was).revision
+  })
+
+  kept_revisions = tx.keeps_rule("a draft's revision goes up whenever it changes", is_counted)
+  proved require kept_revisions
+}
+
 // Only `State.rules` may call this, by the claim in main.stet.
 fn opened(stored: Private<SavedDraft>) -> SavedDraft {
   stored.read(private_rows.read_as(stored.owner)) else never

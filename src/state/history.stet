@@ -143,6 +143,90 @@ fn State.replacement_phrase(self, replacement: Replacement) -> ReplacementPhrase
   ReplacementPhrase { lot: replacement.lot.map(id => @label_of(id)), note: replacement.note }
 }
 
+// ## Rules
+
+fn check_deeds_are_recorded(before: State, after: State, edit tx: saved_state.Tx) {
+  State { names, choices, approved, marks, history, .. } = after
+
+  is_recorded = approved.all_changes(before.approved, (number, _, new_rule) => {
+    saved = new_rule else return false
+    some(:approval(approval)) = history.get(saved.draft_id)?.deed else return false
+    is_new = not before.history.has(saved.draft_id)
+    is_new and approval.number == number and approval.approver_id == tx.user_id
+  })
+
+  kept_record = tx.keeps_rule("every approval is in the history", is_recorded)
+  proved require kept_record
+
+  are_people_logged = names.all_changes(before.names, (id, old_row, new_row) => {
+    (some(was), some(now)) = (old_row, new_row) else return true
+    was.current == now.current or logs_rename(before, after, :person(id))
+  })
+
+  are_choices_logged = choices.all_changes(before.choices, (id, old_row, new_row) => {
+    (some(was), some(now)) = (old_row, new_row) else return true
+    was.label.name == now.label.name or logs_rename(before, after, :choice(id, was.kind))
+  })
+
+  kept_renames =
+    tx.keeps_rule("every rename is in the history", are_people_logged and are_choices_logged)
+  proved require kept_renames
+
+  are_marks_logged = marks.all_changes(before.marks, (lot, _, _) => {
+    before.mark_on(lot, tx.now)?.plan == after.mark_on(lot, tx.now)?.plan
+      or logs_marking(before, after, lot)
+  })
+
+  kept_markings = tx.keeps_rule("every change to a mark is in the history", are_marks_logged)
+  proved require kept_markings
+}
+
+fn check_entries_are_true(before: State, after: State, edit tx: saved_state.Tx) {
+  State { approved, history, .. } = after
+
+  is_history_fixed = history.all_old_rows(before.history, _ => false)
+  kept_history = tx.keeps_rule("the history never changes", is_history_fixed)
+  proved require kept_history
+
+  is_truthful = history.all_changes(before.history, (id, _, new_entry) => {
+    entry = new_entry else return false
+    is_so = match entry.deed {
+      :approval(approval) => {
+        stored = before.drafts.get(id) else return false
+        approved.get(approval.number)?.draft_id == id
+          and approval.author_id == stored.owner
+          and approval.author_name == before.name_of(stored.owner)
+          and approval.approver_name == before.name_of(tx.user_id)
+          and approval.reason == opened(stored).reason
+      }
+      :rename(rename) => {
+        id == before.next_rename_id()
+          and rename.old_name != rename.new_name
+          and rename.old_name == before.current_name(rename.what)
+          and rename.new_name == after.current_name(rename.what)
+          and rename.renamer_id == tx.user_id
+          and rename.renamer_name == before.name_of(tx.user_id)
+      }
+      :marking(marking) => {
+        was = before.mark_on(marking.lot_id, tx.now)?.plan
+        now = after.mark_on(marking.lot_id, tx.now)?.plan
+        id == before.next_marking_id()
+          and was != now
+          and marking.lot == before.label_of(marking.lot_id)
+          and marking.before == was.map(it => before.plan_phrase(it))
+          and marking.after == now.map(it => before.plan_phrase(it))
+          and marking.marker_id == tx.user_id
+          and marking.marker_name == before.name_of(tx.user_id)
+      }
+    }
+
+    is_so and entry.made_at() == tx.now and entry.position == before.history.size() + 1
+  })
+
+  kept_truth = tx.keeps_rule("the history tells only of what was done, as it was", is_truthful)
+  proved require kept_truth
+}
+
 fn logs_rename(before: State, after: State, what: Renamed) -> Bool {
   id = before.next_rename_id()
   not before.history.has(id)

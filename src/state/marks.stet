@@ -81,6 +81,41 @@ pub fn State.lot_whose_mark_names(self, choice_id: Int) -> Int? {
   @marks.all().to_list().first_where(((lot, it)) => lot == choice_id or it.plan.names(choice_id))?.0
 }
 
+// ## Rules
+
+fn check_marks(before: State, after: State, edit tx: saved_state.Tx) {
+  State { choices, marks, last_plans, .. } = after
+
+  keeps_marked_choices = choices.all_changes(before.choices, (id, _, new_choice) => {
+    new_choice is not none or after.lot_whose_mark_names(id) is none
+  })
+
+  kept_marked = tx.keeps_rule("a choice stays listed while a mark names it", keeps_marked_choices)
+  proved require kept_marked
+
+  is_choice_removed = not choices.all_changes(before.choices, (_, _, now) => now is not none)
+  are_old_marks_kept =
+    marks.all_changes(before.marks, (lot, _, _) => keeps_last_mark(before, after, lot, tx.now))
+  are_last_plans_kept = last_plans.all_changes(before.last_plans, (lot, _, _) => {
+    keeps_last_mark(before, after, lot, tx.now)
+  })
+
+  kept_last_marks = tx.keeps_rule(
+    "only a new mark or a removal from a list changes a last mark",
+    (are_old_marks_kept and are_last_plans_kept) or is_choice_removed,
+  )
+  proved require kept_last_marks
+
+  if not tx.skips_proof {
+    proved require if before.has_no_circles() { after.has_no_circles() }
+  }
+
+  end_in_time =
+    marks.all_new_values(before.marks, it => it.until, until => until <= tx.now + longest_work_day)
+  kept_ends = tx.keeps_rule("a mark ends within 25 hours", end_in_time)
+  proved require kept_ends
+}
+
 fn keeps_last_mark(before: State, after: State, lot: Int, now: Moment) -> Bool {
   after.mark_on(lot, now) is not none or after.last_plan(lot) == before.last_plan(lot)
 }

@@ -34,3 +34,25 @@ pub fn State.set_name(edit self, tx: saved_state.Tx, user_id: Str, name: UserNam
   @names.put(user_id, SavedName { ..saved, current: name })
   name
 }
+
+// ## Rules
+
+fn check_names(before: State, after: State, edit tx: saved_state.Tx) {
+  names = after.names
+  is_supervisor = is_by_supervisor(tx)
+
+  only_own_name = names.all_changes(before.names, (member_id, _, _) => member_id == tx.user_id)
+  tx.guard_rule("only a supervisor sets someone else's name", only_own_name or is_supervisor)
+
+  are_names_kept = names.all_old_rows(before.names, _ => false)
+  kept_people = tx.keeps_rule("only a supervisor changes a name", is_supervisor or are_names_kept)
+  proved require kept_people
+
+  are_earliest_names_kept = names.all_changes(before.names, (_, was, now) => {
+    was is none or now is none or now?.earliest == was?.earliest
+  })
+
+  kept_earliest_names =
+    tx.keeps_rule("the earliest name on record never changes", are_earliest_names_kept)
+  proved require kept_earliest_names
+}
