@@ -1,5 +1,6 @@
 // What the server saves, and the rules that every change has to follow. Each subject has a file in
 // state/.
+import json { Json }
 import unicode
 import server/members
 import server/private_rows { Private }

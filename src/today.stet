@@ -3,33 +3,30 @@ import calls { Seen }
 import server/backend { Now, Staff, Tx, User }
 import ./state { Announcement, State, longest_work_day }
 
-pub data Today { event: Int, until: Moment }
-
-export query current(_: User, db: State, now: Now) -> Today? {
+export query current(_: User, db: State, now: Now) -> Announcement? {
   claim succeeds
-    and result
-      == (if db.today is some(it) and now < it.until {
-        some(Today { event: it.event, until: it.until })
-      } else {
-        none
-      })
+    and result == (if db.today is some(it) and now < it.until { some(it) } else { none })
 
   still_on(db, now)
 }
 
-fn still_on(db: State, now: Moment) -> Today? {
+fn still_on(db: State, now: Moment) -> Announcement? {
   announced = try db.today
-  if now >= announced.until { return none }
-  Today { event: announced.event, until: announced.until }
+  if now < announced.until { announced } else { none }
 }
 
 // Passing none takes the announcement down. Otherwise its `until` is the next 4 a.m. by the
 // supervisor's clock, which only their page knows.
-export mutation announce(_: Staff, edit db: State, edit tx: Tx, seen: Seen<Today?>, asked: Today?) {
+// allow(mass-assignment): what was seen is only compared, and both fields of `asked` are checked.
+export mutation announce(
+  _: Staff,
+  edit db: State,
+  edit tx: Tx,
+  seen: Seen<Announcement?>,
+  asked: Announcement?,
+) {
   // An event that's still on is only ended or replaced by someone who has seen it.
-  claim if succeeds and old db.today is some(was) and tx.now < was.until {
-    seen.value == Today { event: was.event, until: was.until }
-  }
+  claim if succeeds and old db.today is some(was) and tx.now < was.until { seen.value == was }
 
   claim if succeeds { db.today?.event == asked?.event }
 
@@ -37,7 +34,7 @@ export mutation announce(_: Staff, edit db: State, edit tx: Tx, seen: Seen<Today
   claim if succeeds and asked is some(it) { db.today?.until == min(it.until, tx.now + 25h) }
 
   seen.check_unchanged(still_on(db, tx.now), message: "Today's event has changed since you saw it.")
-  Today { event, until } = asked else {
+  Announcement { event, until } = asked else {
     db.today = none
     return
   }

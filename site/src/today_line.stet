@@ -3,11 +3,18 @@ import calls { Seen }
 import locale
 import ../../share/book { Book }
 import ../../src/account
-import ../../src/today { Today }
+import ../../src/state { Announcement }
+import ../../src/today
 import ./server_clock { by_device_clock, end_of_work_day }
 
 // `on.follow` asks the screen to drop its own pick, and go by today's event.
-pub view TodayLine(book: Book, announced: Today?, seen: Seen<Today?>, picked: Int?, on.follow) {
+pub view TodayLine(
+  book: Book,
+  announced: Announcement?,
+  seen: Seen<Announcement?>,
+  picked: Int?,
+  on.follow,
+) {
   live me = Server.account.me()
   live may_announce = @me?.may_supervise == true
 
@@ -32,7 +39,7 @@ pub view TodayLine(book: Book, announced: Today?, seen: Seen<Today?>, picked: In
       <button
         class="small"
         on.click={
-          await Server.today.announce(seen, Today { event: id, until: end_of_work_day() })
+          await Server.today.announce(seen, Announcement { event: id, until: end_of_work_day() })
           on.follow()
         }
       >

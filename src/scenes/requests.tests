@@ -14,7 +14,8 @@ import ../drafts { ListedDraft, Proposal, Writing }
 import ../lists
 import ../marks { LastMark, Standing }
 import ../review
-import ../today { Today }
+import ../state { Announcement }
+import ../today
 
 // ## Lists
 
@@ -63,7 +64,7 @@ pub const closing_time = time.parse("2027-03-02T09:00:00Z") else never
 
 pub fn make_today(supervisor: TestClient, event: Int?, until: Moment = closing_time) {
   seen = Seen.of(supervisor.send(Server.today.current()))
-  supervisor.send(Server.today.announce(seen, event.map(id => Today { event: id, until })))
+  supervisor.send(Server.today.announce(seen, event.map(id => Announcement { event: id, until })))
 }
 
 pub fn to(lot: Int?, note: Str = "") -> Plan { Plan { usual: Replacement { lot, note } } }

@@ -3,6 +3,8 @@ part of state
 
 pub data Announcement { event: Int, until: Moment }
 
+pub Announcement is Json  // The whole crew may read all of it, and a supervisor may set all of it.
+
 // ## Rules
 
 fn check_todays_event(before: State, after: State, edit tx: saved_state.Tx) {
