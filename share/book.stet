@@ -1,6 +1,5 @@
 // The answer book: the lists and the approved rules. It's all that an attendant's page knows.
 import ./choice { Choice, Kind, Label, has_distinct_ids }
-import ./mark { OwnPhrase, Plan, PlanPhrase, Replacement, ReplacementPhrase }
 import ./rule { Rule, Wording }
 
 pub data Book { choices: List<Choice>, rules: List<Rule> }
@@ -35,18 +34,4 @@ pub fn Book.phrase(self, wording: Wording) -> Phrase {
     lot: @label(wording.lot),
     note: wording.note,
   }
-}
-
-pub fn Book.plan_phrase(self, plan: Plan) -> PlanPhrase {
-  PlanPhrase {
-    usual: @replacement_phrase(plan.usual),
-    own: plan.own.map((vehicle, own) => OwnPhrase {
-      vehicle: @label(vehicle),
-      replacement: @replacement_phrase(own),
-    }),
-  }
-}
-
-fn Book.replacement_phrase(self, replacement: Replacement) -> ReplacementPhrase {
-  ReplacementPhrase { lot: replacement.lot.map(id => @label(id)), note: replacement.note }
 }

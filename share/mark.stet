@@ -26,6 +26,21 @@ pub data PlanPhrase { usual: ReplacementPhrase, own: List<OwnPhrase> }
 pub data ReplacementPhrase { lot: Label?, note: Text }
 pub data OwnPhrase { vehicle: Label, replacement: ReplacementPhrase }
 
+// `label_of` gives a choice's label by its id.
+pub fn Plan.phrase(self, label_of: fn(Int) -> Label) -> PlanPhrase {
+  PlanPhrase {
+    usual: @usual.phrase(label_of),
+    own: @own.map((vehicle, own) => OwnPhrase {
+      vehicle: label_of(vehicle),
+      replacement: own.phrase(label_of),
+    }),
+  }
+}
+
+fn Replacement.phrase(self, label_of: fn(Int) -> Label) -> ReplacementPhrase {
+  ReplacementPhrase { lot: @lot.map(label_of), note: @note }
+}
+
 pub fn Plan.for_vehicle(self, vehicle: Int) -> Replacement {
   claim result == replacement_for(self, vehicle)
   claim if result.lot is some(lot) { sends_to(self, lot) }

@@ -9,7 +9,7 @@ import server/store
 import ../share/book { Phrase }
 import ../share/change { Change }
 import ../share/choice { Kind, Label }
-import ../share/mark { Mark, OwnPhrase, Plan, PlanPhrase, Replacement, ReplacementPhrase }
+import ../share/mark { Mark, Plan, PlanPhrase, Replacement, ReplacementPhrase }
 import ../share/rule { Note, Wording }
 import ./roles { Role }
 

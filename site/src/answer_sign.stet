@@ -1,10 +1,10 @@
 // The answer for one situation, drawn as a road sign, with the rules behind it.
 import icons { Icon }
 import ../../share/book { Book }
-import ../../share/choice { Color }
+import ../../share/choice { Color, Label }
 import ../../share/mark { Detour, Marks }
 import ../../share/matching { Answer }
-import ../../share/rule { Rule, Situation }
+import ../../share/rule { Note, Rule, Situation }
 import ./full_lots { full_text }
 import ./labels { RuleList }
 
@@ -43,16 +43,7 @@ pub view ExplainedAnswer(
 
 view Sign(book: Book, answer: Answer, advice: Str) {
   match answer.verdict {
-    :go(id) => {
-      lot = book.label(id)
-      <div class="sign paint-{(lot.color else Color.black).name}">
-        <p>"Send them to"</p>
-        <h2>{lot.name}</h2>
-        for winner in answer.deciding if not winner.wording.note.is_blank() {
-          <p>{winner.wording.note}</p>
-        }
-      </div>
-    }
+    :go(id) => <LotSign lot={book.label(id)} notes={answer.deciding.map(it => it.wording.note)}/>
     :conflict => {
       <div class="sign trouble conflict">
         <h2><Icon name={icons.split}/>"Conflict"</h2>
@@ -70,13 +61,7 @@ view Sign(book: Book, answer: Answer, advice: Str) {
 
 view DetourSign(book: Book, detour: Detour, advice: Str) {
   if detour.last.lot is some(id) {
-    lot = book.label(id)
-    <div class="sign paint-{(lot.color else Color.black).name}">
-      <p class="full">{full_text(book, detour.full)}</p>
-      <p>"Send them to"</p>
-      <h2>{lot.name}</h2>
-      if not detour.last.note.is_blank() { <p>{detour.last.note}</p> }
-    </div>
+    <LotSign lot={book.label(id)} notes={[detour.last.note]} full={full_text(book, detour.full)}/>
   } else {
     <div class="sign trouble gap">
       <h2><Icon name={icons.circle_parking_off}/>"No lot"</h2>
@@ -85,4 +70,16 @@ view DetourSign(book: Book, detour: Detour, advice: Str) {
       <p>{advice}</p>
     </div>
   }
+}
+
+// `full` says which full lots the driver is being sent on from.
+view LotSign(lot: Label, notes: List<Note>, full: Text? = none) {
+  <div class="sign paint-{(lot.color else Color.black).name}">
+    if full is some(text) { <p class="full">{text}</p> }
+    <p>"Send them to"</p>
+    <h2>{lot.name}</h2>
+    for at, note in notes key at {
+      if not note.is_blank() { <p>{note}</p> }
+    }
+  </div>
 }

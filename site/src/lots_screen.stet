@@ -126,7 +126,7 @@ view LastMarkOffer(book: Book, last: LastMark) {
   <div class="last-mark">
     <div>
       <small>"Last mark"</small>
-      <PlanText plan={book.plan_phrase(last.plan)}/>
+      <PlanText plan={last.plan.phrase(id => book.label(id))}/>
     </div>
     <button
       aria-label="Mark {@name} full again"

@@ -123,13 +123,7 @@ fn State.plan_phrase(self, plan: Plan) -> PlanPhrase {
       and @reads_as(plan.own.value_at(at), result.own[at].replacement)
   }
 
-  PlanPhrase {
-    usual: @replacement_phrase(plan.usual),
-    own: plan.own.map((vehicle, own) => OwnPhrase {
-      vehicle: @label_of(vehicle),
-      replacement: @replacement_phrase(own),
-    }),
-  }
+  plan.phrase(id => @label_of(id))
 }
 
 spec fn State.reads_as(self, replacement: Replacement, phrase: ReplacementPhrase) -> Bool {
@@ -137,10 +131,6 @@ spec fn State.reads_as(self, replacement: Replacement, phrase: ReplacementPhrase
     some(id) => @choices.row(id) is some(saved) and phrase.lot == saved.label
     none => phrase.lot is none
   }
-}
-
-fn State.replacement_phrase(self, replacement: Replacement) -> ReplacementPhrase {
-  ReplacementPhrase { lot: replacement.lot.map(id => @label_of(id)), note: replacement.note }
 }
 
 // ## Rules
