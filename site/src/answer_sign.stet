@@ -5,8 +5,7 @@ import ../../share/choice { Color, Label }
 import ../../share/mark { Detour, Marks }
 import ../../share/matching { Answer }
 import ../../share/rule { Note, Rule, Situation }
-import ./full_lots { full_text }
-import ./labels { RuleList }
+import ./labels { RuleList, full_text }
 
 // `advice` says what to do about a gap or a conflict, and `extra` is drawn beside each deciding
 // rule. With no `marks` it goes by the rules alone.

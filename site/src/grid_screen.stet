@@ -10,9 +10,10 @@ import ../../share/rule { Situation }
 import ../../src/drafts
 import ../../src/marks
 import ./answer_sign { ExplainedAnswer }
-import ./full_lots { full_text, marks_now }
+import ./endings { marks_now }
 import ./grid_tables { EventGrid, ProblemTable }
 import ./impact_report { situation_text }
+import ./labels { full_text }
 import ./layout { ListsNeeded, Shell }
 
 view GridScreen(edit occasion: Int? = none, edit preview: Bool = false) at "/grid" in Shell {

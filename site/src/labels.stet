@@ -1,5 +1,6 @@
 // How choices, rules and marks are shown, wherever they're named.
 import icons { Icon }
+import locale
 import ../../share/book { Book, Phrase }
 import ../../share/choice { Color, Kind, Label }
 import ../../share/mark { PlanPhrase, ReplacementPhrase }
@@ -99,4 +100,9 @@ view ReplacementText(drivers: Str, replacement: ReplacementPhrase) {
     </strong>
     if not replacement.note.is_blank() { <span class="muted">" “{replacement.note}”"</span> }
   </div>
+}
+
+pub fn full_text(book: Book, lots: [Int]) -> Text {
+  names = lots.map(id => Text(book.label(id).name))
+  "{locale.list(names)} {if lots.size == 1 { "is" } else { "are" }} full."
 }

@@ -2,7 +2,6 @@
 // time when the event was picked, in milliseconds, so that a reload doesn't extend it.
 import calls { Seen }
 import icons { Icon }
-import tab
 import ../../share/book { Book }
 import ../../share/choice { Kind }
 import ../../share/rule { Situation }
@@ -10,12 +9,10 @@ import ../../src/answers
 import ../../src/marks
 import ../../src/today
 import ./answer_sign { ExplainedAnswer }
-import ./full_lots { marks_now }
+import ./endings { event_now, marks_now, work_day_now }
 import ./labels { KindIcon, LabelText }
 import ./layout { ListsNeeded, Shell }
-import ./server_clock { due_at }
 import ./today_line { TodayLine }
-import ./work_day { WorkDay }
 
 view LookupScreen(
   edit pass: Int? = none,
@@ -27,38 +24,36 @@ view LookupScreen(
   live last_heard = await Server.today.current()
   live heard_marks = await Server.marks.current()
   live full = marks_now(@heard_marks)
-
-  // With no signal the page isn't told that today's event is over, so it watches the clock too.
-  var now = Clock.now()
-  live event_end = @last_heard.map(heard => due_at(heard.until))
-  live announced = if @event_end is some(end) and @now < end { @last_heard } else { none }
+  live todays_event = event_now(@last_heard)
+  live announced = @todays_event.still_on
 
   // allow(unchecked-edit): it ends by itself each night, which shouldn't stop the morning's press.
   live seen = Seen.of(@last_heard)
 
   // The attendant only has their own pick while it's from this work day, and isn't today's event.
-  live day = WorkDay.around(@now)
-  live own_pick = if @picked_at is some(ms) and @day?.has_ms(ms) == true { @occasion } else { none }
+  live work_day = work_day_now()
+  live is_pick_recent = @picked_at is some(ms) and @work_day.day?.has_ms(ms) == true
+  live own_pick = if @is_pick_recent { @occasion } else { none }
   live event_id = @book.if_listed(:event, @own_pick) else @announced?.event
   live situation = picked_situation(@book, @pass, @vehicle, @event_id)
 
   fn pick_event(id: Int) {
-    @now = Clock.now()
-    (@occasion, @picked_at) = (id, @now.ms())
+    (@occasion, @picked_at) = (id, Clock.now().ms())
+    look_at_clocks()
   }
 
   fn drop_pick() { (@occasion, @picked_at) = (none, none) }
 
-  task watch_clock {
-    run while tab.visible
-    restart on @pass, @vehicle  // Timers stand still while a device sleeps.
-    restart on @last_heard, server_clock.reading
+  // A tap may be the first sign that the device has slept.
+  fn look_at_clocks() {
+    @todays_event.look_again()
+    @work_day.look_again()
+  }
 
-    loop {
-      @now = Clock.now()
-      ends = [@day?.until, @event_end].filter_map(it => it).filter(end => end > @now)
-      await sleep((ends.map(end => end - @now) + [10s]).min() else never)
-    }
+  task note_tap {
+    restart on @pass, @vehicle
+
+    look_at_clocks()
   }
 
   // A pick that turns out to be today's event then changes and ends with it.

@@ -6,8 +6,8 @@ import ../../share/book { Book }
 import ../../share/mark { Detour, Marks }
 import ../../src/answers
 import ../../src/marks { LastMark, Standing }
-import ./full_lots { full_text, marks_now }
-import ./labels { LabelText, PlanText }
+import ./endings { marks_now }
+import ./labels { LabelText, PlanText, full_text }
 import ./layout { ListsNeeded, Shell }
 import ./mark_editor { MarkEditor }
 import ./server_clock { by_device_clock, end_of_work_day }

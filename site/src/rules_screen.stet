@@ -8,7 +8,7 @@ import ../../share/coverage { Reach }
 import ../../src/account
 import ../../src/answers
 import ../../src/marks
-import ./full_lots { marks_now }
+import ./endings { marks_now }
 import ./labels { Swatch }
 import ./layout { Shell }
 

@@ -1,72 +1,75 @@
-// Marks and today's event end by the server's clock, since this device's may be wrong.
+// What the page knows of the server's clock, since this device's may be wrong. endings.stet says
+// which clock decides what.
+//
+// A device has two clocks of its own. The one that it shows can be changed, and goes on through a
+// sleep. The steady one can't be changed, but may stand still in a sleep.
 import calls
 import tab
 import ../../src/marks
 import ./work_day { WorkDay }
 
-// The server's clock had passed `on_server` when this device's two clocks showed the rest. A reply
-// can only be late, so nothing that goes by this ends early.
-pub data Reading { on_server: Moment, on_device: Moment, steady: MonotonicTime }
+// The server's clock had passed `on_server` when this device's two clocks showed `on_device` and
+// `steady`. A reply can only be late, so nothing that goes by those ends early.
+//
+// `lead` is how far the server's clock is ahead, for the times that people read and set. It's in
+// whole minutes, so that a slow reply isn't taken for a wrong clock.
+pub data Reading { on_server: Moment, on_device: Moment, steady: MonotonicTime, lead: Duration }
 
-fn Reading.new(on_server: Moment) -> Reading {
-  Reading { on_server, on_device: Clock.now(), steady: Clock.monotonic() }
+fn Reading.new(on_server: Moment, lead: Duration) -> Reading {
+  Reading { on_server, on_device: Clock.now(), steady: Clock.monotonic(), lead }
 }
 
 // Until the server has said what time it is, nothing that it has sent has ended.
-pub var reading = Reading(Moment.epoch())
+pub var reading = Reading(Moment.epoch(), 0s)
 
 // The server's clock has reached this, even if the device's has been put forward.
 pub fn server_time() -> Moment { @reading.on_server + (Clock.monotonic() - @reading.steady) }
 
-// When the device's clock shows this, the server's will have reached `on_server`.
-pub fn due_at(on_server: Moment) -> Moment { @reading.on_device + (on_server - @reading.on_server) }
+// It has reached this, unless the device's clock has been changed. The two only differ after a
+// sleep or such a change, until `allow_for_sleep` has settled which it was.
+pub fn server_time_if_slept() -> Moment { @reading.on_server + (Clock.now() - @reading.on_device) }
 
-// How far the server's clock is ahead of this device's, for the times that people read and set.
-// It's in whole minutes, so that a slow reply isn't taken for a wrong clock.
-var server_lead = 0s
+// ## The times that people read and set
 
-pub fn by_device_clock(on_server: Moment) -> Moment { on_server - @server_lead }
+pub fn by_device_clock(on_server: Moment) -> Moment { on_server - @reading.lead }
 
 // A mark or an event that's saved now ends at this device's next 4 a.m.
 pub fn end_of_work_day() -> Moment {
   day = WorkDay.around(Clock.now()) else fail calls.invalid("Set this device's time zone first.")
-  day.until + @server_lead
+  day.until + @reading.lead
 }
 
-fn lead_of(on_server: Moment) -> Duration {
-  1m * (on_server - Clock.now() + 30s).ms().floor_div(1m.ms())
-}
+// ## Taking readings
 
-fn compare_clocks() {
-  // With no signal the last reading stands.
-  on_server = (await Server.marks.clock()) catch _ { return }
-  (@reading, @server_lead) = (Reading(on_server), lead_of(on_server))
-}
+const ask_server_every = 1m
+const look_for_jump_every = 2s
+const wait_for_reply = 3s
 
-// How much further the device's clock has gone than the steady one. That's how long it has slept,
-// or else how far its clock has been changed.
-fn jump() -> Duration {
-  (Clock.now() - @reading.on_device) - (Clock.monotonic() - @reading.steady)
-}
+// A device's two clocks may drift apart by less than this with no sleep or change.
+const smallest_jump = 1s
 
-// `minute` comes with the first screen, so the page has a reading even if it gets no other reply.
+// A lead that's worked out from the server's minute may be wrong by this much.
+const roughness_of_minute = 2m
+
+// This keeps `reading` up to date, in three ways.
 pub helper keep_time(minute: Moment) {
+  // `minute` comes with the first screen, so the page has a reading even if it gets no other reply.
   task hear_minute {
     restart on minute
 
-    if due_at(minute) <= Clock.now() { return }  // The page knows that much already.
-    @reading = Reading(minute)
-
-    // It's too rough to improve a lead that's about right.
-    if not (-2m <= lead_of(minute) - @server_lead <= 2m) { @server_lead = lead_of(minute) }
+    if minute <= server_time_if_slept() { return }  // The page knows that much already.
+    lead = lead_of(minute)
+    was_about_right = -roughness_of_minute <= lead - @reading.lead <= roughness_of_minute
+    @reading = Reading(minute, if was_about_right { @reading.lead } else { lead })
   }
 
-  task check_clock {
+  // Asking gives the exact time.
+  task ask_server {
     run while tab.visible and not Server.session_ended
 
     loop {
-      await compare_clocks()
-      await sleep(1m)
+      await take_reading()
+      await sleep(ask_server_every)
     }
   }
 
@@ -75,16 +78,30 @@ pub helper keep_time(minute: Moment) {
     run while tab.visible
 
     loop {
-      if not (-1s < jump() < 1s) {
+      if not (-smallest_jump < jump() < smallest_jump) {
         if tab.online {
-          check_clock.restart()
-          await sleep(3s)
+          ask_server.restart()
+          await sleep(wait_for_reply)
         }
 
-        @reading = Reading(server_time() + max(jump(), 0s))
+        @reading = Reading(max(server_time(), server_time_if_slept()), @reading.lead)
       }
 
-      await sleep(2s)
+      await sleep(look_for_jump_every)
     }
   }
 }
+
+fn take_reading() {
+  // With no signal the last reading stands.
+  on_server = (await Server.marks.clock()) catch _ { return }
+  @reading = Reading(on_server, lead_of(on_server))
+}
+
+// This is to the nearest minute.
+fn lead_of(on_server: Moment) -> Duration {
+  1m * (on_server - Clock.now() + 1m / 2).ms().floor_div(1m.ms())
+}
+
+// How long the device has slept since the reading, or else how far its clock has been changed.
+fn jump() -> Duration { server_time_if_slept() - server_time() }
