@@ -1,4 +1,5 @@
-// The answer book: the lists and the approved rules. It's all that an attendant's page knows.
+// The answer book: the lists and the approved rules. Marks and today's event are sent beside it, so
+// that what goes by the rules alone can't go by them.
 import ./choice { Choice, Kind, Label, has_distinct_ids }
 import ./rule { Rule, Wording }
 

@@ -124,7 +124,8 @@ pub fn circling_lots(marks: Marks) -> List<Int> {
   }
 }
 
-// ## The ticket's words
+// ## What the claims mean
+// These share no code with what they check, so that one slip can't change both.
 
 spec fn replacement_for(plan: Plan, vehicle: Int) -> Replacement {
   if plan.own.has(vehicle) { plan.own[vehicle] } else { plan.usual }

@@ -1,5 +1,4 @@
-// Marks on the server against a plain model of the ticket's words, and with several supervisors at
-// once.
+// Marks on the server against a plain model of NOTES.md, and with several supervisors at once.
 import tasks
 import server/scenarios { TestClient, wait }
 import ../share/mark { Plan, Replacement }

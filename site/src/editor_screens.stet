@@ -12,7 +12,8 @@ import ./labels { PhraseText }
 import ./layout { Field, ListsNeeded, Shell }
 import ./writing_fields { WritingFields }
 
-// The grid links here with the situation that needs a rule.
+// The grid links here with the situation that needs a rule. `occasion` is its event, as in
+// lookup_screen.stet.
 view NewRuleScreen(
   pass: Int? = none,
   vehicle: Int? = none,

@@ -16,6 +16,7 @@ import ./impact_report { situation_text }
 import ./labels { full_text }
 import ./layout { ListsNeeded, Shell }
 
+// `occasion` is the picked event, as in lookup_screen.stet.
 view GridScreen(edit occasion: Int? = none, edit preview: Bool = false) at "/grid" in Shell {
   live approved = await Server.drafts.workbook()
   live all = await Server.drafts.list()

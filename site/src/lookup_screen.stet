@@ -1,5 +1,9 @@
 // The attendant's screen. The picks are in the address, so they last through a reload. So is the
 // time when the event was picked, in milliseconds, so that a reload doesn't extend it.
+//
+// Every address calls the event `occasion`. An address takes its names from the screen's
+// parameters, and in a handler `event` is the browser's. Bookmarks now depend on the name, so keep
+// it.
 import calls { Seen }
 import icons { Icon }
 import ../../share/book { Book }
