@@ -1,14 +1,16 @@
 // Scenes run the real main on a simulated network, disk and clock.
 import calls { Edit }
-import test_tabs { css }
-import server/scenarios
+import test_tabs { css, open_tab }
+import server/scenarios { checkpoint }
 import ../share/choice { Label }
 import ../share/mark { Plan, Replacement }
 import ../share/rule { Wording }
 import ./account
 import ./lists
 import ./scenes/requests { mark_full, propose, publish, reopen_lot, to }
+import ./scenes/screens { sign_for }
 import ./scenes/stadium { car, depot, game, north, set_up_book, south }
+import ./scenes/users { mailed_code, sign_in_by_form }
 
 // Starts the server and runs a scene.
 pub fn play(scene: fn()) { play_on([], scene) }
@@ -93,5 +95,41 @@ test "no run of clicks breaks a screen" with scenarios, test_tabs {
     _ = propose(sam, Wording { lot: south })
     sam.open_tab(each("/", "/grid", "/drafts", "/lists", "/lots", "/rules/1/change"))
       .run_random_steps(40)
+  })
+}
+
+test "README's steps lead from an empty server to an attendant's first answer"
+    with scenarios, test_tabs {
+  play(() => {
+    office = open_tab("/")
+    sign_in_by_form(office, "admin", "a-password")
+    office.click("Lists")
+    for (kind, name) in [
+      ("pass", "Suite"), ("vehicle", "Car"), ("event", "Football"), ("lot", "Lot A"),
+    ] {
+      office.type("New {kind}", name)
+      office.click("Add {kind}")
+    }
+
+    office.click("Rules")
+    office.click("New rule")
+    office.type("Pass", "Suite")
+    office.type("Send them to", "Lot A")
+    office.click("Send for approval")
+    office.click("Approve")
+
+    since = checkpoint()
+    office.click("Crew")
+    office.click("Invite someone")
+    office.type("Their name", "Ada")
+    office.type("Their email", "ada@example.com")
+    office.click("Invite")
+
+    booth = open_tab("/reset#{mailed_code("ada", since)}", browser: "private")
+    booth.type("Password", "a-password")
+    booth.click("Set password")
+    booth.click("Sign in with it")
+    sign_in_by_form(booth, "ada", "a-password")
+    expect sign_for(booth, ["Football", "Suite", "Car"]) == "Send them to Lot A"
   })
 }
