@@ -12,9 +12,9 @@ SPEC.md is the owner's brief, and NOTES.md has the rules in full.
 
 Start the server from this folder. The two settings add the first supervisor.
 
-    ADMIN_EMAIL=you@example.com ADMIN_PASSWORD=eleven-orange-cones stet run --watch
+    ADMIN_EMAIL=you@example.com ADMIN_PASSWORD=eleven-orange-cones stet run
 
-1. Open http://127.0.0.1:8081, and sign in with that address and password.
+1. Open http://127.0.0.1:8080, and sign in with that address and password.
 2. On **Lists**, add the pass Suite, the vehicle Car, the event Football and the lot Lot A.
 3. On **Rules**, press **New rule**. Pick Suite as the pass, send them to Lot A, and press **Send for approval**.
 4. You're now on **Drafts**. Press **Approve**.
@@ -22,7 +22,7 @@ Start the server from this folder. The two settings add the first supervisor.
 6. Open that link in a private window, choose a password, and sign in as Ada.
 7. Tap Football, Suite and Car. The sign says "Send them to Lot A".
 
-To run the proofs and the tests, you need Node 22.15 and Chromium.
+While you work on the code, `stet run --watch` serves each change at http://127.0.0.1:8081. To run the proofs and the tests, you need Node 22.15 and Chromium.
 
     stet prove --thorough && stet test --thorough --scripts
 
