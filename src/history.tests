@@ -10,10 +10,10 @@ import ./lists
 import ./main { play }
 import ./people
 import ./review
-import ./scenes/arena { Crew, oversize, set_up_arena }
+import ./scenes/arena { Crew, set_up_arena }
 import ./scenes/requests { approve_newest, propose, publish, seen_by }
-import ./scenes/stadium { north, set_up_lists, south }
-import ./scenes/users { attendant, leader }
+import ./scenes/stadium { gold, north, set_up_lists, south }
+import ./scenes/users { attendant, invited, leader }
 
 with scenarios, test_tabs
 
@@ -163,22 +163,24 @@ test "each rename or approval adds one entry, which goes on saying what it said"
 test "renames and an approval at the same time each get an entry, in the order that they were saved" {
   set_time_limit(3m)
   play(() => {
-    crew = set_up_arena()
-    _ = propose(crew.lee, Wording { lot: oversize })
-    lee = crew.sam.send(Server.people.list()).first_where(it => it.name == "Lee") else never
-    seen = seen_by(crew.sam)
+    // A short set-up leaves time for more orders.
+    (sam, (author, _)) = (set_up_lists(), invited("Lee", :leader))
+    publish(sam, Wording { lot: north })
+    _ = propose(author, Wording { pass: gold, lot: south })
+    lee = sam.send(Server.people.list()).first_where(it => it.name == "Lee") else never
+    seen = seen_by(sam)
     replies = simulate(only: [], () => tasks.map_index(3, at => match at {
-      0 => crew.sam.post_call(Server.review.approve(seen))
-      else => crew.sam.post_call(Server.people.rename(lee.id, Edit.of("Lee", "Lee {at}")))
+      0 => sam.post_call(Server.review.approve(seen))
+      else => sam.post_call(Server.people.rename(lee.id, Edit.of("Lee", "Lee {at}")))
     }))
 
     // One rename is refused, since it began from a name that the other has changed.
     expect replies[0].status() == 200 and replies.count(reply => reply.status() == 200) == 2
-    name = name_of(crew.lee)
-    match crew.lee.send(Server.history.list(none)).entries.map(it => it.deed) {
-      [:approval(approval), :rename(rename), _, _, _] =>
+    name = name_of(author)
+    match author.send(Server.history.list(none)).entries.map(it => it.deed) {
+      [:approval(approval), :rename(rename), _] =>
         expect (approval.author, rename.new_name) == (name, name)
-      [:rename(rename), :approval(approval), _, _, _] =>
+      [:rename(rename), :approval(approval), _] =>
         expect (approval.author, rename.new_name) == ("Lee", name)
       else => panic("there should be one new entry of each kind")
     }
